@@ -1,0 +1,31 @@
+// Small figures that several modules' tests share.
+import ./figure { Bend, Figure, Joint, Length, Limb, Mass, Pose }
+
+pub fn rod(length: Length, mass: Mass, joint: Joint?) -> Limb {
+  Limb { length, mass, base_width: 0.1, tip_width: 0.1, joint }
+}
+
+// Two equal rods, hinged like a pocket knife. Open, they make one rod of 2 m and 12 kg.
+pub fn jackknife() -> Figure {
+  hinge = Joint { parent: 0, along: 1.0, rest: 0.0, low: -180.0, high: 180.0 }
+  Figure { limbs: [rod(1.0, 6.0, none), rod(1.0, 6.0, hinge)] }
+}
+
+pub fn folded(bend: Bend) -> Pose { Pose { bends: [0.0, bend] } }
+
+// A lopsided figure, with a branch partway along its trunk and a chain of two limbs.
+pub fn creature() -> Figure {
+  Figure {
+    limbs: [
+      rod(0.6, 30.0, none),
+      rod(0.6, 7.0, Joint { parent: 0, along: 0.9, rest: 20.0, low: -150.0, high: 150.0 }),
+      rod(0.45, 15.0, Joint { parent: 0, along: 0.0, rest: 180.0, low: -150.0, high: 150.0 }),
+      rod(0.5, 9.0, Joint { parent: 2, along: 1.0, rest: 0.0, low: -150.0, high: 150.0 }),
+    ],
+  }
+}
+
+pub type CreatureBend = Int where -150 <= it <= 150
+pub data CreaturePose { arm: CreatureBend, hip: CreatureBend, knee: CreatureBend }
+
+pub fn CreaturePose.pose(self) -> Pose { Pose { bends: [0.0, F64(@arm), F64(@hip), F64(@knee)] } }
