@@ -1,0 +1,146 @@
+// How a figure turns in the air, where its angular momentum can't change.
+//
+// That momentum is the whole body's inertia times the trunk's rate, plus what the limbs carry as
+// they swing against the trunk. So curling up speeds the trunk, and swinging a limb one way turns
+// the trunk the other. Rates are in degrees a second, and momentum is in kg·m² times that.
+import vectors { vec2 }
+import ./figure { Figure, Point, Pose, Shape }
+
+pub type Seconds = F64 where 0.001 <= it <= 60.0
+
+// The work of following a flight grows with its rotation, so a hundred turns a second is the most.
+pub const max_rate = 36_000.0
+
+pub data TooFast {}
+
+fn checked_rate(rate: F64) -> F64 {
+  if rate.abs() > max_rate { fail TooFast {} }
+  rate
+}
+
+// A pose that's held still, so that the figure turns at a steady rate.
+pub data Hold { pose: Pose, shape: Shape, reach: F64, rate: F64 }
+
+pub fn Hold.new(body: Figure, momentum: F64, pose: Pose) -> Hold {
+  shape = body.shape(pose)
+  Hold { pose, shape, reach: body.reach(shape), rate: checked_rate(momentum / body.inertia(shape)) }
+}
+
+// How far the trunk has turned at some time into a change, and how fast it's turning then.
+pub data Sample { time: F64, turn: F64, rate: F64 }
+
+// A move from one pose to another, in which all the joints start and stop smoothly together.
+pub type Change {
+  pub readonly from: Pose,
+  pub readonly to: Pose,
+  pub readonly seconds: Seconds,
+  // These are close enough together that a cubic between two of them follows the true turn.
+  pub readonly samples: List<Sample>,
+}
+
+const min_intervals = 32
+const max_halvings = 16
+const turn_tolerance = 1e-5
+
+pub fn Change.new(body: Figure, momentum: F64, from: Pose, to: Pose, seconds: Seconds) -> Change {
+  // The joints start from rest, so the trunk is still turning as it did in the hold.
+  start = Sample { time: 0.0, turn: 0.0, rate: Hold.new(body, momentum, from).rate }
+  var change = Change { from, to, seconds, samples: [start] }
+  for i in 1..=min_intervals {
+    change.integrate(body, momentum, seconds * F64(i) / F64(min_intervals), max_halvings)
+  }
+
+  change
+}
+
+// Extends the samples to `end` by Simpson's rule, halving the step wherever the rate is uneven.
+fn Change.integrate(edit self, body: Figure, momentum: F64, end: F64, halvings: Size) {
+  start = @last_sample()
+  step = end - start.time
+  middle = start.time + step / 2.0
+  middle_rate = @trunk_rate(body, momentum, middle)
+  rate = @trunk_rate(body, momentum, end)
+  turn = start.turn + step * (start.rate + 4.0 * middle_rate + rate) / 6.0
+  sample = Sample { time: end, turn, rate }
+
+  mismatch = (
+    between(start, sample, start.time + step / 4.0).rate
+      - @trunk_rate(body, momentum, start.time + step / 4.0)
+  ).abs()
+  if halvings > 0 and mismatch * step > turn_tolerance {
+    @integrate(body, momentum, middle, halvings - 1)
+    @integrate(body, momentum, end, halvings - 1)
+  } else {
+    @samples.push(sample)
+  }
+}
+
+fn Change.last_sample(self) -> Sample {
+  @samples.last() else panic("a change starts with a sample")
+}
+
+// Returns how far the trunk turns during the whole change.
+pub fn Change.turn(self) -> F64 { @last_sample().turn }
+
+pub fn Change.sample_at(self, time: F64) -> Sample {
+  next = @samples.partition_point(sample => sample.time <= time)
+  if next == @samples.size { return @last_sample() }
+  between(@samples[next - 1], @samples[next], time)
+}
+
+// Follows the cubic that has both samples' turns and rates.
+fn between(start: Sample, end: Sample, time: F64) -> Sample {
+  step = end.time - start.time
+  u = (time - start.time) / step
+  mean_rate = (end.turn - start.turn) / step
+  square = 3.0 * mean_rate - 2.0 * start.rate - end.rate
+  cube = start.rate + end.rate - 2.0 * mean_rate
+  Sample {
+    time,
+    turn: start.turn + step * u * (start.rate + u * (square + u * cube)),
+    rate: start.rate + u * (2.0 * square + 3.0 * u * cube),
+  }
+}
+
+pub fn Change.pose_at(self, time: F64) -> Pose {
+  if time <= 0.0 { return @from }
+  if time >= @seconds { return @to }
+  u = time / @seconds
+  @from.toward(@to, min(u * u * (3.0 - 2.0 * u), 1.0))
+}
+
+// Returns the rate at which the trunk has to turn, for the whole figure to have this momentum.
+fn Change.trunk_rate(self, body: Figure, momentum: F64, time: F64) -> F64 {
+  u = time / @seconds
+  pace = 6.0 * u * (1.0 - u) / @seconds  // The slope of the easing in `pose_at`.
+  bend_rates = List.filled_by(@from.bends.size, i => (@to.bends[i] - @from.bends[i]) * pace)
+  shape = body.shape(@pose_at(time))
+  checked_rate((momentum - swing_momentum(body, shape, bend_rates)) / body.inertia(shape))
+}
+
+// How a limb moves as seen from the trunk.
+data Swing { base_velocity: Point, rate: F64 }
+
+fn Swing.velocity_at(self, offset: Point) -> Point {
+  @base_velocity + vec2(offset.y, -offset.x) * @rate
+}
+
+// Returns the momentum that the figure would have if its joints moved and its trunk didn't turn.
+fn swing_momentum(body: Figure, shape: Shape, bend_rates: [F64]) -> F64 {
+  var swings = List<Swing>(), total = 0.0
+  for i, limb in body.limbs {
+    bone = shape.bones[i]
+    var swing = Swing { base_velocity: vec2(0.0, 0.0), rate: 0.0 }
+    if limb.joint is some(joint) {
+      parent = swings[joint.parent]
+      base_velocity = parent.velocity_at(bone.base - shape.bones[joint.parent].base)
+      swing = Swing { base_velocity, rate: parent.rate + bend_rates[i] }
+    }
+
+    velocity = swing.velocity_at(bone.middle() - bone.base)
+    total += limb.own_inertia() * swing.rate + limb.mass * velocity.cross(bone.middle())
+    swings.push(swing)
+  }
+
+  total
+}
