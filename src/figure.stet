@@ -114,6 +114,11 @@ pub fn Figure.extent(self, shape: Shape, heading: F64) -> F64 {
 // Returns how far the outline extends from the center of mass in any direction.
 pub fn Figure.reach(self, shape: Shape) -> F64 { @farthest(shape, point => point.length()) }
 
+// Returns a distance from the center of mass that the outline can't pass in any pose.
+pub fn Figure.max_reach(self) -> F64 {
+  @limbs.sum(limb => limb.length + max(limb.base_width, limb.tip_width) / 2.0)
+}
+
 fn Figure.farthest(self, shape: Shape, distance: fn(Point) -> F64) -> F64 {
   var farthest = 0.0
   for i, limb in @limbs {

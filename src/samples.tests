@@ -1,5 +1,6 @@
 // Small figures that several modules' tests share.
 import ./figure { Bend, Figure, Joint, Length, Limb, Mass, Pose }
+import ./routine { Routine, Step, Takeoff }
 
 pub fn rod(length: Length, mass: Mass, joint: Joint?) -> Limb {
   Limb { length, mass, base_width: 0.1, tip_width: 0.1, joint }
@@ -29,3 +30,40 @@ pub type CreatureBend = Int where -150 <= it <= 150
 pub data CreaturePose { arm: CreatureBend, hip: CreatureBend, knee: CreatureBend }
 
 pub fn CreaturePose.pose(self) -> Pose { Pose { bends: [0.0, F64(@arm), F64(@hip), F64(@knee)] } }
+
+// A leap of the creature through three poses, off the ground or a board, spinning either way.
+pub data CreatureLeap {
+  first: CreaturePose,
+  middle: CreaturePose,
+  last: CreaturePose,
+  height: Small,
+  up: Small,
+  angle: CreatureBend,
+  spin: CreatureBend,
+}
+
+pub type Small = Int where 0 <= it <= 8
+
+pub fn CreatureLeap.routine(self) -> Routine {
+  takeoff = Takeoff {
+    height: F64(@height),
+    forward: 1.5,
+    up: F64(@up),
+    angle: F64(@angle),
+    spin: 3.0 * F64(@spin),
+  }
+
+  steps = [Step { pose: @middle.pose(), seconds: 0.2 }, Step { pose: @last.pose(), seconds: 0.3 }]
+  Routine.new(creature(), takeoff, @first.pose(), steps) catch _ {
+    panic("it doesn't spin that fast")
+  }
+}
+
+// The jackknife springs from a board, closes and opens again.
+pub fn jackknife_dive(height: F64, spin: F64) -> Routine {
+  takeoff = Takeoff { height, forward: 1.0, up: 4.0, angle: 0.0, spin }
+  steps = [Step { pose: folded(180.0), seconds: 0.2 }, Step { pose: folded(0.0), seconds: 0.2 }]
+  Routine.new(jackknife(), takeoff, folded(0.0), steps) catch _ {
+    panic("it doesn't spin that fast")
+  }
+}

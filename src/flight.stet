@@ -1,0 +1,143 @@
+// A routine flown with one timing, from its takeoff to its first touch of the surface.
+import ./figure { Point, Pose }
+import ./routine { Routine }
+
+// How long to hold the pose that comes before a change.
+pub type Wait = F64 where it >= 0.0
+
+// A hold or a change, by its position in the routine.
+pub type Action = hold(Size) | change(Size)
+
+// `angle` is the trunk's at the start. Angles are never wrapped, so they count whole turns too.
+pub data Stage { action: Action, start: F64, end: F64, angle: F64 }
+
+// The figure at one instant.
+pub data Frame { time: F64, center: Point, angle: F64, rate: F64, pose: Pose }
+
+// The stages are those that began before the landing, which is where the last of them ends.
+pub type Flight { pub readonly stages: List<Stage> }
+
+// Flies the routine, with a wait before each of its changes.
+pub fn Flight.new(routine: Routine, waits: [Wait]) -> Flight {
+  require waits.size == routine.changes.size
+
+  var stages = List<Stage>()
+  for stage in planned_stages(routine, waits) {
+    if stage.first_touch(routine) is some(time) {
+      stages.push(Stage { ..stage, end: time })
+      return Flight { stages }
+    }
+
+    stages.push(stage)
+  }
+
+  panic("the last hold lasts until the center of mass is below the surface")
+}
+
+// Returns the stages as they would be if there were nothing to land on.
+fn planned_stages(routine: Routine, waits: [Wait]) -> List<Stage> {
+  var stages = List<Stage>(), start = 0.0, angle = routine.takeoff.angle
+  for i, change in routine.changes {
+    stages.push(Stage { action: :hold(i), start, end: start + waits[i], angle })
+    start += waits[i]
+    angle += routine.holds[i].rate * waits[i]
+    stages.push(Stage { action: :change(i), start, end: start + change.seconds, angle })
+    start += change.seconds
+    angle += change.turn()
+  }
+
+  end = max(start, routine.falls_to(0.0))
+  stages.push(Stage { action: :hold(routine.changes.size), start, end, angle })
+  stages
+}
+
+pub fn Flight.last_stage(self) -> Stage { @stages.last() else panic("a flight has a stage") }
+
+pub fn Flight.seconds(self) -> F64 { @last_stage().end }
+
+// Returns whether the figure was in its last pose by the time that it landed.
+pub fn Flight.is_complete(self, routine: Routine) -> Bool {
+  @last_stage().action == :hold(routine.changes.size)
+}
+
+pub fn Flight.frame_at(self, routine: Routine, time: F64) -> Frame {
+  require 0.0 <= time <= @seconds()
+
+  @stages[@stages.partition_point(stage => stage.start <= time) - 1].frame_at(routine, time)
+}
+
+pub fn Flight.landing(self, routine: Routine) -> Frame { @frame_at(routine, @seconds()) }
+
+fn Stage.frame_at(self, routine: Routine, time: F64) -> Frame {
+  (angle, rate) = @angle_and_rate(routine, time)
+  pose = match @action {
+    :hold(i) => routine.holds[i].pose
+    :change(i) => routine.changes[i].pose_at(time - @start)
+  }
+
+  Frame { time, center: routine.center_at(time), angle, rate, pose }
+}
+
+fn Stage.angle_and_rate(self, routine: Routine, time: F64) -> (F64, F64) {
+  match @action {
+    :hold(i) => (@angle + routine.holds[i].rate * (time - @start), routine.holds[i].rate)
+    :change(i) => {
+      sample = routine.changes[i].sample_at(time - @start)
+      (@angle + sample.turn, sample.rate)
+    }
+  }
+}
+
+// Between two looks for a touch, the figure turns by about this many degrees at most. A graze that
+// falls between them is a few ten-thousandths of the figure's size deep.
+const max_unseen_turn = 2.0
+const min_looks_per_change = 64.0
+const bisections = 32
+
+fn Stage.first_touch(self, routine: Routine) -> F64? {
+  var clear = @start
+  while clear < @end {
+    var next = min(@next_look(routine, clear), @end)
+    if @is_touching(routine, next) {
+      for _ in 0..bisections {
+        middle = (clear + next) / 2.0
+        if @is_touching(routine, middle) { next = middle } else { clear = middle }
+      }
+
+      return next
+    }
+
+    clear = next
+  }
+
+  none
+}
+
+// Falling needs no small steps, since a parabola is lowest at one end of any span of time.
+fn Stage.next_look(self, routine: Routine, time: F64) -> F64 {
+  var step = max_unseen_turn / @angle_and_rate(routine, time).1.abs()
+  var reach = 0.0
+  match @action {
+    :hold(i) => reach = routine.holds[i].reach
+    :change(i) => {
+      reach = routine.body.max_reach()
+      step = min(step, routine.changes[i].seconds / min_looks_per_change)
+    }
+  }
+
+  is_out_of_reach = routine.center_at(time).y > reach
+  if is_out_of_reach { max(time + step, routine.falls_to(reach)) } else { time + step }
+}
+
+fn Stage.is_touching(self, routine: Routine, time: F64) -> Bool {
+  down = 180.0 - @angle_and_rate(routine, time).0
+  depth = match @action {
+    :hold(i) => routine.body.extent(routine.holds[i].shape, down)
+    :change(i) => {
+      pose = routine.changes[i].pose_at(time - @start)
+      routine.body.extent(routine.body.shape(pose), down)
+    }
+  }
+
+  routine.center_at(time).y < depth
+}

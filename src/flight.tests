@@ -1,0 +1,132 @@
+import vectors { vec2 }
+import ./figure { Figure }
+import ./routine { Takeoff }
+import ./samples { CreatureLeap, Small, folded, jackknife, jackknife_dive }
+
+// The model works from where the limbs are in the world, and shares no formula with the code.
+data Rod { base: Point, tip: Point, mass: F64 }
+
+fn rods(body: Figure, frame: Frame) -> List<Rod> {
+  (sin, cos) = (frame.angle.to_radians().sin(), frame.angle.to_radians().cos())
+  var placed = List<Rod>()
+  for i, bone in body.shape(frame.pose).bones {
+    ends = [bone.base, bone.tip].map(p => vec2(p.x * cos + p.y * sin, p.y * cos - p.x * sin))
+    placed.push(Rod {
+      base: frame.center + ends[0],
+      tip: frame.center + ends[1],
+      mass: body.limbs[i].mass,
+    })
+  }
+
+  placed
+}
+
+// An even rod moves exactly as three weights do: a sixth of it at each end, and the rest between.
+fn weights(body: Figure, frame: Frame) -> List<(Point, F64)> {
+  var all = List<(Point, F64)>()
+  for rod in rods(body, frame) {
+    all.push((rod.base, rod.mass / 6.0))
+    all.push(((rod.base + rod.tip) / 2, rod.mass * 4.0 / 6.0))
+    all.push((rod.tip, rod.mass / 6.0))
+  }
+
+  all
+}
+
+fn center_of(all: [(Point, F64)]) -> Point {
+  vec2(all.sum(((p, mass)) => p.x * mass), all.sum(((p, mass)) => p.y * mass))
+    / all.sum(((_, mass)) => mass)
+}
+
+// Measures the clockwise momentum about the center of mass, from two frames that are close in time.
+fn measured_momentum(body: Figure, early: Frame, late: Frame) -> F64 {
+  (before, after) = (weights(body, early), weights(body, late))
+  var swept = 0.0
+  for i, (point, mass) in before {
+    swept += mass * (after[i].0 - center_of(after)).cross(point - center_of(before))
+  }
+
+  swept.to_degrees() / (late.time - early.time)
+}
+
+// The samples' limbs are all 0.1 wide.
+fn lowest_point(body: Figure, frame: Frame) -> F64 {
+  (rods(body, frame).map(rod => min(rod.base.y, rod.tip.y)).min() else panic("no limbs")) - 0.05
+}
+
+fn fly(routine: Routine, first: Small, second: Small) -> Flight {
+  Flight.new(routine, [F64(first) / 20.0, F64(second) / 10.0])
+}
+
+test "the center of mass follows the takeoff's parabola" (leap: CreatureLeap, a: Small, b: Small) {
+  routine = leap.routine()
+  flight = fly(routine, a, b)
+  start = center_of(weights(routine.body, flight.frame_at(routine, 0.0)))
+  for i in 0..=32 {
+    t = flight.seconds() * F64(i) / 32.0
+    expected = start + vec2(1.5 * t, F64(leap.up) * t - 4.905 * t * t)
+    expect (center_of(weights(routine.body, flight.frame_at(routine, t))) - expected).length()
+      < 1e-9
+  }
+}
+
+test "the momentum stays what it was at takeoff" (leap: CreatureLeap, a: Small, b: Small) {
+  routine = leap.routine()
+  flight = fly(routine, a, b)
+  start = weights(routine.body, flight.frame_at(routine, 0.0))
+  inertia = start.sum(((p, mass)) => mass * (p - center_of(start)).length_squared())
+  var time = 0.0
+  while time + 1e-5 < flight.seconds() {
+    (early, late) = (flight.frame_at(routine, time), flight.frame_at(routine, time + 1e-5))
+
+    // A spin of one degree a second would have a momentum of `inertia`.
+    expect measured_momentum(routine.body, early, late)
+      .is_near(inertia * routine.takeoff.spin, 0.02 * inertia)
+    time += 0.0173
+  }
+}
+
+test "the trunk doesn't jump between one stage and the next" (
+  leap: CreatureLeap,
+  a: Small,
+  b: Small,
+) {
+  routine = leap.routine()
+  stages = fly(routine, a, b).stages
+  for i in 1..stages.size {
+    before = stages[i - 1].frame_at(routine, stages[i - 1].end)
+    after = stages[i].frame_at(routine, stages[i].start)
+    expect before.time == after.time and before.angle.is_near(after.angle, 1e-9)
+    expect before.pose == after.pose
+  }
+}
+
+test "a flight starts at its height, and ends at its first touch" (
+  leap: CreatureLeap,
+  a: Small,
+  b: Small,
+) {
+  routine = leap.routine()
+  flight = fly(routine, a, b)
+  expect lowest_point(routine.body, flight.frame_at(routine, 0.0)).is_near(F64(leap.height), 1e-9)
+  expect lowest_point(routine.body, flight.landing(routine)).is_near(0.0, 1e-6)
+  for i in 0..200 {
+    expect lowest_point(routine.body, flight.frame_at(routine, flight.seconds() * F64(i) / 200.0))
+      > -0.001
+  }
+}
+
+test "a rod that's dropped upright lands when a stone would" {
+  takeoff = Takeoff { height: 4.905, forward: 0.0, up: 0.0, angle: 0.0, spin: 0.0 }
+  routine = Routine.new(jackknife(), takeoff, folded(0.0), [])
+  flight = Flight.new(routine, [])
+  expect flight.seconds().is_near(1.0, 1e-6) and flight.is_complete(routine)
+}
+
+test "a longer tuck turns further, and one that's held too long is still closed at the landing" {
+  routine = jackknife_dive(10.0, 100.0)
+  expect Flight.new(routine, [0.1, 0.8]).landing(routine).angle
+    > Flight.new(routine, [0.1, 0.3]).landing(routine).angle + 140.0
+  late = Flight.new(routine, [0.1, 5.0])
+  expect not late.is_complete(routine) and late.landing(routine).pose == folded(180.0)
+}

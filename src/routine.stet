@@ -1,0 +1,54 @@
+// Everything about a leap that doesn't depend on its timing: the takeoff, the parabola that follows
+// from it, and how the figure turns in each pose and between them.
+import vectors { vec2 }
+import ./figure { Figure, Point, Pose }
+import ./spin { Change, Hold, Seconds }
+
+const gravity = 9.81
+
+pub type Height = F64 where 0.0 <= it <= 1000.0
+pub type Speed = F64 where -100.0 <= it <= 100.0
+pub type Rate = F64 where -spin.max_rate <= it <= spin.max_rate
+
+pub data Takeoff {
+  height: Height,  // Of the figure's lowest point, above the surface that it lands on.
+  forward: Speed,
+  up: Speed,
+  angle: F64,
+  spin: Rate,
+}
+
+// A pose to move into, and how long the move takes.
+pub data Step { pose: Pose, seconds: Seconds }
+
+// The figure holds a pose before each change, and another after the last.
+pub type Routine {
+  pub readonly body: Figure,
+  pub readonly takeoff: Takeoff,
+  pub readonly holds: List<Hold>,
+  pub readonly changes: List<Change>,
+  start_height: F64,  // Of the center of mass.
+}
+
+pub fn Routine.new(body: Figure, takeoff: Takeoff, first: Pose, steps: [Step]) -> Routine {
+  shape = body.shape(first)
+  momentum = body.inertia(shape) * takeoff.spin
+  var holds: List<Hold> = [Hold.new(body, momentum, first)], changes = List<Change>()
+  for i, step in steps {
+    changes.push(Change.new(body, momentum, holds[i].pose, step.pose, step.seconds))
+    holds.push(Hold.new(body, momentum, step.pose))
+  }
+
+  start_height = takeoff.height + body.extent(shape, 180.0 - takeoff.angle)
+  Routine { body, takeoff, holds, changes, start_height }
+}
+
+// Returns where the center of mass is. It takes off at x = 0, and the landing surface is y = 0.
+pub fn Routine.center_at(self, time: F64) -> Point {
+  vec2(@takeoff.forward * time, @start_height + (@takeoff.up - gravity / 2.0 * time) * time)
+}
+
+// Returns when the center of mass comes down through a height that it has reached.
+pub fn Routine.falls_to(self, height: F64) -> F64 {
+  (@takeoff.up + (@takeoff.up.powi(2) + 2.0 * gravity * (@start_height - height)).sqrt()) / gravity
+}
