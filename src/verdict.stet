@@ -1,0 +1,68 @@
+// Decides whether a landing is the one that was asked for.
+//
+// Angles here are exact hundredths of a degree, so the error that's printed is the one that was
+// judged. A turn is the trunk's whole rotation since takeoff, in the direction of the spin.
+
+pub type Degrees = Decimal(2)
+pub type Heading = Degrees where -360 <= it <= 360
+pub type Tolerance = Degrees where 0 <= it <= 180
+pub type HalfTurns = Int where 0 <= it <= 10_000
+
+// A turn this large would take hours at the fastest spin.
+pub type Turn = Degrees where -1_000_000_000 <= it <= 1_000_000_000
+
+pub table Direction | sign: Int {
+  clockwise         | 1
+  counterclockwise  | -1
+}
+
+// These two are in hundredths of a degree.
+const half_turn = 18_000
+const whole_turn = 36_000
+
+// Rounds to the nearest half turn, and up from exactly a quarter.
+pub fn count_half_turns(turn: Turn) -> Int { (turn.units + half_turn / 2).floor_div(half_turn) }
+
+// `turn` is the one rotation that both makes the half turns and ends at the requested angle.
+pub type Request {
+  pub readonly direction: Direction,
+  pub readonly half_turns: HalfTurns,
+  pub readonly angle: Heading,
+  pub readonly turn: Turn,
+  pub readonly tolerance: Tolerance,
+}
+
+// Returns none if the request contradicts itself, as one half turn from upright to upright does.
+pub fn Request.new(
+  takeoff_angle: Heading,
+  direction: Direction,
+  half_turns: HalfTurns,
+  angle: Heading,
+  tolerance: Tolerance,
+) -> Request? {
+  least = half_turns * half_turn - half_turn / 2
+  beyond_least =
+    (direction.sign * (angle.units - takeoff_angle.units) - least).floor_mod(whole_turn)
+  if beyond_least >= half_turn { return none }
+  Request { direction, half_turns, angle, turn: Degrees.units(least + beyond_least), tolerance }
+}
+
+// What a flight did, beside what was asked of it.
+pub data Verdict {
+  request: Request,
+  turn: Turn,
+  is_complete: Bool,  // It had reached its last pose.
+}
+
+pub fn Verdict.half_turns(self) -> Int { count_half_turns(@turn) }
+
+// This is positive if the figure turned too far. It doesn't wrap, so a whole turn short is -360.
+pub fn Verdict.error(self) -> Degrees { @turn - @request.turn }
+
+pub fn Verdict.has_half_turns(self) -> Bool { @half_turns() == @request.half_turns }
+
+pub fn Verdict.is_within_tolerance(self) -> Bool { @error().abs() <= @request.tolerance }
+
+pub fn Verdict.is_accepted(self) -> Bool {
+  @is_complete and @has_half_turns() and @is_within_tolerance()
+}
