@@ -66,3 +66,11 @@ pub fn Verdict.is_within_tolerance(self) -> Bool { @error().abs() <= @request.to
 pub fn Verdict.is_accepted(self) -> Bool {
   @is_complete and @has_half_turns() and @is_within_tolerance()
 }
+
+// Ranks two attempts at one request. Acceptance counts first, then reaching the last pose, and then
+// the size of the error.
+pub fn Verdict.is_closer_than(self, other: Verdict) -> Bool {
+  if @is_accepted() != other.is_accepted() { return @is_accepted() }
+  if @is_complete != other.is_complete { return @is_complete }
+  @error().abs() < other.error().abs()
+}

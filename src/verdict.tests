@@ -39,3 +39,10 @@ test "a landing within tolerance is a miss if it's short of the last half turn" 
 test "a perfect angle is a miss if the figure hasn't reached its last pose" {
   expect not Verdict { request: forward(0, 3, 180), turn: 540, is_complete: false }.is_accepted()
 }
+
+test "an accepted landing is closer than a miss with a smaller error" {
+  request = forward(0, 1, 91)
+  accepted = Verdict { request, turn: 95, is_complete: true }
+  expect accepted.is_closer_than(Verdict { request, turn: 89, is_complete: true })
+  expect not accepted.is_closer_than(Verdict { request, turn: 90, is_complete: true })
+}
