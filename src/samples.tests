@@ -67,3 +67,18 @@ pub fn jackknife_dive(height: F64, spin: F64) -> Routine {
     panic("it doesn't spin that fast")
   }
 }
+
+// A leap's file that has every field.
+pub const knife_file = """
+  \{
+    "title": "Knife",
+    "limbs": [
+      \{"name": "handle", "length": 1, "mass": 6, "widths": [0.1, 0.1], "color": "#123", "layer": 1},
+      \{"name": "blade", "parent": "handle", "along": 1, "rest": 0, "length": 1, "mass": 6, "limits": [0, 170]}
+    ],
+    "poses": \{"open": \{}, "shut": \{"blade": 170}},
+    "takeoff": \{"pose": "open", "height": 10, "forward": 1, "up": 4, "angle": 5, "spin": 180},
+    "changes": [\{"pose": "shut", "seconds": 0.2}, \{"pose": "open"}],
+    "landing": \{"half_turns": 3, "angle": 180, "tolerance": 2, "surface": "water"}
+  }
+  """

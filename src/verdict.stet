@@ -11,6 +11,8 @@ pub type HalfTurns = Int where 0 <= it <= 10_000
 // A turn this large would take hours at the fastest spin.
 pub type Turn = Degrees where -1_000_000_000 <= it <= 1_000_000_000
 
+pub fn to_float(angle: Degrees) -> F64 { F64(angle.units) / 100.0 }
+
 pub table Direction | sign: Int {
   clockwise         | 1
   counterclockwise  | -1

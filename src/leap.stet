@@ -1,0 +1,177 @@
+// Reads a leap from its JSON file, and refuses one that doesn't make sense.
+import json { Json }
+import ./figure { Bend, Figure, Fraction, Joint, Length, Limb, Mass, Pose }
+import ./routine { Height, Rate, Routine, Speed, Step, Takeoff }
+import ./spin { Seconds }
+import ./verdict { Direction, HalfTurns, Heading, Request, Tolerance }
+
+pub type Color = Text where is_color(it), "must be a color such as #c8553d"
+pub type Surface = ground | water
+
+fn is_color(text: Str) -> Bool {
+  digits = text.strip_prefix("#") else return false
+  (digits.size == 3 or digits.size == 6)
+    and digits.bytes.all(digit => digit.to_digit(16) is not none)
+}
+
+// How a limb is drawn. Higher layers are in front.
+pub data Paint { color: Color, layer: Int }
+
+pub data Leap {
+  title: Text,
+  routine: Routine,
+  request: Request,
+  pose_names: List<Text>,  // One for each of the routine's holds.
+  paints: List<Paint>,     // One for each limb.
+  surface: Surface,
+}
+
+pub data InvalidLeap { message: Text }
+
+data LeapFile is Json {
+  title: Text = "Leap",
+  limbs: List<LimbEntry>,
+  poses: Map<Text, Map<Text, Bend>>,
+  takeoff: TakeoffEntry,
+  changes: List<ChangeEntry> = [],
+  landing: LandingEntry,
+}
+
+data LimbEntry {
+  name: Text,
+  length: Length,
+  mass: Mass,
+  parent: Text?,
+  along: Fraction?,
+  rest: Bend?,
+  limits: (Bend, Bend)?,
+  widths: (Length, Length)?,
+  color: Color = "#c8553d",
+  layer: Int = 0,
+}
+
+data TakeoffEntry {
+  pose: Text,
+  height: Height = 0.0,
+  forward: Speed = 0.0,
+  up: Speed,
+  angle: Heading = 0,
+  spin: Rate,
+}
+
+data ChangeEntry { pose: Text, seconds: Seconds = 0.25 }
+
+data LandingEntry {
+  half_turns: HalfTurns,
+  angle: Heading,
+  tolerance: Tolerance = 5,
+  surface: Surface = :ground,
+}
+
+pub fn parse(source: [u8]) -> Leap {
+  file = json.decode_strict<LeapFile>(source, accepts_non_finite: false) catch e {
+    fail InvalidLeap { message: "{e}" }
+  }
+
+  body = file.figure()
+  var poses = Map<Text, Pose>()
+  for name, bends in file.poses { poses[name] = file.pose(body, name, bends) }
+
+  Leap {
+    title: file.title,
+    routine: file.routine(body, poses),
+    request: file.request(),
+    pose_names: [file.takeoff.pose] + file.changes.map(change => change.pose),
+    paints: file.limbs.map(limb => Paint { color: limb.color, layer: limb.layer }),
+    surface: file.landing.surface,
+  }
+}
+
+fn LeapFile.figure(self) -> Figure {
+  var limbs = List<Limb>()
+  for i, entry in @limbs {
+    if @limbs[..i].any(earlier => earlier.name == entry.name) {
+      fail InvalidLeap { message: "there are two limbs named \"{entry.name}\"" }
+    }
+
+    usual_width = max(entry.length / 5.0, 0.001)
+    (base_width, tip_width) = entry.widths else (usual_width, usual_width)
+    joint = entry.joint(@limbs[..i])
+    limbs.push(Limb { length: entry.length, mass: entry.mass, base_width, tip_width, joint })
+  }
+
+  if limbs.is_empty() { fail InvalidLeap { message: "the figure has no limbs" } }
+  Figure { limbs }
+}
+
+fn LimbEntry.joint(self, earlier: [LimbEntry]) -> Joint? {
+  if earlier.is_empty() {
+    if @parent is none and @along is none and @rest is none and @limits is none { return none }
+    fail InvalidLeap {
+      message: "the first limb is the trunk, so it can't have a parent, along, rest or limits",
+    }
+  }
+
+  parent = earlier.find_where(limb => @parent == limb.name)
+    else fail InvalidLeap { message: "limb \"{@name}\" needs a parent that's listed before it" }
+  (low, high) = @limits else (0.0, 0.0)
+  if low > high {
+    fail InvalidLeap { message: "limb \"{@name}\" has its higher limit first" }
+  }
+
+  Joint { parent, along: @along else 1.0, rest: @rest else 0.0, low, high }
+}
+
+// A joint that the pose leaves out isn't bent.
+fn LeapFile.pose(self, body: Figure, name: Str, bends: Map<Text, Bend>) -> Pose {
+  for limb_name, _ in bends {
+    if not @limbs.any(limb => limb.name == limb_name) {
+      fail InvalidLeap { message: "pose \"{name}\" bends \"{limb_name}\", which isn't a limb" }
+    }
+  }
+
+  pose = Pose { bends: @limbs.map(limb => bends.get(limb.name) else 0.0) }
+  for i, limb in body.limbs {
+    if limb.allows(pose.bends[i]) { continue }
+    limits = if limb.joint is some(joint) {
+      "its limits are {joint.low} to {joint.high}"
+    } else {
+      "the trunk has no joint"
+    }
+
+    fail InvalidLeap {
+      message: "pose \"{name}\" bends \"{@limbs[i].name}\" by {pose.bends[i]}, but {limits}",
+    }
+  }
+
+  pose
+}
+
+fn find_pose(poses: Map<Text, Pose>, name: Str) -> Pose {
+  poses.get(name) else fail InvalidLeap { message: "there's no pose named \"{name}\"" }
+}
+
+fn LeapFile.routine(self, body: Figure, poses: Map<Text, Pose>) -> Routine {
+  TakeoffEntry { pose, height, forward, up, angle, spin } = @takeoff
+  takeoff = Takeoff { height, forward, up, angle: verdict.to_float(angle), spin }
+  first = find_pose(poses, pose)
+  var steps = List<Step>()
+  for change in @changes {
+    steps.push(Step { pose: find_pose(poses, change.pose), seconds: change.seconds })
+  }
+
+  Routine.new(body, takeoff, first, steps) catch _ {
+    fail InvalidLeap { message: "the figure would spin at over 100 turns a second" }
+  }
+}
+
+fn LeapFile.request(self) -> Request {
+  direction: Direction = if @takeoff.spin < 0.0 { :counterclockwise } else { :clockwise }
+  LandingEntry { half_turns, angle, tolerance, .. } = @landing
+  Request.new(@takeoff.angle, direction, half_turns, angle, tolerance) else {
+    turns = half_turns.with_noun("half turn", "half turns")
+    fail InvalidLeap {
+      message: "{turns} from {@takeoff.angle}° can't end at {angle}°: ask for one more or one fewer",
+    }
+  }
+}

@@ -1,0 +1,59 @@
+import ./samples { knife_file }
+
+// Returns why the sample is refused after this edit.
+fn refusal(before: Str, after: Str) -> Text {
+  _ = parse(knife_file.replace(before, after)) catch e { return e.message }
+  "it was read"
+}
+
+test "a file gives the figure, its poses and the request" {
+  leap = parse(knife_file)
+  expect leap.pose_names == ["open", "shut", "open"] and leap.surface == :water
+  expect leap.routine.holds.map(hold => hold.pose.bends[1]) == [0.0, 170.0, 0.0]
+  expect leap.routine.changes.map(change => change.seconds) == [0.2, 0.25]
+  expect leap.routine.takeoff
+    == Takeoff { height: 10.0, forward: 1.0, up: 4.0, angle: 5.0, spin: 180.0 }
+  expect leap.request.turn == 535 and leap.request.tolerance == 2
+}
+
+test "half turns are counted in the direction of the spin" {
+  expect parse(knife_file.replace(`"spin": 180`, `"spin": -180`)).request.turn == 545
+}
+
+test "a pose may not pass a joint's limit" {
+  expect refusal(`"blade": 170`, `"blade": 170.5`)
+    == `pose "shut" bends "blade" by 170.5, but its limits are 0 to 170`
+  expect refusal("[0, 170]", "[10, 170]")
+    == `pose "open" bends "blade" by 0, but its limits are 10 to 170`
+  expect refusal(`"blade": 170`, `"handle": 1`)
+    == `pose "shut" bends "handle" by 1, but the trunk has no joint`
+}
+
+test "names have to match" {
+  expect refusal(`"blade": 170`, `"blad": 170`) == `pose "shut" bends "blad", which isn't a limb`
+  expect refusal(`"pose": "shut"`, `"pose": "tuck"`) == `there's no pose named "tuck"`
+  expect refusal(`"name": "blade"`, `"name": "handle"`) == `there are two limbs named "handle"`
+  expect refusal(`"parent": "handle"`, `"parent": "blade"`)
+    == `limb "blade" needs a parent that's listed before it`
+  expect refusal(`"tolerance"`, `"tolerence"`).contains("tolerence")
+}
+
+test "a figure has a trunk with no joint, and limits that are in order" {
+  expect refusal(`"layer": 1`, `"rest": 90`).starts_with("the first limb is the trunk")
+  expect refusal("[0, 170]", "[170, 0]") == `limb "blade" has its higher limit first`
+  empty = `{"limbs": [], "poses": {}, "takeoff": {"pose": "a", "up": 1, "spin": 0}, "landing": {"half_turns": 0, "angle": 0}}`
+  expect parse(empty) fails InvalidLeap { message: "the figure has no limbs" }
+}
+
+test "numbers and colors are checked as they're read" {
+  expect refusal(`"mass": 6`, `"mass": 0`).contains("limbs[0].mass")
+  expect refusal(`"up": 4`, `"up": "NaN"`).contains("takeoff.up")
+  expect refusal(`"#123"`, `"url(x)"`).contains("must be a color")
+  expect refusal(`"spin": 180`, `"spin": 30000`)
+    == "the figure would spin at over 100 turns a second"
+}
+
+test "a request that contradicts itself is refused" {
+  expect refusal(`"half_turns": 3`, `"half_turns": 2`)
+    == "2 half turns from 5.00° can't end at 180.00°: ask for one more or one fewer"
+}
