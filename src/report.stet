@@ -1,0 +1,58 @@
+// Puts an attempt into words, for the terminal and for the pictures' captions.
+import printf
+import ./flight { Stage }
+import ./leap { Leap }
+import ./search { Attempt }
+import ./verdict { Degrees, Verdict }
+
+pub fn label(judged: Verdict) -> Str {
+  if judged.is_accepted() { "ACCEPTED" } else { "MISS" }
+}
+
+// States the half turns and the landing error, beside what was asked for.
+pub fn measures(judged: Verdict) -> Text {
+  wanted = judged.request.half_turns.with_noun("half turn", "half turns")
+  sign = if judged.error() > 0 { "+" } else { "" }
+  tolerance = degrees(judged.request.tolerance)
+  "{judged.half_turns()} of {wanted}, landing error {sign}{judged.error()}° (tolerance {tolerance})"
+}
+
+pub fn explanation(judged: Verdict) -> Text {
+  if judged.is_accepted() {
+    return "The requested landing angle is {degrees(judged.request.angle)}."
+  }
+
+  fault = if not judged.is_complete {
+    "lands before it has reached its last pose"
+  } else if judged.error() < 0 {
+    "doesn't turn far enough"
+  } else {
+    "turns too far"
+  }
+
+  "This is the closest attempt, and it {fault}."
+}
+
+fn degrees(angle: Degrees) -> Text { "{angle.text().without_trailing_zeros()}°" }
+
+pub fn text(leap: Leap, attempt: Attempt) -> Text {
+  var lines: List<Text> = [
+    leap.title,
+    "{label(attempt.verdict)}: {measures(attempt.verdict)}",
+    explanation(attempt.verdict),
+    "",
+  ]
+  for stage in attempt.flight.stages { lines.push(timed(stage.start, describe(leap, stage))) }
+  lines.push(timed(attempt.flight.seconds(), "land, having turned {attempt.verdict.turn}°"))
+  lines.map(line => "{printf.replace_control_chars(line)}\n").join("")
+}
+
+fn timed(time: F64, event: Str) -> Text { "{time.to_fixed(3).pad_start(7)} s  {event}" }
+
+fn describe(leap: Leap, stage: Stage) -> Text {
+  match stage.action {
+    :hold(i) =>
+      "hold {leap.pose_names[i]}, spinning at {leap.routine.holds[i].rate.abs().to_fixed(0)}°/s"
+    :change(i) => "change to {leap.pose_names[i + 1]}"
+  }
+}
