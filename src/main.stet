@@ -1,17 +1,19 @@
-// The command: reads a leap, searches for its timing, and reports the landing.
+// The command: reads a leap, searches for its timing, saves its pictures and reports the landing.
 import cli
 import io
 import system
 import ./leap
 import ./report
 import ./search
+import ./strip
 
 // Times a jointed figure's leap so that it lands at the requested angle.
 data Options {
-  leap: cli.File,  // a JSON file with the figure, its poses, the takeoff and the landing
+  leap: cli.File,    // a JSON file with the figure, its poses, the takeoff and the landing
+  folder: cli.File,  // where to save strip.svg
 }
 
-Options is cli.Cli { leap as "LEAP" }
+Options is cli.Cli { leap as "LEAP", folder as "FOLDER" }
 
 // The ways that a run can fail. Each one holds the message for the user.
 type Failure = bad_input(Text) | write_failed(Text)
@@ -24,11 +26,26 @@ fn run(options: Options) -> Bool {
   }
 
   attempt = search.best_attempt(wanted.routine, wanted.request)
+  save(options, "strip.svg", strip.svg(wanted, attempt))
   io.write_stdout(report.text(wanted, attempt)) catch e {
     fail Failure.write_failed("the report is incomplete: {e.unquoted()}")
   }
 
   attempt.verdict.is_accepted()
+}
+
+fn save(options: Options, name: Str, svg: Str) {
+  path: Path = "{options.folder.path()}/{name}"
+  {
+    io.make_folders(options.folder.path())
+    if io.is_same_file(path, options.leap.path()) {
+      fail Failure.bad_input("{name} would be saved over the leap's own file")
+    }
+
+    io.save(path, svg)
+  } catch io.Error(e) {
+    fail Failure.write_failed("{e.unquoted()}")
+  }
 }
 
 fn report_error(exit_code: u8, message: Str) -> u8 {

@@ -1,9 +1,13 @@
 // These tests run the real main on a simulated machine.
-import server/scenarios { CommandResult, run_command }
+import server/scenarios { CommandResult, read_file, run_command }
 import ./samples { knife_file }
 
 fn with_leap(source: Str, scene: fn()) {
   scenarios.run(main, autostart: false, files: [("leap.json", source)], scene)
+}
+
+fn pictures() -> List<Text> {
+  ["strip.svg"].map(name => read_file("out/{name}") else panic("{name} wasn't saved"))
 }
 
 test "a leap that can be landed is accepted, with its timing" with scenarios {
@@ -21,28 +25,56 @@ test "a leap that can be landed is accepted, with its timing" with scenarios {
         1.889 s  land, having turned 535.00°
 
       """
-    expect run_command("leap.json") == CommandResult { stdout: expected }
+    expect run_command("leap.json out") == CommandResult { stdout: expected }
+    for svg in pictures() {
+      expect svg.contains("ACCEPTED:")
+        and svg.contains("landing error 0.00°")
+        and not svg.contains("MISS")
+    }
   })
 }
 
 test "a leap that can't be landed is a miss, and exits with 1" with scenarios {
   with_leap(knife_file.replace(`"half_turns": 3`, `"half_turns": 9`), () => {
-    result = run_command("leap.json")
+    result = run_command("leap.json out")
     expect result.exit_code == 1 and not result.stdout.contains("ACCEPTED")
     expect result.stdout.contains("MISS: 7 of 9 half turns, landing error -416.44°")
     expect result.stdout.contains("This is the closest attempt, and it doesn't turn far enough.")
+    for svg in pictures() {
+      expect svg.contains("MISS:")
+        and svg.contains("landing error -416.44°")
+        and not svg.contains("ACCEPTED")
+    }
   })
 }
 
 test "input that can't be used exits with 2" with scenarios {
   with_leap(knife_file.replace(`"pose": "shut"`, `"pose": "tuck"`), () => {
-    expect run_command("leap.json") == CommandResult {
+    expect run_command("leap.json out") == CommandResult {
       exit_code: 2,
       stderr: "somersault: leap.json: there's no pose named \"tuck\"\n",
     }
 
-    expect run_command("x")
+    expect run_command("x out")
       == CommandResult { exit_code: 2, stderr: "somersault: x: no such file or folder\n" }
     expect run_command("--help").stdout.contains("usage")
+  })
+}
+
+test "a title can't add markup to a picture" with scenarios {
+  with_leap(knife_file.replace("Knife", "<script>&"), () => {
+    expect run_command("leap.json out").exit_code == 0
+    for svg in pictures() {
+      expect svg.contains("&lt;script&gt;&amp;") and not svg.contains("<script")
+    }
+  })
+}
+
+test "a folder that can't be made exits with 3, and the leap's file is never replaced"
+    with scenarios {
+  scenarios.run(main, autostart: false, files: [("strip.svg", knife_file)], () => {
+    expect run_command("strip.svg strip.svg").exit_code == 3
+    expect run_command("strip.svg .").exit_code == 2
+    expect read_file("strip.svg") == knife_file
   })
 }

@@ -21,15 +21,16 @@ expect_text() {
 examples=$(dirname "$0")/../examples
 
 for name in diver fox; do
-  expect_exit 0 "$PROGRAM" "$examples/$name.json"
+  expect_exit 0 "$PROGRAM" "$examples/$name.json" "$name"
   expect_text out 'landing error 0.00°'
+  expect_text "$name/strip.svg" ACCEPTED
 done
 
 sed 's/"half_turns": 3/"half_turns": 7/' "$examples/diver.json" > greedy.json
-expect_exit 1 "$PROGRAM" greedy.json
+expect_exit 1 "$PROGRAM" greedy.json greedy
 expect_text out MISS
 
-expect_exit 2 "$PROGRAM" missing
+expect_exit 2 "$PROGRAM" missing pictures
 expect_text err 'no such file or folder'
 
 expect_exit 0 "$PROGRAM" --help

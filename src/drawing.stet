@@ -1,0 +1,194 @@
+// The parts that both pictures are made of. Positions on the page are in pixels, with y down.
+import markup
+import vectors { vec2 }
+import ./figure { Bone, Limb, Point }
+import ./flight { Frame }
+import ./leap { Leap }
+import ./report
+import ./search { Attempt }
+import ./verdict
+
+pub const margin = 32.0
+pub const caption_height = 116.0
+pub const surface_depth = 36.0
+pub const timeline_height = 76.0
+
+// Places the world on the page. `origin` is the point on the surface below the takeoff.
+pub data View { origin: Point, scale: F64 }
+
+pub fn View.place(self, point: Point) -> Point { @origin + @offset(point) }
+
+pub fn View.offset(self, distance: Point) -> Point { vec2(distance.x, -distance.y) * @scale }
+
+pub fn px(value: F64) -> Text { value.to_fixed(2).without_trailing_zeros() }
+
+pub fn pair(point: Point) -> Text { "{px(point.x)} {px(point.y)}" }
+
+// Returns frames at equal steps of time, from the takeoff to the landing.
+pub fn even_frames(leap: Leap, attempt: Attempt, steps: Int) -> List<Frame> {
+  seconds = attempt.flight.seconds()
+  List.filled_by(
+    steps + 1,
+    i => attempt.flight.frame_at(leap.routine, seconds * (F64(i) / F64(steps))),
+  )
+}
+
+// The room that a flight needs, in meters. `reach` is the figure's, from its center of mass.
+pub data Room { top: F64, reach: F64 }
+
+pub fn room_for(leap: Leap, attempt: Attempt) -> Room {
+  body = leap.routine.body
+  var room = Room { top: 0.0, reach: 0.0 }
+  for frame in even_frames(leap, attempt, 200) {
+    shape = body.shape(frame.pose)
+    room.top = max(room.top, frame.center.y + body.extent(shape, -frame.angle))
+    room.reach = max(room.reach, body.reach(shape))
+  }
+
+  room
+}
+
+// Wraps a picture in its caption, so that none is ever shown without its verdict.
+pub fn page(leap: Leap, attempt: Attempt, size: Point, picture: Html) -> Text {
+  (label, measures) = (report.label(attempt.verdict), report.measures(attempt.verdict))
+  color = if attempt.verdict.is_accepted() { "#1b7a4b" } else { "#c62828" }
+  svg: Html = """
+    <svg xmlns="http://www.w3.org/2000/svg" width="{px(size.x)}" height="{px(size.y)}" viewBox="0 0 {pair(size)}" font-family="Helvetica, Arial, sans-serif" fill="#26323d">
+    <title>{leap.title}</title>
+    <rect width="100%" height="100%" fill="#fbf8f1"/>
+    {picture}
+    <text x="{margin}" y="42" font-size="22" font-weight="bold">{leap.title}</text>
+    <text x="{margin}" y="69" font-size="16" fill="{color}"><tspan font-weight="bold">{label}:</tspan> {measures}</text>
+    <text x="{margin}" y="91" font-size="14" fill="#66727d">{report.explanation(attempt.verdict)}</text>
+    </svg>
+
+    """
+  svg.xml()
+}
+
+// Returns the limbs' positions in the figure, from the back layer to the front.
+pub fn back_to_front(leap: Leap) -> List<Int> {
+  List.filled_by(leap.paints.size, i => i).sorted_by(i => leap.paints[i].layer)
+}
+
+// Returns the path around a limb whose base is at the origin, and that points up.
+pub fn outline(limb: Limb, scale: F64) -> Text {
+  length = limb.length * scale
+  (base, tip) = (limb.base_width * scale / 2.0, limb.tip_width * scale / 2.0)
+  taper = (base - tip) / length
+  if taper >= 1.0 { return circle(0.0, base) }
+  if taper <= -1.0 { return circle(-length, tip) }
+
+  // The sides touch both ends' circles, in these directions from their centers.
+  right = vec2((1.0 - taper * taper).sqrt(), -taper)
+  left = vec2(-right.x, right.y)
+  end = vec2(0.0, -length)
+  "M{pair(left * base)}L{pair(end + left * tip)}"
+    + arc(tip, taper < 0.0, end + right * tip)
+    + "L{pair(right * base)}"
+    + arc(base, taper > 0.0, left * base)
+    + "Z"
+}
+
+fn circle(y: F64, radius: F64) -> Text {
+  (left, right) = (vec2(-radius, y), vec2(radius, y))
+  "M{pair(left)}{arc(radius, false, right)}{arc(radius, false, left)}Z"
+}
+
+fn arc(radius: F64, is_large: Bool, to: Point) -> Text {
+  "A{px(radius)} {px(radius)} 0 {if is_large { 1 } else { 0 }} 1 {pair(to)}"
+}
+
+pub fn bone_transform(view: View, bone: Bone) -> Text {
+  "translate({pair(view.offset(bone.base))}) rotate({px(bone.angle)})"
+}
+
+pub fn center_mark(at: Point) -> Html {
+  "<circle cx='{px(at.x)}' cy='{px(at.y)}' r='3' fill='#fff' stroke='#26323d' stroke-width='1.5'/>"
+}
+
+pub fn dashed_path(points: [Point]) -> Html {
+  line = points.map(point => pair(point)).join(" ")
+  "<polyline points='{line}' fill='none' stroke='#8794a1' stroke-width='1.5' stroke-dasharray='2 5' stroke-linecap='round'/>"
+}
+
+pub fn surface(leap: Leap, view: View) -> Html {
+  (fill, edge) = match leap.surface {
+    :water => ("#bfe1f0", "#4a9cc4")
+    :ground => ("#e2d9c3", "#94835c")
+  }
+
+  y = px(view.origin.y)
+  "<rect y='{y}' width='100%' height='{surface_depth}' fill='{fill}'/><rect y='{y}' width='100%' height='2' fill='{edge}'/>"
+}
+
+// Draws a board that ends under the lowest point of the takeoff, and runs away from the leap.
+pub fn board(leap: Leap, view: View, page_width: F64) -> Html {
+  routine = leap.routine
+  if routine.takeoff.height == 0.0 { return "" }
+
+  turn = figure.direction(90.0 + routine.takeoff.angle)
+  var ends = List<Point>()
+  for bone in routine.holds[0].shape.bones {
+    ends.extend([bone.base.rotate(turn), bone.tip.rotate(turn)])
+  }
+
+  foot = ends.min_by(end => end.y) else panic("a figure has a limb")
+  edge = view.place(vec2(foot.x, routine.takeoff.height))
+  (from, to) = if routine.takeoff.forward < 0.0 {
+    (edge.x - 4.0, page_width)
+  } else {
+    (0.0, edge.x + 4.0)
+  }
+
+  thickness = min(7.0, view.origin.y - edge.y)
+  "<rect x='{px(from)}' y='{px(edge.y)}' width='{px(to - from)}' height='{px(thickness)}' fill='#7d8b96'/>"
+}
+
+// Draws the requested angle through the center of mass at the landing, with its tolerance.
+pub fn target(leap: Leap, center: Point, length: F64) -> Html {
+  // A wedge of a quarter turn or more to each side is a whole disk.
+  spread = figure.direction(min(verdict.to_float(leap.request.tolerance), 90.0)) * length
+  wedge = "M0 0L{pair(vec2(-spread.x, -spread.y))}{arc(length, false, vec2(spread.x, -spread.y))}"
+    + "L{pair(vec2(-spread.x, spread.y))}A{px(length)} {px(length)} 0 0 0 {pair(spread)}Z"
+  """
+    <g transform="translate({pair(center)}) rotate({leap.request.angle.text()})">
+    <path d="{wedge}" fill="#1b7a4b" opacity="0.18"/>
+    <path d="M0 {px(length)}V{px(-length)}m-4 8l4 -8l4 8" fill="none" stroke="#1b7a4b" stroke-width="1.2"/>
+    </g>
+    """
+}
+
+// Draws a bar of the flight's stages, with the takeoff at `from` and the landing at `to`.
+pub fn timeline(leap: Leap, attempt: Attempt, from: F64, to: F64, y: F64) -> Html {
+  var parts = List<Html>(), labeled_x = F64.infinity()
+  for stage in attempt.flight.stages {
+    start = from + (to - from) * stage.start / attempt.flight.seconds()
+    end = from + (to - from) * stage.end / attempt.flight.seconds()
+    (fill, name) = match stage.action {
+      :hold(i) =>
+        ("#cfd8df", "{leap.pose_names[i]} {leap.routine.holds[i].rate.abs().to_fixed(0)}°/s")
+      :change(i) => ("#f6dfae", "to {leap.pose_names[i + 1]}")
+    }
+
+    width = (end - start).abs()
+    parts.push(
+      "<rect x='{px(min(start, end))}' y='{px(y)}' width='{px(width)}' height='24' fill='{fill}'/>"
+    )
+    if width > 6.5 * F64(name.char_count()) {
+      parts.push(note((start + end) / 2.0, y + 16.0, name))
+    }
+
+    if (start - labeled_x).abs() > 48.0 and (start - to).abs() > 48.0 {
+      parts.push(note(start, y + 41.0, "{stage.start.to_fixed(2)} s"))
+      labeled_x = start
+    }
+  }
+
+  parts.push(note(to, y + 41.0, "{attempt.flight.seconds().to_fixed(2)} s"))
+  Html.join(parts)
+}
+
+fn note(x: F64, y: F64, text: Str) -> Html {
+  "<text x='{px(x)}' y='{px(y)}' font-size='12' text-anchor='middle'>{text}</text>\n"
+}

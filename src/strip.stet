@@ -1,0 +1,70 @@
+// Draws a flight as a strip of overlaid poses, at equal steps of time.
+//
+// A diver barely moves forward, so the poses would hide one another in their true places. Heights
+// and angles are true, but the strip's width stands for time.
+import markup
+import vectors { vec2 }
+import ./drawing { View, pair, px }
+import ./figure { Point }
+import ./flight { Frame }
+import ./leap { Leap }
+import ./search { Attempt }
+
+const width = 1280.0
+const max_flight_height = 560.0
+const max_reach = 130.0
+
+pub fn svg(leap: Leap, attempt: Attempt) -> Text {
+  room = drawing.room_for(leap, attempt)
+  scale = min(max_flight_height / room.top, max_reach / room.reach)
+  reach = room.reach * scale
+  inset = drawing.margin + reach
+  (from, to) = if leap.routine.takeoff.forward < 0.0 {
+    (width - inset, inset)
+  } else {
+    (inset, width - inset)
+  }
+
+  view = View { origin: vec2(from, drawing.caption_height + room.top * scale), scale }
+  pace = (to - from) / attempt.flight.seconds()
+
+  steps = ((to - from).abs() / (0.95 * reach)).to_int_clamped(8, 32)
+  frames = drawing.even_frames(leap, attempt, steps)
+  var poses = List<Html>()
+  for i, frame in frames {
+    opacity = if i == 0 or i == steps { 1.0 } else { 0.5 + 0.3 * F64(i) / F64(steps) }
+    poses.push(pose(leap, view, frame, place(view, pace, frame), opacity))
+  }
+
+  path = drawing.even_frames(leap, attempt, 96).map(frame => place(view, pace, frame))
+  timeline_y = view.origin.y + drawing.surface_depth + 16.0
+  picture = Html.join([
+    drawing.surface(leap, view),
+    drawing.board(leap, view, width),
+    drawing.dashed_path(path),
+    drawing.target(leap, place(view, pace, frames[steps]), reach + 14.0),
+    Html.join(poses),
+    Html.join(frames.map(frame => drawing.center_mark(place(view, pace, frame)))),
+    drawing.timeline(leap, attempt, from, to, timeline_y),
+  ])
+  height = view.origin.y + drawing.surface_depth + drawing.timeline_height
+  drawing.page(leap, attempt, vec2(width, height), picture)
+}
+
+// Returns where a frame's center of mass goes, at `pace` pixels a second.
+fn place(view: View, pace: F64, frame: Frame) -> Point {
+  vec2(view.origin.x + pace * frame.time, view.place(frame.center).y)
+}
+
+fn pose(leap: Leap, view: View, frame: Frame, center: Point, opacity: F64) -> Html {
+  body = leap.routine.body
+  shape = body.shape(frame.pose)
+  var limbs = List<Html>()
+  for i in drawing.back_to_front(leap) {
+    outline = drawing.outline(body.limbs[i], view.scale)
+    transform = drawing.bone_transform(view, shape.bones[i])
+    limbs.push("<path transform='{transform}' d='{outline}' fill='{leap.paints[i].color}'/>\n")
+  }
+
+  "<g class='pose' opacity='{px(opacity)}' transform='translate({pair(center)}) rotate({px(frame.angle)})'>\n{limbs}</g>\n"
+}
