@@ -2,6 +2,7 @@
 import cli
 import io
 import system
+import ./animation
 import ./leap
 import ./report
 import ./search
@@ -9,11 +10,12 @@ import ./strip
 
 // Times a jointed figure's leap so that it lands at the requested angle.
 data Options {
-  leap: cli.File,    // a JSON file with the figure, its poses, the takeoff and the landing
-  folder: cli.File,  // where to save strip.svg
+  leap: cli.File,  // a JSON file with the figure, its poses, the takeoff and the landing
+  folder: cli.File,  // where to save animation.svg and strip.svg
+  slow: animation.Slowdown = 1.0,  // play the animation N times slower than life
 }
 
-Options is cli.Cli { leap as "LEAP", folder as "FOLDER" }
+Options is cli.Cli { leap as "LEAP", folder as "FOLDER", slow as "--slow N" }
 
 // The ways that a run can fail. Each one holds the message for the user.
 type Failure = bad_input(Text) | write_failed(Text)
@@ -26,6 +28,7 @@ fn run(options: Options) -> Bool {
   }
 
   attempt = search.best_attempt(wanted.routine, wanted.request)
+  save(options, "animation.svg", animation.svg(wanted, attempt, options.slow))
   save(options, "strip.svg", strip.svg(wanted, attempt))
   io.write_stdout(report.text(wanted, attempt)) catch e {
     fail Failure.write_failed("the report is incomplete: {e.unquoted()}")

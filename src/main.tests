@@ -7,7 +7,9 @@ fn with_leap(source: Str, scene: fn()) {
 }
 
 fn pictures() -> List<Text> {
-  ["strip.svg"].map(name => read_file("out/{name}") else panic("{name} wasn't saved"))
+  ["animation.svg", "strip.svg"].map(
+    name => read_file("out/{name}") else panic("{name} wasn't saved")
+  )
 }
 
 test "a leap that can be landed is accepted, with its timing" with scenarios {
@@ -76,5 +78,14 @@ test "a folder that can't be made exits with 3, and the leap's file is never rep
     expect run_command("strip.svg strip.svg").exit_code == 3
     expect run_command("strip.svg .").exit_code == 2
     expect read_file("strip.svg") == knife_file
+  })
+}
+
+test "--slow stretches the flight, and not the pauses around it" with scenarios {
+  with_leap(knife_file, () => {
+    expect run_command("leap.json out").exit_code == 0 and pictures()[0].contains("dur='3.38")
+    expect run_command("leap.json out --slow 2").exit_code == 0
+      and pictures()[0].contains("dur='5.27")
+    expect run_command("leap.json out --slow 0").exit_code == 2
   })
 }

@@ -1,0 +1,122 @@
+// Draws a flight as an SVG that plays in a loop, with the figure in its true place.
+//
+// The viewer fills in between key frames. They give each limb's angle, and not its ends, so a limb
+// keeps its length and a joint stays between two bends that it really has, however fast the spin.
+import markup
+import vectors { vec2 }
+import ./drawing { View, pair, px }
+import ./figure { Point }
+import ./flight { Frame }
+import ./leap { Leap }
+import ./search { Attempt }
+
+// How many times slower than life to play.
+pub type Slowdown = F64 where 0.01 <= it <= 1000.0
+
+const min_width = 720.0
+const max_flight_width = 1216.0
+const max_flight_height = 560.0
+const max_reach = 130.0
+
+const pause_before = 0.5
+const pause_after = 1.0
+
+const keys_per_flight = 120
+const keys_per_change = 48
+
+pub fn svg(leap: Leap, attempt: Attempt, slowdown: Slowdown) -> Text {
+  room = drawing.room_for(leap, attempt)
+  landing = attempt.flight.landing(leap.routine)
+  span = landing.center.x.abs() + 2.0 * room.reach
+  scale = min(min(max_flight_height / room.top, max_flight_width / span), max_reach / room.reach)
+  width = max(span * scale + 2.0 * drawing.margin, min_width)
+  origin = vec2((width - landing.center.x * scale) / 2.0, drawing.caption_height + room.top * scale)
+  view = View { origin, scale }
+
+  frames = key_frames(leap, attempt)
+  track = Track.new(frames, slowdown)
+  timeline_y = origin.y + drawing.surface_depth + 16.0
+  (from, to) = (drawing.margin, width - drawing.margin)
+  playhead = track.slide(
+    frames.map(frame => vec2(from + (to - from) * frame.time / landing.time, timeline_y)),
+    "<rect x='-1' y='-4' width='2' height='32'/>",
+  )
+  picture = Html.join([
+    drawing.surface(leap, view),
+    drawing.board(leap, view, width),
+    drawing.dashed_path(frames.map(frame => view.place(frame.center))),
+    drawing.target(leap, view.place(landing.center), room.reach * scale + 14.0),
+    moving_figure(leap, view, frames, track),
+    drawing.timeline(leap, attempt, from, to, timeline_y),
+    playhead,
+  ])
+  height = origin.y + drawing.surface_depth + drawing.timeline_height
+  drawing.page(leap, attempt, vec2(width, height), picture)
+}
+
+// The parabola needs frames all along it, and each change needs more of its own.
+fn key_frames(leap: Leap, attempt: Attempt) -> List<Frame> {
+  var frames = drawing.even_frames(leap, attempt, keys_per_flight)
+  for stage in attempt.flight.stages {
+    if stage.action is :hold(_) { continue }
+    for i in 0..keys_per_change {
+      time = stage.start + (stage.end - stage.start) * F64(i) / F64(keys_per_change)
+      frames.push(attempt.flight.frame_at(leap.routine, time))
+    }
+
+    frames.push(attempt.flight.frame_at(leap.routine, stage.end))
+  }
+
+  frames.sort_by(frame => frame.time)
+  frames
+}
+
+fn moving_figure(leap: Leap, view: View, frames: [Frame], track: Track) -> Html {
+  body = leap.routine.body
+  shapes = frames.map(frame => body.shape(frame.pose))
+  var parts = List<Html>()
+  for i in drawing.back_to_front(leap) {
+    limb: Html =
+      "<path d='{drawing.outline(body.limbs[i], view.scale)}' fill='{leap.paints[i].color}'/>"
+    turning = track.turn(shapes.map(shape => shape.bones[i].angle), limb)
+    parts.push(track.slide(shapes.map(shape => view.offset(shape.bones[i].base)), turning))
+  }
+
+  parts.push(drawing.center_mark(vec2(0.0, 0.0)))
+  spinning = track.turn(frames.map(frame => frame.angle), Html.join(parts))
+  track.slide(frames.map(frame => view.place(frame.center)), spinning)
+}
+
+// When each key frame comes, as a fraction of the loop. The loop rests at the takeoff and landing.
+data Track { fractions: List<F64>, seconds: F64 }
+
+fn Track.new(frames: [Frame], slowdown: Slowdown) -> Track {
+  seconds = pause_before + frames[frames.size - 1].time * slowdown + pause_after
+  Track {
+    fractions: frames.map(frame => (pause_before + frame.time * slowdown) / seconds),
+    seconds,
+  }
+}
+
+fn Track.slide(self, places: [Point], content: Html) -> Html {
+  @animate(:translate, places.map(place => pair(place)), content)
+}
+
+fn Track.turn(self, angles: [F64], content: Html) -> Html {
+  @animate(:rotate, angles.map(angle => px(angle)), content)
+}
+
+type Motion = translate | rotate
+
+// A viewer that can't animate shows the first value.
+fn Track.animate(self, motion: Motion, values: [Text], content: Html) -> Html {
+  times = @fractions.map(fraction => fraction.to_fixed(8)).join(";")
+  padded = "{values[0]};{values.join(";")};{values[values.size - 1]}"
+
+  // A template won't put data in an animation's values. These hold only numbers that we formatted.
+  element = markup.any_html(
+    "<animateTransform attributeName='transform' type='{motion.name}' dur='{@seconds.to_fixed(6)}s' "
+      + "repeatCount='indefinite' keyTimes='0;{times};1' values='{padded}'/>"
+  )
+  "<g transform='{motion.name}({values[0]})'>{element}\n{content}</g>\n"
+}
