@@ -9,10 +9,11 @@ import ./figure { Point }
 import ./flight { Frame }
 import ./leap { Leap }
 import ./search { Attempt }
+import ./verdict
 
 const width = 1280.0
 const max_flight_height = 560.0
-const max_reach = 130.0
+const max_reach = 100.0
 
 pub fn svg(leap: Leap, attempt: Attempt) -> Text {
   room = drawing.room_for(leap, attempt)
@@ -28,7 +29,9 @@ pub fn svg(leap: Leap, attempt: Attempt) -> Text {
   view = View { origin: vec2(from, drawing.caption_height + room.top * scale), scale }
   pace = (to - from) / attempt.flight.seconds()
 
-  steps = ((to - from).abs() / (0.95 * reach)).to_int_clamped(8, 32)
+  // There are enough poses that each overlaps the next, and that the eye can follow the rotation.
+  turn = verdict.to_float(attempt.verdict.turn).abs()
+  steps = max((to - from).abs() / (1.2 * reach), turn / 36.0).to_int_clamped(8, 32)
   frames = drawing.even_frames(leap, attempt, steps)
   var poses = List<Html>()
   for i, frame in frames {
