@@ -6,6 +6,9 @@ import ./search { Attempt }
 import ./verdict { Degrees, Verdict }
 
 pub fn label(judged: Verdict) -> Str {
+  claim (result == "ACCEPTED") == judged.is_accepted()
+  claim (result == "MISS") == not judged.is_accepted()
+
   if judged.is_accepted() { "ACCEPTED" } else { "MISS" }
 }
 

@@ -22,8 +22,21 @@ pub table Direction | sign: Int {
 const half_turn = 18_000
 const whole_turn = 36_000
 
+// The claims' own terms. Their angles are in hundredths of a degree too.
+pub spec fn makes_half_turns(turn: Int, count: Int) -> Bool {
+  -9000 <= turn - 18_000 * count < 9000
+}
+
+spec fn ends_at(start: Int, direction: Direction, turn: Int, end: Int) -> Bool {
+  (if direction == :clockwise { start + turn - end } else { start - turn - end }) % 36_000 == 0
+}
+
 // Rounds to the nearest half turn, and up from exactly a quarter.
-pub fn count_half_turns(turn: Turn) -> Int { (turn.units + half_turn / 2).floor_div(half_turn) }
+pub fn count_half_turns(turn: Turn) -> Int {
+  claim makes_half_turns(turn.units, result)
+
+  (turn.units + half_turn / 2).floor_div(half_turn)
+}
 
 // `turn` is the one rotation that both makes the half turns and ends at the requested angle.
 pub type Request {
@@ -33,6 +46,7 @@ pub type Request {
   pub readonly turn: Turn,
   pub readonly tolerance: Tolerance,
 }
+  claim count_half_turns(@turn) == @half_turns
 
 // Returns none if the request contradicts itself, as one half turn from upright to upright does.
 pub fn Request.new(
@@ -42,6 +56,23 @@ pub fn Request.new(
   angle: Heading,
   tolerance: Tolerance,
 ) -> Request? {
+  claim if result is some(request) {
+    request.direction == direction
+      and request.half_turns == half_turns
+      and request.angle == angle
+      and request.tolerance == tolerance
+      and makes_half_turns(request.turn.units, half_turns)
+      and ends_at(takeoff_angle.units, direction, request.turn.units, angle.units)
+  }
+
+  // No request that could be met is refused.
+  claim if result is none {
+    every turn: Int {
+      not (makes_half_turns(turn, half_turns)
+        and ends_at(takeoff_angle.units, direction, turn, angle.units))
+    }
+  }
+
   least = half_turns * half_turn - half_turn / 2
   beyond_least =
     (direction.sign * (angle.units - takeoff_angle.units) - least).floor_mod(whole_turn)
@@ -66,13 +97,29 @@ pub fn Verdict.has_half_turns(self) -> Bool { @half_turns() == @request.half_tur
 pub fn Verdict.is_within_tolerance(self) -> Bool { @error().abs() <= @request.tolerance }
 
 pub fn Verdict.is_accepted(self) -> Bool {
+  claim result
+    == (@is_complete
+      and makes_half_turns(@turn.units, @request.half_turns)
+      and -@request.tolerance.units
+        <= @turn.units - @request.turn.units
+        <= @request.tolerance.units)
+
   @is_complete and @has_half_turns() and @is_within_tolerance()
 }
 
 // Ranks two attempts at one request. Acceptance counts first, then reaching the last pose, and then
 // the size of the error.
 pub fn Verdict.is_closer_than(self, other: Verdict) -> Bool {
+  // A miss never wins over an accepted leap, however small its error.
+  claim if @is_accepted() and not other.is_accepted() { result }
+  claim if other.is_accepted() and not @is_accepted() { not result }
+
   if @is_accepted() != other.is_accepted() { return @is_accepted() }
   if @is_complete != other.is_complete { return @is_complete }
   @error().abs() < other.error().abs()
+}
+
+// Whatever the tolerance, an accepted leap is never a somersault off, or even half of one.
+pub proof fn is_never_half_a_turn_off(judged: Verdict) {
+  claim if judged.is_accepted() { -180 < judged.error() < 180 }
 }
