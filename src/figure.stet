@@ -36,6 +36,18 @@ pub data Figure { limbs: List<Limb> } where limbs.size > 0
 // How far each limb's joint is bent, in the order of the figure's limbs.
 pub data Pose { bends: List<Bend> }
 
+pub spec fn is_within_limits(body: Figure, pose: Pose) -> Bool {
+  pose.bends.size == body.limbs.size and every i, limb in body.limbs {
+    if limb.joint is some(joint) { joint.low <= pose.bends[i] <= joint.high }
+  }
+}
+
+pub spec fn is_between(pose: Pose, from: Pose, to: Pose) -> Bool {
+  pose.bends.size == from.bends.size == to.bends.size and every i, bend in pose.bends {
+    from.bends[i] <= bend <= to.bends[i] or to.bends[i] <= bend <= from.bends[i]
+  }
+}
+
 pub fn Limb.allows(self, bend: F64) -> Bool {
   if @joint is some(joint) { joint.low <= bend <= joint.high } else { bend == 0.0 }
 }
@@ -43,6 +55,7 @@ pub fn Limb.allows(self, bend: F64) -> Bool {
 // Returns the pose that's `progress` of the way from this one to `goal`.
 pub fn Pose.toward(self, goal: Pose, progress: F64) -> Pose {
   require goal.bends.size == @bends.size, 0.0 <= progress <= 1.0
+  claim is_between(result, self, goal)
 
   var bends = List<Bend>()
   for i, from in @bends { bends.push(bend_between(from, goal.bends[i], progress)) }
@@ -51,6 +64,7 @@ pub fn Pose.toward(self, goal: Pose, progress: F64) -> Pose {
 
 fn bend_between(from: Bend, to: Bend, progress: F64) -> Bend {
   require 0.0 <= progress <= 1.0
+  claim from <= result <= to or to <= result <= from
 
   // Rounding could carry the sum just past `to`, which may be the joint's limit.
   (from + (to - from) * progress).clamp(min(from, to), max(from, to))

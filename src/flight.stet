@@ -1,5 +1,5 @@
 // A routine flown with one timing, from its takeoff to its first touch of the surface.
-import ./figure { Point, Pose }
+import ./figure { Point, Pose, is_within_limits }
 import ./routine { Routine }
 
 // How long to hold the pose that comes before a change.
@@ -62,6 +62,12 @@ pub fn Flight.is_complete(self, routine: Routine) -> Bool {
 
 pub fn Flight.frame_at(self, routine: Routine, time: F64) -> Frame {
   require 0.0 <= time <= @seconds()
+
+  // No joint is ever past its limit.
+  claim is_within_limits(routine.body, result.pose)
+
+  // Neither the timing nor the pose has any say in where the center of mass is.
+  claim identical(result.center, routine.center_at(time))
 
   @stages[@stages.partition_point(stage => stage.start <= time) - 1].frame_at(routine, time)
 }

@@ -1,6 +1,6 @@
 // Reads a leap from its JSON file, and refuses one that doesn't make sense.
 import json { Json }
-import ./figure { Bend, Figure, Fraction, Joint, Length, Limb, Mass, Pose }
+import ./figure { Bend, Figure, Fraction, Joint, Length, Limb, Mass, Pose, is_within_limits }
 import ./routine { Height, Rate, Routine, Speed, Step, Takeoff }
 import ./spin { Seconds }
 import ./verdict { Direction, HalfTurns, Heading, Request, Tolerance }
@@ -124,6 +124,9 @@ fn LimbEntry.joint(self, earlier: [LimbEntry]) -> Joint? {
 
 // A joint that the pose leaves out isn't bent.
 fn LeapFile.pose(self, body: Figure, name: Str, bends: Map<Text, Bend>) -> Pose {
+  require body.limbs.size == @limbs.size
+  claim if succeeds { is_within_limits(body, result) }
+
   for limb_name, _ in bends {
     if not @limbs.any(limb => limb.name == limb_name) {
       fail InvalidLeap { message: "pose \"{name}\" bends \"{limb_name}\", which isn't a limb" }
@@ -152,6 +155,8 @@ fn find_pose(poses: Map<Text, Pose>, name: Str) -> Pose {
 }
 
 fn LeapFile.routine(self, body: Figure, poses: Map<Text, Pose>) -> Routine {
+  proved require every _, pose in poses { is_within_limits(body, pose) }
+
   TakeoffEntry { pose, height, forward, up, angle, spin } = @takeoff
   takeoff = Takeoff { height, forward, up, angle: verdict.to_float(angle), spin }
   first = find_pose(poses, pose)

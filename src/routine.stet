@@ -1,7 +1,7 @@
 // Everything about a leap that doesn't depend on its timing: the takeoff, the parabola that follows
 // from it, and how the figure turns in each pose and between them.
 import vectors { vec2 }
-import ./figure { Figure, Point, Pose }
+import ./figure { Figure, Point, Pose, is_within_limits }
 import ./spin { Change, Hold, Seconds }
 
 const gravity = 9.81
@@ -29,8 +29,15 @@ pub type Routine {
   pub readonly changes: List<Change>,
   start_height: F64,  // Of the center of mass.
 }
+  claim every hold in @holds { is_within_limits(@body, hold.pose) }
+  claim every change in @changes {
+    is_within_limits(@body, change.from) and is_within_limits(@body, change.to)
+  }
 
 pub fn Routine.new(body: Figure, takeoff: Takeoff, first: Pose, steps: [Step]) -> Routine {
+  proved require is_within_limits(body, first)
+  proved require every step in steps { is_within_limits(body, step.pose) }
+
   shape = body.shape(first)
   momentum = body.inertia(shape) * takeoff.spin
   var holds: List<Hold> = [Hold.new(body, momentum, first)], changes = List<Change>()

@@ -4,7 +4,7 @@
 // they swing against the trunk. So curling up speeds the trunk, and swinging a limb one way turns
 // the trunk the other. Rates are in degrees a second, and momentum is in kg·m² times that.
 import vectors { vec2 }
-import ./figure { Figure, Point, Pose, Shape }
+import ./figure { Figure, Point, Pose, Shape, is_between }
 
 pub type Seconds = F64 where 0.001 <= it <= 60.0
 
@@ -22,6 +22,8 @@ fn checked_rate(rate: F64) -> F64 {
 pub data Hold { pose: Pose, shape: Shape, reach: F64, rate: F64 }
 
 pub fn Hold.new(body: Figure, momentum: F64, pose: Pose) -> Hold {
+  claim if succeeds { identical(result.pose, pose) }
+
   shape = body.shape(pose)
   Hold { pose, shape, reach: body.reach(shape), rate: checked_rate(momentum / body.inertia(shape)) }
 }
@@ -43,6 +45,8 @@ const max_halvings = 16
 const turn_tolerance = 1e-5
 
 pub fn Change.new(body: Figure, momentum: F64, from: Pose, to: Pose, seconds: Seconds) -> Change {
+  claim if succeeds { identical(result.from, from) and identical(result.to, to) }
+
   // The joints start from rest, so the trunk is still turning as it did in the hold.
   start = Sample { time: 0.0, turn: 0.0, rate: Hold.new(body, momentum, from).rate }
   var change = Change { from, to, seconds, samples: [start] }
@@ -55,6 +59,8 @@ pub fn Change.new(body: Figure, momentum: F64, from: Pose, to: Pose, seconds: Se
 
 // Extends the samples to `end` by Simpson's rule, halving the step wherever the rate is uneven.
 fn Change.integrate(edit self, body: Figure, momentum: F64, end: F64, halvings: Size) {
+  claim identical(@from, old @from) and identical(@to, old @to)
+
   start = @last_sample()
   step = end - start.time
   middle = start.time + step / 2.0
@@ -103,6 +109,9 @@ fn between(start: Sample, end: Sample, time: F64) -> Sample {
 }
 
 pub fn Change.pose_at(self, time: F64) -> Pose {
+  require @from.bends.size == @to.bends.size
+  claim is_between(result, @from, @to)
+
   if time <= 0.0 { return @from }
   if time >= @seconds { return @to }
   u = time / @seconds
