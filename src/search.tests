@@ -1,5 +1,5 @@
 import ./routine { Step, Takeoff }
-import ./samples { CreatureLeap, Small, folded, jackknife, jackknife_dive }
+import ./samples { CreatureLeap, CreaturePose, Small, creature, folded, jackknife, jackknife_dive }
 import ./verdict { Direction, HalfTurns, Heading }
 
 fn headfirst(half_turns: HalfTurns) -> Request {
@@ -68,4 +68,17 @@ test "no timing on a plain grid lands closer than the search's" (leap: CreatureL
       }
     }
   }
+}
+
+data Move { pose: CreaturePose, wait: Small }
+
+test "the search also lands a dive with several more poses" (leap: CreatureLeap, moves: [Move; 4]) {
+  set_time_limit(120s)
+  takeoff = Takeoff { ..leap.routine().takeoff, height: 10.0 }
+  steps = moves.map(move => Step { pose: move.pose.pose(), seconds: 0.15 })
+  routine = Routine.new(creature(), takeoff, leap.first.pose(), steps)
+  known =
+    Attempt.new(routine, request_for(leap, 0), moves.map(move => F64(move.wait) / 25.0)).verdict
+  if not known.is_complete or known.half_turns() < 0 { return }
+  expect best_attempt(routine, request_for(leap, known.turn)).verdict.is_accepted()
 }
