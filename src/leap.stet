@@ -1,5 +1,6 @@
 // Reads a leap from its JSON file, and refuses one that doesn't make sense.
 import json { Json }
+import scan
 import ./figure { Bend, Figure, Fraction, Joint, Length, Limb, Mass, Pose, is_within_limits }
 import ./routine { Height, Rate, Routine, Speed, Step, Takeoff }
 import ./spin { Seconds }
@@ -70,7 +71,8 @@ data LandingEntry {
 
 pub fn parse(source: [u8]) -> Leap {
   file = json.decode_strict<LeapFile>(source, accepts_non_finite: false) catch e {
-    fail InvalidLeap { message: "{e}" }
+    offset = e.offset else fail InvalidLeap { message: "{e}" }
+    fail InvalidLeap { message: "line {scan.position(source.utf8_lossy(), offset).line}: {e}" }
   }
 
   body = file.figure()

@@ -57,3 +57,8 @@ test "a request that contradicts itself is refused" {
   expect refusal(`"half_turns": 3`, `"half_turns": 2`)
     == "2 half turns from 5.00° can't end at 180.00°: ask for one more or one fewer"
 }
+
+test "a mistake in the JSON is given with its line" {
+  expect refusal(`"up": 4,`, `"up": 4`).starts_with("line 8: ")
+  expect refusal(`"#123"`, `"red"`).starts_with("line 4: ")
+}
