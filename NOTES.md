@@ -6,6 +6,8 @@
   left over counts as one more.
 - **Does the figure have to finish opening?** Here it does. A diver who hits the water at the right
   angle while still curled up is a miss.
+- **Should hitting the board count?** Here only the landing surface is solid. The board is scenery,
+  and limbs may pass through it and through one another.
 
 ## Rules that must always hold
 1. The center of mass follows one parabola, whatever the limbs do.
@@ -15,3 +17,24 @@
    tolerance.
 5. If no timing works, I get the closest attempt, and it's labeled as a miss wherever it's shown.
 6. The pictures show the leap that was judged, and state its landing error.
+
+## Other rules
+- Gravity is 9.81 m/s², and there's no air resistance.
+- The flight ends when any part of the outline first touches the surface, even on the way up. The
+  animation stops there.
+- The landing is measured to a hundredth of a degree, and judged as it's printed. The takeoff angle,
+  the landing angle and the tolerance may have two decimal places.
+- The error doesn't wrap: the right angle after one somersault too few is an error of -360°.
+- The closest attempt is the one with the smallest error among those that reach their last pose, or
+  among all that were tried if none does.
+- Of timings that land equally well, the search prefers one that holds each pose for a while.
+- The poses come in the order given, and none is skipped. In a change, all the joints ease in and
+  out together.
+- A spin of 0 counts its half turns clockwise.
+- Half turns that can't end at the requested angle are refused as input, and so is a pose that's past
+  a limit, even if it isn't used.
+- A leap in which the trunk would pass 100 turns a second, in any pose or change, is refused.
+- Numbers have wide ranges, which a refusal states: lengths of 1 mm to 100 m, masses of 0.1 g to
+  1,000 t, heights up to 1 km, speeds up to 100 m/s, changes of 1 ms to 60 s, angles within ±360°,
+  and up to 10,000 half turns.
+- Each picture replaces the old one whole, but if a run exits with 3, one may be new and one old.
