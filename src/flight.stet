@@ -36,19 +36,42 @@ pub fn Flight.new(routine: Routine, waits: [Wait]) -> Flight {
 
 // Returns the stages as they would be if there were nothing to land on.
 fn planned_stages(routine: Routine, waits: [Wait]) -> List<Stage> {
-  var stages = List<Stage>(), start = 0.0, angle = routine.takeoff.angle
-  for i, change in routine.changes {
-    stages.push(Stage { action: :hold(i), start, end: start + waits[i], angle })
-    start += waits[i]
-    angle += routine.holds[i].rate * waits[i]
-    stages.push(Stage { action: :change(i), start, end: start + change.seconds, angle })
-    start += change.seconds
-    angle += change.turn()
+  var stages = List<Stage>(), arrival = Arrival.at_takeoff(routine)
+  for wait in waits {
+    stages.push(arrival.hold_until(arrival.time + wait))
+    stages.push(arrival.change_after(routine, wait))
+    arrival = arrival.next(routine, wait)
   }
 
-  end = max(start, routine.falls_to(0.0))
-  stages.push(Stage { action: :hold(routine.changes.size), start, end, angle })
+  stages.push(arrival.hold_until(max(arrival.time, routine.falls_to(0.0))))
   stages
+}
+
+// The start of a hold. The rest of a flight doesn't depend on how the figure got there.
+pub data Arrival { hold: Size, time: F64, angle: F64 }
+
+pub fn Arrival.at_takeoff(routine: Routine) -> Arrival {
+  Arrival { hold: 0, time: 0.0, angle: routine.takeoff.angle }
+}
+
+pub fn Arrival.hold_until(self, end: F64) -> Stage {
+  Stage { action: :hold(@hold), start: @time, end, angle: @angle }
+}
+
+pub fn Arrival.change_after(self, routine: Routine, wait: Wait) -> Stage {
+  start = @time + wait
+  Stage {
+    action: :change(@hold),
+    start,
+    end: start + routine.changes[@hold].seconds,
+    angle: @angle + routine.holds[@hold].rate * wait,
+  }
+}
+
+// Returns the start of the next hold, if this one is held for `wait` and nothing is in the way.
+pub fn Arrival.next(self, routine: Routine, wait: Wait) -> Arrival {
+  change = @change_after(routine, wait)
+  Arrival { hold: @hold + 1, time: change.end, angle: change.angle + routine.changes[@hold].turn() }
 }
 
 pub fn Flight.last_stage(self) -> Stage { @stages.last() else panic("a flight has a stage") }
@@ -100,7 +123,7 @@ const max_unseen_turn = 2.0
 const min_looks_per_change = 64.0
 const bisections = 32
 
-fn Stage.first_touch(self, routine: Routine) -> F64? {
+pub fn Stage.first_touch(self, routine: Routine) -> F64? {
   var clear = @start
   while clear < @end {
     var next = min(@next_look(routine, clear), @end)
