@@ -58,6 +58,10 @@ pub fn Arrival.hold_until(self, end: F64) -> Stage {
   Stage { action: :hold(@hold), start: @time, end, angle: @angle }
 }
 
+pub fn Arrival.is_touching(self, routine: Routine) -> Bool {
+  @hold_until(@time).is_touching(routine, @time)
+}
+
 pub fn Arrival.change_after(self, routine: Routine, wait: Wait) -> Stage {
   start = @time + wait
   Stage {

@@ -1,10 +1,14 @@
 // Searches for when to change pose, so that the figure lands as requested.
 //
-// However many poses there are, the landing depends on the waits through just two numbers: when the
-// last change ends, and how far the figure has turned by then. So the search has two dials, the
-// total of the waits and their bias toward the fast poses, and it flies each setting that it tries.
+// In clear air, the landing depends on the waits through just two numbers: when the last change
+// ends, and how far the figure has turned by then. So the search starts with two dials, the total
+// of the waits and their bias toward the fast poses, and it flies each setting that it tries.
+//
+// Near the surface, every wait matters, since a limb may brush it in mid-flight. So before the
+// search settles for a miss, it sweeps through the waits one by one.
 import ./flight { Flight, Wait }
 import ./routine { Routine }
+import ./sweep { Detail, Window }
 import ./verdict { Degrees, Request, Turn, Verdict }
 
 // A flight, with the verdict on its landing.
@@ -19,6 +23,17 @@ pub fn Attempt.new(routine: Routine, request: Request, waits: [Wait]) -> Attempt
 
 // Returns the best attempt that it can find, which is a miss if none is accepted.
 pub fn best_attempt(routine: Routine, request: Request) -> Attempt {
+  dialed = best_on_dials(routine, request)
+  if dialed.verdict.is_accepted() { return dialed }
+
+  swept = best_in_sweep(routine, request, whole_flight(routine), overview, dialed)
+  if not swept.beats(dialed) { return close_in(routine, request, dialed) }
+
+  // The one that's behind may still have more to gain.
+  better(close_in(routine, request, dialed), close_in(routine, request, swept))
+}
+
+fn best_on_dials(routine: Routine, request: Request) -> Attempt {
   spare_time = max(routine.falls_to(0.0) - routine.changes.sum(change => F64(change.seconds)), 0.0)
   best_between(0.0, spare_time, 48, total => {
     best_between(-1.0, 1.0, 8, bias => Attempt.new(routine, request, waits(routine, total, bias)))
@@ -55,6 +70,54 @@ fn best_between(low: F64, high: F64, intervals: Int, attempt_at: fn(F64) -> Atte
   }
 
   best
+}
+
+const overview = Detail { waits: 64, bands: 256 }
+const close_up = Detail { waits: 12, bands: 32 }
+const close_ups = 24
+
+// Lets each change start at any time that leaves room for it and those after it.
+fn whole_flight(routine: Routine) -> List<Window> {
+  List.filled_by(routine.changes.size, i => Window {
+    earliest: 0.0,
+    latest: routine.falls_to(0.0) - routine.changes[i..].sum(change => F64(change.seconds)),
+  })
+}
+
+// Sweeps ever narrower windows around the best timing so far.
+fn close_in(routine: Routine, request: Request, take start: Attempt) -> Attempt {
+  if not start.verdict.is_complete { return start }
+
+  var best = start, radius = routine.falls_to(0.0) / 8.0
+  for _ in 0..close_ups {
+    windows = best.flight.stages
+      .filter(stage => stage.action is :change(_))
+      .map(stage => Window { earliest: stage.start - radius, latest: stage.start + radius })
+    best = best_in_sweep(routine, request, windows, close_up, best)
+    radius *= 0.7
+  }
+
+  best
+}
+
+// Returns `to_beat` if nothing in the windows does better.
+fn best_in_sweep(
+  routine: Routine,
+  request: Request,
+  windows: [Window],
+  detail: Detail,
+  take to_beat: Attempt,
+) -> Attempt {
+  var best = to_beat
+  for timing in sweep.clear_timings(routine, windows, detail) {
+    best = better(best, Attempt.new(routine, request, timing))
+  }
+
+  best
+}
+
+fn better(take first: Attempt, take second: Attempt) -> Attempt {
+  if second.beats(first) { second } else { first }
 }
 
 fn Attempt.beats(self, other: Attempt) -> Bool {

@@ -1,3 +1,5 @@
+import random
+import ./leap as leaps
 import ./routine { Step, Takeoff }
 import ./samples { CreatureLeap, CreaturePose, Small, creature, folded, jackknife, jackknife_dive }
 import ./verdict { Direction, HalfTurns, Heading }
@@ -81,4 +83,129 @@ test "the search also lands a dive with several more poses" (leap: CreatureLeap,
     Attempt.new(routine, request_for(leap, 0), moves.map(move => F64(move.wait) / 25.0)).verdict
   if not known.is_complete or known.half_turns() < 0 { return }
   expect best_attempt(routine, request_for(leap, known.turn)).verdict.is_accepted()
+}
+
+const fox_file: Str = embed "../examples/fox.json"
+const diver_file: Str = embed "../examples/diver.json"
+
+// Expects the search to do as well as a timing that's known to reach the last pose.
+fn expect_as_close(routine: Routine, request: Request, known_waits: [Wait], known_turn: Turn) {
+  known = Attempt.new(routine, request, known_waits).verdict
+  expect known.is_complete and (known.turn - known_turn).abs() <= 0.05
+  found = best_attempt(routine, request).verdict
+  expect found.is_complete and found.error().abs() <= known.error().abs()
+}
+
+test "a fox that brushes the ground in mid-flight still gets its closest miss" {
+  set_time_limit(120s)
+  changes = `{"pose": "gather", "seconds": 0.05}, {"pose": "strike", "seconds": 0.15},`
+    + `{"pose": "gather", "seconds": 0.05}, {"pose": "gather", "seconds": 0.15}`
+  fox = leaps.parse(
+    fox_file
+      .replace(`"up": 4.4, "angle": 35, "spin": 105`, `"up": 2.6, "angle": -20, "spin": 260`)
+      .replace(`{"pose": "gather", "seconds": 0.2}, {"pose": "strike", "seconds": 0.2}`, changes)
+      .replace(`"half_turns": 1, "angle": 160`, `"half_turns": 7, "angle": 115`)
+  )
+  expect_as_close(fox.routine, fox.request, [0.0298, 0.0052, 0.0, 0.0086], 250.8)
+}
+
+test "a fast diver gets the extra turn that only a very late opening allows" {
+  set_time_limit(120s)
+  diver = leaps.parse(
+    diver_file
+      .replace(`"up": 4.8, "angle": 15, "spin": 185`, `"up": 4.7, "angle": 7, "spin": 782`)
+      .replace(`"seconds": 0.25`, `"seconds": 0.1`)
+      .replace(`"seconds": 0.3`, `"seconds": 0.05`)
+      .replace(`"half_turns": 3`, `"half_turns": 27`)
+  )
+  expect_as_close(diver.routine, diver.request, [0.0, 1.334], 4591.75)
+}
+
+test "a leap is landed even if nearly every timing hits the ground on the way up" {
+  set_time_limit(120s)
+  first = CreaturePose { arm: 90, hip: -7, knee: 103 }.pose()
+  open = CreaturePose { arm: -53, hip: -28, knee: 18 }.pose()
+  curled = CreaturePose { arm: -121, hip: -128, knee: -143 }.pose()
+  steps = [(open, 0.05), (open, 0.15), (curled, 0.15), (curled, 0.1)].map(
+    ((pose, seconds)) => Step { pose, seconds }
+  )
+  takeoff = Takeoff { height: 0.0, forward: 1.0, up: 3.7, angle: 45.0, spin: -514.0 }
+  request = Request.new(45, :counterclockwise, 2, 327.55, 1) else panic("it's possible")
+  found = best_attempt(Routine.new(creature(), takeoff, first, steps), request).verdict
+  expect found.is_accepted() and found.error() == 0
+}
+
+type HopChanges = Int where 3 <= it <= 5
+type Seed = Int where 0 <= it < 16  // Each run takes half a second, so there are few.
+
+// The creature springs from the ground, and is never far above it.
+fn random_hop(edit rng: random.Rng, changes: HopChanges) -> (CreatureLeap, Routine) {
+  var poses = List<CreaturePose>()
+  for _ in 0..=changes {
+    poses.push(CreaturePose {
+      arm: rng.between(-150, 150),
+      hip: rng.between(-150, 150),
+      knee: rng.between(-150, 150),
+    })
+  }
+
+  leap = CreatureLeap {
+    first: poses[0],
+    middle: poses[1],
+    last: poses[2],
+    height: 0,
+    up: rng.between(3, 4),
+    angle: rng.between(-60, 60),
+    spin: rng.between(-150, 150),
+  }
+
+  steps = poses[1..].map(pose => Step { pose: pose.pose(), seconds: 0.08 })
+  (
+    leap,
+    Routine.new(creature(), leap.routine().takeoff, leap.first.pose(), steps) catch _ {
+      panic("it doesn't spin that fast")
+    },
+  )
+}
+
+// Returns the turns of those of 300 random timings that reach the last pose, from least to most.
+fn random_turns(edit rng: random.Rng, routine: Routine, request: Request) -> List<Turn> {
+  longest = routine.falls_to(0.0) / F64(routine.changes.size)
+  var turns = List<Turn>()
+  for _ in 0..300 {
+    var timing = List<Wait>()
+    for _ in routine.changes {
+      timing.push(if rng.chance(0.25) { 0.0 } else { longest * rng.float() })
+    }
+
+    tried = Attempt.new(routine, request, timing).verdict
+    if tried.is_complete { turns.push(tried.turn) }
+  }
+
+  turns.sorted()
+}
+
+test "on a hop from the ground, no random timing lands closer than the search's" (
+  seed: Seed,
+  changes: HopChanges,
+) {
+  set_time_limit(120s)
+  var rng = random.new(seed)
+  (leap, routine) = random_hop(edit rng, changes)
+  turns = random_turns(edit rng, routine, request_for(leap, 0))
+  reachable = rng.choice(turns) else return
+  target: Turn = match rng.below(3) {
+    0 => reachable
+    1 => turns[0] - 30
+    else => turns[turns.size - 1] + 30
+  }
+
+  if target < -90 { return }  // Nobody can ask for fewer than no half turns.
+  found = best_attempt(routine, request_for(leap, target)).verdict
+  expect found.is_complete
+  if turns.has(target) {
+    expect found.is_accepted()
+  } else {
+    expect turns.all(turn => found.error().abs() <= (turn - target).abs() + 0.05)
+  }
 }
