@@ -23,21 +23,92 @@ pub fn Attempt.new(routine: Routine, request: Request, waits: [Wait]) -> Attempt
 
 // Returns the best attempt that it can find, which is a miss if none is accepted.
 pub fn best_attempt(routine: Routine, request: Request) -> Attempt {
-  dialed = best_on_dials(routine, request)
-  if dialed.verdict.is_accepted() { return dialed }
+  // A leap is never called a miss if any timing that was flown is accepted.
+  claim every Attempt.new(_, _, _) returned tried {
+    if tried.verdict.is_accepted() { result.verdict.is_accepted() }
+  }
 
-  swept = best_in_sweep(routine, request, whole_flight(routine), overview, dialed)
-  if not swept.beats(dialed) { return close_in(routine, request, dialed) }
+  claim is_best_so_far(result)
 
-  // The one that's behind may still have more to gain.
-  better(close_in(routine, request, dialed), close_in(routine, request, swept))
+  at_once = Attempt.new(routine, request, waits(routine, 0.0, 0.0))
+  var search = Search { routine, request, best: at_once }
+  dialed = search.turn_dial(:total)
+  if dialed.verdict.is_accepted() { return search.best }
+
+  swept = search.sweep(whole_flight(routine), overview, dialed)
+
+  // Even if the dials' best is behind now, it may have more to gain.
+  search.close_in(dialed)
+  if swept.beats(dialed) { search.close_in(swept) }
+  search.best
 }
 
-fn best_on_dials(routine: Routine, request: Request) -> Attempt {
-  spare_time = max(routine.falls_to(0.0) - routine.changes.sum(change => F64(change.seconds)), 0.0)
-  best_between(0.0, spare_time, 48, total => {
-    best_between(-1.0, 1.0, 8, bias => Attempt.new(routine, request, waits(routine, total, bias)))
-  })
+// No timing that has been flown did better.
+spec fn is_best_so_far(best: Attempt) -> Bool {
+  every Attempt.new(_, _, _) returned tried { verdict.is_as_good(best.verdict, tried.verdict) }
+}
+
+spec fn keeps_best(earlier: Attempt, best: Attempt) -> Bool {
+  verdict.is_as_good(best.verdict, earlier.verdict) and is_best_so_far(best)
+}
+
+// However a timing is thought of, it's flown by `fly`, which keeps the best of them all.
+type Search { routine: read Routine, request: Request, best: Attempt }
+
+fn Search.fly(edit self, timing: [Wait]) -> Attempt {
+  claim keeps_best(old @best, @best)
+
+  attempt = Attempt.new(@routine, @request, timing)
+  if attempt.beats(@best) { @best = attempt }
+  attempt
+}
+
+// Each setting of the total is tried with every bias.
+type Dial = total | bias(total: F64)
+
+const refinements = 20
+
+// Tries evenly spaced settings of a dial, and then closes in on the best of them.
+fn Search.turn_dial(edit self, dial: Dial) -> Attempt {
+  claim keeps_best(old @best, @best)
+
+  (low, high, intervals) = match dial {
+    :total => (0.0, max(latest_start(@routine, 0), 0.0), 48)
+    :bias(_) => (-1.0, 1.0, 8)
+  }
+
+  var leader = @try_setting(dial, low), best_setting = low
+  for i in 1..=intervals {
+    setting = low + (high - low) * F64(i) / F64(intervals)
+    attempt = @try_setting(dial, setting)
+    if attempt.beats(leader) { (leader, best_setting) = (attempt, setting) }
+  }
+
+  var step = (high - low) / F64(intervals)
+  for _ in 0..refinements {
+    step /= 2.0
+    for setting in [best_setting - step, best_setting + step] {
+      if not (low <= setting <= high) { continue }
+      attempt = @try_setting(dial, setting)
+      if attempt.beats(leader) { (leader, best_setting) = (attempt, setting) }
+    }
+  }
+
+  leader
+}
+
+fn Search.try_setting(edit self, dial: Dial, setting: F64) -> Attempt {
+  claim keeps_best(old @best, @best)
+
+  match dial {
+    :total => @turn_dial(:bias(setting))
+    :bias(total) => @fly(waits(@routine, total, setting))
+  }
+}
+
+// Returns the last moment at which a change leaves time for itself and for those after it.
+fn latest_start(routine: Routine, change: Size) -> F64 {
+  routine.falls_to(0.0) - routine.changes[change..].sum(later => F64(later.seconds))
 }
 
 // With no bias the waits are equal. At 1 the fastest pose gets all the time, and at -1 the slowest.
@@ -48,76 +119,44 @@ fn waits(routine: Routine, total: F64, bias: F64) -> List<Wait> {
   List.filled_by(holds.size, i => if i == favorite { share + total * bias.abs() } else { share })
 }
 
-const refinements = 20
-
-// Tries evenly spaced settings of a dial, and then closes in on the best of them.
-fn best_between(low: F64, high: F64, intervals: Int, attempt_at: fn(F64) -> Attempt) -> Attempt {
-  var best = attempt_at(low), best_setting = low
-  for i in 1..=intervals {
-    setting = low + (high - low) * F64(i) / F64(intervals)
-    attempt = attempt_at(setting)
-    if attempt.beats(best) { (best, best_setting) = (attempt, setting) }
-  }
-
-  var step = (high - low) / F64(intervals)
-  for _ in 0..refinements {
-    step /= 2.0
-    for setting in [best_setting - step, best_setting + step] {
-      if not (low <= setting <= high) { continue }
-      attempt = attempt_at(setting)
-      if attempt.beats(best) { (best, best_setting) = (attempt, setting) }
-    }
-  }
-
-  best
-}
-
 const overview = Detail { waits: 64, bands: 256 }
 const close_up = Detail { waits: 12, bands: 32 }
 const close_ups = 24
 
-// Lets each change start at any time that leaves room for it and those after it.
 fn whole_flight(routine: Routine) -> List<Window> {
   List.filled_by(routine.changes.size, i => Window {
     earliest: 0.0,
-    latest: routine.falls_to(0.0) - routine.changes[i..].sum(change => F64(change.seconds)),
+    latest: latest_start(routine, i),
   })
 }
 
-// Sweeps ever narrower windows around the best timing so far.
-fn close_in(routine: Routine, request: Request, take start: Attempt) -> Attempt {
-  if not start.verdict.is_complete { return start }
+// Sweeps ever narrower windows around a timing, and moves them whenever it finds a better one.
+fn Search.close_in(edit self, take start: Attempt) {
+  claim keeps_best(old @best, @best)
 
-  var best = start, radius = routine.falls_to(0.0) / 8.0
+  if not start.verdict.is_complete { return }
+
+  var center = start, radius = @routine.falls_to(0.0) / 8.0
   for _ in 0..close_ups {
-    windows = best.flight.stages
+    windows = center.flight.stages
       .filter(stage => stage.action is :change(_))
       .map(stage => Window { earliest: stage.start - radius, latest: stage.start + radius })
-    best = best_in_sweep(routine, request, windows, close_up, best)
+    center = @sweep(windows, close_up, center)
     radius *= 0.7
   }
-
-  best
 }
 
-// Returns `to_beat` if nothing in the windows does better.
-fn best_in_sweep(
-  routine: Routine,
-  request: Request,
-  windows: [Window],
-  detail: Detail,
-  take to_beat: Attempt,
-) -> Attempt {
-  var best = to_beat
-  for timing in sweep.clear_timings(routine, windows, detail) {
-    best = better(best, Attempt.new(routine, request, timing))
+// Returns the best attempt in the windows, or `to_beat` if that's no worse.
+fn Search.sweep(edit self, windows: [Window], detail: Detail, take to_beat: Attempt) -> Attempt {
+  claim keeps_best(old @best, @best)
+
+  var leader = to_beat
+  for timing in sweep.clear_timings(@routine, windows, detail) {
+    attempt = @fly(timing)
+    if attempt.beats(leader) { leader = attempt }
   }
 
-  best
-}
-
-fn better(take first: Attempt, take second: Attempt) -> Attempt {
-  if second.beats(first) { second } else { first }
+  leader
 }
 
 fn Attempt.beats(self, other: Attempt) -> Bool {

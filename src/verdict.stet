@@ -107,12 +107,21 @@ pub fn Verdict.is_accepted(self) -> Bool {
   @is_complete and @has_half_turns() and @is_within_tolerance()
 }
 
+// What it takes for one attempt to be at least as good as another, in the claims' own terms.
+pub spec fn is_as_good(one: Verdict, other: Verdict) -> Bool {
+  if one.is_accepted() != other.is_accepted() { return one.is_accepted() }
+  if one.is_complete != other.is_complete { return one.is_complete }
+  (one.turn.units - one.request.turn.units).abs()
+    <= (other.turn.units - other.request.turn.units).abs()
+}
+
 // Ranks two attempts at one request. Acceptance counts first, then reaching the last pose, and then
 // the size of the error.
 pub fn Verdict.is_closer_than(self, other: Verdict) -> Bool {
   // A miss never wins over an accepted leap, however small its error.
   claim if @is_accepted() and not other.is_accepted() { result }
   claim if other.is_accepted() and not @is_accepted() { not result }
+  claim result == not is_as_good(other, self)
 
   if @is_accepted() != other.is_accepted() { return @is_accepted() }
   if @is_complete != other.is_complete { return @is_complete }
