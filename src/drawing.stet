@@ -26,11 +26,17 @@ pub fn pair(point: Point) -> Text { "{px(point.x)} {px(point.y)}" }
 
 // Returns frames at equal steps of time, from the takeoff to the landing.
 pub fn even_frames(leap: Leap, attempt: Attempt, steps: Int) -> List<Frame> {
+  require steps > 0
+  claim result.size == steps + 1 and identical(result[steps], attempt.flight.landing(leap.routine))
+
   seconds = attempt.flight.seconds()
-  List.filled_by(
-    steps + 1,
-    i => attempt.flight.frame_at(leap.routine, seconds * (F64(i) / F64(steps))),
-  )
+  var frames = List<Frame>()
+  for i in 0..steps {
+    frames.push(attempt.flight.frame_at(leap.routine, seconds * (F64(i) / F64(steps))))
+  }
+
+  frames.push(attempt.flight.frame_at(leap.routine, seconds))
+  frames
 }
 
 // The room that a flight needs, in meters. `reach` is the figure's, from its center of mass.

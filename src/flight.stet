@@ -16,13 +16,26 @@ pub data Frame { time: F64, center: Point, angle: F64, rate: F64, pose: Pose }
 
 // The stages are those that began before the landing, which is where the last of them ends.
 pub type Flight { pub readonly stages: List<Stage> }
+  claim is_in_order(@stages)
+
+// Holds and changes take turns from the first hold on, and none is skipped.
+pub spec fn is_in_order(stages: [Stage]) -> Bool {
+  every i, stage in stages {
+    match stage.action {
+      :hold(n) => i == 2 * n
+      :change(n) => i == 2 * n + 1
+    }
+  }
+}
 
 // Flies the routine, with a wait before each of its changes.
 pub fn Flight.new(routine: Routine, waits: [Wait]) -> Flight {
   require waits.size == routine.changes.size
 
   var stages = List<Stage>()
-  for stage in planned_stages(routine, waits) {
+  for i, stage in planned_stages(routine, waits) {
+    invariant stages.size == i and is_in_order(stages)
+
     if stage.first_touch(routine) is some(time) {
       stages.push(Stage { ..stage, end: time })
       return Flight { stages }
@@ -36,8 +49,12 @@ pub fn Flight.new(routine: Routine, waits: [Wait]) -> Flight {
 
 // Returns the stages as they would be if there were nothing to land on.
 fn planned_stages(routine: Routine, waits: [Wait]) -> List<Stage> {
+  claim is_in_order(result)
+
   var stages = List<Stage>(), arrival = Arrival.at_takeoff(routine)
   for wait in waits {
+    invariant stages.size == 2 * arrival.hold and is_in_order(stages)
+
     stages.push(arrival.hold_until(arrival.time + wait))
     stages.push(arrival.change_after(routine, wait))
     arrival = arrival.next(routine, wait)
@@ -96,10 +113,18 @@ pub fn Flight.frame_at(self, routine: Routine, time: F64) -> Frame {
   // Neither the timing nor the pose has any say in where the center of mass is.
   claim identical(result.center, routine.center_at(time))
 
+  // A picture's last frame is the landing that's judged.
+  claim if identical(time, @seconds()) { identical(result, @landing(routine)) }
+
+  if time == @seconds() { return @last_stage().frame_at(routine, time) }
   @stages[@stages.partition_point(stage => stage.start <= time) - 1].frame_at(routine, time)
 }
 
-pub fn Flight.landing(self, routine: Routine) -> Frame { @frame_at(routine, @seconds()) }
+pub fn Flight.landing(self, routine: Routine) -> Frame {
+  claim is_within_limits(routine.body, result.pose)
+
+  @last_stage().frame_at(routine, @seconds())
+}
 
 fn Stage.frame_at(self, routine: Routine, time: F64) -> Frame {
   (angle, rate) = @angle_and_rate(routine, time)

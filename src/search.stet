@@ -14,7 +14,22 @@ import ./verdict { Degrees, Request, Turn, Verdict }
 // A flight, with the verdict on its landing.
 pub type Attempt { pub readonly flight: Flight, pub readonly verdict: Verdict }
 
+// The verdict answers this request, and it's about the last frame of the flight that's beside it.
+pub spec fn Attempt.is_judged_by(self, routine: Routine, request: Request) -> Bool {
+  landing = @flight.landing(routine)
+  sign = if request.direction == :clockwise { 1.0 } else { -1.0 }
+  @verdict.request == request
+    and Degrees.from_float(sign * (landing.angle - routine.takeoff.angle), :half_even)
+      == @verdict.turn
+    and @verdict.is_complete == (@flight.stages.size == 2 * routine.changes.size + 1)
+    and if @verdict.is_complete {
+      identical(landing.pose, routine.holds[routine.changes.size].pose)
+    }
+}
+
 pub fn Attempt.new(routine: Routine, request: Request, waits: [Wait]) -> Attempt {
+  claim result.is_judged_by(routine, request)
+
   flight = Flight.new(routine, waits)
   rotation = F64(request.direction.sign) * (flight.landing(routine).angle - routine.takeoff.angle)
   turn: Turn = Degrees.from_float(rotation, :half_even) else panic("a flight's turn is finite")
@@ -29,6 +44,7 @@ pub fn best_attempt(routine: Routine, request: Request) -> Attempt {
   }
 
   claim is_best_so_far(result)
+  claim result.is_judged_by(routine, request)
 
   at_once = Attempt.new(routine, request, waits(routine, 0.0, 0.0))
   var search = Search { routine, request, best: at_once }
@@ -48,15 +64,19 @@ spec fn is_best_so_far(best: Attempt) -> Bool {
   every Attempt.new(_, _, _) returned tried { verdict.is_as_good(best.verdict, tried.verdict) }
 }
 
-spec fn keeps_best(earlier: Attempt, best: Attempt) -> Bool {
-  verdict.is_as_good(best.verdict, earlier.verdict) and is_best_so_far(best)
+spec fn keeps_best(earlier: Search, now: Search) -> Bool {
+  identical(now.routine, earlier.routine)
+    and now.request == earlier.request
+    and verdict.is_as_good(now.best.verdict, earlier.best.verdict)
+    and is_best_so_far(now.best)
+    and (identical(now.best, earlier.best) or now.best.is_judged_by(now.routine, now.request))
 }
 
 // However a timing is thought of, it's flown by `fly`, which keeps the best of them all.
 type Search { routine: read Routine, request: Request, best: Attempt }
 
 fn Search.fly(edit self, timing: [Wait]) -> Attempt {
-  claim keeps_best(old @best, @best)
+  claim keeps_best(old self, self)
 
   attempt = Attempt.new(@routine, @request, timing)
   if attempt.beats(@best) { @best = attempt }
@@ -70,7 +90,7 @@ const refinements = 20
 
 // Tries evenly spaced settings of a dial, and then closes in on the best of them.
 fn Search.turn_dial(edit self, dial: Dial) -> Attempt {
-  claim keeps_best(old @best, @best)
+  claim keeps_best(old self, self)
 
   (low, high, intervals) = match dial {
     :total => (0.0, max(latest_start(@routine, 0), 0.0), 48)
@@ -98,7 +118,7 @@ fn Search.turn_dial(edit self, dial: Dial) -> Attempt {
 }
 
 fn Search.try_setting(edit self, dial: Dial, setting: F64) -> Attempt {
-  claim keeps_best(old @best, @best)
+  claim keeps_best(old self, self)
 
   match dial {
     :total => @turn_dial(:bias(setting))
@@ -132,7 +152,7 @@ fn whole_flight(routine: Routine) -> List<Window> {
 
 // Sweeps ever narrower windows around a timing, and moves them whenever it finds a better one.
 fn Search.close_in(edit self, take start: Attempt) {
-  claim keeps_best(old @best, @best)
+  claim keeps_best(old self, self)
 
   if not start.verdict.is_complete { return }
 
@@ -148,7 +168,7 @@ fn Search.close_in(edit self, take start: Attempt) {
 
 // Returns the best attempt in the windows, or `to_beat` if that's no worse.
 fn Search.sweep(edit self, windows: [Window], detail: Detail, take to_beat: Attempt) -> Attempt {
-  claim keeps_best(old @best, @best)
+  claim keeps_best(old self, self)
 
   var leader = to_beat
   for timing in sweep.clear_timings(@routine, windows, detail) {
