@@ -3,10 +3,11 @@ import cli
 import io
 import system
 import ./animation
-import ./leap
+import ./leap { Leap }
 import ./report
-import ./search
+import ./search { Attempt }
 import ./strip
+import ./verdict { Verdict }
 
 // Times a jointed figure's leap so that it lands at the requested angle.
 data Options {
@@ -19,6 +20,26 @@ Options is cli.Cli { leap as "LEAP", folder as "FOLDER", slow as "--slow N" }
 
 // The ways that a run can fail. Each one holds the message for the user.
 type Failure = bad_input(Text) | write_failed(Text)
+
+// A run searches once, and both pictures and the report are of what it found, for the leap it read.
+claim before search.best_attempt(_, _) { search.best_attempt never called }
+claim before animation.svg(wanted, attempt, _) { is_outcome(wanted, attempt) }
+claim before strip.svg(wanted, attempt) { is_outcome(wanted, attempt) }
+claim before report.text(wanted, attempt) { is_outcome(wanted, attempt) }
+
+// No other verdict is ever put into words.
+claim before report.label(judged) { is_final(judged) }
+claim before report.measures(judged) { is_final(judged) }
+
+spec fn is_outcome(wanted: Leap, attempt: Attempt) -> Bool {
+  (last leap.parse returned read_leap and identical(read_leap, wanted))
+    and (last search.best_attempt returned found and identical(found, attempt))
+    and attempt.is_judged_by(wanted.routine, wanted.request)
+}
+
+spec fn is_final(judged: Verdict) -> Bool {
+  last search.best_attempt returned found and found.verdict == judged
+}
 
 // Returns whether the leap was accepted.
 fn run(options: Options) -> Bool {
@@ -56,6 +77,28 @@ fn report_error(exit_code: u8, message: Str) -> u8 {
 }
 
 fn main() -> u8 {
+  // A miss never exits with 0, and only a miss exits with 1.
+  claim every search.best_attempt returned found {
+    if result == 0 { found.verdict.is_accepted() }
+  }
+
+  claim if result == 1 {
+    any search.best_attempt returned found { not found.verdict.is_accepted() }
+  }
+
+  // Apart from --help, it exits with 0 or 1 only when it has saved and printed all that it drew.
+  claim if result <= 1 and cli.read<Options> never failed {
+    (any animation.svg returned svg {
+      any io.save(_, saved, _) returned _ { saved == svg.bytes }
+    })
+      and (any strip.svg returned svg {
+        any io.save(_, saved, _) returned _ { saved == svg.bytes }
+      })
+      and (any report.text returned text {
+        any io.write_stdout(printed) returned _ { printed == text.bytes }
+      })
+  }
+
   options = cli.read<Options>("somersault") catch e { return cli.report(e) }
   is_accepted = run(options) catch failure {
     return match failure {
