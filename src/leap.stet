@@ -2,6 +2,7 @@
 import json { Json }
 import scan
 import ./figure { Bend, Figure, Fraction, Joint, Length, Limb, Mass, Pose, is_within_limits }
+import ./flight { Flight }
 import ./routine { Height, Rate, Routine, Speed, Step, Takeoff }
 import ./spin { Seconds }
 import ./verdict { Direction, HalfTurns, Heading, Request, Tolerance }
@@ -69,12 +70,48 @@ data LandingEntry {
   surface: Surface = :ground,
 }
 
-pub fn parse(source: [u8]) -> Leap {
-  file = json.decode_strict<LeapFile>(source, accepts_non_finite: false) catch e {
+// The joints are the file's. Only the trunk has none, and one with no limits can't bend.
+spec fn LeapFile.has_limits_of(self, body: Figure) -> Bool {
+  body.limbs.size == @limbs.size and every i, entry in @limbs {
+    match body.limbs[i].joint {
+      some(joint) => i > 0 and identical((joint.low, joint.high), entry.limits else (0.0, 0.0))
+      none => i == 0
+    }
+  }
+}
+
+// Each joint is bent within the limits that are written beside its limb.
+spec fn LeapFile.allows(self, pose: Pose) -> Bool {
+  pose.bends.size == @limbs.size and every i in 1..@limbs.size {
+    if @limbs[i].limits is some((low, high)) {
+      low <= pose.bends[i] <= high
+    } else {
+      pose.bends[i] == 0.0
+    }
+  }
+}
+
+// At no instant of any flight is a joint past the limit that the leap's file gives it.
+pub proof fn keeps_the_files_limits(source: [u8], flight: Flight, time: F64) {
+  require 0.0 <= time <= flight.seconds()
+  claim if parse(source) returns leap and flight.frame_at(leap.routine, time) returns frame {
+    decode(source) returns file and file.allows(frame.pose)
+  }
+}
+
+fn decode(source: [u8]) -> LeapFile {
+  json.decode_strict<LeapFile>(source, accepts_non_finite: false) catch e {
     offset = e.offset else fail InvalidLeap { message: "{e}" }
     fail InvalidLeap { message: "line {scan.position(source.utf8_lossy(), offset).line}: {e}" }
   }
+}
 
+pub fn parse(source: [u8]) -> Leap {
+  claim if succeeds {
+    decode(source) returns file and file.has_limits_of(result.routine.body)
+  }
+
+  file = decode(source)
   body = file.figure()
   var poses = Map<Text, Pose>()
   for name, bends in file.poses { poses[name] = file.pose(body, name, bends) }
@@ -90,6 +127,8 @@ pub fn parse(source: [u8]) -> Leap {
 }
 
 fn LeapFile.figure(self) -> Figure {
+  claim if succeeds { @has_limits_of(result) }
+
   var limbs = List<Limb>()
   for i, entry in @limbs {
     if @limbs[..i].any(earlier => earlier.name == entry.name) {
@@ -158,6 +197,7 @@ fn find_pose(poses: Map<Text, Pose>, name: Str) -> Pose {
 
 fn LeapFile.routine(self, body: Figure, poses: Map<Text, Pose>) -> Routine {
   proved require every _, pose in poses { is_within_limits(body, pose) }
+  claim if succeeds { identical(result.body, body) }
 
   TakeoffEntry { pose, height, forward, up, angle, spin } = @takeoff
   takeoff = Takeoff { height, forward, up, angle: verdict.to_float(angle), spin }

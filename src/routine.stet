@@ -37,6 +37,7 @@ pub type Routine {
 pub fn Routine.new(body: Figure, takeoff: Takeoff, first: Pose, steps: [Step]) -> Routine {
   proved require is_within_limits(body, first)
   proved require every step in steps { is_within_limits(body, step.pose) }
+  claim if succeeds { identical(result.body, body) }
 
   shape = body.shape(first)
   momentum = body.inertia(shape) * takeoff.spin
