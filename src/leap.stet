@@ -91,6 +91,36 @@ spec fn LeapFile.allows(self, pose: Pose) -> Bool {
   }
 }
 
+// The request is the file's landing, counted from its takeoff angle in the direction of its spin.
+spec fn LeapFile.asks_for(self, request: Request) -> Bool {
+  request.half_turns == @landing.half_turns
+    and request.angle == @landing.angle
+    and request.tolerance == @landing.tolerance
+    and (request.direction == :counterclockwise) == (@takeoff.spin < 0.0)
+    and verdict.ends_at(
+      @takeoff.angle.units, request.direction, request.turn.units, @landing.angle.units,
+    )
+}
+
+// The routine takes off at the file's angle and spin, and holds each pose that the file names.
+spec fn LeapFile.describes(self, routine: Routine) -> Bool {
+  identical(routine.takeoff.angle, verdict.to_float(@takeoff.angle))
+    and identical(routine.takeoff.spin, @takeoff.spin)
+    and routine.changes.size == @changes.size
+    and routine.holds.size == @changes.size + 1
+    and @names(@takeoff.pose, routine.holds[0].pose)
+    and every i, change in @changes { @names(change.pose, routine.holds[i + 1].pose) }
+}
+
+spec fn LeapFile.names(self, name: Str, pose: Pose) -> Bool {
+  @poses.get(name) is some(bends) and @bends_match(bends, pose)
+}
+
+spec fn LeapFile.bends_match(self, bends: Map<Text, Bend>, pose: Pose) -> Bool {
+  pose.bends.size == @limbs.size
+    and every i, limb in @limbs { identical(pose.bends[i], bends.get(limb.name) else 0.0) }
+}
+
 // At no instant of any flight is a joint past the limit that the leap's file gives it.
 pub proof fn keeps_the_files_limits(source: [u8], flight: Flight, time: F64) {
   require 0.0 <= time <= flight.seconds()
@@ -109,6 +139,14 @@ fn decode(source: [u8]) -> LeapFile {
 pub fn parse(source: [u8]) -> Leap {
   claim if succeeds {
     decode(source) returns file and file.has_limits_of(result.routine.body)
+  }
+
+  claim if succeeds {
+    decode(source) returns file and file.asks_for(result.request)
+  }
+
+  claim if succeeds {
+    decode(source) returns file and file.describes(result.routine)
   }
 
   file = decode(source)
@@ -166,7 +204,9 @@ fn LimbEntry.joint(self, earlier: [LimbEntry]) -> Joint? {
 // A joint that the pose leaves out isn't bent.
 fn LeapFile.pose(self, body: Figure, name: Str, bends: Map<Text, Bend>) -> Pose {
   require body.limbs.size == @limbs.size
-  claim if succeeds { is_within_limits(body, result) }
+  claim if succeeds {
+    is_within_limits(body, result) and @bends_match(bends, result)
+  }
 
   for limb_name, _ in bends {
     if not @limbs.any(limb => limb.name == limb_name) {
@@ -197,7 +237,8 @@ fn find_pose(poses: Map<Text, Pose>, name: Str) -> Pose {
 
 fn LeapFile.routine(self, body: Figure, poses: Map<Text, Pose>) -> Routine {
   proved require every _, pose in poses { is_within_limits(body, pose) }
-  claim if succeeds { identical(result.body, body) }
+  proved require every name, pose in poses { @names(name, pose) }
+  claim if succeeds { identical(result.body, body) and @describes(result) }
 
   TakeoffEntry { pose, height, forward, up, angle, spin } = @takeoff
   takeoff = Takeoff { height, forward, up, angle: verdict.to_float(angle), spin }

@@ -34,10 +34,23 @@ pub type Routine {
     is_within_limits(@body, change.from) and is_within_limits(@body, change.to)
   }
 
+  // Each change leads from one hold to the next, so the pose never jumps.
+  claim @holds.size == @changes.size + 1 and every i, change in @changes {
+    identical(change.from, @holds[i].pose) and identical(change.to, @holds[i + 1].pose)
+  }
+
 pub fn Routine.new(body: Figure, takeoff: Takeoff, first: Pose, steps: [Step]) -> Routine {
   proved require is_within_limits(body, first)
   proved require every step in steps { is_within_limits(body, step.pose) }
-  claim if succeeds { identical(result.body, body) }
+  claim if succeeds {
+    identical(result.body, body) and identical(result.takeoff, takeoff)
+  }
+
+  claim if succeeds {
+    result.changes.size == steps.size
+      and identical(result.holds[0].pose, first)
+      and every i, step in steps { identical(result.holds[i + 1].pose, step.pose) }
+  }
 
   shape = body.shape(first)
   momentum = body.inertia(shape) * takeoff.spin

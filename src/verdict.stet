@@ -27,7 +27,7 @@ pub spec fn makes_half_turns(turn: Int, count: Int) -> Bool {
   -9000 <= turn - 18_000 * count < 9000
 }
 
-spec fn ends_at(start: Int, direction: Direction, turn: Int, end: Int) -> Bool {
+pub spec fn ends_at(start: Int, direction: Direction, turn: Int, end: Int) -> Bool {
   (if direction == :clockwise { start + turn - end } else { start - turn - end }) % 36_000 == 0
 }
 
