@@ -1,6 +1,7 @@
 #!/usr/bin/env python3
 """Measures the physics in the pictures that the built program saves, knowing only the leap's file."""
 import cmath
+import copy
 import json
 import math
 import os
@@ -76,15 +77,49 @@ class Drawn:
     def lowest(self):
         return max(self.point(l, end).imag + l["widths"][end] / 2 for l in self.limbs for end in (0, 1))
 
+    def joints(self):
+        return [limb for limb in self.limbs if "parent" in limb]
+
+    def bend(self, limb):
+        return self.placed[limb["name"]][1] - self.placed[limb["parent"]][1] - limb.get("rest", 0)
+
+    def is_in_pose(self, bends):
+        return all(abs(self.bend(limb) - bends.get(limb["name"], 0)) < 0.011 for limb in self.joints())
+
     def check_joints(self):
         by_name = {limb["name"]: limb for limb in self.limbs}
-        for limb in self.limbs:
-            if "parent" in limb:
-                angle = self.placed[limb["name"]][1] - self.placed[limb["parent"]][1]
-                low, high = limb.get("limits", (0, 0))
-                assert low - 0.011 <= angle - limb.get("rest", 0) <= high + 0.011, limb
-                socket = self.point(by_name[limb["parent"]], limb.get("along", 1))
-                assert abs(self.point(limb, 0) - socket) < 0.002, limb
+        for limb in self.joints():
+            low, high = limb.get("limits", (0, 0))
+            assert low - 0.011 <= self.bend(limb) <= high + 0.011, limb
+            socket = self.point(by_name[limb["parent"]], limb.get("along", 1))
+            assert abs(self.point(limb, 0) - socket) < 0.002, limb
+
+
+class Timing:
+    """The times that the command printed, which are rounded to a millisecond."""
+
+    def __init__(self, leap, report):
+        events = [(float(time), event) for time, event in re.findall(r"(\S+) s  ([^,\n]+)", report)]
+        names = [leap["takeoff"]["pose"]] + [change["pose"] for change in leap["changes"]]
+        planned = [f"{verb} {name}" for name in names for verb in ("change to", "hold")][1:]
+        assert [event for _, event in events] == planned[: len(events) - 1] + ["land"]
+        self.is_complete = len(events) - 1 == len(planned)
+        self.landing = events[-1][0]
+        self.poses = [leap["poses"][name] for name in names]
+        starts = [time for time, _ in events[1:-1:2]]
+        self.changes = [(start, change["seconds"]) for start, change in zip(starts, leap["changes"])]
+
+    def bend(self, name, time):
+        bend = self.poses[0].get(name, 0)
+        for i, (start, seconds) in enumerate(self.changes):
+            u = min(max((time - start) / seconds, 0), 1)
+            bend += (self.poses[i + 1].get(name, 0) - self.poses[i].get(name, 0)) * u * u * (3 - 2 * u)
+        return bend
+
+    def check_pose(self, pose, time):
+        for limb in pose.joints():
+            near = [self.bend(limb["name"], time + slip) for slip in (-0.0005, 0, 0.0005)]
+            assert min(near) - 0.1 <= pose.bend(limb) <= max(near) + 0.1, (time, limb)
 
 
 def momentum(early, late, seconds):
@@ -95,14 +130,17 @@ def momentum(early, late, seconds):
     return math.degrees(total) / seconds
 
 
-def check_flight(leap, picture, poses, seconds):
+def check_flight(leap, picture, poses, seconds, report):
     """Checks poses that are at equal steps of time, from the takeoff to the landing."""
     takeoff, landing = leap["takeoff"], leap["landing"]
+    timing = Timing(leap, report)
+    assert abs(seconds - timing.landing) < 0.00051
     for i, pose in enumerate(poses):
         time = seconds * i / (len(poses) - 1)
         rise = poses[0].center().imag - pose.center().imag
         assert abs(rise - (takeoff["up"] * time - 4.905 * time**2)) < 0.005, (time, rise)
         pose.check_joints()
+        timing.check_pose(pose, time)
 
     surface = next(float(r.get("y")) for r in picture.iter(SVG + "rect") if r.get("y"))
     heights = [surface / pose.scale - pose.lowest() for pose in poses]
@@ -112,41 +150,89 @@ def check_flight(leap, picture, poses, seconds):
     first, last = (pose.placed[pose.trunk][1] for pose in (poses[0], poses[-1]))
     sign = math.copysign(1, takeoff["spin"])
     caption = "".join(picture.itertext())
-    made, _, error = map(float, re.search(r"(\d+) of (\d+) half.* error (\S+)°", caption).groups())
+    stated = re.search(r"(\d+) of (\d+) half.* error (\S+)° \(tolerance (\S+)°", caption)
+    made, wanted, error, tolerance = map(float, stated.groups())
+    assert (wanted, tolerance) == (landing["half_turns"], landing["tolerance"])
     assert round(first, 2) == takeoff["angle"] and made == round(sign * (last - first) / 180)
     assert abs(math.remainder(last - sign * error - landing["angle"], 360)) < 0.011
-    is_good = made == landing["half_turns"] and abs(error) <= landing["tolerance"]
+    assert round((sign * (last - first) - error) / 180) == wanted, "the error mustn't wrap"
+
+    is_in_last_pose = timing.is_complete and poses[-1].is_in_pose(timing.poses[-1])
+    is_good = is_in_last_pose and made == wanted and abs(error) <= tolerance
     assert ("ACCEPTED" in caption, "MISS" in caption) == (is_good, not is_good)
+    assert ("before it has reached its last pose" in caption) == (not is_in_last_pose)
+    assert all(line in caption for line in report.splitlines()[:3])
+    return is_good
 
 
-def check(leap, exit_code):
+def check(leap, outcome, slow=1):
+    """`outcome` is some words that the report has to have."""
     pathlib.Path("leap.json").write_text(json.dumps(leap))
-    assert subprocess.run([os.environ["PROGRAM"], "leap.json", "out"]).returncode == exit_code
+    options = [] if slow == 1 else ["--slow", str(slow)]
+    run = subprocess.run([os.environ["PROGRAM"], "leap.json", "out", *options], stdout=subprocess.PIPE)
+    report = run.stdout.decode()
+    assert outcome in report, report
 
     animation = xml.parse("out/animation.svg").getroot()
     figure = next(g for g in animation.findall(SVG + "g") if g.find(f"{SVG}g//{SVG}path") is not None)
     loop = numbers(figure.find(SVG + "animateTransform").get("dur"))[0]
-    seconds, steps = loop - PAUSE_BEFORE - PAUSE_AFTER, 149
-    poses = [Drawn(leap, figure, (PAUSE_BEFORE + seconds * i / steps) / loop) for i in range(steps + 1)]
-    check_flight(leap, animation, poses, seconds)
+    playing, steps = loop - PAUSE_BEFORE - PAUSE_AFTER, 149
+    seconds = playing / slow
+    poses = [Drawn(leap, figure, (PAUSE_BEFORE + playing * i / steps) / loop) for i in range(steps + 1)]
+    is_good = check_flight(leap, animation, poses, seconds, report)
+    assert run.returncode == (0 if is_good else 1)
 
+    # The momentum is within 2%, or if there's none, within that of a spin of 2° a second.
     inertia = sum(mass * abs(p - poses[0].center()) ** 2 for p, mass in poses[0].weights())
+    spin = leap["takeoff"]["spin"]
     for i in range(steps):
         travel = (poses[i].center() - poses[0].center()).real
         assert abs(travel - leap["takeoff"]["forward"] * seconds * i / steps) < 0.005
-        ratio = momentum(poses[i], poses[i + 1], seconds / steps) / (inertia * leap["takeoff"]["spin"])
-        assert abs(ratio - 1) < 0.02, (i, ratio)
+        measured = momentum(poses[i], poses[i + 1], seconds / steps) / inertia
+        assert abs(measured - spin) < (0.02 * abs(spin) or 2), (i, measured)
 
     strip = xml.parse("out/strip.svg").getroot()
     groups = strip.findall(SVG + "g[@class='pose']")
-    check_flight(leap, strip, [Drawn(leap, group) for group in groups], seconds)
+    assert check_flight(leap, strip, [Drawn(leap, group) for group in groups], seconds, report) == is_good
+
+
+def varied(leap, changes=None, landing=(), **takeoff):
+    leap = copy.deepcopy(leap)
+    leap["takeoff"].update(takeoff)
+    leap["landing"].update(landing)
+    if changes is not None:
+        leap["changes"] = [{"pose": pose, "seconds": seconds} for pose, seconds in changes]
+    return leap
 
 
 diver, fox = (json.loads((EXAMPLES / name).read_text()) for name in ("diver.json", "fox.json"))
-check(diver, 0)
-check(fox, 0)
+check(diver, "ACCEPTED")
+check(fox, "ACCEPTED")
 
-diver["takeoff"].update(forward=-1.0, angle=-12, spin=-185)
-check(diver, 0)
-diver["landing"].update(half_turns=7)
-check(diver, 1)
+backward = varied(diver, forward=-1.0, angle=-12, spin=-185)
+check(backward, "ACCEPTED")
+check(varied(backward, landing={"half_turns": 7}), "doesn't turn far enough")
+check(varied(diver, landing={"half_turns": 1}), "turns too far")
+
+# Slower and faster than life.
+check(fox, "ACCEPTED", slow=4)
+check(diver, "ACCEPTED", slow=0.25)
+
+# No changes, one change, and four that keep the fox's limbs just off the ground.
+check(varied(diver, changes=[], spin=110, landing={"half_turns": 1}), "ACCEPTED")
+check(varied(diver, changes=[]), "doesn't turn far enough")
+check(varied(diver, changes=[("tuck", 0.3)]), "ACCEPTED")
+scramble = [("gather", 0.05), ("strike", 0.15), ("gather", 0.05), ("gather", 0.15)]
+check(varied(fox, scramble, {"half_turns": 7, "angle": 115}, up=2.6, angle=-20, spin=260), "turned 251.")
+
+# No spin, with changes and without.
+check(varied(diver, spin=0, landing={"half_turns": 0, "angle": 15, "tolerance": 30}), "ACCEPTED")
+check(varied(diver, spin=0), "doesn't turn far enough")
+check(varied(diver, changes=[], spin=0, landing={"half_turns": 0, "angle": 15}), "error 0.00°")
+
+# The half turns and the angle are right, but she's still opening when she lands.
+sluggish = varied(diver, [("tuck", 0.25), ("entry", 2)], {"half_turns": 4, "angle": -17.49})
+check(sluggish, "MISS: 4 of 4 half turns, landing error 0.00°")
+
+# The fox lands before even its first change is over.
+check(varied(fox, [("gather", 0.5), ("strike", 0.5)], up=1, spin=400), "before it has reached its last pose")
