@@ -1,7 +1,7 @@
 import vectors { vec2 }
 import ./figure { Figure }
-import ./routine { Takeoff }
-import ./samples { CreatureLeap, Small, folded, jackknife, jackknife_dive }
+import ./routine { Step, Takeoff }
+import ./samples { CreatureLeap, CreaturePose, Small, creature, folded, jackknife, jackknife_dive }
 
 // The model works from where the limbs are in the world, and shares no formula with the code.
 data Rod { base: Point, tip: Point, mass: F64 }
@@ -70,9 +70,7 @@ test "the center of mass follows the takeoff's parabola" (leap: CreatureLeap, a:
   }
 }
 
-test "the momentum stays what it was at takeoff" (leap: CreatureLeap, a: Small, b: Small) {
-  routine = leap.routine()
-  flight = fly(routine, a, b)
+fn expect_constant_momentum(routine: Routine, flight: Flight) {
   start = weights(routine.body, flight.frame_at(routine, 0.0))
   inertia = start.sum(((p, mass)) => mass * (p - center_of(start)).length_squared())
   var time = 0.0
@@ -84,6 +82,31 @@ test "the momentum stays what it was at takeoff" (leap: CreatureLeap, a: Small, 
       .is_near(inertia * routine.takeoff.spin, 0.02 * inertia)
     time += 0.0173
   }
+}
+
+test "the momentum stays what it was at takeoff" (leap: CreatureLeap, a: Small, b: Small) {
+  routine = leap.routine()
+  expect_constant_momentum(routine, fly(routine, a, b))
+}
+
+type QuickPoses = List<CreaturePose> where it.size <= 5
+
+test "the momentum also stays through any number of quick changes" (
+  leap: CreatureLeap,
+  poses: QuickPoses,
+  wait: Small,
+) {
+  steps = poses.map(pose => Step { pose: pose.pose(), seconds: 0.05 })
+  routine = Routine.new(creature(), leap.routine().takeoff, leap.first.pose(), steps)
+  expect_constant_momentum(routine, Flight.new(routine, List.filled(steps.size, F64(wait) / 100.0)))
+}
+
+test "a figure with no spin gains none by kicking out in a twentieth of a second" {
+  takeoff = Takeoff { height: 1.0, forward: 0.0, up: 0.0, angle: 0.0, spin: 0.0 }
+  first = CreaturePose { arm: 38, hip: 129, knee: 139 }.pose()
+  kick = Step { pose: CreaturePose { arm: 0, hip: 0, knee: -57 }.pose(), seconds: 0.05 }
+  routine = Routine.new(creature(), takeoff, first, [kick])
+  expect_constant_momentum(routine, Flight.new(routine, [0.0]))
 }
 
 test "the trunk doesn't jump between one stage and the next" (

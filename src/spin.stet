@@ -44,6 +44,9 @@ const min_intervals = 32
 const max_halvings = 16
 const turn_tolerance = 1e-5
 
+// A quick change's steps are so short that its turn hides an uneven rate.
+const rate_tolerance = 0.002
+
 pub fn Change.new(body: Figure, momentum: F64, from: Pose, to: Pose, seconds: Seconds) -> Change {
   claim if succeeds { identical(result.from, from) and identical(result.to, to) }
 
@@ -73,7 +76,7 @@ fn Change.integrate(edit self, body: Figure, momentum: F64, end: F64, halvings: 
     between(start, sample, start.time + step / 4.0).rate
       - @trunk_rate(body, momentum, start.time + step / 4.0)
   ).abs()
-  if halvings > 0 and mismatch * step > turn_tolerance {
+  if halvings > 0 and (mismatch * step > turn_tolerance or mismatch > rate_tolerance) {
     @integrate(body, momentum, middle, halvings - 1)
     @integrate(body, momentum, end, halvings - 1)
   } else {
