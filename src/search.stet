@@ -140,7 +140,7 @@ fn waits(routine: Routine, total: F64, bias: F64) -> List<Wait> {
 }
 
 const overview = Detail { waits: 64, bands: 256 }
-const close_up = Detail { waits: 12, bands: 32 }
+const close_up = Detail { waits: 12, bands: 16 }
 const close_ups = 24
 
 fn whole_flight(routine: Routine) -> List<Window> {
