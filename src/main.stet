@@ -22,6 +22,7 @@ Options is cli.Cli { leap as "LEAP", folder as "FOLDER", slow as "--slow N" }
 type Failure = bad_input(Text) | write_failed(Text)
 
 // A run searches once, and both pictures and the report are of what it found, for the leap it read.
+claim before leap.parse(source) { last io.read returned contents and contents == source }
 claim before search.best_attempt(_, _) { search.best_attempt never called }
 claim before animation.svg(wanted, attempt, _) { is_outcome(wanted, attempt) }
 claim before strip.svg(wanted, attempt) { is_outcome(wanted, attempt) }
@@ -30,6 +31,7 @@ claim before report.text(wanted, attempt) { is_outcome(wanted, attempt) }
 // No other verdict is ever put into words.
 claim before report.label(judged) { is_final(judged) }
 claim before report.measures(judged) { is_final(judged) }
+claim before report.explanation(judged) { is_final(judged) }
 
 spec fn is_outcome(wanted: Leap, attempt: Attempt) -> Bool {
   (last leap.parse returned read_leap and identical(read_leap, wanted))
