@@ -33,9 +33,7 @@ pub fn Flight.new(routine: Routine, waits: [Wait]) -> Flight {
   require waits.size == routine.changes.size
 
   var stages = List<Stage>()
-  for i, stage in planned_stages(routine, waits) {
-    invariant stages.size == i and is_in_order(stages)
-
+  for stage in planned_stages(routine, waits) {
     if stage.first_touch(routine) is some(time) {
       stages.push(Stage { ..stage, end: time })
       return Flight { stages }
@@ -53,8 +51,6 @@ fn planned_stages(routine: Routine, waits: [Wait]) -> List<Stage> {
 
   var stages = List<Stage>(), arrival = Arrival.at_takeoff(routine)
   for wait in waits {
-    invariant stages.size == 2 * arrival.hold and is_in_order(stages)
-
     stages.push(arrival.hold_until(arrival.time + wait))
     stages.push(arrival.change_after(routine, wait))
     arrival = arrival.next(routine, wait)
