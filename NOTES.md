@@ -8,6 +8,8 @@
   angle while still curled up is a miss.
 - **Should hitting the board count?** Here only the landing surface is solid. The board is scenery,
   and limbs may pass through it and through one another.
+- **What's closest if the changes take longer than the flight?** Here they all start as early as they
+  can, which gets furthest through the poses. Starting later, or never, might land at a better angle.
 
 ## Rules that must always hold
 1. The center of mass follows one parabola, whatever the limbs do.
@@ -27,6 +29,8 @@
 - The error doesn't wrap: the right angle after one somersault too few is an error of -360°.
 - The closest attempt is the one with the smallest error among those that reach their last pose, or
   among all that were tried if none does.
+- An accepted leap is within tolerance, but needn't have the smallest error that any timing has.
+- The last pose is reached when the last change is over, even if that change moves no joint.
 - Of timings that land equally well, the search prefers one that holds each pose for a while.
 - The poses come in the order given, and none is skipped. In a change, all the joints ease in and
   out together.

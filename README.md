@@ -73,20 +73,37 @@ figure's angle is that of its first limb, the trunk.
 
 ## What's proved, and what's tested
 
-Proved, for every input:
-- No joint is past its limit at any instant of a flight. Reading the limits from the file, and
-  drawing the bends, are only tested.
-- A measured landing is labeled `ACCEPTED` exactly when it has the requested half turns, is within
-  tolerance and is in the last pose, and `MISS` otherwise. Measuring the landing, and putting the
-  label in the report and the pictures, are only tested.
-- The rotation that's aimed for makes your half turns and ends at your angle, and a request is
-  called contradictory only if there's no such rotation.
-- When two attempts' verdicts are ranked, a miss never comes before an accepted leap.
+Proved, for every input. The proofs start from the file's decoded JSON, and they don't rule out a
+crash.
+- No joint is past the limit that your file gives it, at any instant of a flight. Drawing the bends is
+  only tested.
+- The half turns, the angle and the tolerance that are judged are your file's. The rotation that's
+  aimed for makes those half turns and ends at that angle, and a request is called contradictory only
+  if there's no such rotation.
+- A flight's holds are your poses, in your order, and none is skipped before the landing.
+- The turn that's judged is the angle of the flight's last frame, less the takeoff's, rounded to a
+  hundredth of a degree. The last pose only counts as reached if every change is over, and then that
+  frame is in the last pose. Working out the angles themselves is only tested.
+- A landing is labeled `ACCEPTED` exactly when it has the requested half turns, is within tolerance and
+  has reached the last pose, and `MISS` otherwise.
+- The search returns an accepted leap if any timing that it flew to a landing was accepted. Otherwise
+  it returns the closest of those. That it flies the right timings is only tested.
+- Both pictures and the report are made from that one attempt, and no other verdict is put into words.
+  What they draw and say about it is only tested.
+- A miss never exits with 0, and only a miss exits with 1. Apart from `--help`, either code means that
+  both pictures were saved and the report was printed. The files' names, and which failures give 2 or
+  3, are only tested.
 - The point that the figure is placed around depends on neither the timing nor the current pose.
+
+Checked on every run: the ranges of the file's numbers, and the limit of 100 turns a second.
 
 Only tested:
 - That this point is the center of mass and follows a parabola, that the momentum is constant, and
   that a flight ends at its first touch. These are measured from the limbs' positions on generated
-  leaps, and again from the saved SVGs.
-- That the search lands a leap that can be landed, and that a miss is the closest. It's compared with
-  known timings and a plain grid. It's a numerical search, so it could overlook a very narrow window.
+  leaps. A touch is looked for at small steps, so a very shallow graze can pass between two of them.
+- The saved SVGs. Those same things are measured in them again, along with the joints, the printed
+  timing, the caption and the exit code. The leaps have none to four changes, either spin or none, and
+  three speeds of playing, and some land before their last pose.
+- That the search lands a leap that can be landed, and that a miss is the closest of all timings. It's
+  compared with known timings, a plain grid, and random timings of hops in which a limb can brush the
+  ground. It's a numerical search, so it can overlook a very narrow window.
