@@ -20,6 +20,8 @@ pub fn View.place(self, point: Point) -> Point { @origin + @offset(point) }
 
 pub fn View.offset(self, distance: Point) -> Point { vec2(distance.x, -distance.y) * @scale }
 
+const precision = 0.01  // Of the numbers that `px` writes.
+
 pub fn px(value: F64) -> Text { value.to_fixed(2).without_trailing_zeros() }
 
 pub fn pair(point: Point) -> Text { "{px(point.x)} {px(point.y)}" }
@@ -81,11 +83,14 @@ pub fn back_to_front(leap: Leap) -> List<Int> {
 pub fn outline(limb: Limb, scale: F64) -> Text {
   length = limb.length * scale
   (base, tip) = (limb.base_width * scale / 2.0, limb.tip_width * scale / 2.0)
-  taper = (base - tip) / length
-  if taper >= 1.0 { return circle(0.0, base) }
-  if taper <= -1.0 { return circle(-length, tip) }
+
+  // If one end barely sticks out of the other, the arc around the larger would be rounded to end
+  // where it starts, and a viewer would leave it out.
+  if length + tip < base + precision { return circle(0.0, base) }
+  if length + base < tip + precision { return circle(-length, tip) }
 
   // The sides touch both ends' circles, in these directions from their centers.
+  taper = (base - tip) / length
   right = vec2((1.0 - taper * taper).sqrt(), -taper)
   left = vec2(-right.x, right.y)
   end = vec2(0.0, -length)
