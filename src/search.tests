@@ -135,6 +135,20 @@ test "a leap is landed even if nearly every timing hits the ground on the way up
   expect found.is_accepted() and found.error() == 0
 }
 
+test "a leap is landed even if it has to open within a few milliseconds of one moment" {
+  set_time_limit(120s)
+  diver = leaps.parse(
+    diver_file
+      .replace(`"height": 3`, `"height": 0`)
+      .replace(`"up": 4.8, "angle": 15, "spin": 185`, `"up": 1.5, "angle": 29, "spin": -559`)
+      .replace(`"seconds": 0.25`, `"seconds": 0.1`)
+      .replace(`"pose": "entry"`, `"pose": "reach"`)
+      .replace(`"half_turns": 3, "angle": 172`, `"half_turns": 5, "angle": 255`)
+  )
+  expect Attempt.new(diver.routine, diver.request, [0.0, 0.166]).verdict.is_accepted()
+  expect best_attempt(diver.routine, diver.request).verdict.is_accepted()
+}
+
 type HopChanges = Int where 3 <= it <= 5
 type Seed = Int where 0 <= it < 16  // Each run takes half a second, so there are few.
 
