@@ -223,3 +223,47 @@ test "on a hop from the ground, no random timing lands closer than the search's"
     expect turns.all(turn => found.error().abs() <= (turn - target).abs() + 0.05)
   }
 }
+
+// Returns how far the outline stays above the surface, from the takeoff to the last pose.
+fn clearance(routine: Routine, timing: [Wait]) -> F64 {
+  flight = Flight.new(routine, timing)
+  seconds = flight.last_stage().start
+  var least = F64.infinity()
+  for i in 0..=1000 {
+    frame = flight.frame_at(routine, seconds * F64(i) / 1000.0)
+    depth = routine.body.extent(routine.body.shape(frame.pose), 180.0 - frame.angle)
+    least = min(least, frame.center.y - depth)
+  }
+
+  least
+}
+
+// As one wait grows, the clearance rises and falls with each half turn. This finds its last peak,
+// and lowers the takeoff until 3 mm are left, so that only timings very near that one get through.
+test "a leap that only just clears the surface is landed" (seed: Seed, changes: HopChanges) {
+  set_time_limit(120s)
+  var rng = random.new(seed)
+  (leap, hop) = random_hop(edit rng, changes)
+  steps = hop.changes.map(change => Step { pose: change.to, seconds: change.seconds })
+  takeoff = Takeoff { ..hop.takeoff, height: 20.0, spin: 3.0 * hop.takeoff.spin }
+  high = Routine.new(creature(), takeoff, leap.first.pose(), steps)
+
+  // Only the fastest or the slowest pose gives a turn that no other timing has.
+  sign = if rng.chance(0.5) { 1.0 } else { -1.0 }
+  hold = high.holds[..changes].find_max_by(each_hold => sign * each_hold.rate.abs())
+  timings = List.filled_by(
+    200,
+    step => List.filled_by(changes, i => Wait(if hold == i { F64(step) / 250.0 } else { 0.0 })),
+  )
+  gaps = timings.map(timing => clearance(high, timing))
+  for i in reverse 1..gaps.size - 1 {
+    if gaps[i] <= max(gaps[i - 1], gaps[i + 1]) { continue }
+    lowered = Takeoff { ..takeoff, height: takeoff.height - gaps[i] + 0.003 }
+    low = Routine.new(creature(), lowered, leap.first.pose(), steps)
+    known = Attempt.new(low, request_for(leap, 0), timings[i]).verdict
+    expect known.is_complete
+    if known.half_turns() < 0 { return }
+    expect best_attempt(low, request_for(leap, known.turn)).verdict.is_accepted()
+    return
+  }
+}
