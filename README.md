@@ -105,5 +105,6 @@ Only tested:
   timing, the caption and the exit code. The leaps have none to four changes, either spin or none, and
   three speeds of playing, and some land before their last pose.
 - That the search lands a leap that can be landed, and that a miss is the closest of all timings. It's
-  compared with known timings, a plain grid, and random timings of hops in which a limb can brush the
-  ground. It's a numerical search, so it can overlook a very narrow window.
+  compared with known timings, a plain grid, random timings of hops in which a limb can brush the
+  ground, and timings that clear the surface by 3 mm. It's a numerical search, so it can still overlook
+  a very narrow window.

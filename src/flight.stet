@@ -45,6 +45,21 @@ pub fn Flight.new(routine: Routine, waits: [Wait]) -> Flight {
   panic("the last hold lasts until the center of mass is below the surface")
 }
 
+// Returns how far the outline would dip into the surface before the last pose, if nothing stopped
+// it. That's 0 for a timing whose flight reaches the last pose.
+pub fn deepest_dip(routine: Routine, waits: [Wait]) -> F64 {
+  var deepest = 0.0
+  for stage in planned_stages(routine, waits)[..2 * waits.size] {
+    var time = stage.start
+    while time < stage.end {
+      time = min(stage.next_look(routine, time), stage.end)
+      deepest = max(deepest, stage.dip(routine, time))
+    }
+  }
+
+  deepest
+}
+
 // Returns the stages as they would be if there were nothing to land on.
 fn planned_stages(routine: Routine, waits: [Wait]) -> List<Stage> {
   claim is_in_order(result)
@@ -183,7 +198,10 @@ fn Stage.next_look(self, routine: Routine, time: F64) -> F64 {
   if is_out_of_reach { max(time + step, routine.falls_to(reach)) } else { time + step }
 }
 
-fn Stage.is_touching(self, routine: Routine, time: F64) -> Bool {
+fn Stage.is_touching(self, routine: Routine, time: F64) -> Bool { @dip(routine, time) > 0.0 }
+
+// Returns how far the outline's lowest point is below the surface.
+fn Stage.dip(self, routine: Routine, time: F64) -> F64 {
   down = 180.0 - @angle_and_rate(routine, time).0
   depth = match @action {
     :hold(i) => routine.body.extent(routine.holds[i].shape, down)
@@ -193,5 +211,5 @@ fn Stage.is_touching(self, routine: Routine, time: F64) -> Bool {
     }
   }
 
-  routine.center_at(time).y < depth
+  depth - routine.center_at(time).y
 }

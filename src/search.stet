@@ -5,9 +5,11 @@
 // of the waits and their bias toward the fast poses, and it flies each setting that it tries.
 //
 // Near the surface, every wait matters, since a limb may brush it in mid-flight. So before the
-// search settles for a miss, it sweeps through the waits one by one.
+// search settles for a miss, it sweeps through the waits one by one, and then looks for a timing
+// that squeezes past the surface between those that it has tried.
 import ./flight { Flight, Wait }
 import ./routine { Routine }
+import ./squeeze
 import ./sweep { Detail, Window }
 import ./verdict { Degrees, Request, Turn, Verdict }
 
@@ -56,6 +58,8 @@ pub fn best_attempt(routine: Routine, request: Request) -> Attempt {
   // Even if the dials' best is behind now, it may have more to gain.
   search.close_in(dialed)
   if swept.beats(dialed) { search.close_in(swept) }
+
+  search.squeeze()
   search.best
 }
 
@@ -177,6 +181,21 @@ fn Search.sweep(edit self, windows: [Window], detail: Detail, take to_beat: Atte
   }
 
   leader
+}
+
+// Flies the timings that only just get past the surface, and closes in on any that takes the lead.
+fn Search.squeeze(edit self) {
+  claim keeps_best(old self, self)
+
+  spare = latest_start(@routine, 0)
+  if @best.verdict.is_accepted() or spare < 0.0 { return }
+
+  earlier = @best.verdict
+  for hold in 0..@routine.changes.size {
+    for timing in squeeze.clear_timings(@routine, hold, spare) { _ = @fly(timing) }
+  }
+
+  if @best.verdict.is_closer_than(earlier) { @close_in(@best) }
 }
 
 fn Attempt.beats(self, other: Attempt) -> Bool {

@@ -1,0 +1,62 @@
+// Finds timings that only just get past the surface.
+//
+// A figure that turns faster than it falls can swing its limbs clear and gain half a turn. At the
+// edge of what it can do, the window for that is too narrow for any spacing of samples to hit. But
+// the timings on each side dip less the nearer they are to it, so this follows the dip down.
+//
+// The most and the least rotation come from spending all the spare time in one pose, so those are
+// the timings that it looks through.
+import ./flight { Wait }
+import ./routine { Routine }
+
+// The dip rises and falls with each half turn, so samples this many degrees apart show its valleys.
+const sample_turn = 10.0
+const min_samples = 32
+const max_samples = 2048
+const refinements = 16
+
+// Returns timings that reach the last pose, and wait for up to `spare` seconds in just one hold.
+pub fn clear_timings(routine: Routine, hold: Size, spare: F64) -> List<List<Wait>> {
+  require spare >= 0.0
+
+  turn = routine.holds[hold].rate.abs() * spare
+  count = (turn / sample_turn).to_int_clamped(min_samples, max_samples)
+  step = spare / F64(count)
+  trials = List.filled_by(count + 1, i => Trial.new(routine, hold, step * F64(i)))
+
+  var timings = List<List<Wait>>()
+  for i, trial in trials {
+    is_valley =
+      (i == 0 or trial.dip < trials[i - 1].dip) and (i == count or trial.dip <= trials[i + 1].dip)
+    best = if is_valley { trial.descend(routine, hold, step) } else { trial }
+    if best.dip == 0.0 { timings.push(timing(routine, hold, best.wait)) }
+  }
+
+  timings
+}
+
+data Trial { wait: Wait, dip: F64 }
+
+fn Trial.new(routine: Routine, hold: Size, wait: Wait) -> Trial {
+  Trial { wait, dip: flight.deepest_dip(routine, timing(routine, hold, wait)) }
+}
+
+// Looks within `radius` of this wait for the least dip, and stops if it finds none at all.
+fn Trial.descend(self, routine: Routine, hold: Size, radius: F64) -> Trial {
+  var best = self, step = radius
+  for _ in 0..refinements {
+    if best.dip == 0.0 { break }
+    step /= 2.0
+    for wait in [best.wait - step, best.wait + step] {
+      if wait < 0.0 { continue }
+      trial = Trial.new(routine, hold, wait)
+      if trial.dip < best.dip { best = trial }
+    }
+  }
+
+  best
+}
+
+fn timing(routine: Routine, hold: Size, wait: Wait) -> List<Wait> {
+  List.filled_by(routine.changes.size, i => if i == hold { wait } else { 0.0 })
+}
