@@ -80,14 +80,16 @@ crash.
 - The half turns, the angle and the tolerance that are judged are your file's. The rotation that's
   aimed for makes those half turns and ends at that angle, and a request is called contradictory only
   if there's no such rotation.
-- A flight's holds are your poses, in your order, and none is skipped before the landing.
+- A flight is planned with your poses, in your order, and none is skipped before the landing. That each
+  instant in the air shows the right pose is only tested.
 - The turn that's judged is the angle of the flight's last frame, less the takeoff's, rounded to a
   hundredth of a degree. The last pose only counts as reached if every change is over, and then that
   frame is in the last pose. Working out the angles themselves is only tested.
 - A landing is labeled `ACCEPTED` exactly when it has the requested half turns, is within tolerance and
   has reached the last pose, and `MISS` otherwise.
 - The search returns an accepted leap if any timing that it flew to a landing was accepted. Otherwise
-  it returns the closest of those. That it flies the right timings is only tested.
+  it returns the one with the smallest error, among those that reached the last pose if any did. That
+  it flies the right timings is only tested.
 - Both pictures and the report are made from that one attempt, and no other verdict is put into words.
   What they draw and say about it is only tested.
 - A miss never exits with 0, and only a miss exits with 1. Apart from `--help`, either code means that
@@ -98,12 +100,15 @@ crash.
 Checked on every run: the ranges of the file's numbers, and the limit of 100 turns a second.
 
 Only tested:
+- That the limbs' sizes and weights, the takeoff's height and speed, and the time that each change takes
+  are your file's.
 - That this point is the center of mass and follows a parabola, that the momentum is constant, and
   that a flight ends at its first touch. These are measured from the limbs' positions on generated
   leaps. A touch is looked for at small steps, so a very shallow graze can pass between two of them.
 - The saved SVGs. Those same things are measured in them again, along with the joints, the printed
   timing, the caption and the exit code. The leaps have none to four changes, either spin or none, and
-  three speeds of playing, and some land before their last pose.
+  three speeds of playing, and some land before their last pose. A limb is drawn within a pixel of the
+  outline that lands.
 - That the search lands a leap that can be landed, and that a miss is the closest of all timings. It's
   compared with known timings, a plain grid, random timings of hops in which a limb can brush the
   ground, and timings that clear the surface by 3 mm. It's a numerical search, so it can still overlook
