@@ -1,23 +1,11 @@
 # Notes
 
 ## Open questions about the spec
-- **What is a half turn?** The spec doesn't say where counting starts. Here it's the trunk's whole
-  rotation from takeoff to landing, in the direction of the spin, to the nearest 180°. Exactly 90°
-  left over counts as one more. So a dive from a lean of 60° to an entry at 145° has no half turns, and
-  asking for one is refused. Counting from upright would make it one.
-- **Does the figure have to finish opening?** Here it does. A diver who hits the water at the right
-  angle while still curled up is a miss.
-- **Should hitting the board count?** Here only the landing surface is solid. The board is scenery,
-  and limbs may pass through it and through one another. With `"forward": 0`, the example's diver falls
-  straight through the board and is accepted.
+- **Should hitting the board count?** Here only the landing surface is solid. The board is scenery.
+  With `"forward": 0`, the example's diver falls straight through the board and is accepted.
 - **What's closest if the changes take longer than the flight?** Here they all start at once, unless
   they very nearly fit. That gets furthest through the poses, but starting later, or never, can land at
   a much better angle: 121° off and not 531°, for a diver with a 2 s opening who asks for one half turn.
-- **How fine a timing has to be found?** The search is numerical. About one request in 5,000 random ones
-  has a closer timing that it overlooks. In the leap that was traced, that window was 0.03 ms wide.
-- **How shallow a graze may be overlooked?** A limb that swings very fast can dip into the surface
-  without ending the flight: by 1.3 mm for a 0.7 m arm that circles once in a change, and 5.5 mm if it
-  circles twice. Looking more often would slow every leap near the ground.
 
 ## Rules that must always hold
 1. The center of mass follows one parabola, whatever the limbs do.
@@ -30,6 +18,14 @@
 
 ## Other rules
 - Gravity is 9.81 m/s², and there's no air resistance.
+- Half turns are the trunk's whole rotation from the takeoff's angle, in the direction of the spin, to
+  the nearest 180°. Exactly 90° left over counts as one more. So a dive from a lean of 60° to an entry
+  at 145° has no half turns, and asking for one is refused.
+- The figure has to reach its last pose. A diver who hits the water at the right angle while still
+  curled up is a miss.
+- Limbs may pass through one another.
+- The search may overlook a window narrower than a millisecond, and a fast limb may graze the surface
+  by a few millimeters unnoticed.
 - The flight ends when any part of the outline first touches the surface, even on the way up. The
   animation stops there.
 - The landing is measured to a hundredth of a degree, and judged as it's printed. The takeoff angle,

@@ -71,6 +71,12 @@ figure's angle is that of its first limb, the trunk.
 | | `angle`, `tolerance` | The trunk's angle at the first touch, and how far off it may be | `tolerance` is 5 |
 | | `surface` | `ground` or `water`, which only changes the picture | `ground` |
 
+## Limits
+
+- The search is numerical, and may overlook a window of timings that's narrower than a millisecond.
+- A touch is looked for at small steps, so a fast limb may graze the surface by a few millimeters
+  unnoticed.
+
 ## What's proved, and what's tested
 
 Proved, for every input. The proofs start from the file's decoded JSON, and they don't rule out a
@@ -104,12 +110,11 @@ Only tested:
   are your file's.
 - That this point is the center of mass and follows a parabola, that the momentum is constant, and
   that a flight ends at its first touch. These are measured from the limbs' positions on generated
-  leaps. A touch is looked for at small steps, so a very shallow graze can pass between two of them.
+  leaps.
 - The saved SVGs. Those same things are measured in them again, along with the joints, the printed
   timing, the caption and the exit code. The leaps have none to four changes, either spin or none, and
   three speeds of playing, and some land before their last pose. A limb is drawn within a pixel of the
   outline that lands.
 - That the search lands a leap that can be landed, and that a miss is the closest of all timings. It's
   compared with known timings, a plain grid, random timings of hops in which a limb can brush the
-  ground, and timings that clear the surface by 3 mm. It's a numerical search, so it can still overlook
-  a very narrow window.
+  ground, and timings that clear the surface by 3 mm.
