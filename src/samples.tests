@@ -82,3 +82,13 @@ pub const knife_file = """
     "landing": \{"half_turns": 3, "angle": 180, "tolerance": 2, "surface": "water"}
   }
   """
+
+pub const diver_file: Str = embed "../examples/diver.json"
+
+// The example's diver, asked for a reverse 1½.
+pub fn reverse_dive_file(forward: F64) -> Text {
+  diver_file
+    .replace(`"forward": 1.1`, "\"forward\": {forward}")
+    .replace(`"angle": 15, "spin": 185`, `"angle": -5, "spin": -190`)
+    .replace(`"angle": 172`, `"angle": -172`)
+}

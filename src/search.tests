@@ -1,7 +1,10 @@
 import random
+import ./board_model
 import ./leap as leaps
 import ./routine { Step, Takeoff }
-import ./samples { CreatureLeap, CreaturePose, Small, creature, folded, jackknife, jackknife_dive }
+import ./samples {
+  CreatureLeap, CreaturePose, Small, creature, diver_file, folded, jackknife, jackknife_dive,
+}
 import ./verdict { Direction, HalfTurns, Heading }
 
 fn headfirst(half_turns: HalfTurns) -> Request {
@@ -86,7 +89,6 @@ test "the search also lands a dive with several more poses" (leap: CreatureLeap,
 }
 
 const fox_file: Str = embed "../examples/fox.json"
-const diver_file: Str = embed "../examples/diver.json"
 
 // Expects the search to do as well as a timing that's known to reach the last pose.
 fn expect_as_close(routine: Routine, request: Request, known_waits: [Wait], known_turn: Turn) {
@@ -266,4 +268,16 @@ test "a leap that only just clears the surface is landed" (seed: Seed, changes: 
     expect best_attempt(low, request_for(leap, known.turn)).verdict.is_accepted()
     return
   }
+}
+
+test "a reverse dive is timed so that it clears the board" {
+  diver = leaps.parse(samples.reverse_dive_file(1.1))
+  found = best_attempt(diver.routine, diver.request)
+  expect found.verdict.is_accepted()
+  expect board_model.least_gap(diver.routine, found.flight) > -0.001
+}
+
+test "a reverse dive that can't clear the board is a miss" {
+  diver = leaps.parse(samples.reverse_dive_file(0.5))
+  expect not best_attempt(diver.routine, diver.request).verdict.is_accepted()
 }
