@@ -1,7 +1,10 @@
 import vectors { vec2 }
-import ./figure { Figure }
+import ./board_model
+import ./figure { Figure, Limb }
 import ./routine { Step, Takeoff }
-import ./samples { CreatureLeap, CreaturePose, Small, creature, folded, jackknife, jackknife_dive }
+import ./samples {
+  CreatureBend, CreatureLeap, CreaturePose, Small, creature, folded, jackknife, jackknife_dive,
+}
 
 // The model works from where the limbs are in the world, and shares no formula with the code.
 data Rod { base: Point, tip: Point, mass: F64 }
@@ -152,4 +155,55 @@ test "a longer tuck turns further, and one that's held too long is still closed 
     > Flight.new(routine, [0.1, 0.3]).landing(routine).angle + 140.0
   late = Flight.new(routine, [0.1, 5.0])
   expect not late.is_complete(routine) and late.landing(routine).pose == folded(180.0)
+}
+
+type Drift = Int where -8 <= it <= 8
+
+test "no part of the figure passes through the board" (
+  leap: CreatureLeap,
+  drift: Drift,
+  a: Small,
+  b: Small,
+) {
+  set_time_limit(120s)
+  plain = leap.routine()
+  takeoff = Takeoff { ..plain.takeoff, height: F64(leap.height + 1), forward: F64(drift) / 5.0 }
+  steps = plain.changes.map(change => Step { pose: change.to, seconds: change.seconds })
+  routine = Routine.new(creature(), takeoff, leap.first.pose(), steps)
+  expect board_model.least_gap(routine, fly(routine, a, b)) > -0.001
+}
+
+// A wire is in the board for far less time than the model's steps, so this looks for a change of
+// side: a point of the wire that's above the board at one step, and below it at the next.
+test "the thinnest limb can't slip through the board at any speed" (
+  spin: CreatureBend,
+  whip: CreatureBend,
+  drift: Drift,
+) {
+  set_time_limit(120s)
+  body = Figure {
+    limbs: jackknife().limbs.map(limb => Limb { ..limb, base_width: 0.001, tip_width: 0.001 }),
+  }
+
+  takeoff = Takeoff {
+    height: 3.0,
+    forward: F64(drift) / 8.0,
+    up: 6.0,
+    angle: 0.0,
+    spin: 10.0 * F64(spin),
+  }
+
+  steps = [F64(whip), -F64(whip)].map(bend => Step { pose: folded(bend), seconds: 0.02 })
+  routine = Routine.new(body, takeoff, folded(0.0), steps)
+  flight = Flight.new(routine, [1.1, 0.15])
+  var before = weights(body, flight.frame_at(routine, 0.0))
+  for step in 1..5000 {
+    after = weights(body, flight.frame_at(routine, flight.seconds() * F64(step) / 5000.0))
+    for i, (point, _) in after {
+      is_behind_end = (if drift < 0 { point.x } else { -point.x }) > 0.02
+      if is_behind_end { expect (point.y > 3.0) == (before[i].0.y > 3.0) }
+    }
+
+    before = after
+  }
 }
