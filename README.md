@@ -66,6 +66,7 @@ figure's angle is that of its first limb, the trunk.
 | | `up`, `forward` | The speed of the center of mass, upward and to the right | `forward` is 0 |
 | | `height` | Of the figure's lowest point, above the landing surface | 0 |
 | | `angle` | The trunk's | 0 |
+| | `board` | `false` if there's no board. There's none at a height of 0. | `true` |
 | a change | `pose`, `seconds` | The next pose, and how long the move takes. The search decides when it starts. | 0.25 seconds |
 | `landing` | `half_turns` | The whole rotation in the direction of the spin, to the nearest 180° | |
 | | `angle`, `tolerance` | The trunk's angle at the first touch, and how far off it may be | `tolerance` is 5 |

@@ -133,27 +133,13 @@ pub fn surface(leap: Leap, view: View) -> Html {
   "<rect y='{y}' width='100%' height='{surface_depth}' fill='{fill}'/><rect y='{y}' width='100%' height='2' fill='{edge}'/>"
 }
 
-// Draws a board that ends under the lowest point of the takeoff, and runs away from the leap.
-pub fn board(leap: Leap, view: View, page_width: F64) -> Html {
-  routine = leap.routine
-  if routine.takeoff.height == 0.0 { return "" }
-
-  turn = figure.direction(90.0 + routine.takeoff.angle)
-  var ends = List<Point>()
-  for bone in routine.holds[0].shape.bones {
-    ends.extend([bone.base.rotate(turn), bone.tip.rotate(turn)])
-  }
-
-  foot = ends.min_by(end => end.y) else panic("a figure has a limb")
-  edge = view.place(vec2(foot.x, routine.takeoff.height))
-  (from, to) = if routine.takeoff.forward < 0.0 {
-    (edge.x - 4.0, page_width)
-  } else {
-    (0.0, edge.x + 4.0)
-  }
-
-  thickness = min(7.0, view.origin.y - edge.y)
-  "<rect x='{px(from)}' y='{px(edge.y)}' width='{px(to - from)}' height='{px(thickness)}' fill='#7d8b96'/>"
+// Draws the board from its end, back for `length` pixels. It's thin, since a limb may pass just
+// below it.
+pub fn board(leap: Leap, view: View, length: F64) -> Html {
+  solid = leap.routine.board else return ""
+  end = view.place(solid.end)
+  left = if solid.ahead > 0.0 { end.x - length } else { end.x }
+  "<rect x='{px(left)}' y='{px(end.y)}' width='{px(length)}' height='2' fill='#7d8b96'/>"
 }
 
 // Draws the requested angle through the center of mass at the landing, with its tolerance.

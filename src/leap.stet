@@ -59,6 +59,7 @@ data TakeoffEntry {
   up: Speed,
   angle: Heading = 0,
   spin: Rate,
+  board: Bool = true,
 }
 
 data ChangeEntry { pose: Text, seconds: Seconds = 0.25 }
@@ -102,10 +103,12 @@ spec fn LeapFile.asks_for(self, request: Request) -> Bool {
     )
 }
 
-// The routine takes off at the file's angle and spin, and holds each pose that the file names.
+// The routine takes off at the file's angle and spin, from a board if the file has one, and holds
+// each pose that the file names.
 spec fn LeapFile.describes(self, routine: Routine) -> Bool {
   identical(routine.takeoff.angle, verdict.to_float(@takeoff.angle))
     and identical(routine.takeoff.spin, @takeoff.spin)
+    and (routine.board is not none) == (@takeoff.board and @takeoff.height > 0.0)
     and routine.changes.size == @changes.size
     and routine.holds.size == @changes.size + 1
     and @names(@takeoff.pose, routine.holds[0].pose)
@@ -240,8 +243,8 @@ fn LeapFile.routine(self, body: Figure, poses: Map<Text, Pose>) -> Routine {
   proved require every name, pose in poses { @names(name, pose) }
   claim if succeeds { identical(result.body, body) and @describes(result) }
 
-  TakeoffEntry { pose, height, forward, up, angle, spin } = @takeoff
-  takeoff = Takeoff { height, forward, up, angle: verdict.to_float(angle), spin }
+  TakeoffEntry { pose, height, forward, up, angle, spin, board } = @takeoff
+  takeoff = Takeoff { height, forward, up, angle: verdict.to_float(angle), spin, has_board: board }
   first = find_pose(poses, pose)
   var steps = List<Step>()
   for change in @changes {

@@ -62,3 +62,11 @@ test "a mistake in the JSON is given with its line" {
   expect refusal(`"up": 4,`, `"up": 4`).starts_with("line 8: ")
   expect refusal(`"#123"`, `"red"`).starts_with("line 4: ")
 }
+
+test "there's a board unless the file says false, or the height is 0" {
+  expect parse(knife_file).routine.board is not none
+  expect parse(knife_file.replace(`, "board": true`, "")).routine.board is not none
+  expect parse(knife_file.replace(`"board": true`, `"board": false`)).routine.board is none
+  expect parse(knife_file.replace(`"height": 10`, `"height": 0`)).routine.board is none
+  expect refusal("true", each(`"no"`, `"true"`, "0", "1", "null", "[]")).contains("takeoff.board")
+}

@@ -1,7 +1,8 @@
 // Everything about a leap that doesn't depend on its timing: the takeoff, the parabola that follows
 // from it, and how the figure turns in each pose and between them.
 import vectors { vec2 }
-import ./figure { Figure, Point, Pose, is_within_limits }
+import ./board { Board }
+import ./figure { Figure, Point, Pose, Shape, is_within_limits }
 import ./spin { Change, Hold, Seconds }
 
 const gravity = 9.81
@@ -16,6 +17,7 @@ pub data Takeoff {
   up: Speed,
   angle: F64,
   spin: Rate,
+  has_board: Bool = true,  // Even so, there's none at a height of 0.
 }
 
 // A pose to move into, and how long the move takes.
@@ -25,6 +27,7 @@ pub data Step { pose: Pose, seconds: Seconds }
 pub type Routine {
   pub readonly body: Figure,
   pub readonly takeoff: Takeoff,
+  pub readonly board: Board?,
   pub readonly holds: List<Hold>,
   pub readonly changes: List<Change>,
   start_height: F64,  // Of the center of mass.
@@ -47,6 +50,10 @@ pub fn Routine.new(body: Figure, takeoff: Takeoff, first: Pose, steps: [Step]) -
   }
 
   claim if succeeds {
+    (result.board is not none) == (takeoff.has_board and takeoff.height > 0.0)
+  }
+
+  claim if succeeds {
     result.changes.size == steps.size
       and identical(result.holds[0].pose, first)
       and every i, step in steps { identical(result.holds[i + 1].pose, step.pose) }
@@ -61,7 +68,12 @@ pub fn Routine.new(body: Figure, takeoff: Takeoff, first: Pose, steps: [Step]) -
   }
 
   start_height = takeoff.height + body.extent(shape, 180.0 - takeoff.angle)
-  Routine { body, takeoff, holds, changes, start_height }
+  Routine { body, takeoff, board: takeoff.board(body, shape), holds, changes, start_height }
+}
+
+fn Takeoff.board(self, body: Figure, shape: Shape) -> Board? {
+  if not (@has_board and @height > 0.0) { return none }
+  Board.under(body, shape, @angle, @height, if @forward < 0.0 { -1.0 } else { 1.0 })
 }
 
 // Returns where the center of mass is. It takes off at x = 0, and the landing surface is y = 0.

@@ -77,7 +77,7 @@ pub const knife_file = """
       \{"name": "blade", "parent": "handle", "along": 1, "rest": 0, "length": 1, "mass": 6, "limits": [0, 170]}
     ],
     "poses": \{"open": \{}, "shut": \{"blade": 170}},
-    "takeoff": \{"pose": "open", "height": 10, "forward": 1, "up": 4, "angle": 5, "spin": 180},
+    "takeoff": \{"pose": "open", "height": 10, "forward": 1, "up": 4, "angle": 5, "spin": 180, "board": true},
     "changes": [\{"pose": "shut", "seconds": 0.2}, \{"pose": "open"}],
     "landing": \{"half_turns": 3, "angle": 180, "tolerance": 2, "surface": "water"}
   }

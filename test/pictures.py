@@ -13,6 +13,7 @@ import xml.etree.ElementTree as xml
 EXAMPLES = pathlib.Path(__file__).resolve().parent.parent / "examples"
 SVG = "{http://www.w3.org/2000/svg}"
 PAUSE_BEFORE, PAUSE_AFTER = 0.5, 1.0
+BOARD = "#7d8b96"
 
 
 def numbers(text):
@@ -77,6 +78,11 @@ class Drawn:
     def lowest(self):
         return max(self.point(l, end).imag + l["widths"][end] / 2 for l in self.limbs for end in (0, 1))
 
+    def foot(self, ahead):
+        """Returns the x of the lowest point, or of the foremost if several are level."""
+        ends = [self.point(l, end) + 0.5j * l["widths"][end] for l in self.limbs for end in (0, 1)]
+        return ahead * max(ahead * end.real for end in ends if end.imag > self.lowest() - 0.001)
+
     def joints(self):
         return [limb for limb in self.limbs if "parent" in limb]
 
@@ -130,6 +136,18 @@ def momentum(early, late, seconds):
     return math.degrees(total) / seconds
 
 
+def check_board(takeoff, picture, poses, surface):
+    boards = [[float(r.get(key)) for key in ("x", "y", "width")] for r in picture.iter(SVG + "rect") if r.get("fill") == BOARD]
+    if not (takeoff.get("board", True) and takeoff.get("height", 0) > 0):
+        assert not boards
+        return
+    ahead, scale = -1 if takeoff["forward"] < 0 else 1, poses[0].scale
+    x, y, width = boards[0]
+    end, back = (x + width, x) if ahead > 0 else (x, x + width)
+    assert abs(end / scale - poses[0].foot(ahead)) < 0.002 and not 0 < back < float(picture.get("width"))
+    assert abs((surface - y) / scale - takeoff["height"]) < 0.005
+
+
 def check_flight(leap, picture, poses, seconds, report):
     """Checks poses that are at equal steps of time, from the takeoff to the landing."""
     takeoff, landing = leap["takeoff"], leap["landing"]
@@ -146,6 +164,7 @@ def check_flight(leap, picture, poses, seconds, report):
     heights = [surface / pose.scale - pose.lowest() for pose in poses]
     assert abs(heights[0] - takeoff.get("height", 0)) < 0.005
     assert abs(heights[-1]) < 0.005 and min(heights) > -0.005
+    check_board(takeoff, picture, poses, surface)
 
     first, last = (pose.placed[pose.trunk][1] for pose in (poses[0], poses[-1]))
     sign = math.copysign(1, takeoff["spin"])
@@ -208,6 +227,7 @@ def varied(leap, changes=None, landing=(), **takeoff):
 diver, fox = (json.loads((EXAMPLES / name).read_text()) for name in ("diver.json", "fox.json"))
 check(diver, "ACCEPTED")
 check(fox, "ACCEPTED")
+check(varied(diver, forward=0, board=False), "ACCEPTED")
 
 backward = varied(diver, forward=-1.0, angle=-12, spin=-185)
 check(backward, "ACCEPTED")
