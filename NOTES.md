@@ -1,8 +1,6 @@
 # Notes
 
 ## Open questions about the spec
-- **Should hitting the board count?** Here only the landing surface is solid. The board is scenery.
-  With `"forward": 0`, the example's diver falls straight through the board and is accepted.
 - **What's closest if the changes take longer than the flight?** Here they all start at once, unless
   they very nearly fit. That gets furthest through the poses, but starting later, or never, can land at
   a much better angle: 121° off and not 531°, for a diver with a 2 s opening who asks for one half turn.
@@ -15,6 +13,7 @@
    tolerance.
 5. If no timing works, I get the closest attempt, and it's labeled as a miss wherever it's shown.
 6. The pictures show the leap that was judged, and state its landing error.
+7. A leap that hits the board is never accepted, and no part of the figure ever passes through it.
 
 ## Other rules
 - Gravity is 9.81 m/s², and there's no air resistance.
@@ -25,9 +24,11 @@
   curled up is a miss.
 - Limbs may pass through one another.
 - The search may overlook a window narrower than a millisecond, and a fast limb may graze the surface
-  by a few millimeters unnoticed.
-- The flight ends when any part of the outline first touches the surface, even on the way up. The
-  animation stops there.
+  or the board by a few millimeters unnoticed.
+- The flight ends when any part of the outline first touches the surface or goes into the board, from
+  any side, and even on the way up. The turn and the error are measured there, and the animation stops.
+- Standing on the board at takeoff is no hit, but a foot that then presses into it is.
+- A hit is explained as a hit, even if it comes before the last pose.
 - The landing is measured to a hundredth of a degree, and judged as it's printed. The takeoff angle,
   the landing angle and the tolerance may have two decimal places.
 - The error doesn't wrap: the right angle after one somersault too few is an error of -360°.

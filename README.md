@@ -28,6 +28,10 @@ requested angle as a green arrow.
 - `strip.svg` overlays poses at equal steps of time. Heights and angles are true, and the poses are
   spread sideways so that each can be seen.
 
+The board is solid. It's a level line at the takeoff's height, which ends under the outline's lowest
+point, or the foremost if several are level. It runs back without limit: to the left, or to the right
+if `forward` is negative. A flight that hits it ends there, and is always a miss.
+
 If no timing works, you get the closest attempt, labeled `MISS`. A negative error means too little
 rotation. The exit code is 0 for an accepted leap, 1 for a miss, 2 for input that can't be used, and
 3 if the output couldn't be written.
@@ -66,7 +70,7 @@ figure's angle is that of its first limb, the trunk.
 | | `up`, `forward` | The speed of the center of mass, upward and to the right | `forward` is 0 |
 | | `height` | Of the figure's lowest point, above the landing surface | 0 |
 | | `angle` | The trunk's | 0 |
-| | `board` | `false` if there's no board. There's none at a height of 0. | `true` |
+| | `board` | `false` if there's no board to hit or to draw. There's none at a height of 0. | `true` |
 | a change | `pose`, `seconds` | The next pose, and how long the move takes. The search decides when it starts. | 0.25 seconds |
 | `landing` | `half_turns` | The whole rotation in the direction of the spin, to the nearest 180° | |
 | | `angle`, `tolerance` | The trunk's angle at the first touch, and how far off it may be | `tolerance` is 5 |
@@ -75,8 +79,8 @@ figure's angle is that of its first limb, the trunk.
 ## Limits
 
 - The search is numerical, and may overlook a window of timings that's narrower than a millisecond.
-- A touch is looked for at small steps, so a fast limb may graze the surface by a few millimeters
-  unnoticed.
+- A touch is looked for at small steps, so a fast limb may graze the surface or the board by a few
+  millimeters unnoticed.
 
 ## What's proved, and what's tested
 

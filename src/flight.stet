@@ -1,4 +1,6 @@
-// A routine flown with one timing, from its takeoff to its first touch of the surface.
+// A routine flown with one timing, from its takeoff to its first touch of the surface or the
+// board.
+import ./board { Board }
 import ./figure { Point, Pose, is_within_limits }
 import ./routine { Routine }
 
@@ -14,8 +16,9 @@ pub data Stage { action: Action, start: F64, end: F64, angle: F64 }
 // The figure at one instant.
 pub data Frame { time: F64, center: Point, angle: F64, rate: F64, pose: Pose }
 
-// The stages are those that began before the landing, which is where the last of them ends.
-pub type Flight { pub readonly stages: List<Stage> }
+// The stages are those that began before the landing, which is where the last of them ends. A
+// flight that hits the board has its landing there.
+pub type Flight { pub readonly stages: List<Stage>, pub readonly hits_board: Bool }
   claim is_in_order(@stages)
 
 // Holds and changes take turns from the first hold on, and none is skipped.
@@ -31,12 +34,13 @@ pub spec fn is_in_order(stages: [Stage]) -> Bool {
 // Flies the routine, with a wait before each of its changes.
 pub fn Flight.new(routine: Routine, waits: [Wait]) -> Flight {
   require waits.size == routine.changes.size
+  claim if result.hits_board { routine.board is not none }
 
   var stages = List<Stage>()
   for stage in planned_stages(routine, waits) {
-    if stage.first_touch(routine) is some(time) {
-      stages.push(Stage { ..stage, end: time })
-      return Flight { stages }
+    if stage.first_touch(routine) is some(touch) {
+      stages.push(Stage { ..stage, end: touch.time })
+      return Flight { stages, hits_board: touch.is_board }
     }
 
     stages.push(stage)
@@ -163,23 +167,38 @@ const max_unseen_turn = 2.0
 const min_looks_per_change = 64.0
 const bisections = 32
 
-pub fn Stage.first_touch(self, routine: Routine) -> F64? {
+pub data Touch { time: F64, is_board: Bool }
+
+pub fn Stage.first_touch(self, routine: Routine) -> Touch? {
+  hit = @first_hit(routine)
+  landing = Stage { ..self, end: hit else @end }.first_landing(routine)
+  if landing is some(time) { return Touch { time, is_board: false } }
+  Touch { time: try hit, is_board: true }
+}
+
+fn Stage.first_landing(self, routine: Routine) -> F64? {
   var clear = @start
   while clear < @end {
-    var next = min(@next_look(routine, clear), @end)
+    next = min(@next_look(routine, clear), @end)
     if @is_touching(routine, next) {
-      for _ in 0..bisections {
-        middle = (clear + next) / 2.0
-        if @is_touching(routine, middle) { next = middle } else { clear = middle }
-      }
-
-      return next
+      return bisect(clear, next, time => @is_touching(routine, time))
     }
 
     clear = next
   }
 
   none
+}
+
+// Returns the moment between these two at which a touch begins.
+fn bisect(clear: F64, touching: F64, is_touching: fn(F64) -> Bool) -> F64 {
+  var before = clear, after = touching
+  for _ in 0..bisections {
+    middle = (before + after) / 2.0
+    if is_touching(middle) { after = middle } else { before = middle }
+  }
+
+  after
 }
 
 // Falling needs no small steps, since a parabola is lowest at one end of any span of time.
@@ -212,4 +231,55 @@ fn Stage.dip(self, routine: Routine, time: F64) -> F64 {
   }
 
   depth - routine.center_at(time).y
+}
+
+// The board has no thickness, so looks at fixed steps could fall on both sides of it. Instead each
+// comes before any limb could have closed its gap and gone this much further. To get through the
+// board, even the thinnest limb has to go a millimeter.
+const max_overshoot = 0.0008
+
+fn Stage.first_hit(self, routine: Routine) -> F64? {
+  solid = try routine.board
+  var clear = @start, next = @start
+  while clear < @end {
+    look = @look_at(routine, solid, next)
+    if look.is_hit() {
+      return bisect(clear, next, time => @look_at(routine, solid, time).is_hit())
+    }
+
+    clear = next
+    next = min(clear + routine.time_to_cover(look.gap + max_overshoot, clear, look.swing), @end)
+  }
+
+  none
+}
+
+// The outline is at least `gap` from the board, and `swing` is how fast its turning can close that.
+data Look { gap: F64, swing: F64 }
+
+// Standing on the board is no hit.
+fn Look.is_hit(self) -> Bool { @gap < -board.rounding }
+
+fn Stage.look_at(self, routine: Routine, solid: Board, time: F64) -> Look {
+  (reach, swing) = match @action {
+    :hold(i) =>
+      (routine.holds[i].reach, routine.holds[i].rate.abs().to_radians() * routine.holds[i].reach)
+    :change(i) => (routine.changes[i].max_reach, routine.changes[i].max_speed)
+  }
+
+  center = routine.center_at(time)
+  if solid.distance(center) > reach {
+    return Look { gap: solid.distance(center) - reach, swing: 0.0 }
+  }
+
+  angle = @angle_and_rate(routine, time).0
+  gap = match @action {
+    :hold(i) => solid.gap(routine.body, routine.holds[i].shape, center, angle)
+    :change(i) => {
+      pose = routine.changes[i].pose_at(time - @start)
+      solid.gap(routine.body, routine.body.shape(pose), center, angle)
+    }
+  }
+
+  Look { gap, swing }
 }

@@ -3,7 +3,8 @@ import ./board_model
 import ./figure { Figure, Limb }
 import ./routine { Step, Takeoff }
 import ./samples {
-  CreatureBend, CreatureLeap, CreaturePose, Small, creature, folded, jackknife, jackknife_dive,
+  CreatureBend, CreatureLeap, CreaturePose, Drift, Small, creature, folded, jackknife,
+  jackknife_dive,
 }
 
 // The model works from where the limbs are in the world, and shares no formula with the code.
@@ -105,7 +106,7 @@ test "the momentum also stays through any number of quick changes" (
 }
 
 test "a figure with no spin gains none by kicking out in a twentieth of a second" {
-  takeoff = Takeoff { height: 1.0, forward: 0.0, up: 0.0, angle: 0.0, spin: 0.0 }
+  takeoff = Takeoff { height: 1.0, forward: 0.0, up: 0.0, angle: 0.0, spin: 0.0, has_board: false }
   first = CreaturePose { arm: 38, hip: 129, knee: 139 }.pose()
   kick = Step { pose: CreaturePose { arm: 0, hip: 0, knee: -57 }.pose(), seconds: 0.05 }
   routine = Routine.new(creature(), takeoff, first, [kick])
@@ -143,7 +144,15 @@ test "a flight starts at its height, and ends at its first touch" (
 }
 
 test "a rod that's dropped upright lands when a stone would" {
-  takeoff = Takeoff { height: 4.905, forward: 0.0, up: 0.0, angle: 0.0, spin: 0.0 }
+  takeoff = Takeoff {
+    height: 4.905,
+    forward: 0.0,
+    up: 0.0,
+    angle: 0.0,
+    spin: 0.0,
+    has_board: false,
+  }
+
   routine = Routine.new(jackknife(), takeoff, folded(0.0), [])
   flight = Flight.new(routine, [])
   expect flight.seconds().is_near(1.0, 1e-6) and flight.is_complete(routine)
@@ -157,8 +166,6 @@ test "a longer tuck turns further, and one that's held too long is still closed 
   expect not late.is_complete(routine) and late.landing(routine).pose == folded(180.0)
 }
 
-type Drift = Int where -8 <= it <= 8
-
 test "no part of the figure passes through the board" (
   leap: CreatureLeap,
   drift: Drift,
@@ -166,11 +173,16 @@ test "no part of the figure passes through the board" (
   b: Small,
 ) {
   set_time_limit(120s)
-  plain = leap.routine()
-  takeoff = Takeoff { ..plain.takeoff, height: F64(leap.height + 1), forward: F64(drift) / 5.0 }
-  steps = plain.changes.map(change => Step { pose: change.to, seconds: change.seconds })
-  routine = Routine.new(creature(), takeoff, leap.first.pose(), steps)
-  expect board_model.least_gap(routine, fly(routine, a, b)) > -0.001
+  routine = leap.from_board(drift)
+  flight = fly(routine, a, b)
+  expect board_model.least_gap(routine, flight) > -0.001
+
+  // It ends against whichever it says that it hit.
+  if flight.hits_board {
+    expect board_model.gap_at(routine, flight, flight.seconds()).is_near(0.0, 0.0002)
+  } else {
+    expect lowest_point(routine.body, flight.landing(routine)).is_near(0.0, 1e-6)
+  }
 }
 
 // A wire is in the board for far less time than the model's steps, so this looks for a change of

@@ -89,3 +89,77 @@ test "--slow stretches the flight, and not the pauses around it" with scenarios 
     expect run_command("leap.json out --slow 0").exit_code == 2
   })
 }
+
+// Expects this report after the title, for a 2 m stick that can't change its pose.
+fn expect_stick(takeoff: Str, half_turns: Int, exit_code: u8, lines: [Str]) {
+  source = `{"limbs": [{"name": "stick", "length": 2, "mass": 1}], "poses": {"straight": {}},`
+    + "\"takeoff\": \{\"pose\": \"straight\", {takeoff}},"
+    + "\"landing\": \{\"half_turns\": {half_turns}, \"angle\": {half_turns % 2 * 180}, \"tolerance\": 30}}"
+  with_leap(source, () => {
+    stdout = "Leap\n{lines.join("\n")}\n"
+    expect run_command("leap.json out") == CommandResult { exit_code, stdout }
+  })
+}
+
+const hit_explanation = "This is the closest attempt, and it hits the board.\n"
+
+test "a stick that comes straight back down hits the board" with scenarios {
+  expect_stick(`"height": 3, "up": 2, "spin": 0`, 0, 1, [
+    "MISS: 0 of 0 half turns, landing error 0.00° (tolerance 30°)",
+    hit_explanation,
+    "  0.000 s  hold straight, spinning at 0°/s",
+    "  0.408 s  hit the board, having turned 0.00°",
+  ])
+}
+
+test "a stick's side can strike the end of the board" with scenarios {
+  expect_stick(`"height": 3, "forward": 0.5, "up": 4, "spin": 120`, 1, 1, [
+    "MISS: 1 of 1 half turn, landing error -50.76° (tolerance 30°)",
+    hit_explanation,
+    "  0.000 s  hold straight, spinning at 120°/s",
+    "  1.077 s  hit the board, having turned 129.24°",
+  ])
+}
+
+test "a leap to the left has its board on the right" with scenarios {
+  expect_stick(`"height": 3, "forward": -0.8, "up": 4, "angle": 5, "spin": 132`, 1, 1, [
+    "MISS: 1 of 1 half turn, landing error -54.90° (tolerance 30°)",
+    hit_explanation,
+    "  0.000 s  hold straight, spinning at 132°/s",
+    "  0.910 s  hit the board, having turned 120.10°",
+  ])
+}
+
+test "a stick's tip can come up under the board" with scenarios {
+  expect_stick(`"height": 5, "forward": 0.8, "up": 2, "spin": 560`, 3, 1, [
+    "MISS: 3 of 3 half turns, landing error -62.71° (tolerance 30°)",
+    hit_explanation,
+    "  0.000 s  hold straight, spinning at 560°/s",
+    "  0.852 s  hit the board, having turned 477.29°",
+  ])
+}
+
+test "a stick that clears the board by 5 cm is accepted" with scenarios {
+  expect_stick(`"height": 3, "forward": 0.8, "up": 4, "spin": 130`, 1, 0, [
+    "ACCEPTED: 1 of 1 half turn, landing error -12.01° (tolerance 30°)",
+    "The requested landing angle is 180°.\n",
+    "  0.000 s  hold straight, spinning at 130°/s",
+    "  1.292 s  land, having turned 167.99°",
+  ])
+}
+
+test "with no board, there's nothing to hit" with scenarios {
+  expect_stick(`"height": 3, "forward": 0.5, "up": 4, "spin": 120, "board": false`, 1, 0, [
+    "ACCEPTED: 1 of 1 half turn, landing error -24.04° (tolerance 30°)",
+    "The requested landing angle is 180°.\n",
+    "  0.000 s  hold straight, spinning at 120°/s",
+    "  1.300 s  land, having turned 155.96°",
+  ])
+}
+
+test "a board that's neither true nor false is refused" with scenarios {
+  with_leap(knife_file.replace(`"board": true`, `"board": "no"`), () => {
+    result = run_command("leap.json out")
+    expect result.exit_code == 2 and result.stdout == "" and result.stderr.contains("board")
+  })
+}

@@ -25,7 +25,9 @@ pub fn explanation(judged: Verdict) -> Text {
     return "The requested landing angle is {degrees(judged.request.angle)}."
   }
 
-  fault = if not judged.is_complete {
+  fault = if judged.hits_board {
+    "hits the board"
+  } else if not judged.is_complete {
     "lands before it has reached its last pose"
   } else if judged.error() < 0 {
     "doesn't turn far enough"
@@ -46,7 +48,8 @@ pub fn text(leap: Leap, attempt: Attempt) -> Text {
     "",
   ]
   for stage in attempt.flight.stages { lines.push(timed(stage.start, describe(leap, stage))) }
-  lines.push(timed(attempt.flight.seconds(), "land, having turned {attempt.verdict.turn}°"))
+  ending = if attempt.verdict.hits_board { "hit the board" } else { "land" }
+  lines.push(timed(attempt.flight.seconds(), "{ending}, having turned {attempt.verdict.turn}°"))
   lines.map(line => "{printf.replace_control_chars(line)}\n").join("")
 }
 

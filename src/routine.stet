@@ -81,6 +81,13 @@ pub fn Routine.center_at(self, time: F64) -> Point {
   vec2(@takeoff.forward * time, @start_height + (@takeoff.up - gravity / 2.0 * time) * time)
 }
 
+// Returns how long it takes a point to move `distance` at the quickest, from `time` on, if it goes
+// around the center of mass at up to `swing` meters a second.
+pub fn Routine.time_to_cover(self, distance: F64, time: F64, swing: F64) -> F64 {
+  speed = swing + vec2(@takeoff.forward, @takeoff.up - gravity * time).length()
+  2.0 * distance / (speed + (speed * speed + 2.0 * gravity * distance).sqrt())
+}
+
 // Returns when the center of mass comes down through a height that it has reached.
 pub fn Routine.falls_to(self, height: F64) -> F64 {
   (@takeoff.up + (@takeoff.up.powi(2) + 2.0 * gravity * (@start_height - height)).sqrt()) / gravity

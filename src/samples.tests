@@ -31,7 +31,8 @@ pub data CreaturePose { arm: CreatureBend, hip: CreatureBend, knee: CreatureBend
 
 pub fn CreaturePose.pose(self) -> Pose { Pose { bends: [0.0, F64(@arm), F64(@hip), F64(@knee)] } }
 
-// A leap of the creature through three poses, off the ground or a board, spinning either way.
+// A leap of the creature through three poses, from the ground or from thin air, spinning either
+// way.
 pub data CreatureLeap {
   first: CreaturePose,
   middle: CreaturePose,
@@ -51,9 +52,24 @@ pub fn CreatureLeap.routine(self) -> Routine {
     up: F64(@up),
     angle: F64(@angle),
     spin: 3.0 * F64(@spin),
+    has_board: false,
   }
 
   steps = [Step { pose: @middle.pose(), seconds: 0.2 }, Step { pose: @last.pose(), seconds: 0.3 }]
+  Routine.new(creature(), takeoff, @first.pose(), steps) catch _ {
+    panic("it doesn't spin that fast")
+  }
+}
+
+// Forward speeds that leave the figure near the board, in fifths of a meter a second.
+pub type Drift = Int where -8 <= it <= 8
+
+// The same leap from a board, which is a meter higher.
+pub fn CreatureLeap.from_board(self, drift: Drift) -> Routine {
+  plain = @routine()
+  (height, forward) = (F64(@height + 1), F64(drift) / 5.0)
+  takeoff = Takeoff { ..plain.takeoff, height, forward, has_board: true }
+  steps = plain.changes.map(change => Step { pose: change.to, seconds: change.seconds })
   Routine.new(creature(), takeoff, @first.pose(), steps) catch _ {
     panic("it doesn't spin that fast")
   }

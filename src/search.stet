@@ -24,6 +24,7 @@ pub spec fn Attempt.is_judged_by(self, routine: Routine, request: Request) -> Bo
     and Degrees.from_float(sign * (landing.angle - routine.takeoff.angle), :half_even)
       == @verdict.turn
     and @verdict.is_complete == (@flight.stages.size == 2 * routine.changes.size + 1)
+    and @verdict.hits_board == @flight.hits_board
     and if @verdict.is_complete {
       identical(landing.pose, routine.holds[routine.changes.size].pose)
     }
@@ -35,7 +36,8 @@ pub fn Attempt.new(routine: Routine, request: Request, waits: [Wait]) -> Attempt
   flight = Flight.new(routine, waits)
   rotation = F64(request.direction.sign) * (flight.landing(routine).angle - routine.takeoff.angle)
   turn: Turn = Degrees.from_float(rotation, :half_even) else panic("a flight's turn is finite")
-  Attempt { flight, verdict: Verdict { request, turn, is_complete: flight.is_complete(routine) } }
+  is_complete = flight.is_complete(routine)
+  Attempt { flight, verdict: Verdict { request, turn, is_complete, hits_board: flight.hits_board } }
 }
 
 // Returns the best attempt that it can find, which is a miss if none is accepted.
@@ -44,6 +46,9 @@ pub fn best_attempt(routine: Routine, request: Request) -> Attempt {
   claim every Attempt.new(_, _, _) returned tried {
     if tried.verdict.is_accepted() { result.verdict.is_accepted() }
   }
+
+  // A leap that hits the board is never accepted.
+  claim if result.flight.hits_board { not result.verdict.is_accepted() }
 
   claim is_best_so_far(result)
   claim result.is_judged_by(routine, request)

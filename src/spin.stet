@@ -38,6 +38,9 @@ pub type Change {
   pub readonly seconds: Seconds,
   // These are close enough together that a cubic between two of them follows the true turn.
   pub readonly samples: List<Sample>,
+  // No limb moves faster than this around the center of mass, or gets further from it.
+  pub readonly max_speed: F64 = 0.0,
+  pub readonly max_reach: F64 = 0.0,
 }
 
 const min_intervals = 32
@@ -57,7 +60,39 @@ pub fn Change.new(body: Figure, momentum: F64, from: Pose, to: Pose, seconds: Se
     change.integrate(body, momentum, seconds * F64(i) / F64(min_intervals), max_halvings)
   }
 
+  change.max_speed = change.speed_bound(body)
+  change.max_reach = change.reach_bound(body)
   change
+}
+
+// Any two points of a figure are joined by some of its limbs, so they can't part faster than if
+// every limb swung them apart at once.
+fn Change.speed_bound(self, body: Figure) -> F64 {
+  (first, last) = (body.shape(@from).bones, body.shape(@to).bones)
+  var fastest = 0.0
+  for sample in @samples {
+    var speed = 0.0
+    for i, limb in body.limbs {
+      rate = sample.rate + (last[i].angle - first[i].angle) * @pace(sample.time)
+      speed += rate.abs().to_radians() * limb.length
+    }
+
+    fastest = max(fastest, speed)
+  }
+
+  fastest
+}
+
+// Between two samples, a limb only has time to get so much further than at the nearer one.
+fn Change.reach_bound(self, body: Figure) -> F64 {
+  reaches = @samples.map(sample => body.reach(body.shape(@pose_at(sample.time))))
+  var farthest = 0.0
+  for i in 1..@samples.size {
+    travel = @max_speed * (@samples[i].time - @samples[i - 1].time)
+    farthest = max(farthest, (reaches[i - 1] + reaches[i] + travel) / 2.0)
+  }
+
+  farthest
 }
 
 // Extends the samples to `end` by Simpson's rule, halving the step wherever the rate is uneven.
@@ -121,10 +156,15 @@ pub fn Change.pose_at(self, time: F64) -> Pose {
   @from.toward(@to, min(u * u * (3.0 - 2.0 * u), 1.0))
 }
 
+// Returns the slope of the easing in `pose_at`.
+fn Change.pace(self, time: F64) -> F64 {
+  u = time / @seconds
+  6.0 * u * (1.0 - u) / @seconds
+}
+
 // Returns the rate at which the trunk has to turn, for the whole figure to have this momentum.
 fn Change.trunk_rate(self, body: Figure, momentum: F64, time: F64) -> F64 {
-  u = time / @seconds
-  pace = 6.0 * u * (1.0 - u) / @seconds  // The slope of the easing in `pose_at`.
+  pace = @pace(time)
   bend_rates = List.filled_by(@from.bends.size, i => (@to.bends[i] - @from.bends[i]) * pace)
   shape = body.shape(@pose_at(time))
   checked_rate((momentum - swing_momentum(body, shape, bend_rates)) / body.inertia(shape))

@@ -1,7 +1,7 @@
-// Finds timings that keep clear of the surface until the last pose, and that end as differently as
-// they can.
+// Finds timings that keep clear of the surface and the board until the last pose, and that end as
+// differently as they can.
 //
-// It follows many timings at once, a change at a time. It drops those that touch the surface, and
+// It follows many timings at once, a change at a time. It drops those that touch either, and
 // those that only join another's path, so its work grows with the number of changes, and not with
 // the number of ways to combine them.
 import ./flight { Arrival, Wait }
@@ -14,10 +14,10 @@ pub data Window { earliest: F64, latest: F64 }
 // to one part in `bands` of their range.
 pub data Detail { waits: Int, bands: Int }
 
-// A timing as far as one hold, which is clear of the surface from its arrival until `deadline`.
+// A timing as far as one hold, which touches nothing from its arrival until `deadline`.
 data Branch { waits: List<Wait>, arrival: Arrival, deadline: F64 }
 
-// A branch's next wait, before it's known whether the change after it touches the surface.
+// A branch's next wait, before it's known whether the change after it touches anything.
 data Fork { branch: Size, wait: Wait, arrival: Arrival }
 
 pub fn clear_timings(routine: Routine, windows: [Window], detail: Detail) -> List<List<Wait>> {
@@ -34,7 +34,7 @@ pub fn clear_timings(routine: Routine, windows: [Window], detail: Detail) -> Lis
 
 fn Branch.new(routine: Routine, waits: [Wait], arrival: Arrival) -> Branch {
   hold = arrival.hold_until(routine.falls_to(0.0))
-  Branch { waits, arrival, deadline: hold.first_touch(routine) else hold.end }
+  Branch { waits, arrival, deadline: hold.first_touch(routine)?.time else hold.end }
 }
 
 // Returns the ways to go on from the branches, in the order that they reach the next hold.
@@ -55,7 +55,7 @@ fn forks(routine: Routine, branches: [Branch], window: Window, count: Int) -> Li
 }
 
 // Two arrivals of one phase are on one path, and the earlier can become the later just by waiting,
-// unless the surface is in the way. So each band of phases needs only one for each clear stretch.
+// unless something is in the way. So each band of phases needs only one for each clear stretch.
 fn survivors(routine: Routine, branches: [Branch], forks: [Fork], bands: Int) -> List<Branch> {
   phases = forks.map(fork => phase(routine, fork.arrival))
   least = phases.min() else return []

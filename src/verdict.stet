@@ -85,6 +85,7 @@ pub data Verdict {
   request: Request,
   turn: Turn,
   is_complete: Bool,  // It had reached its last pose.
+  hits_board: Bool = false,
 }
 
 pub fn Verdict.half_turns(self) -> Int { count_half_turns(@turn) }
@@ -99,24 +100,26 @@ pub fn Verdict.is_within_tolerance(self) -> Bool { @error().abs() <= @request.to
 pub fn Verdict.is_accepted(self) -> Bool {
   claim result
     == (@is_complete
+      and not @hits_board
       and makes_half_turns(@turn.units, @request.half_turns)
       and -@request.tolerance.units
         <= @turn.units - @request.turn.units
         <= @request.tolerance.units)
 
-  @is_complete and @has_half_turns() and @is_within_tolerance()
+  @is_complete and not @hits_board and @has_half_turns() and @is_within_tolerance()
 }
 
 // What it takes for one attempt to be at least as good as another, in the claims' own terms.
 pub spec fn is_as_good(one: Verdict, other: Verdict) -> Bool {
   if one.is_accepted() != other.is_accepted() { return one.is_accepted() }
   if one.is_complete != other.is_complete { return one.is_complete }
+  if one.hits_board != other.hits_board { return other.hits_board }
   (one.turn.units - one.request.turn.units).abs()
     <= (other.turn.units - other.request.turn.units).abs()
 }
 
-// Ranks two attempts at one request. Acceptance counts first, then reaching the last pose, and then
-// the size of the error.
+// Ranks two attempts at one request. Acceptance counts first, then reaching the last pose, then
+// keeping off the board, and then the size of the error.
 pub fn Verdict.is_closer_than(self, other: Verdict) -> Bool {
   // A miss never wins over an accepted leap, however small its error.
   claim if @is_accepted() and not other.is_accepted() { result }
@@ -125,6 +128,7 @@ pub fn Verdict.is_closer_than(self, other: Verdict) -> Bool {
 
   if @is_accepted() != other.is_accepted() { return @is_accepted() }
   if @is_complete != other.is_complete { return @is_complete }
+  if @hits_board != other.hits_board { return not @hits_board }
   @error().abs() < other.error().abs()
 }
 

@@ -46,3 +46,20 @@ test "an accepted landing is closer than a miss with a smaller error" {
   expect accepted.is_closer_than(Verdict { request, turn: 89, is_complete: true })
   expect not accepted.is_closer_than(Verdict { request, turn: 90, is_complete: true })
 }
+
+test "a perfect angle is a miss if the figure hits the board" {
+  hit = Verdict { request: forward(0, 3, 180), turn: 540, is_complete: true, hits_board: true }
+  expect not hit.is_accepted()
+}
+
+test "reaching the last pose counts before keeping off the board, and that before the error" {
+  request = forward(0, 3, 180)
+  ranked = [
+    Verdict { request, turn: 100, is_complete: true },
+    Verdict { request, turn: 200, is_complete: true, hits_board: true },
+    Verdict { request, turn: 300, is_complete: false },
+    Verdict { request, turn: 540, is_complete: false, hits_board: true },
+  ]
+  (i, j) = (each(0..4), each(0..4))
+  expect ranked[i].is_closer_than(ranked[j]) == (i < j)
+}
