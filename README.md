@@ -26,7 +26,8 @@ requested angle as a green arrow.
 
 - `animation.svg` plays in a browser, at life speed or `--slow N` times slower.
 - `strip.svg` overlays poses at equal steps of time. Heights and angles are true, and the poses are
-  spread sideways so that each can be seen.
+  spread sideways so that each can be seen. A pose that hits the board stands apart at the end, with
+  the end of the board drawn again beside it.
 
 The board is solid. It's a level line at the takeoff's height, which ends under the outline's lowest
 point, or the foremost if several are level. It runs back without limit: to the left, or to the right

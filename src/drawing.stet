@@ -53,6 +53,11 @@ pub fn room_for(leap: Leap, attempt: Attempt) -> Room {
     room.reach = max(room.reach, body.reach(shape))
   }
 
+  // A hit can come at the top of a flight, where the target would reach into the caption.
+  if attempt.verdict.hits_board {
+    room.top = max(room.top, attempt.flight.landing(leap.routine).center.y + room.reach)
+  }
+
   room
 }
 

@@ -2,6 +2,9 @@
 //
 // A diver barely moves forward, so the poses would hide one another in their true places. Heights
 // and angles are true, but the strip's width stands for time.
+//
+// A pose that hits the board is then nowhere near it. So that pose stands apart, beyond the others,
+// with the end of the board drawn again in its true place beside it.
 import markup
 import vectors { vec2 }
 import ./drawing { View, pair, px }
@@ -20,11 +23,9 @@ pub fn svg(leap: Leap, attempt: Attempt) -> Text {
   scale = min(max_flight_height / room.top, max_reach / room.reach)
   reach = room.reach * scale
   inset = drawing.margin + reach
-  (from, to) = if leap.routine.takeoff.forward < 0.0 {
-    (width - inset, inset)
-  } else {
-    (inset, width - inset)
-  }
+  ahead = if leap.routine.takeoff.forward < 0.0 { -1.0 } else { 1.0 }
+  (from, last_x) = if ahead < 0.0 { (width - inset, inset) } else { (inset, width - inset) }
+  to = if attempt.verdict.hits_board { last_x - ahead * (inset + reach) } else { last_x }
 
   view = View { origin: vec2(from, drawing.caption_height + room.top * scale), scale }
   pace = (to - from) / attempt.flight.seconds()
@@ -33,21 +34,28 @@ pub fn svg(leap: Leap, attempt: Attempt) -> Text {
   turn = verdict.to_float(attempt.verdict.turn).abs()
   steps = max((to - from).abs() / (1.2 * reach), turn / 36.0).to_int_clamped(8, 32)
   frames = drawing.even_frames(leap, attempt, steps)
-  var poses = List<Html>()
+  var centers = frames.map(frame => place(view, pace, frame)), poses = List<Html>()
+  centers[steps].x = last_x
   for i, frame in frames {
     opacity = if i == 0 or i == steps { 1.0 } else { 0.5 + 0.3 * F64(i) / F64(steps) }
-    poses.push(pose(leap, view, frame, place(view, pace, frame), opacity))
+    poses.push(pose(leap, view, frame, centers[i], opacity))
   }
 
-  path = drawing.even_frames(leap, attempt, 96).map(frame => place(view, pace, frame))
+  var path = drawing.even_frames(leap, attempt, 96).map(frame => place(view, pace, frame))
+  var boards = drawing.board(leap, view, width)
+  if attempt.verdict.hits_board {
+    path.push(centers[steps])
+    boards = Html.join([boards, board_beside(leap, view, frames[steps], last_x, reach + 14.0)])
+  }
+
   timeline_y = view.origin.y + drawing.surface_depth + 16.0
   picture = Html.join([
     drawing.surface(leap, view),
-    drawing.board(leap, view, width),
+    boards,
     drawing.dashed_path(path),
-    drawing.target(leap, place(view, pace, frames[steps]), reach + 14.0),
+    drawing.target(leap, centers[steps], reach + 14.0),
     Html.join(poses),
-    Html.join(frames.map(frame => drawing.center_mark(place(view, pace, frame)))),
+    Html.join(centers.map(center => drawing.center_mark(center))),
     drawing.timeline(leap, attempt, from, to, timeline_y),
   ])
   height = view.origin.y + drawing.surface_depth + drawing.timeline_height
@@ -57,6 +65,13 @@ pub fn svg(leap: Leap, attempt: Attempt) -> Text {
 // Returns where a frame's center of mass goes, at `pace` pixels a second.
 fn place(view: View, pace: F64, frame: Frame) -> Point {
   vec2(view.origin.x + pace * frame.time, view.place(frame.center).y)
+}
+
+// Draws the board as it lies to a frame whose center of mass is at `x`, from `behind` that.
+fn board_beside(leap: Leap, view: View, frame: Frame, x: F64, behind: F64) -> Html {
+  solid = leap.routine.board else panic("only a board can be hit")
+  moved = View { ..view, origin: vec2(x - frame.center.x * view.scale, view.origin.y) }
+  drawing.board(leap, moved, behind + (moved.place(solid.end).x - x) * solid.ahead)
 }
 
 fn pose(leap: Leap, view: View, frame: Frame, center: Point, opacity: F64) -> Html {

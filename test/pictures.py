@@ -83,6 +83,15 @@ class Drawn:
         ends = [self.point(l, end) + 0.5j * l["widths"][end] for l in self.limbs for end in (0, 1)]
         return ahead * max(ahead * end.real for end in ends if end.imag > self.lowest() - 0.001)
 
+    def gap(self, board):
+        """Returns how far the outline is from a board, given as its x, y and width in pixels."""
+        left, y, width = (number / self.scale for number in board)
+        disks = [
+            (self.point(l, i / 100), (l["widths"][0] * (100 - i) + l["widths"][1] * i) / 200)
+            for l in self.limbs for i in range(101)
+        ]
+        return min(abs(p - complex(min(max(p.real, left), left + width), y)) - radius for p, radius in disks)
+
     def joints(self):
         return [limb for limb in self.limbs if "parent" in limb]
 
@@ -108,7 +117,9 @@ class Timing:
         events = [(float(time), event) for time, event in re.findall(r"(\S+) s  ([^,\n]+)", report)]
         names = [leap["takeoff"]["pose"]] + [change["pose"] for change in leap["changes"]]
         planned = [f"{verb} {name}" for name in names for verb in ("change to", "hold")][1:]
-        assert [event for _, event in events] == planned[: len(events) - 1] + ["land"]
+        self.hits_board = "This is the closest attempt, and it hits the board.\n" in report
+        ending = "hit the board" if self.hits_board else "land"
+        assert [event for _, event in events] == planned[: len(events) - 1] + [ending]
         self.is_complete = len(events) - 1 == len(planned)
         self.landing = events[-1][0]
         self.poses = [leap["poses"][name] for name in names]
@@ -136,16 +147,18 @@ def momentum(early, late, seconds):
     return math.degrees(total) / seconds
 
 
-def check_board(takeoff, picture, poses, surface):
+def check_board(takeoff, picture, poses, surface, is_hit):
     boards = [[float(r.get(key)) for key in ("x", "y", "width")] for r in picture.iter(SVG + "rect") if r.get("fill") == BOARD]
     if not (takeoff.get("board", True) and takeoff.get("height", 0) > 0):
-        assert not boards
+        assert not boards and not is_hit
         return
     ahead, scale = -1 if takeoff["forward"] < 0 else 1, poses[0].scale
     x, y, width = boards[0]
     end, back = (x + width, x) if ahead > 0 else (x, x + width)
     assert abs(end / scale - poses[0].foot(ahead)) < 0.002 and not 0 < back < float(picture.get("width"))
     assert abs((surface - y) / scale - takeoff["height"]) < 0.005
+    assert all(board[1] == y and pose.gap(board) > -0.005 for board in boards for pose in poses)
+    assert not is_hit or abs(poses[-1].gap(boards[-1])) < 0.002
 
 
 def check_flight(leap, picture, poses, seconds, report):
@@ -163,8 +176,8 @@ def check_flight(leap, picture, poses, seconds, report):
     surface = next(float(r.get("y")) for r in picture.iter(SVG + "rect") if r.get("y"))
     heights = [surface / pose.scale - pose.lowest() for pose in poses]
     assert abs(heights[0] - takeoff.get("height", 0)) < 0.005
-    assert abs(heights[-1]) < 0.005 and min(heights) > -0.005
-    check_board(takeoff, picture, poses, surface)
+    assert (timing.hits_board or abs(heights[-1]) < 0.005) and min(heights) > -0.005
+    check_board(takeoff, picture, poses, surface, timing.hits_board)
 
     first, last = (pose.placed[pose.trunk][1] for pose in (poses[0], poses[-1]))
     sign = math.copysign(1, takeoff["spin"])
@@ -177,9 +190,9 @@ def check_flight(leap, picture, poses, seconds, report):
     assert round((sign * (last - first) - error) / 180) == wanted, "the error mustn't wrap"
 
     is_in_last_pose = timing.is_complete and poses[-1].is_in_pose(timing.poses[-1])
-    is_good = is_in_last_pose and made == wanted and abs(error) <= tolerance
+    is_good = is_in_last_pose and not timing.hits_board and made == wanted and abs(error) <= tolerance
     assert ("ACCEPTED" in caption, "MISS" in caption) == (is_good, not is_good)
-    assert ("before it has reached its last pose" in caption) == (not is_in_last_pose)
+    assert ("before it has reached its last pose" in caption) == (not is_in_last_pose and not timing.hits_board)
     assert all(line in caption for line in report.splitlines()[:3])
     return is_good
 
@@ -233,6 +246,14 @@ backward = varied(diver, forward=-1.0, angle=-12, spin=-185)
 check(backward, "ACCEPTED")
 check(varied(backward, landing={"half_turns": 7}), "doesn't turn far enough")
 check(varied(diver, landing={"half_turns": 1}), "turns too far")
+
+# A reverse dive clears the board if it can. Others hit it, even before their last pose.
+reverse = varied(diver, angle=-5, spin=-190, landing={"angle": -172})
+check(reverse, "ACCEPTED")
+check(varied(reverse, forward=0.5), "hit the board")
+check(varied(diver, forward=-0.1), "hit the board")
+check(varied(diver, forward=0), "hit the board")
+check(varied(diver, [("tuck", 2)], forward=0, up=2), "hit the board")
 
 # Slower and faster than life.
 check(fox, "ACCEPTED", slow=4)
