@@ -32,8 +32,8 @@
 - The landing is measured to a hundredth of a degree, and judged as it's printed. The takeoff angle,
   the landing angle and the tolerance may have two decimal places.
 - The error doesn't wrap: the right angle after one somersault too few is an error of -360°.
-- The closest attempt is the one with the smallest error among those that reach their last pose, or
-  among all that were tried if none does.
+- Attempts rank in this order: being accepted, reaching the last pose, not hitting the board, and then
+  the smallest error.
 - An accepted leap is within tolerance, but needn't have the smallest error that any timing has.
 - The last pose is reached when the last change is over, even if that change moves no joint.
 - Of timings that land equally well, the search prefers one that holds each pose for a while.

@@ -3,6 +3,7 @@
 import ./board { Board }
 import ./figure { Point, Pose, is_within_limits }
 import ./routine { Routine }
+import ./verdict { Degrees, Direction, Turn }
 
 // How long to hold the pose that comes before a change.
 pub type Wait = F64 where it >= 0.0
@@ -49,11 +50,12 @@ pub fn Flight.new(routine: Routine, waits: [Wait]) -> Flight {
   panic("the last hold lasts until the center of mass is below the surface")
 }
 
-// Returns how far the outline would dip into the surface before the last pose, if nothing stopped
-// it. That's 0 for a timing whose flight reaches the last pose.
+// Returns how far the outline would dip into the surface or the board before the last pose, if
+// nothing stopped it. That's 0 for a timing whose flight reaches the last pose.
 pub fn deepest_dip(routine: Routine, waits: [Wait]) -> F64 {
-  var deepest = 0.0
-  for stage in planned_stages(routine, waits)[..2 * waits.size] {
+  stages = planned_stages(routine, waits)[..2 * waits.size]
+  var deepest = depth_in_board(routine, stages)
+  for stage in stages {
     var time = stage.start
     while time < stage.end {
       time = min(stage.next_look(routine, time), stage.end)
@@ -117,6 +119,21 @@ pub fn Flight.seconds(self) -> F64 { @last_stage().end }
 // Returns whether the figure was in its last pose by the time that it landed.
 pub fn Flight.is_complete(self, routine: Routine) -> Bool {
   @last_stage().action == :hold(routine.changes.size)
+}
+
+// Returns the trunk's whole rotation, from the takeoff to the landing.
+pub fn Flight.turn(self, routine: Routine, direction: Direction) -> Turn {
+  rotation = F64(direction.sign) * (@landing(routine).angle - routine.takeoff.angle)
+  Degrees.from_float(rotation, :half_even) else panic("a flight's turn is finite")
+}
+
+// Many timings land exactly. This favors the one that gives every pose time to be seen.
+pub fn Flight.poise(self) -> F64 {
+  @stages.sum(stage => if stage.action is :hold(_) {
+    (stage.end - stage.start).sqrt()
+  } else {
+    0.0
+  })
 }
 
 pub fn Flight.frame_at(self, routine: Routine, time: F64) -> Frame {
@@ -248,10 +265,29 @@ fn Stage.first_hit(self, routine: Routine) -> F64? {
     }
 
     clear = next
-    next = min(clear + routine.time_to_cover(look.gap + max_overshoot, clear, look.swing), @end)
+    next = min(look.next(routine, clear, 0.0), @end)
   }
 
   none
+}
+
+// Returns about how far these stages would take a limb into the board, which is 0 if they clear it.
+pub fn depth_in_board(routine: Routine, stages: [Stage]) -> F64 {
+  solid = routine.board else return 0.0
+  var deepest = 0.0
+  for stage in stages {
+    var time = stage.start
+    loop {
+      look = stage.look_at(routine, solid, time)
+      if look.is_hit() { deepest = max(deepest, -look.gap) }
+      if time == stage.end { break }
+
+      // There's no need to look again until a limb could be half as deep again.
+      time = min(look.next(routine, time, 1.5 * deepest), stage.end)
+    }
+  }
+
+  deepest
 }
 
 // The outline is at least `gap` from the board, and `swing` is how fast its turning can close that.
@@ -259,6 +295,11 @@ data Look { gap: F64, swing: F64 }
 
 // Standing on the board is no hit.
 fn Look.is_hit(self) -> Bool { @gap < -board.rounding }
+
+// Returns when to look again, so that nothing much deeper than `depth` goes unseen.
+fn Look.next(self, routine: Routine, time: F64, depth: F64) -> F64 {
+  time + routine.time_to_cover(@gap + depth + max_overshoot, time, @swing)
+}
 
 fn Stage.look_at(self, routine: Routine, solid: Board, time: F64) -> Look {
   (reach, swing) = match @action {

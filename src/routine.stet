@@ -76,9 +76,18 @@ fn Takeoff.board(self, body: Figure, shape: Shape) -> Board? {
   Board.under(body, shape, @angle, @height, if @forward < 0.0 { -1.0 } else { 1.0 })
 }
 
+pub fn Routine.without_board(self) -> Routine {
+  Routine { ..self, takeoff: Takeoff { ..@takeoff, has_board: false }, board: none }
+}
+
 // Returns where the center of mass is. It takes off at x = 0, and the landing surface is y = 0.
 pub fn Routine.center_at(self, time: F64) -> Point {
   vec2(@takeoff.forward * time, @start_height + (@takeoff.up - gravity / 2.0 * time) * time)
+}
+
+// Returns the last moment at which a change leaves time for itself and for those after it.
+pub fn Routine.latest_start(self, change: Size) -> F64 {
+  @falls_to(0.0) - @changes[change..].sum(later => F64(later.seconds))
 }
 
 // Returns how long it takes a point to move `distance` at the quickest, from `time` on, if it goes

@@ -6,12 +6,14 @@
 //
 // Near the surface, every wait matters, since a limb may brush it in mid-flight. So before the
 // search settles for a miss, it sweeps through the waits one by one, and then looks for a timing
-// that squeezes past the surface between those that it has tried.
+// that squeezes past the surface between those that it has tried. Last it explores the
+// timings that the board gets in the way of.
+import ./explore { Goal }
 import ./flight { Flight, Wait }
 import ./routine { Routine }
 import ./squeeze
 import ./sweep { Detail, Window }
-import ./verdict { Degrees, Request, Turn, Verdict }
+import ./verdict { Degrees, Request, Verdict }
 
 // A flight, with the verdict on its landing.
 pub type Attempt { pub readonly flight: Flight, pub readonly verdict: Verdict }
@@ -34,8 +36,7 @@ pub fn Attempt.new(routine: Routine, request: Request, waits: [Wait]) -> Attempt
   claim result.is_judged_by(routine, request)
 
   flight = Flight.new(routine, waits)
-  rotation = F64(request.direction.sign) * (flight.landing(routine).angle - routine.takeoff.angle)
-  turn: Turn = Degrees.from_float(rotation, :half_even) else panic("a flight's turn is finite")
+  turn = flight.turn(routine, request.direction)
   is_complete = flight.is_complete(routine)
   Attempt { flight, verdict: Verdict { request, turn, is_complete, hits_board: flight.hits_board } }
 }
@@ -65,6 +66,7 @@ pub fn best_attempt(routine: Routine, request: Request) -> Attempt {
   if swept.beats(dialed) { search.close_in(swept) }
 
   search.squeeze()
+  search.explore()
   search.best
 }
 
@@ -102,7 +104,7 @@ fn Search.turn_dial(edit self, dial: Dial) -> Attempt {
   claim keeps_best(old self, self)
 
   (low, high, intervals) = match dial {
-    :total => (0.0, max(latest_start(@routine, 0), 0.0), 48)
+    :total => (0.0, max(@routine.latest_start(0), 0.0), 48)
     :bias(_) => (-1.0, 1.0, 8)
   }
 
@@ -135,11 +137,6 @@ fn Search.try_setting(edit self, dial: Dial, setting: F64) -> Attempt {
   }
 }
 
-// Returns the last moment at which a change leaves time for itself and for those after it.
-fn latest_start(routine: Routine, change: Size) -> F64 {
-  routine.falls_to(0.0) - routine.changes[change..].sum(later => F64(later.seconds))
-}
-
 // With no bias the waits are equal. At 1 the fastest pose gets all the time, and at -1 the slowest.
 fn waits(routine: Routine, total: F64, bias: F64) -> List<Wait> {
   holds = routine.holds[..routine.changes.size]
@@ -155,7 +152,7 @@ const close_ups = 24
 fn whole_flight(routine: Routine) -> List<Window> {
   List.filled_by(routine.changes.size, i => Window {
     earliest: 0.0,
-    latest: latest_start(routine, i),
+    latest: routine.latest_start(i),
   })
 }
 
@@ -192,7 +189,7 @@ fn Search.sweep(edit self, windows: [Window], detail: Detail, take to_beat: Atte
 fn Search.squeeze(edit self) {
   claim keeps_best(old self, self)
 
-  spare = latest_start(@routine, 0)
+  spare = @routine.latest_start(0)
   if @best.verdict.is_accepted() or spare < 0.0 { return }
 
   earlier = @best.verdict
@@ -203,16 +200,25 @@ fn Search.squeeze(edit self) {
   if @best.verdict.is_closer_than(earlier) { @close_in(@best) }
 }
 
-fn Attempt.beats(self, other: Attempt) -> Bool {
-  if @verdict.is_closer_than(other.verdict) { return true }
-  not other.verdict.is_closer_than(@verdict) and @poise() > other.poise()
+// Looks for each kind of attempt in turn, from the best down, until it has the closest of one kind.
+fn Search.explore(edit self) {
+  claim keeps_best(old self, self)
+
+  for goal in Goal.all {
+    if @best.verdict.is_accepted() { return }
+
+    // With no board, the sweep and the squeeze have covered the flights that reach the last pose.
+    if @routine.board is not none {
+      earlier = @best.verdict
+      for timing in explore.timings(@routine, goal, earlier) { _ = @fly(timing) }
+      if @best.verdict.is_closer_than(earlier) { @close_in(@best) }
+    }
+
+    if goal.is_met_by(@best.verdict) { return }
+  }
 }
 
-// Many timings land exactly. This favors the one that gives every pose time to be seen.
-fn Attempt.poise(self) -> F64 {
-  @flight.stages.sum(stage => if stage.action is :hold(_) {
-    (stage.end - stage.start).sqrt()
-  } else {
-    0.0
-  })
+fn Attempt.beats(self, other: Attempt) -> Bool {
+  if @verdict.is_closer_than(other.verdict) { return true }
+  not other.verdict.is_closer_than(@verdict) and @flight.poise() > other.flight.poise()
 }

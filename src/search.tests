@@ -3,9 +3,9 @@ import ./board_model
 import ./leap as leaps
 import ./routine { Step, Takeoff }
 import ./samples {
-  CreatureLeap, CreaturePose, Small, creature, diver_file, folded, jackknife, jackknife_dive,
+  CreatureLeap, CreaturePose, Drift, Small, creature, diver_file, folded, jackknife, jackknife_dive,
 }
-import ./verdict { Direction, HalfTurns, Heading }
+import ./verdict { Direction, HalfTurns, Heading, Turn }
 
 fn headfirst(half_turns: HalfTurns) -> Request {
   Request.new(0, :clockwise, half_turns, 180, 2) else panic("the half turns are odd")
@@ -280,4 +280,93 @@ test "a reverse dive is timed so that it clears the board" {
 test "a reverse dive that can't clear the board is a miss" {
   diver = leaps.parse(samples.reverse_dive_file(0.5))
   expect not best_attempt(diver.routine, diver.request).verdict.is_accepted()
+}
+
+// Expects the search's attempt to rank with the best of these timings, give or take 0.05°.
+fn expect_closest(routine: Routine, request: Request, timings: [List<Wait>]) {
+  found = best_attempt(routine, request).verdict
+  for timing in timings {
+    tried = Attempt.new(routine, request, timing).verdict
+    if found.is_accepted() or not tried.is_complete { continue }
+    expect not tried.is_accepted()
+    ours = (found.is_complete, not found.hits_board)
+    theirs = (tried.is_complete, not tried.hits_board)
+    expect ours >= theirs
+    if ours == theirs { expect found.error().abs() <= tried.error().abs() + 0.05 }
+  }
+}
+
+// Each of two changes starts at every twentieth of a second, for as long as any leap here lasts.
+fn grid() -> List<List<Wait>> {
+  List.filled_by(50 * 50, i => [Wait(F64(i / 50) / 20.0), Wait(F64(i % 50) / 20.0)])
+}
+
+test "from a board, no timing on a plain grid ranks above the search's" (
+  leap: CreatureLeap,
+  drift: Drift,
+  turns: Small,
+) {
+  set_time_limit(120s)
+  expect_closest(leap.from_board(drift), request_for(leap, Degrees.units(turns * 13_000)), grid())
+}
+
+fn remade(routine: Routine, takeoff: Takeoff, changes: Size) -> Routine {
+  steps =
+    routine.changes[..changes].map(change => Step { pose: change.to, seconds: change.seconds })
+  Routine.new(routine.body, takeoff, routine.holds[0].pose, steps) catch _ {
+    panic("it doesn't spin that fast")
+  }
+}
+
+// Returns whether a timing lands clear and complete, with half a millisecond to spare in each wait.
+fn has_window(routine: Routine, timing: [Wait]) -> Bool {
+  for corner in 0..(1 << timing.size) {
+    waits = List.filled_by(
+      timing.size,
+      i => Wait(max(timing[i] + F64((corner >> i) & 1) / 1000.0 - 0.0005, 0.0)),
+    )
+    flight = Flight.new(routine, waits)
+    if flight.hits_board or not flight.is_complete(routine) { return false }
+  }
+
+  true
+}
+
+type DiveChanges = Int where 1 <= it <= 2
+
+// This slows the diver's travel for as long as some timing near the last still clears the board.
+test "a dive that clears the board in a window of a millisecond is landed" (
+  seed: Seed,
+  changes: DiveChanges,
+) {
+  set_time_limit(120s)
+  var rng = random.new(seed)
+  diver = leaps.parse(diver_file).routine
+  takeoff = Takeoff { ..diver.takeoff, forward: 1.6, angle: 0.0, spin: F64(rng.between(150, 400)) }
+  var routine = remade(diver, takeoff, changes), step = 0.2
+  var timing = List.filled(changes, Wait(0.8 * rng.float() / F64(changes)))
+  expect has_window(routine, timing)
+  while step > 0.0005 {
+    slower = remade(diver, Takeoff { ..takeoff, forward: routine.takeoff.forward - step }, changes)
+    var nearby: List<List<Wait>> = [timing]
+    for _ in 0..100 {
+      var waits = List<Wait>()
+      for wait in timing { waits.push(max(wait + step / 4.0 * rng.normal(), 0.0)) }
+      nearby.push(waits)
+    }
+
+    if slower.takeoff.forward > 0.0
+        and nearby.first_where(waits => has_window(slower, waits)) is some(clear) {
+      (routine, timing) = (slower, clear)
+    } else {
+      step /= 2.0
+    }
+  }
+
+  turn = Flight.new(routine, timing).turn(routine, :clockwise)
+  angle: Heading = Degrees.units(turn.units.floor_mod(36_000))
+  request = Request.new(0, :clockwise, verdict.count_half_turns(turn), angle, 1)
+    else panic("the angle was worked out from the turn")
+  found = best_attempt(routine, request)
+  expect found.verdict.is_accepted() and board_model.least_gap(routine, found.flight) > -0.001
 }

@@ -1,4 +1,4 @@
-// Finds timings that only just get past the surface.
+// Finds timings that only just get past the surface, or the board, before their last pose.
 //
 // A figure that turns faster than it falls can swing its limbs clear and gain half a turn. At the
 // edge of what it can do, the window for that is too narrow for any spacing of samples to hit. But
