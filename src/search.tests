@@ -370,3 +370,13 @@ test "a dive that clears the board in a window of a millisecond is landed" (
   found = best_attempt(routine, request)
   expect found.verdict.is_accepted() and board_model.least_gap(routine, found.flight) > -0.001
 }
+
+test "a diver whose opening outlasts her flight does best never to change" {
+  diver = leaps.parse(
+    diver_file
+      .replace(`"seconds": 0.3`, `"seconds": 2`)
+      .replace(`"half_turns": 3`, `"half_turns": 1`)
+  )
+  found = best_attempt(diver.routine, diver.request)
+  expect found.verdict.error() == 121.09 and found.flight.stages.size == 1
+}
