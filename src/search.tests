@@ -287,7 +287,7 @@ fn expect_closest(routine: Routine, request: Request, timings: [List<Wait>]) {
   found = best_attempt(routine, request).verdict
   for timing in timings {
     tried = Attempt.new(routine, request, timing).verdict
-    if found.is_accepted() or not tried.is_complete { continue }
+    if found.is_accepted() { continue }
     expect not tried.is_accepted()
     ours = (found.is_complete, not found.hits_board)
     theirs = (tried.is_complete, not tried.hits_board)
@@ -379,4 +379,40 @@ test "a diver whose opening outlasts her flight does best never to change" {
   )
   found = best_attempt(diver.routine, diver.request)
   expect found.verdict.error() == 121.09 and found.flight.stages.size == 1
+}
+
+type SlowChanges = Int where 1 <= it <= 4
+
+test "when the changes outlast the flight, no random timing ranks above the search's" (
+  seed: Seed,
+  changes: SlowChanges,
+) {
+  set_time_limit(120s)
+  var rng = random.new(seed * 4 + changes)
+  (leap, hop) = random_hop(edit rng, 4)
+  var steps = hop.changes[..changes].map(change => Step { pose: change.to, seconds: 0.15 })
+  steps[rng.below(changes)].seconds = 2.0
+  takeoff = Takeoff {
+    ..hop.takeoff,
+    height: F64(rng.below(3)),
+    forward: rng.float(),
+    has_board: true,
+  }
+
+  var timings = List<List<Wait>>()
+  for _ in 0..1000 {
+    var timing = List<Wait>()
+    for _ in steps { timing.push(1.5 * rng.float().powi(3)) }
+    timings.push(timing)
+  }
+
+  routine = Routine.new(creature(), takeoff, leap.first.pose(), steps)
+  expect_closest(routine, request_for(leap, Degrees.units(rng.below(50_000))), timings)
+}
+
+test "of timings that are cut short equally, the one with the longer holds wins" {
+  takeoff = Takeoff { height: 0.0, forward: 0.0, up: 3.0, angle: 0.0, spin: 0.0 }
+  routine =
+    Routine.new(jackknife(), takeoff, folded(0.0), [Step { pose: folded(0.0), seconds: 5.0 }])
+  expect best_attempt(routine, headfirst(1)).flight.stages.map(stage => stage.action) == [:hold(0)]
 }
