@@ -1,9 +1,7 @@
 # Notes
 
 ## Open questions about the spec
-- **What's closest if the changes take longer than the flight?** Here they all start at once, unless
-  they very nearly fit. That gets furthest through the poses, but starting later, or never, can land at
-  a much better angle: 121° off and not 531°, for a diver with a 2 s opening who asks for one half turn.
+None.
 
 ## Rules that must always hold
 1. The center of mass follows one parabola, whatever the limbs do.
@@ -14,6 +12,9 @@
 5. If no timing works, I get the closest attempt, and it's labeled as a miss wherever it's shown.
 6. The pictures show the leap that was judged, and state its landing error.
 7. A leap that hits the board is never accepted, and no part of the figure ever passes through it.
+8. A miss is the closest attempt among all timings, even those in which a change starts late or never.
+   Attempts rank by being accepted, then reaching the last pose, then not hitting the board, and then
+   the smallest error.
 
 ## Other rules
 - Gravity is 9.81 m/s², and there's no air resistance.
@@ -32,11 +33,10 @@
 - The landing is measured to a hundredth of a degree, and judged as it's printed. The takeoff angle,
   the landing angle and the tolerance may have two decimal places.
 - The error doesn't wrap: the right angle after one somersault too few is an error of -360°.
-- Attempts rank in this order: being accepted, reaching the last pose, not hitting the board, and then
-  the smallest error.
 - An accepted leap is within tolerance, but needn't have the smallest error that any timing has.
 - The last pose is reached when the last change is over, even if that change moves no joint.
-- Of timings that land equally well, the search prefers one that holds each pose for a while.
+- A tie goes to the longer holds: of the timings that it tried, the search prefers one that holds each
+  pose for a while.
 - The poses come in the order given, and none is skipped. In a change, all the joints ease in and
   out together.
 - A spin of 0 counts its half turns clockwise.

@@ -33,9 +33,10 @@ The board is solid. It's a level line at the takeoff's height, which ends under 
 point, or the foremost if several are level. It runs back without limit: to the left, or to the right
 if `forward` is negative. A flight that hits it ends there, and is always a miss.
 
-If no timing works, you get the closest attempt, labeled `MISS`. A negative error means too little
-rotation. The exit code is 0 for an accepted leap, 1 for a miss, 2 for input that can't be used, and
-3 if the output couldn't be written.
+If no timing works, you get the closest attempt, labeled `MISS`. Reaching the last pose counts first,
+then not hitting the board, and then the smallest error, so a change may start late or never. A
+negative error means too little rotation. The exit code is 0 for an accepted leap, 1 for a miss, 2 for
+input that can't be used, and 3 if the output couldn't be written.
 
 ## The leap's file
 

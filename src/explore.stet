@@ -1,5 +1,5 @@
 // Finds timings that the sweep can't see: those that only just get past the board, and those that
-// hit it.
+// hit it or land before their last pose.
 //
 // The error jumps wherever a limb just misses something, so there are many valleys. This scatters
 // trials over all the timings, and follows the most promising valleys down. A trial that falls
@@ -11,13 +11,15 @@ import ./routine { Routine }
 import ./verdict { Degrees, Request, Verdict }
 
 // What a flight has to do before its error counts, from the best kind of attempt to the worst.
-pub table Goal | avoids_board: Bool {
-  finish_clear | true
-  finish       | false
+pub table Goal | needs_last_pose: Bool | avoids_board: Bool {
+  finish_clear | true                  | true
+  finish       | true                  | false
+  clear        | false                 | true
+  anything     | false                 | false
 }
 
 pub fn Goal.is_met_by(self, judged: Verdict) -> Bool {
-  judged.is_complete and not (judged.hits_board and @avoids_board)
+  (judged.is_complete or not @needs_last_pose) and not (judged.hits_board and @avoids_board)
 }
 
 const scattered = 1024
@@ -30,7 +32,7 @@ const finest_step = 1e-5
 
 // Returns timings that may meet the goal and land closer than `to_beat`.
 pub fn timings(routine: Routine, goal: Goal, to_beat: Verdict) -> List<List<Wait>> {
-  span = routine.latest_start(0)
+  span = if goal.needs_last_pose { routine.latest_start(0) } else { routine.falls_to(0.0) }
   if span <= 0.0 or routine.changes.is_empty() { return [] }
 
   flown = if goal.avoids_board { routine.without_board() } else { routine }
@@ -99,9 +101,9 @@ data Course {
 
 fn Course.trial(self, waits: [Wait]) -> Trial {
   path = Flight.new(@flown, waits)
-  is_cut_short = not path.is_complete(@flown)
+  is_cut_short = @goal.needs_last_pose and not path.is_complete(@flown)
   Trial {
-    waits,
+    waits: trimmed(waits, path),
     depth: if @goal.avoids_board { flight.depth_in_board(@routine, path.stages) } else { 0.0 },
     dip: if is_cut_short { flight.deepest_dip(@flown, waits) } else { 0.0 },
     error: (path.turn(@flown, @request.direction) - @request.turn).abs(),
@@ -109,22 +111,32 @@ fn Course.trial(self, waits: [Wait]) -> Trial {
   }
 }
 
+// Drops the waiting that would come after the landing, so that any small step makes a difference.
+fn trimmed(waits: [Wait], path: Flight) -> List<Wait> {
+  List.filled_by(waits.size, i => {
+    hold = path.stages.get(2 * i) else return 0.0
+    min(waits[i], hold.end - hold.start + finest_step)
+  })
+}
+
 // The most and the least rotation come from spending all the time in one or two holds, so most
 // trials wait in only a few.
 fn Course.scatter(edit self) -> List<Trial> {
   changes = @routine.changes
-  holds = List.filled_by(changes.size, i => i)
+  reachable = List
+    .filled_by(changes.size, i => i)
+    .filter(i => changes[..i].sum(change => F64(change.seconds)) < @routine.falls_to(0.0))
   var trials = List<Trial>()
   for _ in 0..scattered {
     var count = 1
-    while count < holds.size and @rng.chance(0.7) { count += 1 }
+    while count < reachable.size and @rng.chance(0.7) { count += 1 }
     var cuts: List<F64> = [0.0], waits = List.filled(changes.size, Wait(0.0))
     for _ in 0..count {
       cuts.push((if @rng.chance(0.5) { @early } else { @span }) * @rng.float())
     }
 
     cuts.sort_by(cut => cut)
-    for i, hold in @rng.sample(holds, count).sorted() { waits[hold] = cuts[i + 1] - cuts[i] }
+    for i, hold in @rng.sample(reachable, count).sorted() { waits[hold] = cuts[i + 1] - cuts[i] }
     trials.push(@trial(waits))
   }
 

@@ -7,7 +7,7 @@
 // Near the surface, every wait matters, since a limb may brush it in mid-flight. So before the
 // search settles for a miss, it sweeps through the waits one by one, and then looks for a timing
 // that squeezes past the surface between those that it has tried. Last it explores the
-// timings that the board gets in the way of.
+// timings that the board gets in the way of, and those that don't reach the last pose.
 import ./explore { Goal }
 import ./flight { Flight, Wait }
 import ./routine { Routine }
@@ -109,6 +109,8 @@ fn Search.turn_dial(edit self, dial: Dial) -> Attempt {
   }
 
   var leader = @try_setting(dial, low), best_setting = low
+  if high == low { return leader }
+
   for i in 1..=intervals {
     setting = low + (high - low) * F64(i) / F64(intervals)
     attempt = @try_setting(dial, setting)
@@ -208,7 +210,7 @@ fn Search.explore(edit self) {
     if @best.verdict.is_accepted() { return }
 
     // With no board, the sweep and the squeeze have covered the flights that reach the last pose.
-    if @routine.board is not none {
+    if @routine.board is not none or not goal.needs_last_pose {
       earlier = @best.verdict
       for timing in explore.timings(@routine, goal, earlier) { _ = @fly(timing) }
       if @best.verdict.is_closer_than(earlier) { @close_in(@best) }
