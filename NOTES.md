@@ -29,7 +29,8 @@ None.
 - The flight ends when any part of the outline first touches the surface or goes into the board, from
   any side, and even on the way up. The turn and the error are measured there, and the animation stops.
 - Standing on the board at takeoff is no hit, but a foot that then presses into it is.
-- A hit is explained as a hit, even if it comes before the last pose.
+- A hit is explained as a hit, even if it comes before the last pose. Any other miss that ends before
+  its last pose says how many seconds all the changes need.
 - The landing is measured to a hundredth of a degree, and judged as it's printed. The takeoff angle,
   the landing angle and the tolerance may have two decimal places.
 - The error doesn't wrap: the right angle after one somersault too few is an error of -360°.

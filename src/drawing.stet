@@ -72,7 +72,7 @@ pub fn page(leap: Leap, attempt: Attempt, size: Point, picture: Html) -> Text {
     {picture}
     <text x="{margin}" y="42" font-size="22" font-weight="bold">{leap.title}</text>
     <text x="{margin}" y="69" font-size="16" fill="{color}"><tspan font-weight="bold">{label}:</tspan> {measures}</text>
-    <text x="{margin}" y="91" font-size="14" fill="#66727d">{report.explanation(attempt.verdict)}</text>
+    <text x="{margin}" y="91" font-size="14" fill="#66727d">{report.explanation(attempt.verdict, leap.routine)}</text>
     </svg>
 
     """

@@ -31,7 +31,7 @@ claim before report.text(wanted, attempt) { is_outcome(wanted, attempt) }
 // No other verdict is ever put into words.
 claim before report.label(judged) { is_final(judged) }
 claim before report.measures(judged) { is_final(judged) }
-claim before report.explanation(judged) { is_final(judged) }
+claim before report.explanation(judged, _) { is_final(judged) }
 
 spec fn is_outcome(wanted: Leap, attempt: Attempt) -> Bool {
   (last leap.parse returned read_leap and identical(read_leap, wanted))

@@ -163,3 +163,32 @@ test "a board that's neither true nor false is refused" with scenarios {
     expect result.exit_code == 2 and result.stdout == "" and result.stderr.contains("board")
   })
 }
+
+test "a leap that lands before its last pose says how long its changes need" with scenarios {
+  source = """
+    \{
+      "title": "A slow knife",
+      "limbs": [
+        \{"name": "handle", "length": 1, "mass": 6},
+        \{"name": "blade", "parent": "handle", "length": 1, "mass": 6, "limits": [-170, 0]}
+      ],
+      "poses": \{"open": \{}, "shut": \{"blade": -170}},
+      "takeoff": \{"pose": "open", "height": 10, "forward": 2, "up": 4, "spin": 180},
+      "changes": [\{"pose": "shut", "seconds": 2}, \{"pose": "open", "seconds": 0.5}],
+      "landing": \{"half_turns": 1, "angle": 180}
+    }
+    """
+  with_leap(source, () => {
+    expected = """
+      A slow knife
+      MISS: 2 of 1 half turn, landing error +161.33° (tolerance 5°)
+      This is the closest attempt, and it lands before it has reached its last pose. The changes need 2.500 s.
+
+        0.000 s  hold open, spinning at 180°/s
+        1.896 s  land, having turned 341.33°
+
+      """
+    expect run_command("leap.json out") == CommandResult { exit_code: 1, stdout: expected }
+    for svg in pictures() { expect svg.contains("last pose. The changes need 2.500 s.") }
+  })
+}

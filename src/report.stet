@@ -2,6 +2,7 @@
 import printf
 import ./flight { Stage }
 import ./leap { Leap }
+import ./routine { Routine }
 import ./search { Attempt }
 import ./verdict { Degrees, Verdict }
 
@@ -20,15 +21,16 @@ pub fn measures(judged: Verdict) -> Text {
   "{judged.half_turns()} of {wanted}, landing error {sign}{judged.error()}° (tolerance {tolerance})"
 }
 
-pub fn explanation(judged: Verdict) -> Text {
+pub fn explanation(judged: Verdict, routine: Routine) -> Text {
   if judged.is_accepted() {
     return "The requested landing angle is {degrees(judged.request.angle)}."
   }
 
-  fault = if judged.hits_board {
+  fault: Text = if judged.hits_board {
     "hits the board"
   } else if not judged.is_complete {
-    "lands before it has reached its last pose"
+    needed = routine.seconds_from(0).to_fixed(3)
+    "lands before it has reached its last pose. The changes need {needed} s"
   } else if judged.error() < 0 {
     "doesn't turn far enough"
   } else {
@@ -44,7 +46,7 @@ pub fn text(leap: Leap, attempt: Attempt) -> Text {
   var lines: List<Text> = [
     leap.title,
     "{label(attempt.verdict)}: {measures(attempt.verdict)}",
-    explanation(attempt.verdict),
+    explanation(attempt.verdict, leap.routine),
     "",
   ]
   for stage in attempt.flight.stages { lines.push(timed(stage.start, describe(leap, stage))) }

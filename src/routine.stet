@@ -86,8 +86,11 @@ pub fn Routine.center_at(self, time: F64) -> Point {
 }
 
 // Returns the last moment at which a change leaves time for itself and for those after it.
-pub fn Routine.latest_start(self, change: Size) -> F64 {
-  @falls_to(0.0) - @changes[change..].sum(later => F64(later.seconds))
+pub fn Routine.latest_start(self, change: Size) -> F64 { @falls_to(0.0) - @seconds_from(change) }
+
+// Returns how long a change and all those after it take.
+pub fn Routine.seconds_from(self, change: Size) -> F64 {
+  @changes[change..].sum(later => F64(later.seconds))
 }
 
 // Returns how long it takes a point to move `distance` at the quickest, from `time` on, if it goes

@@ -193,6 +193,8 @@ def check_flight(leap, picture, poses, seconds, report):
     is_good = is_in_last_pose and not timing.hits_board and made == wanted and abs(error) <= tolerance
     assert ("ACCEPTED" in caption, "MISS" in caption) == (is_good, not is_good)
     assert ("before it has reached its last pose" in caption) == (not is_in_last_pose and not timing.hits_board)
+    needed = f"last pose. The changes need {sum(change['seconds'] for change in leap['changes']):.3f} s."
+    assert (needed in caption) == ("The changes need" in caption) == ("its last pose" in caption)
     assert all(line in caption for line in report.splitlines()[:3])
     return is_good
 
