@@ -1,0 +1,60 @@
+#!/usr/bin/env python3
+"""Measures the titles in the pictures that the built program saves."""
+import json
+import os
+import pathlib
+import subprocess
+import unicodedata
+import xml.etree.ElementTree as xml
+
+SVG = "{http://www.w3.org/2000/svg}"
+DIVER = json.loads((pathlib.Path(__file__).resolve().parent.parent / "examples/diver.json").read_text())
+
+# Of Helvetica Bold and Arial Bold, in thousandths of the font's size. The last is for other fonts.
+WIDTHS = {
+    238: "'", 278: " ,./I\\ijl’", 280: "|", 333: "!()-:;[]`ft", 389: "*r{}", 400: "°", 474: '"', 500: "z“”",
+    556: "#$0123456789J_aceksvxy–", 584: "+<=>^~", 611: "?FLTZbdghnopqu", 667: "EPSVXY", 722: "&ABCDHKNRU",
+    778: "GOQw", 833: "M", 834: "½", 889: "%m", 944: "W", 975: "@", 1000: "…—跳水", 1031: "Ю", 1250: "🦊",
+}
+WIDTH_OF = {char: width / 1000 for width, chars in WIDTHS.items() for char in chars}
+
+
+def width_of(line):
+    letters = (char for char in unicodedata.normalize("NFD", line.strip()) if not unicodedata.combining(char))
+    return sum(WIDTH_OF[letter] for letter in letters)
+
+
+def shown(title):
+    """Returns the title's lines in each picture, having checked that they fit and cover nothing."""
+    pathlib.Path("leap.json").write_text(json.dumps({**DIVER, "title": title}))
+    report = subprocess.run([os.environ["PROGRAM"], "leap.json", "out"], stdout=subprocess.PIPE, check=True)
+    assert report.stdout.decode().splitlines()[0] == title
+
+    pictures = []
+    for name in ("animation", "strip"):
+        picture = xml.parse(f"out/{name}.svg").getroot()
+        caption = [text for text in picture.iter(SVG + "text") if not text.get("text-anchor")]
+        *lines, _, explanation = caption
+        for line in lines:
+            right = float(line.get("x")) + width_of(line.text) * float(line.get("font-size"))
+            assert right <= float(picture.get("width")), (name, line.text)
+
+        bottom = 0
+        for text in caption:
+            baseline, size = float(text.get("y")), float(text.get("font-size"))
+            assert baseline - 0.9 * size >= bottom, (name, text.text)
+            bottom = baseline + 0.22 * size
+
+        # The diver's hands reach about a meter above the top of her path.
+        path = picture.find(SVG + "polyline").get("points").split()
+        assert min(map(float, path[1::2])) - float(explanation.get("y")) > 70
+        pictures.append([line.text for line in lines])
+    return pictures
+
+
+def check_whole(title):
+    for lines in shown(title):
+        assert "".join(lines) == title, lines
+
+
+check_whole("Scene 14, shot 3: reverse 2½ somersaults in the tuck position from the 3 m springboard")
