@@ -3,6 +3,7 @@
 import json
 import os
 import pathlib
+import random
 import subprocess
 import unicodedata
 import xml.etree.ElementTree as xml
@@ -58,3 +59,22 @@ def check_whole(title):
 
 
 check_whole("Scene 14, shot 3: reverse 2½ somersaults in the tuck position from the 3 m springboard")
+
+# Every character, 120 times with nowhere to break.
+for char in sorted(WIDTH_OF.keys() - {" "}):
+    check_whole(char * 120)
+
+# Words of any length, in small letters and in capitals.
+rng = random.Random(0)
+for size in range(40, 121, 4):
+    title = "".join(rng.choices("etaoinshrdlumwé    ", k=size - 1)).strip() + "."
+    check_whole(title)
+    check_whole(title.upper())
+
+# A title that fits stays on one line, and one that doesn't is broken between words.
+assert shown(DIVER["title"]) == [[DIVER["title"]]] * 2
+assert all(line.endswith("somersault ") for lines in shown("somersault " * 10) for line in lines)
+
+for size in (121, 100_000):
+    for lines in shown("W" * size):
+        assert "".join(lines) == "W" * 120 + "…"
