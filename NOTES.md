@@ -48,5 +48,7 @@ None.
   1,000 t, heights up to 1 km, speeds up to 100 m/s, changes of 1 ms to 60 s, angles within ±360°,
   and up to 10,000 half turns.
 - Each picture fits the whole flight, so a figure that falls hundreds of times its own height is only a
-  few pixels tall. A title that's too long for the picture, from about 60 characters, is cut off.
+  few pixels tall.
+- A title is broken into as many lines as a picture needs. After 120 characters it ends in "…" there,
+  and the report prints it whole.
 - Each picture replaces the old one whole, but if a run exits with 3, one may be new and one old.

@@ -30,7 +30,8 @@ pub fn svg(leap: Leap, attempt: Attempt, slowdown: Slowdown) -> Text {
   span = landing.center.x.abs() + 2.0 * room.reach
   scale = min(min(max_flight_height / room.top, max_flight_width / span), max_reach / room.reach)
   width = max(span * scale + 2.0 * drawing.margin, min_width)
-  origin = vec2((width - landing.center.x * scale) / 2.0, drawing.caption_height + room.top * scale)
+  top = drawing.caption_height(leap, width)
+  origin = vec2((width - landing.center.x * scale) / 2.0, top + room.top * scale)
   view = View { origin, scale }
 
   frames = key_frames(leap, attempt)

@@ -6,10 +6,10 @@ import ./flight { Frame }
 import ./leap { Leap }
 import ./report
 import ./search { Attempt }
+import ./title
 import ./verdict
 
 pub const margin = 32.0
-pub const caption_height = 116.0
 pub const surface_depth = 36.0
 pub const timeline_height = 76.0
 
@@ -53,26 +53,43 @@ pub fn room_for(leap: Leap, attempt: Attempt) -> Room {
     room.reach = max(room.reach, body.reach(shape))
   }
 
-  // A hit can come at the top of a flight, where the target would reach into the caption.
-  if attempt.verdict.hits_board {
-    room.top = max(room.top, attempt.flight.landing(leap.routine).center.y + room.reach)
-  }
-
+  // A flight can end near its top, where the target would reach into the caption.
+  room.top = max(room.top, attempt.flight.landing(leap.routine).center.y + room.reach)
   room
+}
+
+const title_size = 22.0
+const title_spacing = 27.0
+
+fn title_lines(leap: Leap, page_width: F64) -> List<Text> {
+  title.lines(leap.title, (page_width - 2.0 * margin) / title_size)
+}
+
+// Returns the room above the flight, which grows with the title.
+pub fn caption_height(leap: Leap, page_width: F64) -> F64 {
+  89.0 + title_spacing * F64(title_lines(leap, page_width).size)
 }
 
 // Wraps a picture in its caption, so that none is ever shown without its verdict.
 pub fn page(leap: Leap, attempt: Attempt, size: Point, picture: Html) -> Text {
   (label, measures) = (report.label(attempt.verdict), report.measures(attempt.verdict))
   color = if attempt.verdict.is_accepted() { "#1b7a4b" } else { "#c62828" }
+  var heading = List<Html>(), y = 15.0
+  for line in title_lines(leap, size.x) {
+    y += title_spacing
+    heading.push(
+      "<text x=\"{margin}\" y=\"{y}\" font-size=\"{title_size}\" font-weight=\"bold\">{line}</text>"
+    )
+  }
+
   svg: Html = """
     <svg xmlns="http://www.w3.org/2000/svg" width="{px(size.x)}" height="{px(size.y)}" viewBox="0 0 {pair(size)}" font-family="Helvetica, Arial, sans-serif" fill="#26323d">
     <title>{leap.title}</title>
     <rect width="100%" height="100%" fill="#fbf8f1"/>
     {picture}
-    <text x="{margin}" y="42" font-size="22" font-weight="bold">{leap.title}</text>
-    <text x="{margin}" y="69" font-size="16" fill="{color}"><tspan font-weight="bold">{label}:</tspan> {measures}</text>
-    <text x="{margin}" y="91" font-size="14" fill="#66727d">{report.explanation(attempt.verdict, leap.routine)}</text>
+    {heading}
+    <text x="{margin}" y="{y + 27.0}" font-size="16" fill="{color}"><tspan font-weight="bold">{label}:</tspan> {measures}</text>
+    <text x="{margin}" y="{y + 49.0}" font-size="14" fill="#66727d">{report.explanation(attempt.verdict, leap.routine)}</text>
     </svg>
 
     """

@@ -27,7 +27,8 @@ pub fn svg(leap: Leap, attempt: Attempt) -> Text {
   (from, last_x) = if ahead < 0.0 { (width - inset, inset) } else { (inset, width - inset) }
   to = if attempt.verdict.hits_board { last_x - ahead * (inset + reach) } else { last_x }
 
-  view = View { origin: vec2(from, drawing.caption_height + room.top * scale), scale }
+  top = drawing.caption_height(leap, width)
+  view = View { origin: vec2(from, top + room.top * scale), scale }
   pace = (to - from) / attempt.flight.seconds()
 
   // There are enough poses that each overlaps the next, and that the eye can follow the rotation.

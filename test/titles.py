@@ -4,6 +4,7 @@ import json
 import os
 import pathlib
 import random
+import re
 import subprocess
 import unicodedata
 import xml.etree.ElementTree as xml
@@ -20,22 +21,26 @@ WIDTHS = {
 WIDTH_OF = {char: width / 1000 for width, chars in WIDTHS.items() for char in chars}
 
 
+def numbers(text):
+    return [float(number) for number in re.findall(r"-?\d+\.?\d*", text)]
+
+
 def width_of(line):
     letters = (char for char in unicodedata.normalize("NFD", line.strip()) if not unicodedata.combining(char))
     return sum(WIDTH_OF[letter] for letter in letters)
 
 
-def shown(title):
+def shown(title, **takeoff):
     """Returns the title's lines in each picture, having checked that they fit and cover nothing."""
-    pathlib.Path("leap.json").write_text(json.dumps({**DIVER, "title": title}))
-    report = subprocess.run([os.environ["PROGRAM"], "leap.json", "out"], stdout=subprocess.PIPE, check=True)
+    pathlib.Path("leap.json").write_text(json.dumps({**DIVER, "title": title, "takeoff": DIVER["takeoff"] | takeoff}))
+    report = subprocess.run([os.environ["PROGRAM"], "leap.json", "out"], stdout=subprocess.PIPE)
     assert report.stdout.decode().splitlines()[0] == title
 
     pictures = []
     for name in ("animation", "strip"):
         picture = xml.parse(f"out/{name}.svg").getroot()
         caption = [text for text in picture.iter(SVG + "text") if not text.get("text-anchor")]
-        *lines, _, explanation = caption
+        *lines, _, _ = caption
         for line in lines:
             right = float(line.get("x")) + width_of(line.text) * float(line.get("font-size"))
             assert right <= float(picture.get("width")), (name, line.text)
@@ -46,9 +51,11 @@ def shown(title):
             assert baseline - 0.9 * size >= bottom, (name, text.text)
             bottom = baseline + 0.22 * size
 
-        # The diver's hands reach about a meter above the top of her path.
+        # Nothing else comes up to the caption. The target is an arrow that starts as far below its center.
         path = picture.find(SVG + "polyline").get("points").split()
-        assert min(map(float, path[1::2])) - float(explanation.get("y")) > 70
+        target = next(g for g in picture.findall(SVG + "g") if g[0].get("fill") == "#1b7a4b")
+        assert numbers(target.get("transform"))[1] - numbers(target[1].get("d"))[1] > bottom
+        assert takeoff or min(map(float, path[1::2])) - bottom > 65  # Room for the diver's arms.
         pictures.append([line.text for line in lines])
     return pictures
 
@@ -74,6 +81,10 @@ for size in range(40, 121, 4):
 # A title that fits stays on one line, and one that doesn't is broken between words.
 assert shown(DIVER["title"]) == [[DIVER["title"]]] * 2
 assert all(line.endswith("somersault ") for lines in shown("somersault " * 10) for line in lines)
+
+# A belly flop from the ground or onto the board leaves little room for the target.
+for height in (0, 3):
+    shown("W" * 120, height=height, angle=80, up=-1, spin=0)
 
 for size in (121, 100_000):
     for lines in shown("W" * size):
