@@ -51,4 +51,6 @@ None.
   few pixels tall.
 - A title is broken into as many lines as a picture needs. After 120 characters it ends in "…" there,
   and the report prints it whole.
+- The strip's width stands for time, so it squeezes a leap that travels many times its own length. A
+  pose that clears the board can then overlap it there. The animation has the true places.
 - Each picture replaces the old one whole, but if a run exits with 3, one may be new and one old.

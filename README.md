@@ -98,11 +98,14 @@ crash.
 - The turn that's judged is the angle of the flight's last frame, less the takeoff's, rounded to a
   hundredth of a degree. The last pose only counts as reached if every change is over, and then that
   frame is in the last pose. Working out the angles themselves is only tested.
-- A landing is labeled `ACCEPTED` exactly when it has the requested half turns, is within tolerance and
-  has reached the last pose, and `MISS` otherwise.
-- The search returns an accepted leap if any timing that it flew to a landing was accepted. Otherwise
-  it returns the one with the smallest error, among those that reached the last pose if any did. That
-  it flies the right timings is only tested.
+- A landing is labeled `ACCEPTED` exactly when it has the requested half turns, is within tolerance,
+  has reached the last pose and wasn't found to hit the board, and `MISS` otherwise. Finding a hit is
+  only tested.
+- There's a board exactly when the height is above 0 and `board` isn't `false`, and without one no
+  flight is called a hit. Where it ends is only tested.
+- The search returns the best of the timings that it judged: an accepted one first, then one that
+  reached the last pose, then one that didn't hit the board, and then the one with the smallest error.
+  That it judges the right timings, and that a tie goes to the longer holds, are only tested.
 - Both pictures and the report are made from that one attempt, and no other verdict is put into words.
   What they draw and say about it is only tested.
 - A miss never exits with 0, and only a miss exits with 1. Apart from `--help`, either code means that
@@ -118,10 +121,13 @@ Only tested:
 - That this point is the center of mass and follows a parabola, that the momentum is constant, and
   that a flight ends at its first touch. These are measured from the limbs' positions on generated
   leaps.
+- That no part of the figure passes through the board, and that a hit ends against it. Flights are
+  measured against a plain model of the board, and a wire 1 mm thick is whipped past it.
 - The saved SVGs. Those same things are measured in them again, along with the joints, the printed
   timing, the caption and the exit code. The leaps have none to four changes, either spin or none, and
-  three speeds of playing, and some land before their last pose. A limb is drawn within a pixel of the
-  outline that lands.
+  three speeds of playing, and some land before their last pose or hit the board. A limb is drawn
+  within a pixel of the outline that lands, and titles are measured with bold Arial's widths.
 - That the search lands a leap that can be landed, and that a miss is the closest of all timings. It's
   compared with known timings, a plain grid, random timings of hops in which a limb can brush the
-  ground, and timings that clear the surface by 3 mm.
+  ground, random timings whose changes outlast the flight, timings that clear the surface by 3 mm, and
+  timings that clear the board in a window of a millisecond.

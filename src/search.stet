@@ -6,8 +6,8 @@
 //
 // Near the surface, every wait matters, since a limb may brush it in mid-flight. So before the
 // search settles for a miss, it sweeps through the waits one by one, and then looks for a timing
-// that squeezes past the surface between those that it has tried. Last it explores the
-// timings that the board gets in the way of, and those that don't reach the last pose.
+// that squeezes past the surface between those that it has tried. Last, it explores the timings
+// that the board gets in the way of, and those that don't reach the last pose.
 import ./explore { Goal }
 import ./flight { Flight, Wait }
 import ./routine { Routine }
