@@ -12,9 +12,12 @@ None.
 5. If no timing works, I get the closest attempt, and it's labeled as a miss wherever it's shown.
 6. The pictures show the leap that was judged, and state its landing error.
 7. A leap that hits the board is never accepted, and no part of the figure ever passes through it.
-8. A miss is the closest attempt among all timings, even those in which a change starts late or never.
-   Attempts rank by being accepted, then reaching the last pose, then not hitting the board, and then
-   the smallest error.
+8. A miss is the closest attempt among all the timings and spins that my file allows, even those in
+   which a change starts late or never. Attempts rank by being accepted, then reaching the last pose,
+   then not hitting the board, and then the smallest error.
+9. The sheet is the leap that was judged: a figure posed from its rows is where the animation has it.
+10. No accepted leap cuts a hold short.
+11. The spin never changes by more than my leeway, or without my being told.
 
 ## Other rules
 - Gravity is 9.81 m/s², and there's no air resistance.
@@ -24,18 +27,31 @@ None.
 - The figure has to reach its last pose. A diver who hits the water at the right angle while still
   curled up is a miss.
 - Limbs may pass through one another.
-- The search may overlook a window narrower than a millisecond, and a fast limb may graze the surface
-  or the board by a few millimeters unnoticed.
+- Without frames, the search may overlook a window narrower than a millisecond. On frames, with one or
+  two changes and a flight of up to 120 frames, it overlooks no timing.
+- A fast limb may graze the surface or the board by a few millimeters unnoticed.
 - The flight ends when any part of the outline first touches the surface or goes into the board, from
   any side, and even on the way up. The turn and the error are measured there, and the animation stops.
 - Standing on the board at takeoff is no hit, but a foot that then presses into it is.
 - A hit is explained as a hit, even if it comes before the last pose. Any other miss that ends before
-  its last pose says how many seconds all the changes need.
+  its last pose says how many seconds all the changes need, and the holds too if any is above 0.
 - The landing is measured to a hundredth of a degree, and judged as it's printed. The takeoff angle,
   the landing angle and the tolerance may have two decimal places.
 - The error doesn't wrap: the right angle after one somersault too few is an error of -360°.
 - An accepted leap is within tolerance, but needn't have the smallest error that any timing has.
-- The last pose is reached when the last change is over, even if that change moves no joint.
+- The last pose is reached when the last change and its hold are over, even if that change moves no
+  joint. With no changes, that's the takeoff's hold.
+- With a frame rate, takeoff is frame 1 and every change starts and ends on a whole frame. Its seconds
+  round to the nearest whole frames, a half up, and at least one. The flight still ends at the first
+  touch, even between frames.
+- A hold needs a frame rate, even a hold of 0. A miss keeps its holds too, until the flight ends.
+- The leeway changes the spin by whole degrees a second. The spin nearest mine at which a leap is
+  accepted wins, and the slower of two, even if another has less error. Equal misses go the same way.
+- A leeway is refused if it could bring the spin to 0, reverse it, or take the trunk past 100 turns a
+  second in any pose or change, even if my own spin would have landed the leap.
+- With a frame rate, the sheet is saved for a miss too. Without one, no sheet is saved or removed, so
+  an earlier run's sheet can be left beside newer pictures.
+- The sheet's lines end in LF. Its limbs' names are mine, even one such as `x` that's also a column's.
 - A tie goes to the longer holds: of the timings that it tried, the search prefers one that holds each
   pose for a while.
 - The poses come in the order given, and none is skipped. In a change, all the joints ease in and
@@ -53,4 +69,5 @@ None.
   and the report prints it whole.
 - The strip's width stands for time, so it squeezes a leap that travels many times its own length. A
   pose that clears the board can then overlap it there. The animation has the true places.
-- Each picture replaces the old one whole, but if a run exits with 3, one may be new and one old.
+- Each picture, and the sheet, replaces the old one whole, but if a run exits with 3, some may be new
+  and some old.
