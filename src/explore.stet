@@ -6,6 +6,7 @@
 // short of the goal is ranked by how far, which leads to windows that are too narrow for any trial
 // to hit.
 import random
+import ./film
 import ./flight { Flight, Wait }
 import ./routine { Routine }
 import ./verdict { Degrees, Request, Verdict }
@@ -28,7 +29,8 @@ const valleys = 10
 const first_steps = 120
 const finalists = 3
 const last_steps = 500
-const finest_step = 1e-5
+
+fn finest_step(routine: Routine) -> F64 { film.to_seconds(1, routine.frame_rate else return 1e-5) }
 
 // Returns timings that may meet the goal and land closer than `to_beat`.
 pub fn timings(routine: Routine, goal: Goal, to_beat: Verdict) -> List<List<Wait>> {
@@ -103,7 +105,7 @@ fn Course.trial(self, waits: [Wait]) -> Trial {
   path = Flight.new(@flown, waits)
   is_cut_short = @goal.needs_last_pose and not path.is_complete(@flown)
   Trial {
-    waits: trimmed(waits, path),
+    waits: trimmed(@routine, waits, path),
     depth: if @goal.avoids_board { flight.depth_in_board(@routine, path.stages) } else { 0.0 },
     dip: if is_cut_short { flight.deepest_dip(@flown, waits) } else { 0.0 },
     error: (path.turn(@flown, @request.direction) - @request.turn).abs(),
@@ -112,10 +114,10 @@ fn Course.trial(self, waits: [Wait]) -> Trial {
 }
 
 // Drops the waiting that would come after the landing, so that any small step makes a difference.
-fn trimmed(waits: [Wait], path: Flight) -> List<Wait> {
+fn trimmed(routine: Routine, waits: [Wait], path: Flight) -> List<Wait> {
   List.filled_by(waits.size, i => {
     hold = path.stages.get(2 * i) else return 0.0
-    min(waits[i], hold.end - hold.start + finest_step)
+    min(waits[i], hold.end - hold.start + finest_step(routine))
   })
 }
 
@@ -182,7 +184,7 @@ fn Course.improve(edit self, take start: Trial, steps: Int) -> Trial {
     waits = if step % 3 == 2 and @rng.choice(trail.last_items(8)) is some(earlier) {
       onward(earlier, best.waits, 2.0 * @rng.float())
     } else {
-      @nudged(best.waits, widest * (finest_step / widest).pow(progress))
+      @nudged(best.waits, widest * (finest_step(@routine) / widest).pow(progress))
     }
 
     next = @trial(waits)

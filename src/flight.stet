@@ -2,17 +2,19 @@
 // board.
 import ./board { Board }
 import ./figure { Point, Pose, is_within_limits }
+import ./film
 import ./routine { Routine }
 import ./verdict { Degrees, Direction, Turn }
 
-// How long to hold the pose that comes before a change.
+// How long to hold the pose that comes before a change. On frames, it's rounded to whole ones.
 pub type Wait = F64 where it >= 0.0
 
 // A hold or a change, by its position in the routine.
 pub type Action = hold(Size) | change(Size)
 
 // `angle` is the trunk's at the start. Angles are never wrapped, so they count whole turns too.
-pub data Stage { action: Action, start: F64, end: F64, angle: F64 }
+// On frames, `frame` counts those from the takeoff to the start.
+pub data Stage { action: Action, start: F64, end: F64, angle: F64, frame: Int }
 
 // The figure at one instant.
 pub data Frame { time: F64, center: Point, angle: F64, rate: F64, pose: Pose }
@@ -72,8 +74,9 @@ fn planned_stages(routine: Routine, waits: [Wait]) -> List<Stage> {
 
   var stages = List<Stage>(), arrival = Arrival.at_takeoff(routine)
   for wait in waits {
-    stages.push(arrival.hold_until(arrival.time + wait))
-    stages.push(arrival.change_after(routine, wait))
+    change = arrival.change_after(routine, wait)
+    stages.push(arrival.hold_until(change.start))
+    stages.push(change)
     arrival = arrival.next(routine, wait)
   }
 
@@ -82,14 +85,14 @@ fn planned_stages(routine: Routine, waits: [Wait]) -> List<Stage> {
 }
 
 // The start of a hold. The rest of a flight doesn't depend on how the figure got there.
-pub data Arrival { hold: Size, time: F64, angle: F64 }
+pub data Arrival { hold: Size, time: F64, angle: F64, frame: Int }
 
 pub fn Arrival.at_takeoff(routine: Routine) -> Arrival {
-  Arrival { hold: 0, time: 0.0, angle: routine.takeoff.angle }
+  Arrival { hold: 0, time: 0.0, angle: routine.takeoff.angle, frame: 0 }
 }
 
 pub fn Arrival.hold_until(self, end: F64) -> Stage {
-  Stage { action: :hold(@hold), start: @time, end, angle: @angle }
+  Stage { action: :hold(@hold), start: @time, end, angle: @angle, frame: @frame }
 }
 
 pub fn Arrival.is_touching(self, routine: Routine) -> Bool {
@@ -97,19 +100,29 @@ pub fn Arrival.is_touching(self, routine: Routine) -> Bool {
 }
 
 pub fn Arrival.change_after(self, routine: Routine, wait: Wait) -> Stage {
-  start = @time + wait
-  Stage {
-    action: :change(@hold),
-    start,
-    end: start + routine.changes[@hold].seconds,
-    angle: @angle + routine.holds[@hold].rate * wait,
+  (hold, change) = (routine.holds[@hold], routine.changes[@hold])
+  rate = routine.frame_rate else {
+    start = @time + wait
+    angle = @angle + hold.rate * wait
+    return Stage { action: :change(@hold), start, end: start + change.seconds, angle, frame: 0 }
   }
+
+  // The times come from the counts, so that no rounding adds up.
+  frame = @frame + film.to_frames(wait, rate)
+  start = film.to_seconds(frame, rate)
+  end = film.to_seconds(frame + routine.frames_in_change(@hold), rate)
+  Stage { action: :change(@hold), start, end, angle: @angle + hold.rate * (start - @time), frame }
 }
 
 // Returns the start of the next hold, if this one is held for `wait` and nothing is in the way.
 pub fn Arrival.next(self, routine: Routine, wait: Wait) -> Arrival {
   change = @change_after(routine, wait)
-  Arrival { hold: @hold + 1, time: change.end, angle: change.angle + routine.changes[@hold].turn() }
+  Arrival {
+    hold: @hold + 1,
+    time: change.end,
+    angle: change.angle + routine.changes[@hold].turn(),
+    frame: change.frame + routine.frames_in_change(@hold),
+  }
 }
 
 pub fn Flight.last_stage(self) -> Stage { @stages.last() else panic("a flight has a stage") }

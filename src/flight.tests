@@ -1,6 +1,7 @@
 import vectors { vec2 }
 import ./board_model
 import ./figure { Figure, Limb }
+import ./film { FrameRate }
 import ./routine { Step, Takeoff }
 import ./samples {
   CreatureBend, CreatureLeap, CreaturePose, Drift, Small, creature, folded, jackknife,
@@ -218,4 +219,27 @@ test "the thinnest limb can't slip through the board at any speed" (
 
     before = after
   }
+}
+
+test "on frames, every change starts and ends on a whole one, and the flight at its first touch" (
+  leap: CreatureLeap,
+  rate: FrameRate,
+  a: Small,
+  b: Small,
+) {
+  routine = samples.on_frames(leap.routine(), rate)
+  flight = fly(routine, a, b)
+  for i, stage in flight.stages {
+    expect stage.start == F64(stage.frame) / F64(rate)
+    if i == 0 { continue }
+    before = flight.stages[i - 1]
+    expect before.end == stage.start
+    expect before.frame_at(routine, before.end).angle.is_near(stage.angle, 1e-9)
+    if before.action is :change(n) {
+      expect stage.frame - before.frame == max(((2 + n) * rate + 5) / 10, 1)
+    }
+  }
+
+  expect_constant_momentum(routine, flight)
+  expect lowest_point(routine.body, flight.landing(routine)).is_near(0.0, 1e-6)
 }

@@ -2,6 +2,7 @@
 import json { Json }
 import scan
 import ./figure { Bend, Figure, Fraction, Joint, Length, Limb, Mass, Pose, is_within_limits }
+import ./film { FrameRate }
 import ./flight { Flight }
 import ./routine { Height, Rate, Routine, Speed, Step, Takeoff }
 import ./spin { Seconds }
@@ -32,6 +33,7 @@ pub data InvalidLeap { message: Text }
 
 data LeapFile is Json {
   title: Text = "Leap",
+  frame_rate: FrameRate?,
   limbs: List<LimbEntry>,
   poses: Map<Text, Map<Text, Bend>>,
   takeoff: TakeoffEntry,
@@ -108,6 +110,7 @@ spec fn LeapFile.asks_for(self, request: Request) -> Bool {
 spec fn LeapFile.describes(self, routine: Routine) -> Bool {
   identical(routine.takeoff.angle, verdict.to_float(@takeoff.angle))
     and identical(routine.takeoff.spin, @takeoff.spin)
+    and routine.frame_rate == @frame_rate
     and (routine.board is not none) == (@takeoff.board and @takeoff.height > 0.0)
     and routine.changes.size == @changes.size
     and routine.holds.size == @changes.size + 1
@@ -251,7 +254,7 @@ fn LeapFile.routine(self, body: Figure, poses: Map<Text, Pose>) -> Routine {
     steps.push(Step { pose: find_pose(poses, change.pose), seconds: change.seconds })
   }
 
-  Routine.new(body, takeoff, first, steps) catch _ {
+  Routine.new(body, takeoff, first, steps, @frame_rate) catch _ {
     fail InvalidLeap { message: "the figure would spin at over 100 turns a second" }
   }
 }

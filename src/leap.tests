@@ -1,4 +1,4 @@
-import ./samples { knife_file }
+import ./samples { at_rate, knife_file }
 
 // Returns why the sample is refused after this edit.
 fn refusal(before: Str, after: Str) -> Text {
@@ -69,4 +69,21 @@ test "there's a board unless the file says false, or the height is 0" {
   expect parse(knife_file.replace(`"board": true`, `"board": false`)).routine.board is none
   expect parse(knife_file.replace(`"height": 10`, `"height": 0`)).routine.board is none
   expect refusal("true", each(`"no"`, `"true"`, "0", "1", "null", "[]")).contains("takeoff.board")
+}
+
+test "a frame rate is a whole number from 1 to 240" {
+  expect parse(at_rate(knife_file, each(1, 240))).routine.frame_rate is not none
+  rate = each("0", "241", "-24", "23.976", `"24"`)
+  expect refusal(`"limbs"`, "\"frame_rate\": {rate}, \"limbs\"").contains("frame_rate")
+}
+
+test "on frames, a change takes the nearest whole number of them, and at least one" {
+  expect parse(at_rate(knife_file, 10)).routine.changes.map(change => change.seconds) == [0.2, 0.3]
+  expect parse(at_rate(knife_file, 1)).routine.changes.map(change => change.seconds) == [1.0, 1.0]
+}
+
+test "it's the rounded change that mustn't spin the figure too fast" {
+  snap = knife_file.replace(`"seconds": 0.2`, `"seconds": 0.001`)
+  expect parse(snap) fails InvalidLeap { .. }
+  expect parse(at_rate(snap, 20)).routine.changes[0].seconds == 0.05
 }

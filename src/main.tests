@@ -1,6 +1,6 @@
 // These tests run the real main on a simulated machine.
 import server/scenarios { CommandResult, read_file, run_command }
-import ./samples { knife_file }
+import ./samples { at_rate, diver_file, knife_file, stick_file }
 
 fn with_leap(source: Str, scene: fn()) {
   scenarios.run(main, autostart: false, files: [("leap.json", source)], scene)
@@ -190,5 +190,42 @@ test "a leap that lands before its last pose says how long its changes need" wit
       """
     expect run_command("leap.json out") == CommandResult { exit_code: 1, stdout: expected }
     for svg in pictures() { expect svg.contains("last pose. The changes need 2.500 s.") }
+  })
+}
+
+fn expect_report(source: Str, exit_code: u8, lines: [Str]) {
+  with_leap(source, () => {
+    stdout = "{lines.join("\n")}\n"
+    expect run_command("leap.json out") == CommandResult { exit_code, stdout }
+  })
+}
+
+test "on frames, the report gives them, and the flight can end between two" with scenarios {
+  expect_report(at_rate(stick_file, 4), 0, [
+    "A stick",
+    "ACCEPTED: 1 of 1 half turn, landing error -12.01° (tolerance 30°)",
+    "The requested landing angle is 180°.\n",
+    "  0.000 s  frame 1: hold straight, spinning at 130°/s",
+    "  1.292 s  frame 6.17: land, having turned 167.99°",
+  ])
+}
+
+test "at 24 frames a second, no timing lands the example diver" with scenarios {
+  expect_report(at_rate(diver_file, 24), 1, [
+    "Forward 1½ somersaults, tucked",
+    "MISS: 3 of 3 half turns, landing error +7.17° (tolerance 3°)",
+    "This is the closest attempt, and it turns too far.\n",
+    "  0.000 s  frame 1: hold reach, spinning at 185°/s",
+    "  0.000 s  frame 1: change to tuck",
+    "  0.250 s  frame 7: hold tuck, spinning at 773°/s",
+    "  0.542 s  frame 14: change to entry",
+    "  0.833 s  frame 21: hold entry, spinning at 178°/s",
+    "  1.415 s  frame 34.95: land, having turned 524.17°",
+  ])
+}
+
+test "the time that the changes need is that of their whole frames" with scenarios {
+  with_leap(at_rate(knife_file.replace(`"seconds": 0.2`, `"seconds": 2.04`), 10), () => {
+    expect run_command("leap.json out").stdout.contains("last pose. The changes need 2.300 s.")
   })
 }

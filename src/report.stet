@@ -1,6 +1,7 @@
 // Puts an attempt into words, for the terminal and for the pictures' captions.
 import printf
-import ./flight { Stage }
+import ./film
+import ./flight { Flight, Stage }
 import ./leap { Leap }
 import ./routine { Routine }
 import ./search { Attempt }
@@ -49,13 +50,35 @@ pub fn text(leap: Leap, attempt: Attempt) -> Text {
     explanation(attempt.verdict, leap.routine),
     "",
   ]
-  for stage in attempt.flight.stages { lines.push(timed(stage.start, describe(leap, stage))) }
+  for stage in attempt.flight.stages {
+    lines.push(timed(stage.start, first_frame(leap.routine, stage), describe(leap, stage)))
+  }
+
   ending = if attempt.verdict.hits_board { "hit the board" } else { "land" }
-  lines.push(timed(attempt.flight.seconds(), "{ending}, having turned {attempt.verdict.turn}°"))
+  lines.push(
+    timed(
+      attempt.flight.seconds(),
+      last_frame(leap.routine, attempt.flight),
+      "{ending}, having turned {attempt.verdict.turn}°",
+    )
+  )
   lines.map(line => "{printf.replace_control_chars(line)}\n").join("")
 }
 
-fn timed(time: F64, event: Str) -> Text { "{time.to_fixed(3).pad_start(7)} s  {event}" }
+// Names the frame on which a stage starts, if the leap is timed in frames.
+pub fn first_frame(routine: Routine, stage: Stage) -> Text? {
+  if routine.frame_rate is none { none } else { "frame {stage.frame + 1}" }
+}
+
+// Names the frame at which a flight ends, which needn't be a whole one.
+pub fn last_frame(routine: Routine, flight: Flight) -> Text? {
+  "frame {film.number_at(flight.seconds(), try routine.frame_rate)}"
+}
+
+fn timed(time: F64, frame: Text?, event: Str) -> Text {
+  prefix = if frame is some(name) { "{name}: " } else { "" }
+  "{time.to_fixed(3).pad_start(7)} s  {prefix}{event}"
+}
 
 fn describe(leap: Leap, stage: Stage) -> Text {
   match stage.action {

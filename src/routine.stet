@@ -3,6 +3,7 @@
 import vectors { vec2 }
 import ./board { Board }
 import ./figure { Figure, Point, Pose, Shape, is_within_limits }
+import ./film { FrameRate }
 import ./spin { Change, Hold, Seconds }
 
 const gravity = 9.81
@@ -23,10 +24,17 @@ pub data Takeoff {
 // A pose to move into, and how long the move takes.
 pub data Step { pose: Pose, seconds: Seconds }
 
+// On frames, a move takes a whole number of them, and at least one.
+fn Step.rounded_seconds(self, frame_rate: FrameRate?) -> Seconds {
+  rate = frame_rate else return @seconds
+  film.to_seconds(max(film.to_frames(@seconds, rate), 1), rate)
+}
+
 // The figure holds a pose before each change, and another after the last.
 pub type Routine {
   pub readonly body: Figure,
   pub readonly takeoff: Takeoff,
+  pub readonly frame_rate: FrameRate?,
   pub readonly board: Board?,
   pub readonly holds: List<Hold>,
   pub readonly changes: List<Change>,
@@ -42,11 +50,19 @@ pub type Routine {
     identical(change.from, @holds[i].pose) and identical(change.to, @holds[i + 1].pose)
   }
 
-pub fn Routine.new(body: Figure, takeoff: Takeoff, first: Pose, steps: [Step]) -> Routine {
+pub fn Routine.new(
+  body: Figure,
+  takeoff: Takeoff,
+  first: Pose,
+  steps: [Step],
+  frame_rate: FrameRate? = none,
+) -> Routine {
   proved require is_within_limits(body, first)
   proved require every step in steps { is_within_limits(body, step.pose) }
   claim if succeeds {
-    identical(result.body, body) and identical(result.takeoff, takeoff)
+    identical(result.body, body)
+      and identical(result.takeoff, takeoff)
+      and result.frame_rate == frame_rate
   }
 
   claim if succeeds {
@@ -63,12 +79,22 @@ pub fn Routine.new(body: Figure, takeoff: Takeoff, first: Pose, steps: [Step]) -
   momentum = body.inertia(shape) * takeoff.spin
   var holds: List<Hold> = [Hold.new(body, momentum, first)], changes = List<Change>()
   for i, step in steps {
-    changes.push(Change.new(body, momentum, holds[i].pose, step.pose, step.seconds))
+    changes.push(
+      Change.new(body, momentum, holds[i].pose, step.pose, step.rounded_seconds(frame_rate))
+    )
     holds.push(Hold.new(body, momentum, step.pose))
   }
 
   start_height = takeoff.height + body.extent(shape, 180.0 - takeoff.angle)
-  Routine { body, takeoff, board: takeoff.board(body, shape), holds, changes, start_height }
+  Routine {
+    body,
+    takeoff,
+    frame_rate,
+    board: takeoff.board(body, shape),
+    holds,
+    changes,
+    start_height,
+  }
 }
 
 fn Takeoff.board(self, body: Figure, shape: Shape) -> Board? {
@@ -91,6 +117,11 @@ pub fn Routine.latest_start(self, change: Size) -> F64 { @falls_to(0.0) - @secon
 // Returns how long a change and all those after it take.
 pub fn Routine.seconds_from(self, change: Size) -> F64 {
   @changes[change..].sum(later => F64(later.seconds))
+}
+
+// Returns how many frames a change takes, which is 0 if there are no frames.
+pub fn Routine.frames_in_change(self, change: Size) -> Size {
+  film.to_frames(@changes[change].seconds, @frame_rate else return 0)
 }
 
 // Returns how long it takes a point to move `distance` at the quickest, from `time` on, if it goes

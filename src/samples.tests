@@ -1,5 +1,6 @@
 // Small figures that several modules' tests share.
 import ./figure { Bend, Figure, Joint, Length, Limb, Mass, Pose }
+import ./film { FrameRate }
 import ./routine { Routine, Step, Takeoff }
 
 pub fn rod(length: Length, mass: Mass, joint: Joint?) -> Limb {
@@ -75,6 +76,14 @@ pub fn CreatureLeap.from_board(self, drift: Drift) -> Routine {
   }
 }
 
+// The same routine, timed in frames.
+pub fn on_frames(plain: Routine, rate: FrameRate) -> Routine {
+  steps = plain.changes.map(change => Step { pose: change.to, seconds: change.seconds })
+  Routine.new(plain.body, plain.takeoff, plain.holds[0].pose, steps, rate) catch _ {
+    panic("it doesn't spin that fast")
+  }
+}
+
 // The jackknife springs from a board, closes and opens again.
 pub fn jackknife_dive(height: F64, spin: F64) -> Routine {
   takeoff = Takeoff { height, forward: 1.0, up: 4.0, angle: 0.0, spin }
@@ -108,3 +117,18 @@ pub fn reverse_dive_file(forward: F64) -> Text {
     .replace(`"angle": 15, "spin": 185`, `"angle": -5, "spin": -190`)
     .replace(`"angle": 172`, `"angle": -172`)
 }
+
+// Adds a frame rate to a leap's file.
+pub fn at_rate(file: Str, rate: Int) -> Text {
+  file.replace(`"limbs"`, "\"frame_rate\": {rate}, \"limbs\"")
+}
+
+pub const stick_file = """
+  \{
+    "title": "A stick",
+    "limbs": [\{"name": "stick", "length": 2, "mass": 1}],
+    "poses": \{"straight": \{}},
+    "takeoff": \{"pose": "straight", "height": 3, "forward": 0.8, "up": 4, "spin": 130},
+    "landing": \{"half_turns": 1, "angle": 180, "tolerance": 30}
+  }
+  """

@@ -1,0 +1,16 @@
+// Counts time in frames. A count starts from 0 at the takeoff, which an animator calls frame 1.
+
+pub type FrameRate = Int where 1 <= it <= 240
+
+pub fn to_seconds(count: Int, rate: FrameRate) -> F64 { F64(count) / F64(rate) }
+
+// Rounds a time to the nearest whole frames, and a half up.
+pub fn to_frames(seconds: F64, rate: FrameRate) -> Size {
+  below = (seconds * F64(rate)).to_int(0, 1 << 32) else panic("no time here is that long")
+
+  // As floats, 0.58 × 25 falls short of 14.5, but 14.5 / 25 is the very number that 0.58 is.
+  if seconds >= (F64(below) + 0.5) / F64(rate) { below + 1 } else { below }
+}
+
+// Returns the animator's number for a time that may fall between frames.
+pub fn number_at(time: F64, rate: FrameRate) -> Text { (1.0 + time * F64(rate)).to_fixed(2) }
