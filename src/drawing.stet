@@ -180,6 +180,14 @@ pub fn target(leap: Leap, center: Point, length: F64) -> Html {
 
 // Draws a bar of the flight's stages, with the takeoff at `from` and the landing at `to`.
 pub fn timeline(leap: Leap, attempt: Attempt, from: F64, to: F64, y: F64) -> Html {
+  last_frame = report.last_frame(leap.routine, attempt.flight)
+  last_time = last_frame else "{attempt.flight.seconds().to_fixed(2)} s"
+
+  // A frame's label is wider than a time's, and the last may be too wide for the margin.
+  label_width = if last_frame is some(name) { 7.0 * F64(name.size) } else { 48.0 }
+  inward = max(label_width / 2.0 - margin, 0.0)
+  last_x = if to > from { to - inward } else { to + inward }
+
   var parts = List<Html>(), labeled_x = F64.infinity()
   for stage in attempt.flight.stages {
     start = from + (to - from) * stage.start / attempt.flight.seconds()
@@ -198,13 +206,14 @@ pub fn timeline(leap: Leap, attempt: Attempt, from: F64, to: F64, y: F64) -> Htm
       parts.push(note((start + end) / 2.0, y + 16.0, name))
     }
 
-    if (start - labeled_x).abs() > 48.0 and (start - to).abs() > 48.0 {
-      parts.push(note(start, y + 41.0, "{stage.start.to_fixed(2)} s"))
+    if (start - labeled_x).abs() > label_width and (start - last_x).abs() > label_width {
+      time = report.first_frame(leap.routine, stage) else "{stage.start.to_fixed(2)} s"
+      parts.push(note(start, y + 41.0, time))
       labeled_x = start
     }
   }
 
-  parts.push(note(to, y + 41.0, "{attempt.flight.seconds().to_fixed(2)} s"))
+  parts.push(note(last_x, y + 41.0, last_time))
   Html.join(parts)
 }
 

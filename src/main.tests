@@ -229,3 +229,13 @@ test "the time that the changes need is that of their whole frames" with scenari
     expect run_command("leap.json out").stdout.contains("last pose. The changes need 2.300 s.")
   })
 }
+
+test "on frames, both timelines give them in place of seconds" with scenarios {
+  with_leap(at_rate(diver_file, 24), () => {
+    _ = run_command("leap.json out")
+    for svg in pictures() {
+      expect ["1", "7", "14", "21", "34.95"].all(frame => svg.contains(">frame {frame}</text>"))
+      expect not svg.contains(" s</text>")
+    }
+  })
+}
