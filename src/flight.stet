@@ -129,6 +129,8 @@ pub fn Flight.last_stage(self) -> Stage { @stages.last() else panic("a flight ha
 
 pub fn Flight.seconds(self) -> F64 { @last_stage().end }
 
+pub fn Flight.changes_begun(self) -> Size { @stages.size / 2 }
+
 // Returns whether the figure was in its last pose by the time that it landed.
 pub fn Flight.is_complete(self, routine: Routine) -> Bool {
   @last_stage().action == :hold(routine.changes.size)

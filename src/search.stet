@@ -8,12 +8,17 @@
 // search settles for a miss, it sweeps through the waits one by one, and then looks for a timing
 // that squeezes past the surface between those that it has tried. Last, it explores the timings
 // that the board gets in the way of, and those that don't reach the last pose.
+//
+// On frames the timings can be counted, so it first tries to walk through them all, and only does
+// the rest if they're too many.
 import ./explore { Goal }
+import ./film { FrameRate }
 import ./flight { Flight, Wait }
 import ./routine { Routine }
 import ./squeeze
 import ./sweep { Detail, Window }
 import ./verdict { Degrees, Request, Verdict }
+import ./walk
 
 // A flight, with the verdict on its landing.
 pub type Attempt { pub readonly flight: Flight, pub readonly verdict: Verdict }
@@ -56,8 +61,10 @@ pub fn best_attempt(routine: Routine, request: Request) -> Attempt {
 
   at_once = Attempt.new(routine, request, waits(routine, 0.0, 0.0))
   var search = Search { routine, request, best: at_once }
+  if routine.frame_rate is some(rate) and search.walk(rate) { return search.best }
+
   dialed = search.turn_dial(:total)
-  if dialed.verdict.is_accepted() { return search.best }
+  if search.best.verdict.is_accepted() { return search.best }
 
   swept = search.sweep(whole_flight(routine), overview, dialed)
 
@@ -92,6 +99,26 @@ fn Search.fly(edit self, timing: [Wait]) -> Attempt {
   attempt = Attempt.new(@routine, @request, timing)
   if attempt.beats(@best) { @best = attempt }
   attempt
+}
+
+// The walk gives up once it has flown this many changes. Two changes in 120 frames have under 7,500
+// timings, and this is enough for 30,000.
+const max_changes_flown = 60_000
+const rulings_per_flight = 100  // Ruling a timing out is about this much quicker than flying it.
+
+// Flies every timing on frames that could win, and returns false if there were too many.
+fn Search.walk(edit self, rate: FrameRate) -> Bool {
+  claim keeps_best(old self, self)
+
+  var timing = List.filled(@routine.changes.size, Wait(0.0)), work = 0
+  while work * timing.size < max_changes_flown * rulings_per_flight {
+    ruling = walk.ruled_out(@routine, timing, @best.verdict)
+    work += if ruling is none { rulings_per_flight } else { 1 }
+    settled = ruling else @fly(timing).flight.changes_begun()
+    if not walk.advance(edit timing, settled, rate) { return true }
+  }
+
+  false
 }
 
 // Each setting of the total is tried with every bias.

@@ -5,7 +5,7 @@ import ./routine { Step, Takeoff }
 import ./samples {
   CreatureLeap, CreaturePose, Drift, Small, creature, diver_file, folded, jackknife, jackknife_dive,
 }
-import ./verdict { Direction, HalfTurns, Heading, Turn }
+import ./verdict { Direction, HalfTurns, Heading, Tolerance, Turn }
 
 fn headfirst(half_turns: HalfTurns) -> Request {
   Request.new(0, :clockwise, half_turns, 180, 2) else panic("the half turns are odd")
@@ -415,4 +415,71 @@ test "of timings that are cut short equally, the one with the longer holds wins"
   routine =
     Routine.new(jackknife(), takeoff, folded(0.0), [Step { pose: folded(0.0), seconds: 5.0 }])
   expect best_attempt(routine, headfirst(1)).flight.stages.map(stage => stage.action) == [:hold(0)]
+}
+
+// Flies every timing in which the changes start within this many frames, with nothing ruled out.
+fn best_of_all(routine: Routine, request: Request, frames: Int, waits: [Wait]) -> Attempt {
+  if waits.size == routine.changes.size { return Attempt.new(routine, request, waits) }
+  rate = F64(routine.frame_rate else panic("it's on frames"))
+  var best = best_of_all(routine, request, frames, waits + [0.0])
+  for count in 1..=frames {
+    tried = best_of_all(routine, request, frames - count, waits + [F64(count) / rate])
+    if tried.beats(best) { best = tried }
+  }
+
+  best
+}
+
+fn expect_none_overlooked(routine: Routine, request: Request) {
+  rate = F64(routine.frame_rate else panic("it's on frames"))
+  frames = (routine.falls_to(0.0) * rate).to_int() else panic("it lands")
+  (found, best) = (best_attempt(routine, request), best_of_all(routine, request, frames + 1, []))
+  expect not best.beats(found) and not found.beats(best)
+}
+
+type LowRate = Int where 1 <= it <= 16
+
+test "on frames, no timing is overlooked" (
+  leap: CreatureLeap,
+  drift: Drift?,
+  rate: LowRate,
+  changes: DiveChanges,
+  turn: Seed,
+  is_tolerant: Bool,
+) {
+  set_time_limit(120s)
+  plain = if drift is some(speed) { leap.from_board(speed) } else { leap.routine() }
+  strict = request_for(leap, Degrees.units(turn * 4400))
+  tolerance: Tolerance = if is_tolerant { 40 } else { 1 }
+  start: Heading = Degrees.units(leap.angle * 100)
+  request = Request.new(start, strict.direction, strict.half_turns, strict.angle, tolerance)
+    else panic("only the tolerance differs")
+  expect_none_overlooked(samples.on_frames(remade(plain, plain.takeoff, changes), rate), request)
+}
+
+test "no timing of a dive of 120 frames is overlooked, near the board or clear of it" {
+  set_time_limit(120s)
+  file = each(diver_file, samples.reverse_dive_file(1.1), samples.reverse_dive_file(0.5))
+  diver = leaps.parse(samples.at_rate(file, 85))
+  expect_none_overlooked(diver.routine, diver.request)
+}
+
+test "nor is any timing of a short hop with several changes" (seed: Seed, changes: HopChanges) {
+  set_time_limit(120s)
+  var rng = random.new(seed)
+  (leap, hop) = random_hop(edit rng, changes)
+  request = request_for(leap, Degrees.units(rng.below(30_000)))
+  expect_none_overlooked(samples.on_frames(hop, 12), request)
+}
+
+test "with too many timings on frames to try them all, a leap that can be landed still is" (
+  seed: Seed,
+) {
+  set_time_limit(120s)
+  var rng = random.new(seed)
+  (leap, hop) = random_hop(edit rng, 5)
+  routine = samples.on_frames(remade(hop, Takeoff { ..hop.takeoff, height: 10.0 }, 5), 240)
+  turn = rng.choice(random_turns(edit rng, routine, request_for(leap, 0))) else return
+  if turn < -90 { return }  // Nobody can ask for fewer than no half turns.
+  expect best_attempt(routine, request_for(leap, turn)).verdict.is_accepted()
 }
