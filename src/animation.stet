@@ -13,7 +13,11 @@ import ./search { Attempt }
 // How many times slower than life to play.
 pub type Slowdown = F64 where 0.01 <= it <= 1000.0
 
-const min_width = 720.0
+// The explanation has to fit on one line, and it can be longer if there are holds.
+fn min_width(leap: Leap) -> F64 {
+  if leap.routine.has_holds() { 880.0 } else { 720.0 }
+}
+
 const max_flight_width = 1216.0
 const max_flight_height = 560.0
 const max_reach = 130.0
@@ -29,7 +33,7 @@ pub fn svg(leap: Leap, attempt: Attempt, slowdown: Slowdown) -> Text {
   landing = attempt.flight.landing(leap.routine)
   span = landing.center.x.abs() + 2.0 * room.reach
   scale = min(min(max_flight_height / room.top, max_flight_width / span), max_reach / room.reach)
-  width = max(span * scale + 2.0 * drawing.margin, min_width)
+  width = max(span * scale + 2.0 * drawing.margin, min_width(leap))
   top = drawing.caption_height(leap, width)
   origin = vec2((width - landing.center.x * scale) / 2.0, top + room.top * scale)
   view = View { origin, scale }

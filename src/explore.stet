@@ -34,7 +34,7 @@ fn finest_step(routine: Routine) -> F64 { film.to_seconds(1, routine.frame_rate 
 
 // Returns timings that may meet the goal and land closer than `to_beat`.
 pub fn timings(routine: Routine, goal: Goal, to_beat: Verdict) -> List<List<Wait>> {
-  span = if goal.needs_last_pose { routine.latest_start(0) } else { routine.falls_to(0.0) }
+  span = if goal.needs_last_pose { routine.spare_seconds() } else { routine.falls_to(0.0) }
   if span <= 0.0 or routine.changes.is_empty() { return [] }
 
   flown = if goal.avoids_board { routine.without_board() } else { routine }
@@ -117,7 +117,8 @@ fn Course.trial(self, waits: [Wait]) -> Trial {
 fn trimmed(routine: Routine, waits: [Wait], path: Flight) -> List<Wait> {
   List.filled_by(waits.size, i => {
     hold = path.stages.get(2 * i) else return 0.0
-    min(waits[i], hold.end - hold.start + finest_step(routine))
+    waited = max(hold.end - hold.start - routine.least_seconds(i), 0.0)
+    min(waits[i], waited + finest_step(routine))
   })
 }
 

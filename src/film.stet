@@ -1,6 +1,7 @@
 // Counts time in frames. A count starts from 0 at the takeoff, which an animator calls frame 1.
 
 pub type FrameRate = Int where 1 <= it <= 240
+pub type HoldFrames = Int where 0 <= it <= 10_000
 
 pub fn to_seconds(count: Int, rate: FrameRate) -> F64 { F64(count) / F64(rate) }
 

@@ -6,7 +6,8 @@ import ./film
 import ./routine { Routine }
 import ./verdict { Degrees, Direction, Turn }
 
-// How long to hold the pose that comes before a change. On frames, it's rounded to whole ones.
+// How long to hold the pose that comes before a change, beyond the least that it has to be held. On
+// frames, it's rounded to whole ones.
 pub type Wait = F64 where it >= 0.0
 
 // A hold or a change, by its position in the routine.
@@ -34,6 +35,15 @@ pub spec fn is_in_order(stages: [Stage]) -> Bool {
   }
 }
 
+// The flight lasts until the frame on which the last hold has been kept for long enough.
+pub spec fn Flight.has_held_last(self, routine: Routine) -> Bool {
+  last = routine.changes.size
+  (stage, least) = (@stages[2 * last], routine.least_frames[last])
+  if routine.frame_rate is some(rate) and least > 0 {
+    stage.end >= F64(stage.frame + least) / F64(rate)
+  }
+}
+
 // Flies the routine, with a wait before each of its changes.
 pub fn Flight.new(routine: Routine, waits: [Wait]) -> Flight {
   require waits.size == routine.changes.size
@@ -55,7 +65,9 @@ pub fn Flight.new(routine: Routine, waits: [Wait]) -> Flight {
 // Returns how far the outline would dip into the surface or the board before the last pose, if
 // nothing stopped it. That's 0 for a timing whose flight reaches the last pose.
 pub fn deepest_dip(routine: Routine, waits: [Wait]) -> F64 {
-  stages = planned_stages(routine, waits)[..2 * waits.size]
+  var stages = planned_stages(routine, waits)
+  last = stages.pop() else panic("a flight has a stage")
+  if last.last_hold_ends(routine) is some(end) { stages.push(Stage { ..last, end }) }
   var deepest = depth_in_board(routine, stages)
   for stage in stages {
     var time = stage.start
@@ -108,7 +120,7 @@ pub fn Arrival.change_after(self, routine: Routine, wait: Wait) -> Stage {
   }
 
   // The times come from the counts, so that no rounding adds up.
-  frame = @frame + film.to_frames(wait, rate)
+  frame = @frame + routine.least_frames[@hold] + film.to_frames(wait, rate)
   start = film.to_seconds(frame, rate)
   end = film.to_seconds(frame + routine.frames_in_change(@hold), rate)
   Stage { action: :change(@hold), start, end, angle: @angle + hold.rate * (start - @time), frame }
@@ -131,9 +143,17 @@ pub fn Flight.seconds(self) -> F64 { @last_stage().end }
 
 pub fn Flight.changes_begun(self) -> Size { @stages.size / 2 }
 
-// Returns whether the figure was in its last pose by the time that it landed.
+// Returns whether the figure had reached its last pose, and held it, by the time that it landed.
 pub fn Flight.is_complete(self, routine: Routine) -> Bool {
-  @last_stage().action == :hold(routine.changes.size)
+  stage = @last_stage()
+  if stage.action != :hold(routine.changes.size) { return false }
+  stage.end >= (stage.last_hold_ends(routine) else return true)
+}
+
+// If the last pose has to be kept for some frames, from this stage's first, returns when they end.
+fn Stage.last_hold_ends(self, routine: Routine) -> F64? {
+  least = routine.least_frames[routine.changes.size]
+  if least == 0 { none } else { film.to_seconds(@frame + least, try routine.frame_rate) }
 }
 
 // Returns the trunk's whole rotation, from the takeoff to the landing.

@@ -243,3 +243,12 @@ test "on frames, every change starts and ends on a whole one, and the flight at 
   expect_constant_momentum(routine, flight)
   expect lowest_point(routine.body, flight.landing(routine)).is_near(0.0, 1e-6)
 }
+
+test "the last pose only counts once its hold is over, and dips until then count too" {
+  // It lands after 7.6 frames.
+  takeoff = Takeoff { height: 2.83, forward: 0.0, up: 0.0, angle: 0.0, spin: 0.0, has_board: false }
+  hold = each(0, 7, 8)
+  routine = samples.on_frames(Routine.new(jackknife(), takeoff, folded(0.0), []), 10, [hold])
+  expect Flight.new(routine, []).is_complete(routine) == (hold < 8)
+  expect (deepest_dip(routine, []) > 0.0) == (hold == 8)
+}

@@ -2,7 +2,7 @@
 import json { Json }
 import scan
 import ./figure { Bend, Figure, Fraction, Joint, Length, Limb, Mass, Pose, is_within_limits }
-import ./film { FrameRate }
+import ./film { FrameRate, HoldFrames }
 import ./flight { Flight }
 import ./routine { Height, Rate, Routine, Speed, Step, Takeoff }
 import ./spin { Seconds }
@@ -62,9 +62,10 @@ data TakeoffEntry {
   angle: Heading = 0,
   spin: Rate,
   board: Bool = true,
+  hold: HoldFrames?,
 }
 
-data ChangeEntry { pose: Text, seconds: Seconds = 0.25 }
+data ChangeEntry { pose: Text, seconds: Seconds = 0.25, hold: HoldFrames? }
 
 data LandingEntry {
   half_turns: HalfTurns,
@@ -106,7 +107,7 @@ spec fn LeapFile.asks_for(self, request: Request) -> Bool {
 }
 
 // The routine takes off at the file's angle and spin, from a board if the file has one, and holds
-// each pose that the file names.
+// each pose that the file names, for the frames that it gives.
 spec fn LeapFile.describes(self, routine: Routine) -> Bool {
   identical(routine.takeoff.angle, verdict.to_float(@takeoff.angle))
     and identical(routine.takeoff.spin, @takeoff.spin)
@@ -115,7 +116,12 @@ spec fn LeapFile.describes(self, routine: Routine) -> Bool {
     and routine.changes.size == @changes.size
     and routine.holds.size == @changes.size + 1
     and @names(@takeoff.pose, routine.holds[0].pose)
-    and every i, change in @changes { @names(change.pose, routine.holds[i + 1].pose) }
+    and (every i, change in @changes { @names(change.pose, routine.holds[i + 1].pose) })
+    and routine.least_frames[0] == (@takeoff.hold else 0)
+    and (every i, change in @changes { routine.least_frames[i + 1] == (change.hold else 0) })
+    and if @frame_rate is none {
+      every frames in routine.least_frames { frames == 0 }
+    }
 }
 
 spec fn LeapFile.names(self, name: Str, pose: Pose) -> Bool {
@@ -246,17 +252,39 @@ fn LeapFile.routine(self, body: Figure, poses: Map<Text, Pose>) -> Routine {
   proved require every name, pose in poses { @names(name, pose) }
   claim if succeeds { identical(result.body, body) and @describes(result) }
 
-  TakeoffEntry { pose, height, forward, up, angle, spin, board } = @takeoff
-  takeoff = Takeoff { height, forward, up, angle: verdict.to_float(angle), spin, has_board: board }
+  TakeoffEntry { pose, height, forward, up, angle, spin, board, hold } = @takeoff
+  takeoff = Takeoff {
+    height,
+    forward,
+    up,
+    angle: verdict.to_float(angle),
+    spin,
+    has_board: board,
+    hold: @least_frames(hold),
+  }
+
   first = find_pose(poses, pose)
   var steps = List<Step>()
   for change in @changes {
-    steps.push(Step { pose: find_pose(poses, change.pose), seconds: change.seconds })
+    steps.push(Step {
+      pose: find_pose(poses, change.pose),
+      seconds: change.seconds,
+      hold: @least_frames(change.hold),
+    })
   }
 
   Routine.new(body, takeoff, first, steps, @frame_rate) catch _ {
     fail InvalidLeap { message: "the figure would spin at over 100 turns a second" }
   }
+}
+
+fn LeapFile.least_frames(self, hold: HoldFrames?) -> HoldFrames {
+  frames = hold else return 0
+  if @frame_rate is none {
+    fail InvalidLeap { message: "a hold is counted in frames, so it needs a frame_rate" }
+  }
+
+  frames
 }
 
 fn LeapFile.request(self) -> Request {

@@ -1,4 +1,4 @@
-import ./samples { at_rate, knife_file }
+import ./samples { at_rate, knife_file, with_takeoff }
 
 // Returns why the sample is refused after this edit.
 fn refusal(before: Str, after: Str) -> Text {
@@ -86,4 +86,22 @@ test "it's the rounded change that mustn't spin the figure too fast" {
   snap = knife_file.replace(`"seconds": 0.2`, `"seconds": 0.001`)
   expect parse(snap) fails InvalidLeap { .. }
   expect parse(at_rate(snap, 20)).routine.changes[0].seconds == 0.05
+}
+
+test "a hold is a whole number of frames, up to 10,000" {
+  held = at_rate(knife_file, 24).replace(`"seconds": 0.2`, `"hold": 10000`)
+  expect parse(with_takeoff(held, `"hold": 3`)).routine.least_frames == [3, 10_000, 0]
+  message = {
+    _ = parse(with_takeoff(held, "\"hold\": {each("-1", "10001", "1.5")}"))
+    ""
+  } catch e {
+    e.message
+  }
+
+  expect message.contains("takeoff.hold")
+}
+
+test "a hold needs a frame rate, even if it's 0" {
+  expect refusal(each(`"seconds": 0.2`, `"board": true`), each(`"hold": 2`, `"hold": 0`))
+    == "a hold is counted in frames, so it needs a frame_rate"
 }

@@ -1,6 +1,6 @@
 // These tests run the real main on a simulated machine.
 import server/scenarios { CommandResult, read_file, run_command }
-import ./samples { at_rate, diver_file, knife_file, stick_file }
+import ./samples { at_rate, diver_file, knife_file, stick_file, with_takeoff }
 
 fn with_leap(source: Str, scene: fn()) {
   scenarios.run(main, autostart: false, files: [("leap.json", source)], scene)
@@ -238,4 +238,41 @@ test "on frames, both timelines give them in place of seconds" with scenarios {
       expect not svg.contains(" s</text>")
     }
   })
+}
+
+test "a hold with no frames to count it in is refused" with scenarios {
+  with_leap(with_takeoff(stick_file, `"hold": 2`), () => {
+    result = run_command("leap.json out")
+    expect result.exit_code == 2 and result.stdout == "" and result.stderr.contains("frame_rate")
+  })
+}
+
+test "a leap that can't be held for long enough says what its changes and holds need"
+    with scenarios {
+  source = """
+    \{
+      "title": "A knife",
+      "frame_rate": 12,
+      "limbs": [
+        \{"name": "handle", "length": 1, "mass": 6},
+        \{"name": "blade", "parent": "handle", "length": 1, "mass": 6, "limits": [0, 170]}
+      ],
+      "poses": \{"open": \{}, "shut": \{"blade": 170}},
+      "takeoff": \{"pose": "open", "height": 9, "forward": 2, "up": 4, "spin": 180, "hold": 2},
+      "changes": [
+        \{"pose": "shut", "seconds": 0.125, "hold": 6},
+        \{"pose": "open", "seconds": 0.01, "hold": 18}
+      ],
+      "landing": \{"half_turns": 3, "angle": 180}
+    }
+    """
+  expect_report(source, 1, [
+    "A knife",
+    "MISS: 3 of 3 half turns, landing error +15.61° (tolerance 5°)",
+    "This is the closest attempt, and it lands before it has reached and held its last pose. The changes and holds need 2.417 s.\n",
+    "  0.000 s  frame 1: hold open, spinning at 180°/s",
+    "  1.167 s  frame 15: change to shut",
+    "  1.333 s  frame 17: hold shut, spinning at 704°/s",
+    "  1.859 s  frame 23.30: land, having turned 555.61°",
+  ])
 }

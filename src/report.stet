@@ -30,8 +30,12 @@ pub fn explanation(judged: Verdict, routine: Routine) -> Text {
   fault: Text = if judged.hits_board {
     "hits the board"
   } else if not judged.is_complete {
-    needed = routine.seconds_from(0).to_fixed(3)
-    "lands before it has reached its last pose. The changes need {needed} s"
+    needed = routine.needs_from(0).to_fixed(3)
+    if routine.has_holds() {
+      "lands before it has reached and held its last pose. The changes and holds need {needed} s"
+    } else {
+      "lands before it has reached its last pose. The changes need {needed} s"
+    }
   } else if judged.error() < 0 {
     "doesn't turn far enough"
   } else {

@@ -3,7 +3,7 @@
 import vectors { vec2 }
 import ./board { Board }
 import ./figure { Figure, Point, Pose, Shape, is_within_limits }
-import ./film { FrameRate }
+import ./film { FrameRate, HoldFrames }
 import ./spin { Change, Hold, Seconds }
 
 const gravity = 9.81
@@ -19,10 +19,11 @@ pub data Takeoff {
   angle: F64,
   spin: Rate,
   has_board: Bool = true,  // Even so, there's none at a height of 0.
+  hold: HoldFrames = 0,
 }
 
-// A pose to move into, and how long the move takes.
-pub data Step { pose: Pose, seconds: Seconds }
+// A pose to move into, how long the move takes, and the fewest frames to keep it for.
+pub data Step { pose: Pose, seconds: Seconds, hold: HoldFrames = 0 }
 
 // On frames, a move takes a whole number of them, and at least one.
 fn Step.rounded_seconds(self, frame_rate: FrameRate?) -> Seconds {
@@ -38,12 +39,15 @@ pub type Routine {
   pub readonly board: Board?,
   pub readonly holds: List<Hold>,
   pub readonly changes: List<Change>,
-  start_height: F64,  // Of the center of mass.
+  pub readonly least_frames: List<HoldFrames>,  // For each hold. They only count on frames.
+  start_height: F64,                            // Of the center of mass.
 }
   claim every hold in @holds { is_within_limits(@body, hold.pose) }
   claim every change in @changes {
     is_within_limits(@body, change.from) and is_within_limits(@body, change.to)
   }
+
+  claim @least_frames.size == @holds.size
 
   // Each change leads from one hold to the next, so the pose never jumps.
   claim @holds.size == @changes.size + 1 and every i, change in @changes {
@@ -75,6 +79,11 @@ pub fn Routine.new(
       and every i, step in steps { identical(result.holds[i + 1].pose, step.pose) }
   }
 
+  claim if succeeds {
+    result.least_frames[0] == takeoff.hold
+      and every i, step in steps { result.least_frames[i + 1] == step.hold }
+  }
+
   shape = body.shape(first)
   momentum = body.inertia(shape) * takeoff.spin
   var holds: List<Hold> = [Hold.new(body, momentum, first)], changes = List<Change>()
@@ -93,6 +102,7 @@ pub fn Routine.new(
     board: takeoff.board(body, shape),
     holds,
     changes,
+    least_frames: [takeoff.hold] + steps.map(step => step.hold),
     start_height,
   }
 }
@@ -111,13 +121,28 @@ pub fn Routine.center_at(self, time: F64) -> Point {
   vec2(@takeoff.forward * time, @start_height + (@takeoff.up - gravity / 2.0 * time) * time)
 }
 
-// Returns the last moment at which a change leaves time for itself and for those after it.
+// Returns the last moment at which a change leaves time for itself and for all that follows.
 pub fn Routine.latest_start(self, change: Size) -> F64 { @falls_to(0.0) - @seconds_from(change) }
 
-// Returns how long a change and all those after it take.
-pub fn Routine.seconds_from(self, change: Size) -> F64 {
+// Returns the most that the waits can add up to, if the last pose is to be reached.
+pub fn Routine.spare_seconds(self) -> F64 { @falls_to(0.0) - @needs_from(0) }
+
+// Returns the least time that a change takes, with all the changes and holds after it.
+fn Routine.seconds_from(self, change: Size) -> F64 {
   @changes[change..].sum(later => F64(later.seconds))
+    + @frames_as_seconds(@least_frames[change + 1..].sum(frames => Int(frames)))
 }
+
+// Returns the least time that a hold takes, with all the changes and holds after it.
+pub fn Routine.needs_from(self, hold: Size) -> F64 { @least_seconds(hold) + @seconds_from(hold) }
+
+pub fn Routine.least_seconds(self, hold: Size) -> F64 { @frames_as_seconds(@least_frames[hold]) }
+
+fn Routine.frames_as_seconds(self, count: Int) -> F64 {
+  film.to_seconds(count, @frame_rate else return 0.0)
+}
+
+pub fn Routine.has_holds(self) -> Bool { @least_frames.any(frames => frames > 0) }
 
 // Returns how many frames a change takes, which is 0 if there are no frames.
 pub fn Routine.frames_in_change(self, change: Size) -> Size {

@@ -76,10 +76,15 @@ pub fn CreatureLeap.from_board(self, drift: Drift) -> Routine {
   }
 }
 
-// The same routine, timed in frames.
-pub fn on_frames(plain: Routine, rate: FrameRate) -> Routine {
-  steps = plain.changes.map(change => Step { pose: change.to, seconds: change.seconds })
-  Routine.new(plain.body, plain.takeoff, plain.holds[0].pose, steps, rate) catch _ {
+// The same routine, timed in frames. The poses after those in `holds` have none.
+pub fn on_frames(plain: Routine, rate: FrameRate, holds: [Small] = []) -> Routine {
+  takeoff = Takeoff { ..plain.takeoff, hold: holds.get(0) else 0 }
+  var steps = List<Step>()
+  for i, change in plain.changes {
+    steps.push(Step { pose: change.to, seconds: change.seconds, hold: holds.get(i + 1) else 0 })
+  }
+
+  Routine.new(plain.body, takeoff, plain.holds[0].pose, steps, rate) catch _ {
     panic("it doesn't spin that fast")
   }
 }
@@ -132,3 +137,8 @@ pub const stick_file = """
     "landing": \{"half_turns": 1, "angle": 180, "tolerance": 30}
   }
   """
+
+// Adds fields to the takeoff in a leap's file.
+pub fn with_takeoff(file: Str, fields: Str) -> Text {
+  file.replace(`"takeoff": {`, "\"takeoff\": \{{fields}, ")
+}

@@ -30,7 +30,8 @@ pub spec fn Attempt.is_judged_by(self, routine: Routine, request: Request) -> Bo
   @verdict.request == request
     and Degrees.from_float(sign * (landing.angle - routine.takeoff.angle), :half_even)
       == @verdict.turn
-    and @verdict.is_complete == (@flight.stages.size == 2 * routine.changes.size + 1)
+    and @verdict.is_complete
+      == (@flight.stages.size == 2 * routine.changes.size + 1 and @flight.has_held_last(routine))
     and @verdict.hits_board == @flight.hits_board
     and if @verdict.is_complete {
       identical(landing.pose, routine.holds[routine.changes.size].pose)
@@ -131,7 +132,7 @@ fn Search.turn_dial(edit self, dial: Dial) -> Attempt {
   claim keeps_best(old self, self)
 
   (low, high, intervals) = match dial {
-    :total => (0.0, max(@routine.latest_start(0), 0.0), 48)
+    :total => (0.0, max(@routine.spare_seconds(), 0.0), 48)
     :bias(_) => (-1.0, 1.0, 8)
   }
 
@@ -218,7 +219,7 @@ fn Search.sweep(edit self, windows: [Window], detail: Detail, take to_beat: Atte
 fn Search.squeeze(edit self) {
   claim keeps_best(old self, self)
 
-  spare = @routine.latest_start(0)
+  spare = @routine.spare_seconds()
   if @best.verdict.is_accepted() or spare < 0.0 { return }
 
   earlier = @best.verdict

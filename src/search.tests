@@ -434,7 +434,11 @@ fn expect_none_overlooked(routine: Routine, request: Request) {
   rate = F64(routine.frame_rate else panic("it's on frames"))
   frames = (routine.falls_to(0.0) * rate).to_int() else panic("it lands")
   (found, best) = (best_attempt(routine, request), best_of_all(routine, request, frames + 1, []))
-  expect not best.beats(found) and not found.beats(best)
+  expect not best.verdict.is_closer_than(found.verdict)
+  expect not found.verdict.is_closer_than(best.verdict)
+
+  // Two waits that outlast a flight can find its landing a nanosecond apart, and poise takes roots.
+  expect found.flight.poise().is_near(best.flight.poise(), 1e-4)
 }
 
 type LowRate = Int where 1 <= it <= 16
@@ -446,6 +450,7 @@ test "on frames, no timing is overlooked" (
   changes: DiveChanges,
   turn: Seed,
   is_tolerant: Bool,
+  holds: [Small; 3]?,
 ) {
   set_time_limit(120s)
   plain = if drift is some(speed) { leap.from_board(speed) } else { leap.routine() }
@@ -454,7 +459,8 @@ test "on frames, no timing is overlooked" (
   start: Heading = Degrees.units(leap.angle * 100)
   request = Request.new(start, strict.direction, strict.half_turns, strict.angle, tolerance)
     else panic("only the tolerance differs")
-  expect_none_overlooked(samples.on_frames(remade(plain, plain.takeoff, changes), rate), request)
+  routine = samples.on_frames(remade(plain, plain.takeoff, changes), rate, holds else [0, 0, 0])
+  expect_none_overlooked(routine, request)
 }
 
 test "no timing of a dive of 120 frames is overlooked, near the board or clear of it" {
@@ -478,8 +484,30 @@ test "with too many timings on frames to try them all, a leap that can be landed
   set_time_limit(120s)
   var rng = random.new(seed)
   (leap, hop) = random_hop(edit rng, 5)
-  routine = samples.on_frames(remade(hop, Takeoff { ..hop.takeoff, height: 10.0 }, 5), 240)
+  dive = remade(hop, Takeoff { ..hop.takeoff, height: 10.0 }, 5)
+  routine = samples.on_frames(dive, 240, each([0, 0, 0, 0, 0, 0], [8, 3, 0, 8, 5, 8]))
   turn = rng.choice(random_turns(edit rng, routine, request_for(leap, 0))) else return
   if turn < -90 { return }  // Nobody can ask for fewer than no half turns.
   expect best_attempt(routine, request_for(leap, turn)).verdict.is_accepted()
+}
+
+test "no accepted leap cuts a hold short" (
+  leap: CreatureLeap,
+  holds: [Small; 3],
+  a: Small,
+  b: Small,
+) {
+  set_time_limit(120s)
+
+  // It asks for a turn that some timing makes if there are no holds.
+  free = samples.on_frames(leap.routine(), 24)
+  turn = Attempt.new(free, request_for(leap, 0), [F64(a) / 24.0, F64(b) / 12.0]).verdict.turn
+  if turn < -90 { return }  // Nobody can ask for fewer than no half turns.
+  found = best_attempt(samples.on_frames(free, 24, holds), request_for(leap, turn))
+  for stage in found.flight.stages {
+    :hold(i) = stage.action else continue
+    if found.verdict.is_accepted() or stage.end < found.flight.seconds() {
+      expect (stage.end - stage.start) * 24.0 > F64(holds[i]) - 1e-9
+    }
+  }
 }

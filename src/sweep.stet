@@ -41,8 +41,9 @@ fn Branch.new(routine: Routine, waits: [Wait], arrival: Arrival) -> Branch {
 fn forks(routine: Routine, branches: [Branch], window: Window, count: Int) -> List<Fork> {
   var found = List<Fork>()
   for i, branch in branches {
-    shortest = max(window.earliest - branch.arrival.time, 0.0)
-    longest = max(min(window.latest, branch.deadline) - branch.arrival.time, 0.0)
+    ready = branch.arrival.time + routine.least_seconds(branch.arrival.hold)
+    shortest = max(window.earliest - ready, 0.0)
+    longest = max(min(window.latest, branch.deadline) - ready, 0.0)
     if longest < shortest { continue }
     for step in 0..count {
       wait = shortest + (longest - shortest) * F64(step) / F64(count)
@@ -69,7 +70,8 @@ fn survivors(routine: Routine, branches: [Branch], forks: [Fork], bands: Int) ->
     if fork.arrival.is_touching(routine) { continue }
 
     from = branches[fork.branch]
-    if from.arrival.change_after(routine, fork.wait).first_touch(routine) is not none { continue }
+    change = from.arrival.change_after(routine, fork.wait)
+    if change.start > from.deadline or change.first_touch(routine) is not none { continue }
     branch = Branch.new(routine, from.waits + [fork.wait], fork.arrival)
     covered_until[band] = branch.deadline
     kept.push(branch)

@@ -84,7 +84,7 @@ pub fn Request.new(
 pub data Verdict {
   request: Request,
   turn: Turn,
-  is_complete: Bool,  // It had reached its last pose.
+  is_complete: Bool,  // It had reached its last pose, and held it.
   hits_board: Bool = false,
 }
 

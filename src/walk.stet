@@ -24,7 +24,7 @@ pub fn ruled_out(routine: Routine, waits: [Wait], to_beat: Verdict) -> Size? {
   var arrival = Arrival.at_takeoff(routine)
   for i, wait in waits {
     arrival = arrival.next(routine, wait)
-    ready = arrival.time + routine.seconds_from(arrival.hold)
+    ready = arrival.time + routine.needs_from(arrival.hold)
 
     // It's too late for the last pose, and a longer wait here would only be later.
     if ready > routine.falls_to(0.0) { return i }
@@ -40,12 +40,14 @@ pub fn ruled_out(routine: Routine, waits: [Wait], to_beat: Verdict) -> Size? {
 const rounding = 0.01
 
 // Returns whether a flight that goes on from here, and lands in its last pose, may do as well as
-// `to_beat`. The soonest that it can be in that pose is `ready`.
+// `to_beat`. The soonest that it can have held that pose is `ready`.
 fn may_land_closer(routine: Routine, arrival: Arrival, ready: F64, to_beat: Verdict) -> Bool {
   var angle = arrival.angle, slowest = F64.infinity(), fastest = 0.0
   for change in routine.changes[arrival.hold..] { angle += change.turn() }
-  for hold in routine.holds[arrival.hold..] {
-    (slowest, fastest) = (min(slowest, hold.rate.abs()), max(fastest, hold.rate.abs()))
+  for i in arrival.hold..routine.holds.size {
+    rate = routine.holds[i].rate
+    angle += rate * routine.least_seconds(i)
+    (slowest, fastest) = (min(slowest, rate.abs()), max(fastest, rate.abs()))
   }
 
   // All the time from then until the landing goes to the holds.
