@@ -60,14 +60,16 @@ pub fn room_for(leap: Leap, attempt: Attempt) -> Room {
 
 const title_size = 22.0
 const title_spacing = 27.0
+const spin_note_spacing = 20.0
 
 fn title_lines(leap: Leap, page_width: F64) -> List<Text> {
   title.lines(leap.title, (page_width - 2.0 * margin) / title_size)
 }
 
-// Returns the room above the flight, which grows with the title.
+// Returns the room above the flight, which grows with the title and with a note on the spin.
 pub fn caption_height(leap: Leap, page_width: F64) -> F64 {
-  89.0 + title_spacing * F64(title_lines(leap, page_width).size)
+  note_height = if report.spin_note(leap.routine) is none { 0.0 } else { spin_note_spacing }
+  89.0 + title_spacing * F64(title_lines(leap, page_width).size) + note_height
 }
 
 // Wraps a picture in its caption, so that none is ever shown without its verdict.
@@ -82,6 +84,11 @@ pub fn page(leap: Leap, attempt: Attempt, size: Point, picture: Html) -> Text {
     )
   }
 
+  spin_note: Html = match report.spin_note(leap.routine) {
+    some(text) => "\n<text x=\"{margin}\" y=\"{y + 49.0 + spin_note_spacing}\" font-size=\"14\" fill=\"#66727d\">{text}</text>"
+    none => ""
+  }
+
   svg: Html = """
     <svg xmlns="http://www.w3.org/2000/svg" width="{px(size.x)}" height="{px(size.y)}" viewBox="0 0 {pair(size)}" font-family="Helvetica, Arial, sans-serif" fill="#26323d">
     <title>{leap.title}</title>
@@ -89,7 +96,7 @@ pub fn page(leap: Leap, attempt: Attempt, size: Point, picture: Html) -> Text {
     {picture}
     {heading}
     <text x="{margin}" y="{y + 27.0}" font-size="16" fill="{color}"><tspan font-weight="bold">{label}:</tspan> {measures}</text>
-    <text x="{margin}" y="{y + 49.0}" font-size="14" fill="#66727d">{report.explanation(attempt.verdict, leap.routine)}</text>
+    <text x="{margin}" y="{y + 49.0}" font-size="14" fill="#66727d">{report.explanation(attempt.verdict, leap.routine)}</text>{spin_note}
     </svg>
 
     """

@@ -22,7 +22,8 @@ pub data Paint { color: Color, layer: Int }
 
 pub data Leap {
   title: Text,
-  routine: Routine,
+  routine: Routine,  // At the spin that's flown. That's the file's own, until another is chosen.
+  spins: List<Routine>,  // At each spin that the leeway allows, from the first choice to the last.
   request: Request,
   pose_names: List<Text>,  // One for each of the routine's holds.
   paints: List<Paint>,     // One for each limb.
@@ -63,7 +64,10 @@ data TakeoffEntry {
   spin: Rate,
   board: Bool = true,
   hold: HoldFrames?,
+  spin_leeway: Leeway = 0,
 }
+
+type Leeway = Int where 0 <= it <= 100
 
 data ChangeEntry { pose: Text, seconds: Seconds = 0.25, hold: HoldFrames? }
 
@@ -124,6 +128,20 @@ spec fn LeapFile.describes(self, routine: Routine) -> Bool {
     }
 }
 
+// The routines are at the file's own spin, then 1°/s slower, 1°/s faster and so on, up to the
+// leeway.
+spec fn LeapFile.offers(self, spins: [Routine]) -> Bool {
+  spins.size == 2 * @takeoff.spin_leeway + 1 and every i, routine in spins {
+    @describes(routine)
+      and @has_limits_of(routine.body)
+      and (if i % 2 == 0 {
+        2 * routine.takeoff.spin_change == i
+      } else {
+        -2 * routine.takeoff.spin_change == i + 1
+      })
+  }
+}
+
 spec fn LeapFile.names(self, name: Str, pose: Pose) -> Bool {
   @poses.get(name) is some(bends) and @bends_match(bends, pose)
 }
@@ -134,10 +152,22 @@ spec fn LeapFile.bends_match(self, bends: Map<Text, Bend>, pose: Pose) -> Bool {
 }
 
 // At no instant of any flight is a joint past the limit that the leap's file gives it.
-pub proof fn keeps_the_files_limits(source: [u8], flight: Flight, time: F64) {
+pub proof fn keeps_the_files_limits(source: [u8], spin: Size, flight: Flight, time: F64) {
   require 0.0 <= time <= flight.seconds()
-  claim if parse(source) returns leap and flight.frame_at(leap.routine, time) returns frame {
+  claim if parse(source) returns leap
+      and spin < leap.spins.size
+      and flight.frame_at(leap.spins[spin], time) returns frame {
     decode(source) returns file and file.allows(frame.pose)
+  }
+}
+
+// No spin on offer is further from the file's than its leeway.
+pub proof fn keeps_within_the_leeway(source: [u8]) {
+  claim if parse(source) returns leap {
+    decode(source) returns file and every routine in leap.spins {
+      identical(routine.takeoff.spin, file.takeoff.spin)
+        and -file.takeoff.spin_leeway <= routine.takeoff.spin_change <= file.takeoff.spin_leeway
+    }
   }
 }
 
@@ -149,26 +179,24 @@ fn decode(source: [u8]) -> LeapFile {
 }
 
 pub fn parse(source: [u8]) -> Leap {
-  claim if succeeds {
-    decode(source) returns file and file.has_limits_of(result.routine.body)
-  }
+  claim if succeeds { decode(source) returns file and file.offers(result.spins) }
 
   claim if succeeds {
     decode(source) returns file and file.asks_for(result.request)
   }
 
-  claim if succeeds {
-    decode(source) returns file and file.describes(result.routine)
-  }
+  claim if succeeds { identical(result.routine, result.spins[0]) }
 
   file = decode(source)
   body = file.figure()
   var poses = Map<Text, Pose>()
   for name, bends in file.poses { poses[name] = file.pose(body, name, bends) }
 
+  spins = file.spins(body, poses)
   Leap {
     title: file.title,
-    routine: file.routine(body, poses),
+    routine: spins[0],
+    spins,
     request: file.request(),
     pose_names: [file.takeoff.pose] + file.changes.map(change => change.pose),
     paints: file.limbs.map(limb => Paint { color: limb.color, layer: limb.layer }),
@@ -247,12 +275,38 @@ fn find_pose(poses: Map<Text, Pose>, name: Str) -> Pose {
   poses.get(name) else fail InvalidLeap { message: "there's no pose named \"{name}\"" }
 }
 
-fn LeapFile.routine(self, body: Figure, poses: Map<Text, Pose>) -> Routine {
+fn LeapFile.spins(self, body: Figure, poses: Map<Text, Pose>) -> List<Routine> {
+  proved require @has_limits_of(body)
   proved require every _, pose in poses { is_within_limits(body, pose) }
   proved require every name, pose in poses { @names(name, pose) }
-  claim if succeeds { identical(result.body, body) and @describes(result) }
+  claim if succeeds { @offers(result) }
 
-  TakeoffEntry { pose, height, forward, up, angle, spin, board, hold } = @takeoff
+  leeway = @takeoff.spin_leeway
+  if leeway > 0 and F64(leeway) >= @takeoff.spin.abs() {
+    fail InvalidLeap {
+      message: "a spin_leeway of {leeway} could stop or reverse a spin of {@takeoff.spin}",
+    }
+  }
+
+  var spins: List<Routine> = [@routine(body, poses, 0)]
+  for step in 1..=leeway {
+    spins.push(@routine(body, poses, -step))
+    spins.push(@routine(body, poses, step))
+  }
+
+  spins
+}
+
+fn LeapFile.routine(self, body: Figure, poses: Map<Text, Pose>, spin_change: Int) -> Routine {
+  proved require every _, pose in poses { is_within_limits(body, pose) }
+  proved require every name, pose in poses { @names(name, pose) }
+  claim if succeeds {
+    identical(result.body, body)
+      and @describes(result)
+      and result.takeoff.spin_change == spin_change
+  }
+
+  TakeoffEntry { pose, height, forward, up, angle, spin, board, hold, .. } = @takeoff
   takeoff = Takeoff {
     height,
     forward,
@@ -261,6 +315,7 @@ fn LeapFile.routine(self, body: Figure, poses: Map<Text, Pose>) -> Routine {
     spin,
     has_board: board,
     hold: @least_frames(hold),
+    spin_change,
   }
 
   first = find_pose(poses, pose)
@@ -274,7 +329,13 @@ fn LeapFile.routine(self, body: Figure, poses: Map<Text, Pose>) -> Routine {
   }
 
   Routine.new(body, takeoff, first, steps, @frame_rate) catch _ {
-    fail InvalidLeap { message: "the figure would spin at over 100 turns a second" }
+    fault = if spin_change == 0 {
+      "the figure would"
+    } else {
+      "the spin_leeway could make the figure"
+    }
+
+    fail InvalidLeap { message: "{fault} spin at over 100 turns a second" }
   }
 }
 

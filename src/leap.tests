@@ -105,3 +105,37 @@ test "a hold needs a frame rate, even if it's 0" {
   expect refusal(each(`"seconds": 0.2`, `"board": true`), each(`"hold": 2`, `"hold": 0`))
     == "a hold is counted in frames, so it needs a frame_rate"
 }
+
+fn leeway_refusal(spin: Str, leeway: Str) -> Text {
+  refusal(`"spin": 180`, "\"spin\": {spin}, \"spin_leeway\": {leeway}")
+}
+
+test "a leeway offers the nearest spins first, and the slower of two, whichever way they turn" {
+  sign = each(1.0, -1.0)
+  file = knife_file.replace(`"spin": 180`, "\"spin\": {sign * 180.5}, \"spin_leeway\": 2")
+  spins = parse(file).spins
+  expect spins.size == 5
+  for i, rate in [180.5, 179.5, 181.5, 178.5, 182.5] {
+    expect spins[i].holds[0].rate.is_near(sign * rate, 1e-9)
+  }
+}
+
+test "a leeway is a whole number up to 100" {
+  expect leeway_refusal("180", each("0", "100")) == "it was read"
+  expect leeway_refusal("180", each("-1", "101", "2.5")).contains("takeoff.spin_leeway")
+}
+
+test "a leeway may not stop or reverse the spin" {
+  spin = each("10", "-10", "9.5", "0")
+  expect leeway_refusal(spin, "10") == "a spin_leeway of 10 could stop or reverse a spin of {spin}"
+  expect leeway_refusal(each("10.5", "-10.5"), "10") == "it was read"
+  expect leeway_refusal("0", "0") == "it was read"
+}
+
+test "a leeway may not take any pose or change past 100 turns a second" {
+  // The shut knife turns nearly four times as fast as the open one.
+  spin = each("9150", "-9150")
+  expect leeway_refusal(spin, "0") == "it was read"
+  expect leeway_refusal(spin, "100")
+    == "the spin_leeway could make the figure spin at over 100 turns a second"
+}

@@ -4,6 +4,7 @@ import io
 import system
 import ./animation
 import ./leap { Leap }
+import ./leeway { Outcome }
 import ./report
 import ./search { Attempt }
 import ./strip
@@ -23,24 +24,30 @@ type Failure = bad_input(Text) | write_failed(Text)
 
 // A run searches once, and both pictures and the report are of what it found, for the leap it read.
 claim before leap.parse(source) { last io.read returned contents and contents == source }
-claim before search.best_attempt(_, _) { search.best_attempt never called }
-claim before animation.svg(wanted, attempt, _) { is_outcome(wanted, attempt) }
-claim before strip.svg(wanted, attempt) { is_outcome(wanted, attempt) }
-claim before report.text(wanted, attempt) { is_outcome(wanted, attempt) }
+
+claim before leeway.best_outcome(wanted) {
+  leeway.best_outcome never called
+    and (last leap.parse returned read_leap and identical(read_leap, wanted))
+}
+
+claim before animation.svg(flown, attempt, _) { is_outcome(flown, attempt) }
+claim before strip.svg(flown, attempt) { is_outcome(flown, attempt) }
+claim before report.text(flown, attempt) { is_outcome(flown, attempt) }
 
 // No other verdict is ever put into words.
 claim before report.label(judged) { is_final(judged) }
 claim before report.measures(judged) { is_final(judged) }
 claim before report.explanation(judged, _) { is_final(judged) }
 
-spec fn is_outcome(wanted: Leap, attempt: Attempt) -> Bool {
-  (last leap.parse returned read_leap and identical(read_leap, wanted))
-    and (last search.best_attempt returned found and identical(found, attempt))
-    and attempt.is_judged_by(wanted.routine, wanted.request)
+spec fn is_outcome(flown: Leap, attempt: Attempt) -> Bool {
+  (last leeway.best_outcome returned found
+      and identical(found.leap, flown)
+      and identical(found.attempt, attempt))
+    and attempt.is_judged_by(flown.routine, flown.request)
 }
 
 spec fn is_final(judged: Verdict) -> Bool {
-  last search.best_attempt returned found and found.verdict == judged
+  last leeway.best_outcome returned found and found.attempt.verdict == judged
 }
 
 // Returns whether the leap was accepted.
@@ -50,10 +57,10 @@ fn run(options: Options) -> Bool {
     fail Failure.bad_input("{options.leap.text()}: {e.message}")
   }
 
-  attempt = search.best_attempt(wanted.routine, wanted.request)
-  save(options, "animation.svg", animation.svg(wanted, attempt, options.slow))
-  save(options, "strip.svg", strip.svg(wanted, attempt))
-  io.write_stdout(report.text(wanted, attempt)) catch e {
+  Outcome { leap: flown, attempt } = leeway.best_outcome(wanted)
+  save(options, "animation.svg", animation.svg(flown, attempt, options.slow))
+  save(options, "strip.svg", strip.svg(flown, attempt))
+  io.write_stdout(report.text(flown, attempt)) catch e {
     fail Failure.write_failed("the report is incomplete: {e.unquoted()}")
   }
 
@@ -80,12 +87,12 @@ fn report_error(exit_code: u8, message: Str) -> u8 {
 
 fn main() -> u8 {
   // A miss never exits with 0, and only a miss exits with 1.
-  claim every search.best_attempt returned found {
-    if result == 0 { found.verdict.is_accepted() }
+  claim every leeway.best_outcome returned found {
+    if result == 0 { found.attempt.verdict.is_accepted() }
   }
 
   claim if result == 1 {
-    any search.best_attempt returned found { not found.verdict.is_accepted() }
+    any leeway.best_outcome returned found { not found.attempt.verdict.is_accepted() }
   }
 
   // Apart from --help, it exits with 0 or 1 only when it has saved and printed all that it drew.

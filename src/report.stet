@@ -45,6 +45,15 @@ pub fn explanation(judged: Verdict, routine: Routine) -> Text {
   "This is the closest attempt, and it {fault}."
 }
 
+// Says how the spin was changed, if it was.
+pub fn spin_note(routine: Routine) -> Text? {
+  claim (result is none) == (routine.takeoff.spin_change == 0)
+
+  change = routine.takeoff.spin_change
+  if change == 0 { return none }
+  "The spin was made {change.abs()}°/s {if change < 0 { "slower" } else { "faster" }}."
+}
+
 fn degrees(angle: Degrees) -> Text { "{angle.text().without_trailing_zeros()}°" }
 
 pub fn text(leap: Leap, attempt: Attempt) -> Text {
@@ -52,8 +61,9 @@ pub fn text(leap: Leap, attempt: Attempt) -> Text {
     leap.title,
     "{label(attempt.verdict)}: {measures(attempt.verdict)}",
     explanation(attempt.verdict, leap.routine),
-    "",
   ]
+  if spin_note(leap.routine) is some(note) { lines.push(note) }
+  lines.push("")
   for stage in attempt.flight.stages {
     lines.push(timed(stage.start, first_frame(leap.routine, stage), describe(leap, stage)))
   }

@@ -20,6 +20,11 @@ pub data Takeoff {
   spin: Rate,
   has_board: Bool = true,  // Even so, there's none at a height of 0.
   hold: HoldFrames = 0,
+  spin_change: Int = 0,  // How much faster than `spin` it turns, whichever way that goes.
+}
+
+fn Takeoff.rate(self) -> F64 {
+  if @spin < 0.0 { @spin - F64(@spin_change) } else { @spin + F64(@spin_change) }
 }
 
 // A pose to move into, how long the move takes, and the fewest frames to keep it for.
@@ -85,7 +90,7 @@ pub fn Routine.new(
   }
 
   shape = body.shape(first)
-  momentum = body.inertia(shape) * takeoff.spin
+  momentum = body.inertia(shape) * takeoff.rate()
   var holds: List<Hold> = [Hold.new(body, momentum, first)], changes = List<Change>()
   for i, step in steps {
     changes.push(

@@ -1,0 +1,62 @@
+// Chooses among the spins that the takeoff's leeway allows, by searching each for its best timing.
+import parallel
+import ./leap { Leap }
+import ./routine { Routine }
+import ./search { Attempt }
+import ./verdict { Request }
+
+// An attempt, and the leap with the spin that it was flown at.
+pub data Outcome { leap: Leap, attempt: Attempt }
+
+pub fn best_outcome(wanted: Leap) -> Outcome {
+  require wanted.spins.size > 0
+
+  // Only the spin changes, and only to one that's allowed.
+  claim any routine in wanted.spins { identical(result.leap, Leap { ..wanted, routine }) }
+  claim result.attempt.is_judged_by(result.leap.routine, wanted.request)
+
+  attempts = search_in_order(wanted.spins, wanted.request)
+  best = first_best(attempts)
+  Outcome { leap: Leap { ..wanted, routine: wanted.spins[best] }, attempt: attempts[best] }
+}
+
+const spins_at_once = 8
+
+// Searches the first spin by itself, and then several at once, until a leap is accepted.
+fn search_in_order(spins: [Routine], request: Request) -> List<Attempt> {
+  require spins.size > 0
+  claim 0 < result.size <= spins.size
+  claim every i, attempt in result { attempt.is_judged_by(spins[i], request) }
+
+  // It never settles for a miss while there's a spin left to try.
+  claim result.size == spins.size or any attempt in result { attempt.verdict.is_accepted() }
+
+  var attempts: List<Attempt> = [search.best_attempt(spins[0], request)]
+  while attempts.size < spins.size and not attempts.any(attempt => attempt.verdict.is_accepted()) {
+    batch = spins[attempts.size..].first_items(spins_at_once)
+    attempts.append(parallel.map(batch, routine => search.best_attempt(routine, request)))
+  }
+
+  attempts
+}
+
+// Returns the position of the first attempt that's accepted, or else of the first closest miss.
+fn first_best(attempts: [Attempt]) -> Size {
+  require attempts.size > 0
+  claim result < attempts.size
+  claim every earlier in attempts[..result] {
+    not earlier.verdict.is_accepted()
+      and not verdict.is_as_good(earlier.verdict, attempts[result].verdict)
+  }
+
+  claim attempts[result].verdict.is_accepted()
+    or every other in attempts { verdict.is_as_good(attempts[result].verdict, other.verdict) }
+
+  var best = 0
+  for i, attempt in attempts {
+    if attempts[best].verdict.is_accepted() { break }
+    if attempt.verdict.is_closer_than(attempts[best].verdict) { best = i }
+  }
+
+  best
+}
