@@ -59,9 +59,14 @@ pub fn svg(leap: Leap, attempt: Attempt, slowdown: Slowdown) -> Text {
   drawing.page(leap, attempt, vec2(width, height), picture)
 }
 
-// The parabola needs frames all along it, and each change needs more of its own.
+// The parabola needs frames all along it, and each change needs more of its own. Each of the
+// sheet's rows has one too, so that the viewer doesn't have to guess at those.
 fn key_frames(leap: Leap, attempt: Attempt) -> List<Frame> {
   var frames = drawing.even_frames(leap, attempt, keys_per_flight)
+  if leap.routine.frame_rate is some(rate) {
+    frames.append(attempt.flight.whole_frames(leap.routine, rate))
+  }
+
   for stage in attempt.flight.stages {
     if stage.action is :hold(_) { continue }
     for i in 0..keys_per_change {

@@ -2,7 +2,7 @@
 // board.
 import ./board { Board }
 import ./figure { Point, Pose, is_within_limits }
-import ./film
+import ./film { FrameRate }
 import ./routine { Routine }
 import ./verdict { Degrees, Direction, Turn }
 
@@ -185,6 +185,22 @@ pub fn Flight.frame_at(self, routine: Routine, time: F64) -> Frame {
 
   if time == @seconds() { return @last_stage().frame_at(routine, time) }
   @stages[@stages.partition_point(stage => stage.start <= time) - 1].frame_at(routine, time)
+}
+
+// Returns the figure on each whole frame before the landing, from the takeoff on.
+pub fn Flight.whole_frames(self, routine: Routine, rate: FrameRate) -> List<Frame> {
+  claim every i, frame in result {
+    identical(frame, @frame_at(routine, film.to_seconds(i, rate)))
+  }
+
+  claim not (film.to_seconds(result.size, rate) < @seconds())
+
+  var frames = List<Frame>()
+  while film.to_seconds(frames.size, rate) < @seconds() {
+    frames.push(@frame_at(routine, film.to_seconds(frames.size, rate)))
+  }
+
+  frames
 }
 
 pub fn Flight.landing(self, routine: Routine) -> Frame {

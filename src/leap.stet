@@ -26,7 +26,8 @@ pub data Leap {
   spins: List<Routine>,  // At each spin that the leeway allows, from the first choice to the last.
   request: Request,
   pose_names: List<Text>,  // One for each of the routine's holds.
-  paints: List<Paint>,     // One for each limb.
+  limb_names: List<Text>,
+  paints: List<Paint>,  // One for each limb.
   surface: Surface,
 }
 
@@ -199,6 +200,7 @@ pub fn parse(source: [u8]) -> Leap {
     spins,
     request: file.request(),
     pose_names: [file.takeoff.pose] + file.changes.map(change => change.pose),
+    limb_names: file.limbs.map(limb => limb.name),
     paints: file.limbs.map(limb => Paint { color: limb.color, layer: limb.layer }),
     surface: file.landing.surface,
   }

@@ -1,4 +1,5 @@
-// The command: reads a leap, searches for its timing, saves its pictures and reports the landing.
+// The command: reads a leap, searches for its timing, saves its pictures and its sheet, and reports
+// the landing.
 import cli
 import io
 import system
@@ -7,13 +8,14 @@ import ./leap { Leap }
 import ./leeway { Outcome }
 import ./report
 import ./search { Attempt }
+import ./sheet
 import ./strip
 import ./verdict { Verdict }
 
 // Times a jointed figure's leap so that it lands at the requested angle.
 data Options {
   leap: cli.File,  // a JSON file with the figure, its poses, the takeoff and the landing
-  folder: cli.File,  // where to save animation.svg and strip.svg
+  folder: cli.File,  // where to save animation.svg, strip.svg and, with a frame rate, frames.csv
   slow: animation.Slowdown = 1.0,  // play the animation N times slower than life
 }
 
@@ -22,7 +24,8 @@ Options is cli.Cli { leap as "LEAP", folder as "FOLDER", slow as "--slow N" }
 // The ways that a run can fail. Each one holds the message for the user.
 type Failure = bad_input(Text) | write_failed(Text)
 
-// A run searches once, and both pictures and the report are of what it found, for the leap it read.
+// A run searches once, and the pictures, the sheet and the report are of what it found, for the
+// leap that it read.
 claim before leap.parse(source) { last io.read returned contents and contents == source }
 
 claim before leeway.best_outcome(wanted) {
@@ -32,6 +35,11 @@ claim before leeway.best_outcome(wanted) {
 
 claim before animation.svg(flown, attempt, _) { is_outcome(flown, attempt) }
 claim before strip.svg(flown, attempt) { is_outcome(flown, attempt) }
+
+claim before sheet.text(flown, attempt, rate) {
+  is_outcome(flown, attempt) and flown.routine.frame_rate == rate
+}
+
 claim before report.text(flown, attempt) { is_outcome(flown, attempt) }
 
 // No other verdict is ever put into words.
@@ -60,6 +68,10 @@ fn run(options: Options) -> Bool {
   Outcome { leap: flown, attempt } = leeway.best_outcome(wanted)
   save(options, "animation.svg", animation.svg(flown, attempt, options.slow))
   save(options, "strip.svg", strip.svg(flown, attempt))
+  if flown.routine.frame_rate is some(rate) {
+    save(options, "frames.csv", sheet.text(flown, attempt, rate))
+  }
+
   io.write_stdout(report.text(flown, attempt)) catch e {
     fail Failure.write_failed("the report is incomplete: {e.unquoted()}")
   }
@@ -67,7 +79,7 @@ fn run(options: Options) -> Bool {
   attempt.verdict.is_accepted()
 }
 
-fn save(options: Options, name: Str, svg: Str) {
+fn save(options: Options, name: Str, contents: Str) {
   path: Path = "{options.folder.path()}/{name}"
   {
     io.make_folders(options.folder.path())
@@ -75,7 +87,7 @@ fn save(options: Options, name: Str, svg: Str) {
       fail Failure.bad_input("{name} would be saved over the leap's own file")
     }
 
-    io.save(path, svg)
+    io.save(path, contents)
   } catch io.Error(e) {
     fail Failure.write_failed("{e.unquoted()}")
   }
@@ -107,6 +119,13 @@ fn main() -> u8 {
         any io.write_stdout(printed) returned _ { printed == text.bytes }
       })
   }
+
+  // On frames, that includes the sheet.
+  claim result > 1
+    or not (any leeway.best_outcome returned found { found.leap.routine.frame_rate is not none })
+    or (any sheet.text returned rows {
+      any io.save(_, saved, _) returned _ { saved == rows.bytes }
+    })
 
   options = cli.read<Options>("somersault") catch e { return cli.report(e) }
   is_accepted = run(options) catch failure {
