@@ -1,7 +1,9 @@
 #!/usr/bin/env python3
-"""Measures the physics in the pictures that the built program saves, knowing only the leap's file."""
+"""Measures the physics in the pictures and the sheet that the built program saves, knowing only the leap's file."""
 import cmath
 import copy
+import csv
+import fractions
 import json
 import math
 import os
@@ -110,21 +112,44 @@ class Drawn:
             assert abs(self.point(limb, 0) - socket) < 0.002, limb
 
 
+def change_seconds(leap):
+    """Returns how long each change takes, which on frames is a whole number of them."""
+    if "frame_rate" not in leap:
+        return [change["seconds"] for change in leap["changes"]]
+    rate, written = leap["frame_rate"], (fractions.Fraction(str(change["seconds"])) for change in leap["changes"])
+    return [max((2 * seconds * rate + 1) // 2, 1) / rate for seconds in written]
+
+
+def hold_seconds(leap):
+    return [entry.get("hold", 0) / leap.get("frame_rate", 1) for entry in [leap["takeoff"], *leap["changes"]]]
+
+
+def told_spin(leap, report):
+    """Returns the spin that she's told the figure has, which has to be within her leeway."""
+    spin, note = leap["takeoff"]["spin"], re.search(r"The spin was made (\d+)°/s (slower|faster)\.", report)
+    if note is None:
+        return spin
+    assert 0 < int(note[1]) <= leap["takeoff"]["spin_leeway"]
+    return spin + math.copysign(int(note[1]), spin if note[2] == "faster" else -spin)
+
+
 class Timing:
     """The times that the command printed, which are rounded to a millisecond."""
 
     def __init__(self, leap, report):
-        events = [(float(time), event) for time, event in re.findall(r"(\S+) s  ([^,\n]+)", report)]
+        events = [(float(time), event) for time, event in re.findall(r"(\S+) s  (?:frame \S+: )?([^,\n]+)", report)]
         names = [leap["takeoff"]["pose"]] + [change["pose"] for change in leap["changes"]]
         planned = [f"{verb} {name}" for name in names for verb in ("change to", "hold")][1:]
         self.hits_board = "This is the closest attempt, and it hits the board.\n" in report
         ending = "hit the board" if self.hits_board else "land"
         assert [event for _, event in events] == planned[: len(events) - 1] + [ending]
-        self.is_complete = len(events) - 1 == len(planned)
+        holds = [end - start for (start, _), (end, _) in zip(events[::2], events[1::2])]
+        self.is_complete = len(events) - 1 == len(planned) and holds[-1] >= hold_seconds(leap)[-1]
+        assert all(held > least - 0.0011 for held, least in zip(holds[:-1], hold_seconds(leap)))
         self.landing = events[-1][0]
         self.poses = [leap["poses"][name] for name in names]
         starts = [time for time, _ in events[1:-1:2]]
-        self.changes = [(start, change["seconds"]) for start, change in zip(starts, leap["changes"])]
+        self.changes = list(zip(starts, change_seconds(leap)))
 
     def bend(self, name, time):
         bend = self.poses[0].get(name, 0)
@@ -192,11 +217,37 @@ def check_flight(leap, picture, poses, seconds, report):
     is_in_last_pose = timing.is_complete and poses[-1].is_in_pose(timing.poses[-1])
     is_good = is_in_last_pose and not timing.hits_board and made == wanted and abs(error) <= tolerance
     assert ("ACCEPTED" in caption, "MISS" in caption) == (is_good, not is_good)
-    assert ("before it has reached its last pose" in caption) == (not is_in_last_pose and not timing.hits_board)
-    needed = f"last pose. The changes need {sum(change['seconds'] for change in leap['changes']):.3f} s."
-    assert (needed in caption) == ("The changes need" in caption) == ("its last pose" in caption)
-    assert all(line in caption for line in report.splitlines()[:3])
+    reached, changes = ("reached and held", "changes and holds") if any(hold_seconds(leap)) else ("reached", "changes")
+    assert (f"before it has {reached} its last pose" in caption) == (not is_in_last_pose and not timing.hits_board)
+    needed = f"last pose. The {changes} need {sum(change_seconds(leap) + hold_seconds(leap)):.3f} s."
+    assert (needed in caption) == ("The changes" in caption) == ("its last pose" in caption)
+    assert all(line in caption for line in report.splitlines()[:4])
     return is_good
+
+
+def check_sheet(leap, report, seconds, surface, drawn_at):
+    """Poses the figure from each row, and expects every limb to be where the animation has it."""
+    with open("out/frames.csv", newline="") as file:
+        header, *rows = csv.reader(file)
+    rate, limbs = leap["frame_rate"], {limb["name"]: limb for limb in leap["limbs"]}
+    assert header == ["frame", "seconds", "x", "y", "angle", *list(limbs)[1:], "verdict"]
+    times = [frame / rate for frame in range(math.ceil(seconds * rate))]
+    assert [row[0] for row in rows] == [str(i + 1) for i in range(len(times))] + re.findall(r"frame (\S+):", report)[-1:]
+
+    start = drawn_at(0)
+    origin = complex(start.center().real, surface / start.scale)
+    for time, (_, stated, x, y, angle, *bends, verdict) in zip(times + [seconds], rows, strict=True):
+        assert abs(float(stated) - time) < 0.00051 and f"\n{verdict}: " in report
+        drawn, bends = drawn_at(time), iter(bends)
+        placed = {drawn.trunk: (origin + complex(float(x), -float(y)), float(angle))}
+        for limb in leap["limbs"][1:]:
+            base, turn = placed[limb["parent"]]
+            along = limb.get("along", 1) * limbs[limb["parent"]]["length"]
+            socket = base - 1j * cmath.rect(along, math.radians(turn))
+            placed[limb["name"]] = (socket, turn + limb.get("rest", 0) + float(next(bends)))
+        for name, (base, turn) in placed.items():
+            assert abs(base - drawn.point(limbs[name], 0)) < 0.002, (time, name)
+            assert abs(turn - drawn.placed[name][1]) < 0.04, (time, name)
 
 
 def check(leap, outcome, slow=1):
@@ -216,9 +267,13 @@ def check(leap, outcome, slow=1):
     is_good = check_flight(leap, animation, poses, seconds, report)
     assert run.returncode == (0 if is_good else 1)
 
+    if "frame_rate" in leap:
+        surface = next(float(r.get("y")) for r in animation.iter(SVG + "rect") if r.get("y"))
+        check_sheet(leap, report, seconds, surface, lambda time: Drawn(leap, figure, (PAUSE_BEFORE + time * slow) / loop))
+
     # The momentum is within 2%, or if there's none, within that of a spin of 2° a second.
     inertia = sum(mass * abs(p - poses[0].center()) ** 2 for p, mass in poses[0].weights())
-    spin = leap["takeoff"]["spin"]
+    spin = told_spin(leap, report)
     for i in range(steps):
         travel = (poses[i].center() - poses[0].center()).real
         assert abs(travel - leap["takeoff"]["forward"] * seconds * i / steps) < 0.005
@@ -279,3 +334,23 @@ check(sluggish, "MISS: 4 of 4 half turns, landing error 0.00°")
 
 # The fox lands before even its first change is over.
 check(varied(fox, [("gather", 0.5), ("strike", 0.5)], up=1, spin=400), "before it has reached its last pose")
+
+
+def on_frames(leap, rate, *holds):
+    leap = copy.deepcopy(leap) | {"frame_rate": rate}
+    for entry, hold in zip([leap["takeoff"], *leap["changes"]], holds):
+        entry["hold"] = hold
+    return leap
+
+
+# On frames, with a sheet: slow rates and fast, either spin, a hit, and a hold that's cut short.
+check(on_frames(diver, 24), "turns too far")
+check(on_frames(varied(diver, spin_leeway=10), 24, 5, 0, 3), "2°/s slower", slow=4)
+check(on_frames(varied(backward, landing={"half_turns": 7}, spin_leeway=30), 25, 3, 0, 2), "°/s faster")
+check(on_frames(fox, 240, 10, 10, 10), "ACCEPTED")
+check(on_frames(varied(fox, scramble), 30, 1, 1, 1, 1, 1), "frame 1: hold")
+check(on_frames(varied(diver, forward=0), 12), "hit the board")
+check(on_frames(diver, 24, 2, 2, 30), "reached and held")
+
+# With a leeway and no frames.
+check(varied(diver, changes=[], spin=80, spin_leeway=40, landing={"half_turns": 1}), "°/s faster")
