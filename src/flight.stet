@@ -35,6 +35,18 @@ pub spec fn is_in_order(stages: [Stage]) -> Bool {
   }
 }
 
+// On frames, each stage starts on a whole one as the stage before it ends, and no change starts
+// until the hold before it has had its frames.
+pub spec fn keeps_time(routine: Routine, stages: [Stage]) -> Bool {
+  rate = routine.frame_rate else return true
+  (every stage in stages { identical(stage.start, F64(stage.frame) / F64(rate)) })
+    and (every i in 1..stages.size { identical(stages[i - 1].end, stages[i].start) })
+    and every n in 0..stages.size / 2 {
+      n < routine.least_frames.size
+        and stages[2 * n + 1].frame - stages[2 * n].frame >= routine.least_frames[n]
+    }
+}
+
 // The flight lasts until the frame on which the last hold has been kept for long enough.
 pub spec fn Flight.has_held_last(self, routine: Routine) -> Bool {
   last = routine.changes.size
@@ -48,6 +60,7 @@ pub spec fn Flight.has_held_last(self, routine: Routine) -> Bool {
 pub fn Flight.new(routine: Routine, waits: [Wait]) -> Flight {
   require waits.size == routine.changes.size
   claim if result.hits_board { routine.board is not none }
+  claim keeps_time(routine, result.stages)
 
   var stages = List<Stage>()
   for stage in planned_stages(routine, waits) {
@@ -83,6 +96,7 @@ pub fn deepest_dip(routine: Routine, waits: [Wait]) -> F64 {
 // Returns the stages as they would be if there were nothing to land on.
 fn planned_stages(routine: Routine, waits: [Wait]) -> List<Stage> {
   claim is_in_order(result)
+  claim keeps_time(routine, result)
 
   var stages = List<Stage>(), arrival = Arrival.at_takeoff(routine)
   for wait in waits {

@@ -13,7 +13,7 @@
 // the rest if they're too many.
 import ./explore { Goal }
 import ./film { FrameRate }
-import ./flight { Flight, Wait }
+import ./flight { Flight, Wait, keeps_time }
 import ./routine { Routine }
 import ./squeeze
 import ./sweep { Detail, Window }
@@ -33,6 +33,7 @@ pub spec fn Attempt.is_judged_by(self, routine: Routine, request: Request) -> Bo
     and @verdict.is_complete
       == (@flight.stages.size == 2 * routine.changes.size + 1 and @flight.has_held_last(routine))
     and @verdict.hits_board == @flight.hits_board
+    and keeps_time(routine, @flight.stages)
     and if @verdict.is_complete {
       identical(landing.pose, routine.holds[routine.changes.size].pose)
     }
@@ -56,6 +57,13 @@ pub fn best_attempt(routine: Routine, request: Request) -> Attempt {
 
   // A leap that hits the board is never accepted.
   claim if result.flight.hits_board { not result.verdict.is_accepted() }
+
+  // No accepted leap cuts a hold short.
+  claim if result.verdict.is_accepted() {
+    result.flight.changes_begun() == routine.changes.size
+      and keeps_time(routine, result.flight.stages)
+      and result.flight.has_held_last(routine)
+  }
 
   claim is_best_so_far(result)
   claim result.is_judged_by(routine, request)
