@@ -11,9 +11,21 @@ pub data Outcome { leap: Leap, attempt: Attempt }
 pub fn best_outcome(wanted: Leap) -> Outcome {
   require wanted.spins.size > 0
 
-  // Only the spin changes, and only to one that's allowed.
-  claim any routine in wanted.spins { identical(result.leap, Leap { ..wanted, routine }) }
   claim result.attempt.is_judged_by(result.leap.routine, wanted.request)
+
+  // Only the spin changes, and only to one that's allowed. Each spin before it gave a worse miss,
+  // and unless it's accepted, none after it did better.
+  claim any chosen, routine in wanted.spins {
+    ours = result.attempt.verdict
+    identical(result.leap, Leap { ..wanted, routine }) and every i, other in wanted.spins {
+      theirs = search.best_attempt(other, wanted.request).verdict
+      if i < chosen {
+        not theirs.is_accepted() and not verdict.is_as_good(theirs, ours)
+      } else {
+        ours.is_accepted() or verdict.is_as_good(ours, theirs)
+      }
+    }
+  }
 
   attempts = search_in_order(wanted.spins, wanted.request)
   best = first_best(attempts)
@@ -27,6 +39,7 @@ fn search_in_order(spins: [Routine], request: Request) -> List<Attempt> {
   require spins.size > 0
   claim 0 < result.size <= spins.size
   claim every i, attempt in result { attempt.is_judged_by(spins[i], request) }
+  claim every i, attempt in result { identical(attempt, search.best_attempt(spins[i], request)) }
 
   // It never settles for a miss while there's a spin left to try.
   claim result.size == spins.size or any attempt in result { attempt.verdict.is_accepted() }
@@ -35,6 +48,9 @@ fn search_in_order(spins: [Routine], request: Request) -> List<Attempt> {
   while attempts.size < spins.size and not attempts.any(attempt => attempt.verdict.is_accepted()) {
     invariant 0 < attempts.size <= spins.size
     invariant every i, attempt in attempts { attempt.is_judged_by(spins[i], request) }
+    invariant every i, attempt in attempts {
+      identical(attempt, search.best_attempt(spins[i], request))
+    }
 
     batch = spins[attempts.size..].first_items(spins_at_once)
     attempts.append(parallel.map(batch, routine => search.best_attempt(routine, request)))
