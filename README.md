@@ -29,6 +29,8 @@ requested angle as a green arrow.
   spread sideways so that each can be seen. A pose that hits the board stands apart at the end, with
   the end of the board drawn again beside it.
 
+With a frame rate it also saves `frames.csv`, which [Frames](#frames) describes.
+
 The board is solid. It's a level line at the takeoff's height, which ends under the outline's lowest
 point, or the foremost if several are level. It runs back without limit: to the left, or to the right
 if `forward` is negative. A flight that hits it ends there, and is always a miss.
@@ -60,6 +62,7 @@ figure's angle is that of its first limb, the trunk.
 
 | In | Field | Meaning | Default |
 |-|-|-|-|
+| the file | `frame_rate` | Frames a second, a whole number from 1 to 240 | no frames |
 | a limb | `name`, `length`, `mass` | It weighs as a thin, even rod. Give a pair of limbs that move together as one. | |
 | | `parent` | An earlier limb. Every limb but the trunk has one. | |
 | | `along` | Where it joins the parent, from 0 (its base) to 1 (its tip) | 1 |
@@ -73,14 +76,51 @@ figure's angle is that of its first limb, the trunk.
 | | `height` | Of the figure's lowest point, above the landing surface | 0 |
 | | `angle` | The trunk's | 0 |
 | | `board` | `false` if there's no board to hit or to draw. There's none at a height of 0. | `true` |
+| | `hold` | The fewest frames that the first pose is kept, up to 10,000. It needs `frame_rate`. | 0 |
+| | `spin_leeway` | How many whole degrees a second the spin may be changed by, up to 100 | 0 |
 | a change | `pose`, `seconds` | The next pose, and how long the move takes. The search decides when it starts. | 0.25 seconds |
+| | `hold` | The fewest frames that its pose is kept, as for the takeoff | 0 |
 | `landing` | `half_turns` | The whole rotation in the direction of the spin, to the nearest 180° | |
 | | `angle`, `tolerance` | The trunk's angle at the first touch, and how far off it may be | `tolerance` is 5 |
 | | `surface` | `ground` or `water`, which only changes the picture | `ground` |
 
+## Frames
+
+With `frame_rate`, takeoff is frame 1, and every change starts and ends on a whole frame. Its `seconds`
+round to the nearest whole frames, a half up, and at least one. The flight still ends at the first touch,
+even between frames. The report and both timelines give frames. The last pose only counts as reached
+once its `hold` is over.
+
+`frames.csv` has a row for each whole frame before the flight ends, and one for the end itself, whose
+frame has two decimals. It's saved for a miss too, and `--slow` doesn't affect it.
+
+    frame,seconds,x,y,angle,blade,verdict
+
+`x` and `y` place the trunk's base in meters, right of the center of mass at takeoff and above the
+landing surface. `angle` is the trunk's, and never wraps. Then each other limb has a column for its
+bend, in the file's order, and `verdict` is `ACCEPTED` or `MISS`.
+
+## Leeway
+
+Whole frames leave few timings to choose from: at 24 a second, the example diver misses by 7°. With
+`spin_leeway`, the spin may be made a little faster or slower, with frames or without. You get the spin
+nearest yours at which a leap is accepted, and the slower of two. If there's none, you get the closest
+miss at any of those spins, and a tie goes to the nearest and then the slower. If the spin changed, the
+report and both pictures say so, as in "The spin was made 2°/s slower."
+
+A leeway is refused if it could bring the spin to 0, reverse it, or pass 100 turns a second.
+
 ## Limits
 
-- The search is numerical, and may overlook a window of timings that's narrower than a millisecond.
+- Without frames, the search is numerical, and may overlook a window of timings that's narrower than a
+  millisecond. With three or more changes, it has been seen to overlook a wider one, though rarely.
+- On frames, it overlooks no timing of one or two changes in a flight of up to 120 frames. It goes through
+  every timing of other leaps too, unless that takes more than about 60,000 flights divided by the number
+  of changes. Then the numerical search takes over, still on whole frames. That may overlook a timing
+  whose neighbors, a frame away, all do much worse, so a miss may not be the very closest.
+- With a leeway, each spin gets that same search, so a spin whose only good timing is overlooked can lose
+  to one that's further from yours. A miss has to try every spin, on all cores. With a leeway of 100, the
+  example diver's takes under a second at 24 frames a second, and about a minute of one core without frames.
 - A touch is looked for at small steps, so a fast limb may graze the surface or the board by a few
   millimeters unnoticed.
 
@@ -96,21 +136,28 @@ crash.
 - A flight is planned with your poses, in your order, and none is skipped before the landing. That each
   instant in the air shows the right pose is only tested.
 - The turn that's judged is the angle of the flight's last frame, less the takeoff's, rounded to a
-  hundredth of a degree. The last pose only counts as reached if every change is over, and then that
-  frame is in the last pose. Working out the angles themselves is only tested.
+  hundredth of a degree. The last pose only counts as reached if every change and the last hold are
+  over, and then that frame is in the last pose. Working out the angles themselves is only tested.
+- With a frame rate, every change starts on a whole frame, and ends on one unless the flight ends first.
+  No accepted leap keeps a pose for fewer frames than your file's `hold`. Rounding a change's seconds is
+  only tested.
+- The spin that's chosen differs from your file's by no more than your leeway. It's the nearest at which
+  the search found an accepted leap, or else the one with the closest miss, and a tie goes to the nearest
+  and then the slower. That the figure then turns at that spin, that the report and the pictures say
+  so, and which leeways are refused, are only tested.
 - A landing is labeled `ACCEPTED` exactly when it has the requested half turns, is within tolerance,
   has reached the last pose and wasn't found to hit the board, and `MISS` otherwise. Finding a hit is
   only tested.
 - There's a board exactly when the height is above 0 and `board` isn't `false`, and without one no
   flight is called a hit. Where it ends is only tested.
-- The search returns the best of the timings that it judged: an accepted one first, then one that
-  reached the last pose, then one that didn't hit the board, and then the one with the smallest error.
+- At each spin, the search returns the best of the timings that it judged: an accepted one first, then
+  one that reached the last pose, then one that didn't hit the board, and then the smallest error.
   That it judges the right timings, and that a tie goes to the longer holds, are only tested.
-- Both pictures and the report are made from that one attempt, and no other verdict is put into words.
-  What they draw and say about it is only tested.
+- Both pictures, the sheet and the report are made from the chosen attempt and its spin, and no other
+  verdict is put into words. What they draw and say about it is only tested.
 - A miss never exits with 0, and only a miss exits with 1. Apart from `--help`, either code means that
-  both pictures were saved and the report was printed. The files' names, and which failures give 2 or
-  3, are only tested.
+  both pictures were saved, with the sheet if there's a frame rate, and the report was printed. The
+  files' names, and which failures give 2 or 3, are only tested.
 - The point that the figure is placed around depends on neither the timing nor the current pose.
 
 Checked on every run: the ranges of the file's numbers, and the limit of 100 turns a second.
@@ -127,6 +174,9 @@ Only tested:
   timing, the caption and the exit code. The leaps have none to four changes, either spin or none, and
   three speeds of playing, and some land before their last pose or hit the board. A limb is drawn
   within a pixel of the outline that lands, and titles are measured with bold Arial's widths.
+- The sheet. A figure is posed from each row, and every limb is compared with the saved animation's.
+- That no timing on frames is overlooked. The search is compared with flying every timing, for one or two
+  changes with holds and without, for dives of 120 frames, and for short hops with up to five changes.
 - That the search lands a leap that can be landed, and that a miss is the closest of all timings. It's
   compared with known timings, a plain grid, random timings of hops in which a limb can brush the
   ground, random timings whose changes outlast the flight, timings that clear the surface by 3 mm, and
