@@ -92,7 +92,7 @@ even between frames. The report and both timelines give frames. The last pose on
 once its `hold` is over.
 
 `frames.csv` has a row for each whole frame before the flight ends, and one for the end itself, whose
-frame has two decimals. It's saved for a miss too, and `--slow` doesn't affect it.
+frame has two decimals. It's saved for a miss too, and `--slow` doesn't affect it. The knife's header is:
 
     frame,seconds,x,y,angle,blade,verdict
 
