@@ -12,6 +12,9 @@ pub type Mass = F64 where 0.0001 <= it <= 1_000_000.0
 pub type Fraction = F64 where 0.0 <= it <= 1.0
 pub type Bend = F64 where -360.0 <= it <= 360.0
 
+// How far a joint swings past its goal, as a percentage of its move.
+pub type Overshoot = Int where 0 <= it <= 50
+
 // Where a limb is attached, and how far it may bend there.
 pub data Joint {
   parent: Size,
@@ -68,6 +71,21 @@ fn bend_between(from: Bend, to: Bend, progress: F64) -> Bend {
 
   // Rounding could carry the sum just past `to`, which may be the joint's limit.
   (from + (to - from) * progress).clamp(min(from, to), max(from, to))
+}
+
+// Returns the pose at which a move turns back, after it has swung past `to`.
+pub fn Figure.peak(self, from: Pose, to: Pose, overshoot: Overshoot) -> Pose {
+  if overshoot == 0 { return to }
+
+  var bends = List<Bend>()
+  for i, limb in @limbs { bends.push(limb.peak(from.bends[i], to.bends[i], overshoot)) }
+  Pose { bends }
+}
+
+// A joint swings no further than its limit, whatever the overshoot asks for.
+fn Limb.peak(self, from: Bend, to: Bend, overshoot: Overshoot) -> Bend {
+  joint = @joint else return to
+  (to + (to - from) * F64(overshoot) / 100.0).clamp(joint.low, joint.high)
 }
 
 // One limb of a posed figure.

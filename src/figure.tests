@@ -39,3 +39,16 @@ test "a blend of poses doesn't round its way past the goal" {
   expect folded(10.0).toward(folded(30.0), 0.25) == folded(15.0)
   expect folded(-100.0).toward(folded(0.7), 1.0) == folded(0.7)
 }
+
+test "each joint overshoots by a percentage of its own move, whichever way that goes" {
+  from = CreaturePose { arm: 20, hip: 120, knee: 70 }.pose()
+  to = CreaturePose { arm: 120, hip: 20, knee: 70 }.pose()
+  expect creature().peak(from, to, 10) == CreaturePose { arm: 130, hip: 10, knee: 70 }.pose()
+  expect creature().peak(from, to, 0) == to
+}
+
+test "an overshoot stops at a joint's limit, and the other joints still swing in full" {
+  from = CreaturePose { arm: 0, hip: 0, knee: 0 }.pose()
+  to = CreaturePose { arm: 120, hip: -150, knee: 80 }.pose()
+  expect creature().peak(from, to, 50) == CreaturePose { arm: 150, hip: -150, knee: 120 }.pose()
+}

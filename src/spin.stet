@@ -4,7 +4,7 @@
 // they swing against the trunk. So curling up speeds the trunk, and swinging a limb one way turns
 // the trunk the other. Rates are in degrees a second, and momentum is in kg·m² times that.
 import vectors { vec2 }
-import ./figure { Figure, Point, Pose, Shape, is_between }
+import ./figure { Figure, Overshoot, Point, Pose, Shape, is_between }
 
 pub type Seconds = F64 where 0.001 <= it <= 60.0
 
@@ -31,11 +31,14 @@ pub fn Hold.new(body: Figure, momentum: F64, pose: Pose) -> Hold {
 // How far the trunk has turned at some time into a change, and how fast it's turning then.
 pub data Sample { time: F64, turn: F64, rate: F64 }
 
-// A move from one pose to another, in which all the joints start and stop smoothly together.
+// A move from one pose to another, in which all the joints start and stop smoothly together. With
+// an overshoot they do so twice: on the way out to the peak, and on the way back from it.
 pub type Change {
   pub readonly from: Pose,
   pub readonly to: Pose,
   pub readonly seconds: Seconds,
+  pub readonly overshoot: Overshoot,
+  pub readonly peak: Pose,  // With no overshoot, this is `to`.
   // These are close enough together that a cubic between two of them follows the true turn.
   pub readonly samples: List<Sample>,
   // No limb moves faster than this around the center of mass, or gets further from it.
@@ -43,19 +46,27 @@ pub type Change {
   pub readonly max_reach: F64 = 0.0,
 }
 
-const min_intervals = 32
+const min_intervals = 32  // One of them ends at the peak, where the easing has a corner.
 const max_halvings = 16
 const turn_tolerance = 1e-5
 
 // A quick change's steps are so short that its turn hides an uneven rate.
 const rate_tolerance = 0.002
 
-pub fn Change.new(body: Figure, momentum: F64, from: Pose, to: Pose, seconds: Seconds) -> Change {
+pub fn Change.new(
+  body: Figure,
+  momentum: F64,
+  from: Pose,
+  to: Pose,
+  seconds: Seconds,
+  overshoot: Overshoot = 0,
+) -> Change {
   claim if succeeds { identical(result.from, from) and identical(result.to, to) }
 
   // The joints start from rest, so the trunk is still turning as it did in the hold.
   start = Sample { time: 0.0, turn: 0.0, rate: Hold.new(body, momentum, from).rate }
-  var change = Change { from, to, seconds, samples: [start] }
+  peak = body.peak(from, to, overshoot)
+  var change = Change { from, to, seconds, overshoot, peak, samples: [start] }
   for i in 1..=min_intervals {
     change.integrate(body, momentum, seconds * F64(i) / F64(min_intervals), max_halvings)
   }
@@ -68,12 +79,12 @@ pub fn Change.new(body: Figure, momentum: F64, from: Pose, to: Pose, seconds: Se
 // Any two points of a figure are joined by some of its limbs, so they can't part faster than if
 // every limb swung them apart at once.
 fn Change.speed_bound(self, body: Figure) -> F64 {
-  (first, last) = (body.shape(@from).bones, body.shape(@to).bones)
+  (first, peak, last) = (body.shape(@from).bones, body.shape(@peak).bones, body.shape(@to).bones)
   var fastest = 0.0
   for sample in @samples {
     var speed = 0.0
     for i, limb in body.limbs {
-      rate = sample.rate + (last[i].angle - first[i].angle) * @pace(sample.time)
+      rate = sample.rate + @angle_rate(first[i].angle, peak[i].angle, last[i].angle, sample.time)
       speed += rate.abs().to_radians() * limb.length
     }
 
@@ -146,26 +157,47 @@ fn between(start: Sample, end: Sample, time: F64) -> Sample {
   }
 }
 
+fn Change.peak_time(self) -> F64 {
+  if @overshoot == 0 { @seconds } else { 0.75 * @seconds }
+}
+
 pub fn Change.pose_at(self, time: F64) -> Pose {
-  require @from.bends.size == @to.bends.size
-  claim is_between(result, @from, @to)
+  require @from.bends.size == @peak.bends.size == @to.bends.size
+  claim is_between(result, @from, @peak) or is_between(result, @peak, @to)
+  claim if @overshoot == 0 { is_between(result, @from, @to) }
 
   if time <= 0.0 { return @from }
   if time >= @seconds { return @to }
-  u = time / @seconds
-  @from.toward(@to, min(u * u * (3.0 - 2.0 * u), 1.0))
+  out = @peak_time()
+  if time <= out { return @from.toward(@peak, ease(time, out)) }
+  @peak.toward(@to, ease(time - out, @seconds - out))
 }
 
-// Returns the slope of the easing in `pose_at`.
-fn Change.pace(self, time: F64) -> F64 {
-  u = time / @seconds
-  6.0 * u * (1.0 - u) / @seconds
+// Returns how fast an angle is changing, if it goes through these three as `pose_at` does.
+fn Change.angle_rate(self, from: F64, peak: F64, to: F64, time: F64) -> F64 {
+  out = @peak_time()
+  if time <= out { return (peak - from) * pace(time, out) }
+  (to - peak) * pace(time - out, @seconds - out)
+}
+
+// Returns the progress of a move that takes `seconds`, and eases in and out.
+fn ease(time: F64, seconds: F64) -> F64 {
+  u = time / seconds
+  min(u * u * (3.0 - 2.0 * u), 1.0)
+}
+
+// Returns the slope of `ease`.
+fn pace(time: F64, seconds: F64) -> F64 {
+  u = time / seconds
+  6.0 * u * (1.0 - u) / seconds
 }
 
 // Returns the rate at which the trunk has to turn, for the whole figure to have this momentum.
 fn Change.trunk_rate(self, body: Figure, momentum: F64, time: F64) -> F64 {
-  pace = @pace(time)
-  bend_rates = List.filled_by(@from.bends.size, i => (@to.bends[i] - @from.bends[i]) * pace)
+  bend_rates = List.filled_by(
+    @from.bends.size,
+    i => @angle_rate(@from.bends[i], @peak.bends[i], @to.bends[i], time),
+  )
   shape = body.shape(@pose_at(time))
   checked_rate((momentum - swing_momentum(body, shape, bend_rates)) / body.inertia(shape))
 }
