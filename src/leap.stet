@@ -1,7 +1,9 @@
 // Reads a leap from its JSON file, and refuses one that doesn't make sense.
 import json { Json }
 import scan
-import ./figure { Bend, Figure, Fraction, Joint, Length, Limb, Mass, Pose, is_within_limits }
+import ./figure {
+  Bend, Figure, Fraction, Joint, Length, Limb, Mass, Overshoot, Pose, is_within_limits,
+}
 import ./film { FrameRate, HoldFrames }
 import ./flight { Flight }
 import ./routine { Height, Rate, Routine, Speed, Step, Takeoff }
@@ -70,7 +72,12 @@ data TakeoffEntry {
 
 type Leeway = Int where 0 <= it <= 100
 
-data ChangeEntry { pose: Text, seconds: Seconds = 0.25, hold: HoldFrames? }
+data ChangeEntry {
+  pose: Text,
+  seconds: Seconds = 0.25,
+  overshoot: Overshoot = 0,
+  hold: HoldFrames?,
+}
 
 data LandingEntry {
   half_turns: HalfTurns,
@@ -326,6 +333,7 @@ fn LeapFile.routine(self, body: Figure, poses: Map<Text, Pose>, spin_change: Int
     steps.push(Step {
       pose: find_pose(poses, change.pose),
       seconds: change.seconds,
+      overshoot: change.overshoot,
       hold: @least_frames(change.hold),
     })
   }

@@ -139,3 +139,16 @@ test "a leeway may not take any pose or change past 100 turns a second" {
   expect leeway_refusal(spin, "100")
     == "the spin_leeway could make the figure spin at over 100 turns a second"
 }
+
+test "an overshoot is a whole percentage from 0 to 50, and 0 by default" {
+  overshoot = each(0, 1, 50)
+  file = knife_file.replace(`"seconds": 0.2`, "\"overshoot\": {overshoot}")
+  expect parse(file).routine.changes.map(change => change.overshoot) == [overshoot, 0]
+  expect refusal(`"seconds": 0.2`, "\"overshoot\": {each("-1", "51", "12.5", `"10"`, "null")}")
+    .contains("changes[0].overshoot")
+}
+
+test "only a change may overshoot" {
+  expect refusal(`"board": true`, `"overshoot": 10`)
+    .ends_with("the name at column 93 isn't allowed here")
+}

@@ -2,7 +2,7 @@
 // from it, and how the figure turns in each pose and between them.
 import vectors { vec2 }
 import ./board { Board }
-import ./figure { Figure, Point, Pose, Shape, is_within_limits }
+import ./figure { Figure, Overshoot, Point, Pose, Shape, is_within_limits }
 import ./film { FrameRate, HoldFrames }
 import ./spin { Change, Hold, Seconds }
 
@@ -27,8 +27,8 @@ fn Takeoff.rate(self) -> F64 {
   if @spin < 0.0 { @spin - F64(@spin_change) } else { @spin + F64(@spin_change) }
 }
 
-// A pose to move into, how long the move takes, and the fewest frames to keep it for.
-pub data Step { pose: Pose, seconds: Seconds, hold: HoldFrames = 0 }
+// A pose to move into, how the move goes, and the fewest frames to keep the pose for.
+pub data Step { pose: Pose, seconds: Seconds, overshoot: Overshoot = 0, hold: HoldFrames = 0 }
 
 // On frames, a move takes a whole number of them, and at least one.
 fn Step.rounded_seconds(self, frame_rate: FrameRate?) -> Seconds {
@@ -93,9 +93,8 @@ pub fn Routine.new(
   momentum = body.inertia(shape) * takeoff.rate()
   var holds: List<Hold> = [Hold.new(body, momentum, first)], changes = List<Change>()
   for i, step in steps {
-    changes.push(
-      Change.new(body, momentum, holds[i].pose, step.pose, step.rounded_seconds(frame_rate))
-    )
+    seconds = step.rounded_seconds(frame_rate)
+    changes.push(Change.new(body, momentum, holds[i].pose, step.pose, seconds, step.overshoot))
     holds.push(Hold.new(body, momentum, step.pose))
   }
 
