@@ -291,7 +291,8 @@ fn Stage.next_look(self, routine: Routine, time: F64) -> F64 {
     :hold(i) => reach = routine.holds[i].reach
     :change(i) => {
       reach = routine.body.max_reach()
-      step = min(step, routine.changes[i].seconds / min_looks_per_change)
+      looks = min_looks_per_change * F64(routine.changes[i].sharpness())
+      step = min(step, routine.changes[i].seconds / looks)
     }
   }
 
@@ -318,7 +319,7 @@ fn Stage.dip(self, routine: Routine, time: F64) -> F64 {
 // The board has no thickness, so looks at fixed steps could fall on both sides of it. Instead each
 // comes before any limb could have closed its gap and gone this much further. To get through the
 // board, even the thinnest limb has to go a millimeter.
-const max_overshoot = 0.0008
+const max_unseen_depth = 0.0008
 
 fn Stage.first_hit(self, routine: Routine) -> F64? {
   solid = try routine.board
@@ -363,7 +364,7 @@ fn Look.is_hit(self) -> Bool { @gap < -board.rounding }
 
 // Returns when to look again, so that nothing much deeper than `depth` goes unseen.
 fn Look.next(self, routine: Routine, time: F64, depth: F64) -> F64 {
-  time + routine.time_to_cover(@gap + depth + max_overshoot, time, @swing)
+  time + routine.time_to_cover(@gap + depth + max_unseen_depth, time, @swing)
 }
 
 fn Stage.look_at(self, routine: Routine, solid: Board, time: F64) -> Look {

@@ -1,6 +1,6 @@
 import vectors { vec2 }
 import ./board_model
-import ./figure { Figure, Limb }
+import ./figure { Figure, Joint, Limb, Overshoot }
 import ./film { FrameRate }
 import ./routine { Step, Takeoff }
 import ./samples {
@@ -192,6 +192,7 @@ test "the thinnest limb can't slip through the board at any speed" (
   spin: CreatureBend,
   whip: CreatureBend,
   drift: Drift,
+  overshoot: Overshoot?,
 ) {
   set_time_limit(120s)
   body = Figure {
@@ -206,15 +207,25 @@ test "the thinnest limb can't slip through the board at any speed" (
     spin: 10.0 * F64(spin),
   }
 
-  steps = [F64(whip), -F64(whip)].map(bend => Step { pose: folded(bend), seconds: 0.02 })
+  steps = [F64(whip), -F64(whip)].map(bend => Step {
+    pose: folded(bend),
+    seconds: 0.02,
+    overshoot: overshoot else 0,
+  })
+
   routine = Routine.new(body, takeoff, folded(0.0), steps)
   flight = Flight.new(routine, [1.1, 0.15])
   var before = weights(body, flight.frame_at(routine, 0.0))
   for step in 1..5000 {
     after = weights(body, flight.frame_at(routine, flight.seconds() * F64(step) / 5000.0))
     for i, (point, _) in after {
-      is_behind_end = (if drift < 0 { point.x } else { -point.x }) > 0.02
-      if is_behind_end { expect (point.y > 3.0) == (before[i].0.y > 3.0) }
+      earlier = before[i].0
+      if (point.y > 3.0) == (earlier.y > 3.0) { continue }
+
+      // It may only change sides beyond the board's end, though one step can take it well behind
+      // that.
+      crossing = earlier.mix(point, (3.0 - earlier.y) / (point.y - earlier.y))
+      expect (if drift < 0 { crossing.x } else { -crossing.x }) <= 0.02
     }
 
     before = after
@@ -251,4 +262,57 @@ test "the last pose only counts once its hold is over, and dips until then count
   routine = samples.on_frames(Routine.new(jackknife(), takeoff, folded(0.0), []), 10, [hold])
   expect Flight.new(routine, []).is_complete(routine) == (hold < 8)
   expect (deepest_dip(routine, []) > 0.0) == (hold == 8)
+}
+
+test "no joint passes its limit, and each change ends in its pose, on time" (
+  leap: CreatureLeap,
+  a: Small,
+  b: Small,
+) {
+  routine = leap.routine()
+  flight = fly(routine, a, b)
+  for i in 0..200 {
+    pose = flight.frame_at(routine, flight.seconds() * F64(i) / 200.0).pose
+    expect pose.bends.all(bend => bend.abs() <= 150.0)
+  }
+
+  for stage in flight.stages {
+    :change(i) = stage.action else continue
+    if stage.end == flight.seconds() { continue }
+    expect (stage.end - stage.start).is_near([0.2, 0.3][i], 1e-12)
+    expect flight.frame_at(routine, stage.end).pose == [leap.middle, leap.last][i].pose()
+  }
+}
+
+// A level log, too heavy to be turned by the 1 m twig at its tip. Bent by 90°, that points down.
+fn twig_flick(takeoff: Takeoff, flick: Step) -> Routine {
+  hinge = Joint { parent: 0, along: 1.0, rest: 0.0, low: -360.0, high: 360.0 }
+  body = Figure { limbs: [samples.rod(0.5, 1_000_000.0, none), samples.rod(1.0, 0.001, hinge)] }
+  Routine.new(body, takeoff, folded(-30.0), [flick]) catch _ { panic("the log hardly turns") }
+}
+
+test "a limb that only reaches the surface or the board in its overshoot ends the flight there" {
+  (has_board, overshoot) = (each(false, true), each(0, 50))
+
+  // The log flicks at the top of its flight, 90 cm above whichever it is.
+  (up, wait) = if has_board { (4.2, 0.42) } else { (0.0, 0.0) }
+  takeoff = Takeoff { height: 0.9, forward: 0.0, up, angle: 90.0, spin: 0.0, has_board }
+  routine = twig_flick(takeoff, Step { pose: folded(55.0), seconds: 0.02, overshoot })
+  flight = Flight.new(routine, [wait])
+  expect flight.hits_board == has_board and flight.is_complete(routine) == (overshoot == 0)
+  expect (flight.landing(routine).pose.bends[1] > 55.0) == (overshoot > 0)
+}
+
+test "an overshoot's faster swing can't hide a graze of a millimeter" {
+  takeoff = Takeoff {
+    height: 0.999,
+    forward: 0.0,
+    up: 0.0,
+    angle: 90.0,
+    spin: 0.0,
+    has_board: false,
+  }
+
+  flick = Step { pose: folded(F64(each(120..140))), seconds: 0.01, overshoot: each(0, 50) }
+  expect Flight.new(twig_flick(takeoff, flick), [0.0]).last_stage().action == :change(0)
 }

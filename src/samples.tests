@@ -1,5 +1,5 @@
 // Small figures that several modules' tests share.
-import ./figure { Bend, Figure, Joint, Length, Limb, Mass, Pose }
+import ./figure { Bend, Figure, Joint, Length, Limb, Mass, Overshoot, Pose }
 import ./film { FrameRate }
 import ./routine { Routine, Step, Takeoff }
 
@@ -42,6 +42,7 @@ pub data CreatureLeap {
   up: Small,
   angle: CreatureBend,
   spin: CreatureBend,
+  overshoots: [Overshoot; 2]?,
 }
 
 pub type Small = Int where 0 <= it <= 8
@@ -56,10 +57,23 @@ pub fn CreatureLeap.routine(self) -> Routine {
     has_board: false,
   }
 
-  steps = [Step { pose: @middle.pose(), seconds: 0.2 }, Step { pose: @last.pose(), seconds: 0.3 }]
+  overshoots = @overshoots else [0, 0]
+  steps = [
+    Step { pose: @middle.pose(), seconds: 0.2, overshoot: overshoots[0] },
+    Step { pose: @last.pose(), seconds: 0.3, overshoot: overshoots[1] },
+  ]
   Routine.new(creature(), takeoff, @first.pose(), steps) catch _ {
     panic("it doesn't spin that fast")
   }
+}
+
+// Returns the steps that would make a routine's changes again, with no holds.
+pub fn steps_of(routine: Routine) -> List<Step> {
+  routine.changes.map(change => Step {
+    pose: change.to,
+    seconds: change.seconds,
+    overshoot: change.overshoot,
+  })
 }
 
 // Forward speeds that leave the figure near the board, in fifths of a meter a second.
@@ -70,8 +84,7 @@ pub fn CreatureLeap.from_board(self, drift: Drift) -> Routine {
   plain = @routine()
   (height, forward) = (F64(@height + 1), F64(drift) / 5.0)
   takeoff = Takeoff { ..plain.takeoff, height, forward, has_board: true }
-  steps = plain.changes.map(change => Step { pose: change.to, seconds: change.seconds })
-  Routine.new(creature(), takeoff, @first.pose(), steps) catch _ {
+  Routine.new(creature(), takeoff, @first.pose(), steps_of(plain)) catch _ {
     panic("it doesn't spin that fast")
   }
 }
@@ -79,10 +92,8 @@ pub fn CreatureLeap.from_board(self, drift: Drift) -> Routine {
 // The same routine, timed in frames. The poses after those in `holds` have none.
 pub fn on_frames(plain: Routine, rate: FrameRate, holds: [Small] = []) -> Routine {
   takeoff = Takeoff { ..plain.takeoff, hold: holds.get(0) else 0 }
-  var steps = List<Step>()
-  for i, change in plain.changes {
-    steps.push(Step { pose: change.to, seconds: change.seconds, hold: holds.get(i + 1) else 0 })
-  }
+  var steps = steps_of(plain)
+  for i, edit step in steps { step.hold = holds.get(i + 1) else 0 }
 
   Routine.new(plain.body, takeoff, plain.holds[0].pose, steps, rate) catch _ {
     panic("it doesn't spin that fast")

@@ -173,6 +173,7 @@ fn random_hop(edit rng: random.Rng, changes: HopChanges) -> (CreatureLeap, Routi
     up: rng.between(3, 4),
     angle: rng.between(-60, 60),
     spin: rng.between(-150, 150),
+    overshoots: none,
   }
 
   steps = poses[1..].map(pose => Step { pose: pose.pose(), seconds: 0.08 })
@@ -311,9 +312,8 @@ test "from a board, no timing on a plain grid ranks above the search's" (
 }
 
 fn remade(routine: Routine, takeoff: Takeoff, changes: Size) -> Routine {
-  steps =
-    routine.changes[..changes].map(change => Step { pose: change.to, seconds: change.seconds })
-  Routine.new(routine.body, takeoff, routine.holds[0].pose, steps) catch _ {
+  steps = samples.steps_of(routine)
+  Routine.new(routine.body, takeoff, routine.holds[0].pose, steps[..changes]) catch _ {
     panic("it doesn't spin that fast")
   }
 }

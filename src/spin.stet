@@ -157,6 +157,13 @@ fn between(start: Sample, end: Sample, time: F64) -> Sample {
   }
 }
 
+// Returns how many times as many steps it takes to follow this change as closely as a plain one. An
+// overshoot's joints gather speed up to 8 times as quickly, and an error goes with its step
+// squared.
+pub fn Change.sharpness(self) -> Int {
+  if @overshoot == 0 { 1 } else { 3 }
+}
+
 fn Change.peak_time(self) -> F64 {
   if @overshoot == 0 { @seconds } else { 0.75 * @seconds }
 }
