@@ -68,9 +68,10 @@ fn key_frames(leap: Leap, attempt: Attempt) -> List<Frame> {
   }
 
   for stage in attempt.flight.stages {
-    if stage.action is :hold(_) { continue }
-    for i in 0..keys_per_change {
-      time = stage.start + (stage.end - stage.start) * F64(i) / F64(keys_per_change)
+    :change(change) = stage.action else continue
+    keys = keys_per_change * leap.routine.changes[change].sharpness()
+    for i in 0..keys {
+      time = stage.start + (stage.end - stage.start) * F64(i) / F64(keys)
       frames.push(attempt.flight.frame_at(leap.routine, time))
     }
 

@@ -4,6 +4,7 @@ import cmath
 import copy
 import csv
 import fractions
+import functools
 import json
 import math
 import os
@@ -18,6 +19,7 @@ PAUSE_BEFORE, PAUSE_AFTER = 0.5, 1.0
 BOARD = "#7d8b96"
 
 
+@functools.lru_cache(maxsize=4096)
 def numbers(text):
     return [float(number) for number in re.findall(r"-?\d+\.?\d*", text)]
 
@@ -133,6 +135,11 @@ def told_spin(leap, report):
     return spin + math.copysign(int(note[1]), spin if note[2] == "faster" else -spin)
 
 
+def eased(share):
+    u = min(max(share, 0), 1)
+    return u * u * (3 - 2 * u)
+
+
 class Timing:
     """The times that the command printed, which are rounded to a millisecond."""
 
@@ -149,22 +156,34 @@ class Timing:
         self.landing = events[-1][0]
         self.poses = [leap["poses"][name] for name in names]
         starts = [time for time, _ in events[1:-1:2]]
-        self.changes = list(zip(starts, change_seconds(leap)))
+        overshoots = [change.get("overshoot", 0) for change in leap["changes"]]
+        self.changes = list(zip(starts, change_seconds(leap), overshoots))
 
-    def bend(self, name, time):
-        bend = self.poses[0].get(name, 0)
-        for i, (start, seconds) in enumerate(self.changes):
-            u = min(max((time - start) / seconds, 0), 1)
-            bend += (self.poses[i + 1].get(name, 0) - self.poses[i].get(name, 0)) * u * u * (3 - 2 * u)
+    def bend(self, limb, time):
+        bends, (low, high) = [pose.get(limb["name"], 0) for pose in self.poses], limb.get("limits", (0, 0))
+        bend = bends[0]
+        for (start, seconds, overshoot), before, after in zip(self.changes, bends, bends[1:]):
+            u = (time - start) / seconds
+            if overshoot == 0:
+                bend += (after - before) * eased(u)
+            else:
+                peak = min(max(before + (after - before) * (1 + overshoot / 100), low), high)
+                bend += (peak - before) * eased(u * 4 / 3) + (after - peak) * eased(u * 4 - 3)
         return bend
 
     def check_pose(self, pose, time):
         for limb in pose.joints():
-            near = [self.bend(limb["name"], time + slip) for slip in (-0.0005, 0, 0.0005)]
+            near = [self.bend(limb, time + slip) for slip in (-0.0005, 0, 0.0005)]
             assert min(near) - 0.1 <= pose.bend(limb) <= max(near) + 0.1, (time, limb)
 
 
-def momentum(early, late, seconds):
+def momentum(early, middle, late, seconds):
+    """A chord cuts a fast limb's corner. Two half chords have a quarter of that error, which lets it be taken out."""
+    halves = chord_momentum(early, middle, seconds) + chord_momentum(middle, late, seconds)
+    return (4 * halves - chord_momentum(early, late, seconds)) / 3
+
+
+def chord_momentum(early, late, seconds):
     """Adds up each weight's inertia times its rate about the center of mass."""
     total, centers = 0.0, (early.center(), late.center())
     for (before, mass), (after, _) in zip(early.weights(), late.weights()):
@@ -277,7 +296,8 @@ def check(leap, outcome, slow=1):
     for i in range(steps):
         travel = (poses[i].center() - poses[0].center()).real
         assert abs(travel - leap["takeoff"]["forward"] * seconds * i / steps) < 0.005
-        measured = momentum(poses[i], poses[i + 1], seconds / steps) / inertia
+        middle = Drawn(leap, figure, (PAUSE_BEFORE + playing * (i + 0.5) / steps) / loop)
+        measured = momentum(poses[i], middle, poses[i + 1], seconds / steps) / inertia
         assert abs(measured - spin) < (0.02 * abs(spin) or 2), (i, measured)
 
     strip = xml.parse("out/strip.svg").getroot()
@@ -354,3 +374,28 @@ check(on_frames(diver, 24, 2, 2, 30), "reached and held")
 
 # With a leeway and no frames.
 check(varied(diver, changes=[], spin=80, spin_leeway=40, landing={"half_turns": 1}), "°/s faster")
+
+
+def springy(leap, *overshoots):
+    leap = copy.deepcopy(leap)
+    for change, overshoot in zip(leap["changes"], overshoots, strict=True):
+        change["overshoot"] = overshoot
+    return leap
+
+
+# Overshoots within the joints' limits, and ones that they cut short, with frames and without.
+check(springy(diver, 6, 0), "ACCEPTED")
+check(springy(diver, 50, 50), "ACCEPTED")
+check(springy(fox, 20, 30), "ACCEPTED", slow=4)
+check(springy(on_frames(varied(diver, spin_leeway=20), 24, 2, 0, 4), 6, 0), "1°/s faster")
+check(springy(on_frames(varied(backward, spin_leeway=20), 25, 3, 2, 2), 30, 15), "ACCEPTED")
+
+# Her limits are out of the way, so every joint swings in full.
+limber = copy.deepcopy(diver)
+for joint in limber["limbs"][1:]:
+    joint["limits"] = [-360, 360]
+check(springy(limber, 50, 50), "ACCEPTED")
+
+# She hits the board, or lands before she has settled.
+check(springy(varied(diver, forward=0), 25, 25), "hit the board")
+check(springy(varied(diver, [("tuck", 1.6)], {"half_turns": 7}), 40), "before it has reached its last pose")
