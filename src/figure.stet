@@ -75,6 +75,26 @@ fn bend_between(from: Bend, to: Bend, progress: F64) -> Bend {
 
 // Returns the pose at which a move turns back, after it has swung past `to`.
 pub fn Figure.peak(self, from: Pose, to: Pose, overshoot: Overshoot) -> Pose {
+  claim if is_within_limits(self, to) { is_within_limits(self, result) }
+  claim if overshoot == 0 { identical(result, to) }
+
+  // Each joint swings in full, unless that would pass its limit. Then it swings to the limit.
+  claim if overshoot > 0 and is_within_limits(self, to) {
+    every i, limb in @limbs {
+      if limb.joint is some(joint) {
+        full = to.bends[i] + (to.bends[i] - from.bends[i]) * F64(overshoot) / 100.0
+        result.bends[i]
+          == if full < joint.low {
+            joint.low
+          } else if full > joint.high {
+            joint.high
+          } else {
+            full
+          }
+      }
+    }
+  }
+
   if overshoot == 0 { return to }
 
   var bends = List<Bend>()

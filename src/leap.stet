@@ -7,7 +7,7 @@ import ./figure {
 import ./film { FrameRate, HoldFrames }
 import ./flight { Flight }
 import ./routine { Height, Rate, Routine, Speed, Step, Takeoff }
-import ./spin { Seconds }
+import ./spin { Change, Seconds }
 import ./verdict { Direction, HalfTurns, Heading, Request, Tolerance }
 
 pub type Color = Text where is_color(it), "must be a color such as #c8553d"
@@ -119,7 +119,7 @@ spec fn LeapFile.asks_for(self, request: Request) -> Bool {
 }
 
 // The routine takes off at the file's angle and spin, from a board if the file has one, and holds
-// each pose that the file names, for the frames that it gives.
+// each pose that the file names, for the frames that it gives. Its changes are the file's too.
 spec fn LeapFile.describes(self, routine: Routine) -> Bool {
   identical(routine.takeoff.angle, verdict.to_float(@takeoff.angle))
     and identical(routine.takeoff.spin, @takeoff.spin)
@@ -129,11 +129,18 @@ spec fn LeapFile.describes(self, routine: Routine) -> Bool {
     and routine.holds.size == @changes.size + 1
     and @names(@takeoff.pose, routine.holds[0].pose)
     and (every i, change in @changes { @names(change.pose, routine.holds[i + 1].pose) })
+    and (every i, change in @changes { change.describes(routine.changes[i], @frame_rate) })
     and routine.least_frames[0] == (@takeoff.hold else 0)
     and (every i, change in @changes { routine.least_frames[i + 1] == (change.hold else 0) })
     and if @frame_rate is none {
       every frames in routine.least_frames { frames == 0 }
     }
+}
+
+// The change has the file's overshoot, and takes the file's time whatever that overshoot is.
+spec fn ChangeEntry.describes(self, change: Change, frame_rate: FrameRate?) -> Bool {
+  change.overshoot == @overshoot
+    and identical(change.seconds, routine.rounded_seconds(@seconds, frame_rate))
 }
 
 // The routines are at the file's own spin, then 1°/s slower, 1°/s faster and so on, up to the
@@ -298,7 +305,17 @@ fn LeapFile.spins(self, body: Figure, poses: Map<Text, Pose>) -> List<Routine> {
   }
 
   var spins: List<Routine> = [@routine(body, poses, 0)]
-  for step in 1..=leeway {
+  for step in 1..leeway + 1 {
+    invariant spins.size == 2 * step - 1
+    invariant every routine in spins { @describes(routine) and @has_limits_of(routine.body) }
+    invariant every i, routine in spins {
+      if i % 2 == 0 {
+        2 * routine.takeoff.spin_change == i
+      } else {
+        -2 * routine.takeoff.spin_change == i + 1
+      }
+    }
+
     spins.push(@routine(body, poses, -step))
     spins.push(@routine(body, poses, step))
   }

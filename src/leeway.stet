@@ -46,6 +46,12 @@ fn search_in_order(spins: [Routine], request: Request) -> List<Attempt> {
 
   var attempts: List<Attempt> = [search.best_attempt(spins[0], request)]
   while attempts.size < spins.size and not attempts.any(attempt => attempt.verdict.is_accepted()) {
+    invariant 0 < attempts.size <= spins.size
+    invariant every i, attempt in attempts { attempt.is_judged_by(spins[i], request) }
+    invariant every i, attempt in attempts {
+      identical(attempt, search.best_attempt(spins[i], request))
+    }
+
     batch = spins[attempts.size..].first_items(spins_at_once)
     attempts.append(parallel.map(batch, routine => search.best_attempt(routine, request)))
   }

@@ -31,9 +31,9 @@ fn Takeoff.rate(self) -> F64 {
 pub data Step { pose: Pose, seconds: Seconds, overshoot: Overshoot = 0, hold: HoldFrames = 0 }
 
 // On frames, a move takes a whole number of them, and at least one.
-fn Step.rounded_seconds(self, frame_rate: FrameRate?) -> Seconds {
-  rate = frame_rate else return @seconds
-  film.to_seconds(max(film.to_frames(@seconds, rate), 1), rate)
+pub fn rounded_seconds(seconds: Seconds, frame_rate: FrameRate?) -> Seconds {
+  rate = frame_rate else return seconds
+  film.to_seconds(max(film.to_frames(seconds, rate), 1), rate)
 }
 
 // The figure holds a pose before each change, and another after the last.
@@ -49,7 +49,9 @@ pub type Routine {
 }
   claim every hold in @holds { is_within_limits(@body, hold.pose) }
   claim every change in @changes {
-    is_within_limits(@body, change.from) and is_within_limits(@body, change.to)
+    is_within_limits(@body, change.from)
+      and is_within_limits(@body, change.peak)
+      and is_within_limits(@body, change.to)
   }
 
   claim @least_frames.size == @holds.size
@@ -84,6 +86,14 @@ pub fn Routine.new(
       and every i, step in steps { identical(result.holds[i + 1].pose, step.pose) }
   }
 
+  // Each change has its step's overshoot, and takes as long as it would with none.
+  claim if succeeds {
+    every i, step in steps {
+      result.changes[i].overshoot == step.overshoot
+        and identical(result.changes[i].seconds, rounded_seconds(step.seconds, frame_rate))
+    }
+  }
+
   claim if succeeds {
     result.least_frames[0] == takeoff.hold
       and every i, step in steps { result.least_frames[i + 1] == step.hold }
@@ -93,7 +103,9 @@ pub fn Routine.new(
   momentum = body.inertia(shape) * takeoff.rate()
   var holds: List<Hold> = [Hold.new(body, momentum, first)], changes = List<Change>()
   for i, step in steps {
-    seconds = step.rounded_seconds(frame_rate)
+    invariant every change in changes { is_within_limits(body, change.peak) }
+
+    seconds = rounded_seconds(step.seconds, frame_rate)
     changes.push(Change.new(body, momentum, holds[i].pose, step.pose, seconds, step.overshoot))
     holds.push(Hold.new(body, momentum, step.pose))
   }

@@ -4,7 +4,7 @@
 // they swing against the trunk. So curling up speeds the trunk, and swinging a limb one way turns
 // the trunk the other. Rates are in degrees a second, and momentum is in kg·m² times that.
 import vectors { vec2 }
-import ./figure { Figure, Overshoot, Point, Pose, Shape, is_between }
+import ./figure { Figure, Overshoot, Point, Pose, Shape, is_between, is_within_limits }
 
 pub type Seconds = F64 where 0.001 <= it <= 60.0
 
@@ -38,13 +38,14 @@ pub type Change {
   pub readonly to: Pose,
   pub readonly seconds: Seconds,
   pub readonly overshoot: Overshoot,
-  pub readonly peak: Pose,  // With no overshoot, this is `to`.
+  pub readonly peak: Pose,
   // These are close enough together that a cubic between two of them follows the true turn.
   pub readonly samples: List<Sample>,
   // No limb moves faster than this around the center of mass, or gets further from it.
   pub readonly max_speed: F64 = 0.0,
   pub readonly max_reach: F64 = 0.0,
 }
+  claim if @overshoot == 0 { identical(@peak, @to) }
 
 const min_intervals = 32  // One of them ends at the peak, where the easing has a corner.
 const max_halvings = 16
@@ -62,6 +63,14 @@ pub fn Change.new(
   overshoot: Overshoot = 0,
 ) -> Change {
   claim if succeeds { identical(result.from, from) and identical(result.to, to) }
+
+  // The overshoot has no say in how long it takes.
+  claim if succeeds {
+    identical(result.seconds, seconds) and result.overshoot == overshoot
+  }
+
+  claim if succeeds { identical(result.peak, body.peak(from, to, overshoot)) }
+  claim if succeeds and is_within_limits(body, to) { is_within_limits(body, result.peak) }
 
   // The joints start from rest, so the trunk is still turning as it did in the hold.
   start = Sample { time: 0.0, turn: 0.0, rate: Hold.new(body, momentum, from).rate }
@@ -108,7 +117,7 @@ fn Change.reach_bound(self, body: Figure) -> F64 {
 
 // Extends the samples to `end` by Simpson's rule, halving the step wherever the rate is uneven.
 fn Change.integrate(edit self, body: Figure, momentum: F64, end: F64, halvings: Size) {
-  claim identical(@from, old @from) and identical(@to, old @to)
+  claim identical(self, Change { ..old self, samples: @samples })
 
   start = @last_sample()
   step = end - start.time
@@ -172,6 +181,9 @@ pub fn Change.pose_at(self, time: F64) -> Pose {
   require @from.bends.size == @peak.bends.size == @to.bends.size
   claim is_between(result, @from, @peak) or is_between(result, @peak, @to)
   claim if @overshoot == 0 { is_between(result, @from, @to) }
+
+  // However far it swung, it ends exactly in its pose.
+  claim if time >= @seconds { identical(result, @to) }
 
   if time <= 0.0 { return @from }
   if time >= @seconds { return @to }
