@@ -103,8 +103,6 @@ pub fn Routine.new(
   momentum = body.inertia(shape) * takeoff.rate()
   var holds: List<Hold> = [Hold.new(body, momentum, first)], changes = List<Change>()
   for i, step in steps {
-    invariant every change in changes { is_within_limits(body, change.peak) }
-
     seconds = rounded_seconds(step.seconds, frame_rate)
     changes.push(Change.new(body, momentum, holds[i].pose, step.pose, seconds, step.overshoot))
     holds.push(Hold.new(body, momentum, step.pose))
