@@ -1,5 +1,6 @@
 import random
 import ./board_model
+import ./figure { Overshoot }
 import ./leap as leaps
 import ./routine { Step, Takeoff }
 import ./samples {
@@ -155,7 +156,11 @@ type HopChanges = Int where 3 <= it <= 5
 type Seed = Int where 0 <= it < 16  // Each run takes half a second, so there are few.
 
 // The creature springs from the ground, and is never far above it.
-fn random_hop(edit rng: random.Rng, changes: HopChanges) -> (CreatureLeap, Routine) {
+fn random_hop(
+  edit rng: random.Rng,
+  changes: HopChanges,
+  overshoot: Overshoot = 0,
+) -> (CreatureLeap, Routine) {
   var poses = List<CreaturePose>()
   for _ in 0..=changes {
     poses.push(CreaturePose {
@@ -176,7 +181,7 @@ fn random_hop(edit rng: random.Rng, changes: HopChanges) -> (CreatureLeap, Routi
     overshoots: none,
   }
 
-  steps = poses[1..].map(pose => Step { pose: pose.pose(), seconds: 0.08 })
+  steps = poses[1..].map(pose => Step { pose: pose.pose(), seconds: 0.08, overshoot })
   (
     leap,
     Routine.new(creature(), leap.routine().takeoff, leap.first.pose(), steps) catch _ {
@@ -207,8 +212,17 @@ test "on a hop from the ground, no random timing lands closer than the search's"
   changes: HopChanges,
 ) {
   set_time_limit(120s)
+  expect_closest_hop(seed, changes, 0)
+}
+
+test "nor does one if the hop's changes overshoot" (seed: Seed) {
+  set_time_limit(120s)
+  expect_closest_hop(seed, 3 + seed % 3, 5 + 3 * seed)
+}
+
+fn expect_closest_hop(seed: Seed, changes: HopChanges, overshoot: Overshoot) {
   var rng = random.new(seed)
-  (leap, routine) = random_hop(edit rng, changes)
+  (leap, routine) = random_hop(edit rng, changes, overshoot)
   turns = random_turns(edit rng, routine, request_for(leap, 0))
   reachable = rng.choice(turns) else return
   target: Turn = match rng.below(3) {
