@@ -79,10 +79,25 @@ figure's angle is that of its first limb, the trunk.
 | | `hold` | The fewest frames that the first pose is kept, up to 10,000. It needs `frame_rate`. | 0 |
 | | `spin_leeway` | How many whole degrees a second the spin may be changed by, up to 100 | 0 |
 | a change | `pose`, `seconds` | The next pose, and how long the move takes. The search decides when it starts. | 0.25 seconds |
+| | `overshoot` | How far the joints swing past the pose, as a whole percentage of their moves, up to 50 | 0 |
 | | `hold` | The fewest frames that its pose is kept, as for the takeoff | 0 |
 | `landing` | `half_turns` | The whole rotation in the direction of the spin, to the nearest 180° | |
 | | `angle`, `tolerance` | The trunk's angle at the first touch, and how far off it may be | `tolerance` is 5 |
 | | `surface` | `ground` or `water`, which only changes the picture | `ground` |
+
+## Overshoot
+
+With `overshoot`, the joints swing past the new pose in the first three quarters of the change's time,
+and settle back into it in the last quarter. Each part eases in and out. A joint that goes from 20° to
+120° with an overshoot of 10 swings to 130°. The change takes no longer, and the pose is reached, and its
+hold begins, when the whole of it is over. On frames, the turning point may fall between two.
+
+A joint never passes its `limits`. If its overshoot would, it swings only as far as the limit, and the
+other joints still swing in full. So a knee that straightens to its limit doesn't overshoot at all.
+
+The swing changes how the figure turns and what it may touch, and the search times the leap with it. Both
+pictures and the sheet show it, though a quick one can fall between two of the strip's poses, or two of
+the sheet's rows. The report and the timelines give it as one change.
 
 ## Frames
 
@@ -128,8 +143,12 @@ A leeway is refused if it could bring the spin to 0, reverse it, or pass 100 tur
 
 Proved, for every input. The proofs start from the file's decoded JSON, and they don't rule out a
 crash.
-- No joint is past the limit that your file gives it, at any instant of a flight. Drawing the bends is
-  only tested.
+- No joint is past the limit that your file gives it, at any instant of a flight, even in an
+  overshoot. Drawing the bends is only tested.
+- Each change has your file's overshoot, is planned to take the same time whatever that is, and is exactly
+  in your pose once that time is up. The pose at which it turns back is worked out with each joint past
+  yours by that percentage, or else at the limit that stopped it. That the joints ease to that pose in
+  three quarters of the time, and that the swing counts in the turn and in what's touched, are only tested.
 - The half turns, the angle and the tolerance that are judged are your file's. The rotation that's
   aimed for makes those half turns and ends at that angle, and a request is called contradictory only
   if there's no such rotation.
@@ -167,13 +186,13 @@ Only tested:
   are your file's.
 - That this point is the center of mass and follows a parabola, that the momentum is constant, and
   that a flight ends at its first touch. These are measured from the limbs' positions on generated
-  leaps.
+  leaps, with overshoots and without.
 - That no part of the figure passes through the board, and that a hit ends against it. Flights are
   measured against a plain model of the board, and a wire 1 mm thick is whipped past it.
 - The saved SVGs. Those same things are measured in them again, along with the joints, the printed
   timing, the caption and the exit code. The leaps have none to four changes, either spin or none, and
-  three speeds of playing, and some land before their last pose or hit the board. A limb is drawn
-  within a pixel of the outline that lands, and titles are measured with bold Arial's widths.
+  three speeds of playing, and some overshoot, land before their last pose or hit the board. A limb is
+  drawn within a pixel of the outline that lands, and titles are measured with bold Arial's widths.
 - The sheet. A figure is posed from each row, and every limb is compared with the saved animation's.
 - That no timing on frames is overlooked. The search is compared with flying every timing, for one or two
   changes with holds and without, for dives of 120 frames, and for short hops with up to five changes.
