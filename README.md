@@ -141,62 +141,58 @@ A leeway is refused if it could bring the spin to 0, reverse it, or pass 100 tur
 
 ## What's proved, and what's tested
 
-Proved, for every input. The proofs start from the file's decoded JSON, and they don't rule out a
-crash.
-- No joint is past the limit that your file gives it, at any instant of a flight, even in an
-  overshoot. Drawing the bends is only tested.
-- Each change has your file's overshoot, is planned to take the same time whatever that is, and is exactly
-  in your pose once that time is up. The pose at which it turns back is worked out with each joint past
-  yours by that percentage, or else at the limit that stopped it. That the joints ease to that pose in
-  three quarters of the time, and that the swing counts in the turn and in what's touched, are only tested.
-- The half turns, the angle and the tolerance that are judged are your file's. The rotation that's
-  aimed for makes those half turns and ends at that angle, and a request is called contradictory only
-  if there's no such rotation.
-- A flight is planned with your poses, in your order, and none is skipped before the landing. That each
-  instant in the air shows the right pose is only tested.
-- The turn that's judged is the angle of the flight's last frame, less the takeoff's, rounded to a
-  hundredth of a degree. The last pose only counts as reached if every change and the last hold are
-  over, and then that frame is in the last pose. Working out the angles themselves is only tested.
-- With a frame rate, every change starts on a whole frame, and ends on one unless the flight ends first.
-  No accepted leap keeps a pose for fewer frames than your file's `hold`. Rounding a change's seconds is
-  only tested.
-- The spin that's chosen differs from your file's by no more than your leeway. It's the nearest at which
-  the search found an accepted leap, or else the one with the closest miss, and a tie goes to the nearest
-  and then the slower. That the figure then turns at that spin, that the report and the pictures say
-  so, and which leeways are refused, are only tested.
+Proved, for every input. The proofs start from the file's decoded JSON. They don't rule out a crash, or
+a good file being refused.
+- No joint is past the limit that your file gives it, at any instant of a flight, even in an overshoot.
+- A flight is planned with your poses, in your order, and none is skipped before the landing.
+- A change is given the same time with an overshoot as without, and ends exactly in your pose.
+- An overshoot aims each joint past your pose by your percentage, or at its limit if that comes first.
+- The figure is placed around a point whose path is the same whatever the timing.
+- The half turns, the angle and the tolerance that are judged are your file's. They're refused as
+  contradictory only if no rotation makes those half turns and ends at that angle.
+- The turn that's judged runs from the takeoff to the instant that the flight ends, and is rounded to a
+  hundredth of a degree.
 - A landing is labeled `ACCEPTED` exactly when it has the requested half turns, is within tolerance,
-  has reached the last pose and wasn't found to hit the board, and `MISS` otherwise. Finding a hit is
-  only tested.
+  has reached the last pose and wasn't found to hit the board, and `MISS` otherwise.
+- The last pose only counts as reached if every change and the last hold are over, and the figure then
+  lands in that pose.
+- With a frame rate, every change starts on a whole frame, and ends on one unless the flight ends first.
+  No accepted leap keeps a pose for fewer frames than your file's `hold`.
 - There's a board exactly when the height is above 0 and `board` isn't `false`, and without one no
-  flight is called a hit. Where it ends is only tested.
-- At each spin, the search returns the best of the timings that it judged: an accepted one first, then
-  one that reached the last pose, then one that didn't hit the board, and then the smallest error.
-  That it judges the right timings, and that a tie goes to the longer holds, are only tested.
-- Both pictures, the sheet and the report are made from the chosen attempt and its spin, and no other
-  verdict is put into words. What they draw and say about it is only tested.
+  flight is called a hit.
+- At each spin, you get the best of the timings that the search judged: an accepted one first, then one
+  that reached the last pose, then one that didn't hit the board, and then the smallest error. The search
+  doesn't judge every timing, so a `MISS` is no proof that your leap can't be landed.
+- The spin that's chosen is within your leeway. It's the nearest to yours at which the search found an
+  accepted leap, or else the one with the closest miss. A tie goes to the nearest, and then the slower.
+- Both pictures, the sheet and the report are made from the chosen attempt, its spin and its verdict.
 - A miss never exits with 0, and only a miss exits with 1. Apart from `--help`, either code means that
-  both pictures were saved, with the sheet if there's a frame rate, and the report was printed. The
-  files' names, and which failures give 2 or 3, are only tested.
-- The point that the figure is placed around depends on neither the timing nor the current pose.
+  both pictures were saved, with the sheet if there's a frame rate, and the report was printed.
 
 Checked on every run: the ranges of the file's numbers, and the limit of 100 turns a second.
 
 Only tested:
-- That the limbs' sizes and weights, the takeoff's height and speed, and the time that each change takes
-  are your file's.
-- That this point is the center of mass and follows a parabola, that the momentum is constant, and
-  that a flight ends at its first touch. These are measured from the limbs' positions on generated
-  leaps, with overshoots and without.
-- That no part of the figure passes through the board, and that a hit ends against it. Flights are
-  measured against a plain model of the board, and a wire 1 mm thick is whipped past it.
-- The saved SVGs. Those same things are measured in them again, along with the joints, the printed
-  timing, the caption and the exit code. The leaps have none to four changes, either spin or none, and
+- That the limbs' sizes, weights and places, the takeoff's height and speed, and the time that each change
+  takes are your file's, and the rounding of that time to frames.
+- The motion: that the figure turns at the chosen spin, and has the right pose and angle at each instant.
+  That includes an overshoot's easing, when it turns back, and its effect on the turn and on what's touched.
+- That the figure is placed around its center of mass, that this follows a parabola, that the momentum is
+  constant, and that a flight ends at its first touch. These are measured from the limbs' positions on
+  generated leaps, with overshoots and without.
+- Where the board ends, that no part of the figure passes through it, and that a hit ends against it.
+  Flights are measured against a plain model of the board, and a wire 1 mm thick is whipped past it.
+- What the report and the pictures say, including that the spin was changed. The files' names, which
+  leeways are refused, and which failures exit with 2 or 3.
+- The saved SVGs. The motion is measured in them again, along with the joints, the printed timing, the
+  caption and the exit code. The leaps have none to four changes, either spin or none, and
   three speeds of playing, and some overshoot, land before their last pose or hit the board. A limb is
   drawn within a pixel of the outline that lands, and titles are measured with bold Arial's widths.
 - The sheet. A figure is posed from each row, and every limb is compared with the saved animation's.
-- That no timing on frames is overlooked. The search is compared with flying every timing, for one or two
-  changes with holds and without, for dives of 120 frames, and for short hops with up to five changes.
-- That the search lands a leap that can be landed, and that a miss is the closest of all timings. It's
+- That no timing on frames is overlooked, if there are few enough to go through (see [Limits](#limits)).
+  The search is compared with flying every timing, for one or two changes with holds and without, for
+  dives of 120 frames, and for short hops with up to five changes.
+- That the search lands a leap that can be landed, that a miss is the closest of all timings, and that a
+  tie goes to the longer holds. It sometimes fails to land one, as [REVIEWS.md](REVIEWS.md) shows. It's
   compared with known timings, a plain grid, random timings of hops in which a limb can brush the
   ground, random timings whose changes outlast the flight, timings that clear the surface by 3 mm, and
   timings that clear the board in a window of a millisecond.
