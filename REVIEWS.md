@@ -55,3 +55,39 @@ called misses. All 27 had four or five changes, at 25 to 60 frames a second.
   files; the ends of the numbers' ranges; flights of no length; one limb; and no spin.
 - Input from a pipe, a linked folder, links among the outputs, saving over the leap's file, a full standard
   output, and two runs into one folder. Both pictures of four leaps were looked at in Chromium.
+
+## 2027-01-09, a second look (ece7c82)
+
+**No new bug.** The code hasn't changed since the review above, so its bug and its gaps still stand.
+
+### More known gaps that could hurt, for the owner to decide
+Each starts from examples/diver.json.
+- **A dive that falls from the board ends at takeoff.** With a `height` of 10 and an `up` of 0 to 0.4, the spin
+  presses her toe into the board. The report has "hits the board" at 0.000 s and an error of -517°, and doesn't
+  say that more `up` would help. It's accepted with an `up` of 0.42, or with `"board": false`.
+- **A miss with a wide leeway can take minutes on frames too.** Use a `height` of 10, `forward` 0, a leeway of
+  100, four changes of 0.2 s (tuck, entry, tuck, entry), and 7 half turns. At 60 frames a second that took
+  120 s on four cores (402 s of CPU), and printed nothing meanwhile. At 24 it took 6 s.
+- **A high dive's strip is hard to read,** well before NOTES.md's "hundreds of times its own height". With a
+  `height` of 27 and 7 half turns, the mark for the center of mass covers most of each tucked pose. It covers
+  most of the example fox from that height too.
+- **A limb's name can repeat a column of the sheet.** Rename `thighs` to `angle`, and give a frame rate. The
+  header then has `angle` twice, so a script that reads columns by name may take her thighs for her trunk.
+
+### What was tried
+- About 30,000 requests, each compared with 3,000 or more random timings of its leap. The program's own flight
+  code flew those, so this tried the search and not the physics. They had one to five changes, close passes of
+  the board, spins up to 5,000°/s, holds, up to 240 frames a second, and targets in and out of reach. With one
+  or two changes, the search never lost. It lost twice with more, in ways that README.md's Limits warn of:
+  - With three changes at 60 frames a second, it missed by -0.11° at a tolerance of 0.1, though 0.00° can be had.
+  - With four changes and no frames, its closest hit of the board was 43° off, and -0.02° on 240 frames a second.
+- 3,300 leaps with frames and without. Frames never landed one that was a miss without them.
+- 6,700 leaps of random figures, from millimeters to tens of meters. None panicked or drew a NaN, and the
+  slowest took 34 s.
+- 2,000 leaps mirrored, and at 1/16 and 4 times the size, and 400 with a leeway against each spin run by itself.
+  The mirror and the leeway always agreed. Size changed 52, mostly in a tie or in whether a toe that presses the
+  board at takeoff is noticed. Five misses ended elsewhere, which I took for unseen grazes but didn't trace.
+- Five animations stepped through in Chromium, at `--slow` 0.01 to 1000. The trunk was within 0.1° and 0.1 pixel
+  of the sheet. I also looked at strips of backward, armstand, ledge and cut-short leaps.
+- Numbers written in odd ways, nulls, a byte-order mark, characters that XML forbids, bad values of `--slow`, and
+  paths that are empty or aren't UTF-8.
