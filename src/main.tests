@@ -1,6 +1,6 @@
 // These tests run the real main on a simulated machine.
 import server/scenarios { CommandResult, read_file, run_command }
-import ./samples { at_rate, diver_file, knife_file, stick_file, with_takeoff }
+import ./samples { alternating_dive, at_rate, diver_file, knife_file, stick_file, with_takeoff }
 
 fn with_leap(source: Str, scene: fn()) {
   scenarios.run(main, autostart: false, files: [("leap.json", source)], scene)
@@ -550,4 +550,28 @@ test "the sheet shows a joint turning back at its limit, if that cuts its oversh
     bends = saved_sheet().lines()[1..].filter_map(row => row.split(',').get(5)?.to_float())
     expect bends.max() == 135.0 and bends.min() == 0.0 and bends.has(120.0)
   })
+}
+
+// Expects a dive to be accepted at its own spin, though it has a leeway.
+fn expect_landed(dive: Str, half_turns: Int, angle: Int, tolerance: Int) {
+  source = with_takeoff(dive, `"spin_leeway": 5`).replace(
+    `"half_turns": 3, "angle": 172, "tolerance": 3`,
+    "\"half_turns\": {half_turns}, \"angle\": {angle}, \"tolerance\": {tolerance}",
+  )
+  with_leap(source, () => {
+    result = run_command("leap.json out")
+    expect result.exit_code == 0 and not result.stdout.contains("The spin was made")
+    expect result.stdout.contains("ACCEPTED: {half_turns} of {half_turns} half turns")
+  })
+}
+
+test "a dive of four or six changes on frames is landed without its leeway" with scenarios {
+  set_time_limit(120s)
+  match each(48, 60, 50, 24) {
+    48 => expect_landed(alternating_dive(48, 10, 345, [0.2, 0.25, 0.15, 0.15]), 7, 174, 1)
+    60 => expect_landed(alternating_dive(60, 27, 290, [0.25, 0.25, 0.15, 0.2]), 7, 174, 5)
+    50 => expect_landed(alternating_dive(50, 27, 390, [0.25, 0.25, 0.2, 0.15]), 8, 63, 1)
+    else =>
+      expect_landed(alternating_dive(24, 27, 315, [0.15, 0.2, 0.2, 0.2, 0.2, 0.15]), 10, 66, 1)
+  }
 }

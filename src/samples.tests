@@ -153,3 +153,18 @@ pub const stick_file = """
 pub fn with_takeoff(file: Str, fields: Str) -> Text {
   file.replace(`"takeoff": {`, "\"takeoff\": \{{fields}, ")
 }
+
+// The example's diver on frames, who tucks and opens by turns, in changes of these lengths.
+pub fn alternating_dive(rate: Int, height: Int, spin: Int, seconds: [F64]) -> Text {
+  changes = List.filled_by(
+    seconds.size,
+    i => "\{\"pose\": \"{["tuck", "entry"][i % 2]}\", \"seconds\": {seconds[i]}}",
+  )
+  at_rate(diver_file, rate)
+    .replace(`"height": 3`, "\"height\": {height}")
+    .replace(`"spin": 185`, "\"spin\": {spin}")
+    .replace(
+      `{"pose": "tuck", "seconds": 0.25}, {"pose": "entry", "seconds": 0.3}`,
+      changes.join(", "),
+    )
+}
