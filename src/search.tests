@@ -1,6 +1,7 @@
 import random
 import ./board_model
 import ./figure { Overshoot }
+import ./film
 import ./leap as leaps
 import ./routine { Step, Takeoff }
 import ./samples {
@@ -524,4 +525,38 @@ test "no accepted leap cuts a hold short" (
       expect (stage.end - stage.start) * 24.0 > F64(holds[i]) - 1e-9
     }
   }
+}
+
+// The diver tucks and opens three to six times, and is asked for just what a random timing does.
+// Returns that timing too, in frames.
+fn landable_dive(seed: Int) -> (Routine, Request, List<Int>) {
+  var rng = random.new(seed), seconds = List<F64>()
+  for _ in 0..3 + seed % 4 { seconds.push(F64(rng.between(3, 5)) / 20.0) }
+  (rate, height) = ([24, 25, 30, 48, 50, 60][rng.below(6)], [10, 27][rng.below(2)])
+  file = samples.alternating_dive(rate, height, rng.between(180, 420), seconds)
+  diver = leaps.parse(file) catch e { panic("{e.message}") }
+  spare = film.to_frames(diver.routine.spare_seconds(), rate)
+  tolerance: Tolerance = if rng.chance(0.5) { 0.1 } else { 1 }
+  loop {
+    var frames = List<Int>()
+    for _ in seconds { frames.push(rng.below(spare)) }
+    timing = frames.map(count => Wait(film.to_seconds(count, rate)))
+    known = Attempt.new(diver.routine, diver.request, timing).verdict
+    if not known.is_complete or known.hits_board { continue }
+    angle: Heading = Degrees.units((known.turn.units + 1500).floor_mod(36_000))
+    request = Request.new(15, :clockwise, known.half_turns(), angle, tolerance)
+      else panic("the angle was worked out from the turn")
+    return (diver.routine, request, frames)
+  }
+}
+
+test "a dive on frames that's accepted with longer holds is accepted without them" {
+  set_time_limit(120s)
+  (free, request, frames) = landable_dive(each(0..48))
+  var steps = samples.steps_of(free)
+  for i in 1..frames.size { steps[i - 1].hold = frames[i] }
+  takeoff = Takeoff { ..free.takeoff, hold: frames[0] }
+  held = Routine.new(free.body, takeoff, free.holds[0].pose, steps, free.frame_rate)
+  expect best_attempt(held, request).verdict.is_accepted()
+  expect best_attempt(free, request).verdict.is_accepted()
 }
