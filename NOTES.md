@@ -1,10 +1,7 @@
 # Notes
 
 ## Open questions about the spec
-- What should an overshoot do if it would carry a joint past its limit? The ticket has every joint swing
-  by the full percentage, and rule 3 forbids that. For now that joint swings only as far as its limit,
-  the others swing in full, and nothing is printed about it. The file could be refused instead, but then
-  no change that straightens a knee, as the example diver's opening does, could overshoot at all.
+None.
 
 ## Rules that must always hold
 1. The center of mass follows one parabola, whatever the limbs do.
@@ -23,6 +20,8 @@
 11. The spin never changes by more than my leeway, or without my being told.
 12. A change with an overshoot takes as long as one without, and ends exactly in my pose.
 13. The overshoot is part of the leap that's judged, and not only drawn.
+14. If a dive on frames that tucks and opens by turns is accepted with longer holds, it's accepted
+    without them.
 
 ## Other rules
 - Gravity is 9.81 m/s², and there's no air resistance.
@@ -58,14 +57,14 @@
   an earlier run's sheet can be left beside newer pictures.
 - The sheet's lines end in LF. Its limbs' names are mine, even one such as `x` that's also a column's.
 - A tie goes to the longer holds: of the timings that it tried, the search prefers one that holds each
-  pose for a while.
+  pose for a while. A timing that only the sifting finds is the first that lands, and its holds may be 0.
 - The poses come in the order given, and none is skipped. In a change, all the joints ease in and
   out together: once with no overshoot, and otherwise once in the first three quarters of its time, as
   they swing past the pose, and again in the last quarter, as they come back.
 - An overshoot is a whole percentage of each joint's own move, from 0 to 50. Its turning point may fall
   between frames. Passing through the pose doesn't count as reaching it, or toward its hold.
 - A joint whose limit cuts its overshoot short eases to that limit and back. If the pose is at the limit,
-  the joint gets there at the turning point, and stays.
+  the joint gets there at the turning point, and stays. The others swing in full, and nothing is printed.
 - The strip's poses are at equal steps of time, so a quick overshoot can fall between two of them.
 - A spin of 0 counts its half turns clockwise.
 - Half turns that can't end at the requested angle are refused as input, and so is a pose that's past

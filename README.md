@@ -131,8 +131,16 @@ A leeway is refused if it could bring the spin to 0, reverse it, or pass 100 tur
   millisecond. With three or more changes, it has been seen to overlook a wider one, though rarely.
 - On frames, it overlooks no timing of one or two changes in a flight of up to 120 frames. It goes through
   every timing of other leaps too, unless that takes more than about 60,000 flights divided by the number
-  of changes. Then the numerical search takes over, still on whole frames. That may overlook a timing
-  whose neighbors, a frame away, all do much worse, so a miss may not be the very closest.
+  of changes. Then the numerical search takes over, still on whole frames, and that may overlook some.
+- If that leaves a miss, and there are three changes or more, every timing is sifted for one that's accepted,
+  and then for a closer miss. These limits are left:
+  - The sifting stops after a fixed amount of work, so a leap that can be landed could still be called a
+    miss. That's likeliest with many changes at a high frame rate, close to the board. It hasn't been seen
+    in 50,000 dives of 3 to 12 changes at 24 to 240 frames a second. Those of up to six changes at up to 60
+    needed under a tenth of the work that's allowed.
+  - A closer miss gets a third of the work that's left, which a high frame rate often uses up. Only timings
+    that clear the board and reach the last pose are sifted. So a miss may not be the very closest.
+  - A timing that only gets through by an unnoticed graze (see below) may be passed over.
 - With a leeway, each spin gets that same search, so a spin whose only good timing is overlooked can lose
   to one that's further from yours. A miss has to try every spin, on all cores. With a leeway of 100, the
   example diver's takes under a second at 24 frames a second, and about a minute of one core without frames.
@@ -190,9 +198,11 @@ Only tested:
 - The sheet. A figure is posed from each row, and every limb is compared with the saved animation's.
 - That no timing on frames is overlooked, if there are few enough to go through (see [Limits](#limits)).
   The search is compared with flying every timing, for one or two changes with holds and without, for
-  dives of 120 frames, and for short hops with up to five changes.
+  dives of 120 frames, and for short hops with up to five changes. So is the sifting, for three to five.
+- That a dive on frames which is accepted with longer holds is accepted without them. It's tried on dives
+  that tuck and open by turns, with three to six changes.
 - That the search lands a leap that can be landed, that a miss is the closest of all timings, and that a
-  tie goes to the longer holds. It sometimes fails to land one, as [REVIEWS.md](REVIEWS.md) shows. It's
+  tie goes to the longer holds. It can fail to, as [Limits](#limits) says. It's
   compared with known timings, a plain grid, random timings of hops in which a limb can brush the
   ground, random timings whose changes outlast the flight, timings that clear the surface by 3 mm, and
   timings that clear the board in a window of a millisecond.

@@ -125,6 +125,19 @@ pub fn Arrival.is_touching(self, routine: Routine) -> Bool {
   @hold_until(@time).is_touching(routine, @time)
 }
 
+pub fn Arrival.is_in_board(self, routine: Routine) -> Bool {
+  routine.board is some(solid) and @hold_until(@time).look_at(routine, solid, @time).is_hit()
+}
+
+// Returns when the hold would first touch something, if it went on.
+pub fn Arrival.deadline(self, routine: Routine) -> F64 {
+  hold = @hold_until(routine.falls_to(0.0))
+  hold.first_touch(routine)?.time else hold.end
+}
+
+// Returns the angle that the hold would have had at the takeoff, which is the same all through it.
+pub fn Arrival.phase(self, routine: Routine) -> F64 { @angle - routine.holds[@hold].rate * @time }
+
 pub fn Arrival.change_after(self, routine: Routine, wait: Wait) -> Stage {
   (hold, change) = (routine.holds[@hold], routine.changes[@hold])
   rate = routine.frame_rate else {

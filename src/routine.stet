@@ -174,3 +174,8 @@ pub fn Routine.time_to_cover(self, distance: F64, time: F64, swing: F64) -> F64 
 pub fn Routine.falls_to(self, height: F64) -> F64 {
   (@takeoff.up + (@takeoff.up.powi(2) + 2.0 * gravity * (@start_height - height)).sqrt()) / gravity
 }
+
+// Returns the first moment, from `time` on, at which the center of mass is at most this high.
+pub fn Routine.first_below(self, height: F64, time: F64) -> F64 {
+  if @center_at(time).y > height { @falls_to(height) } else { time }
+}

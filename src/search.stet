@@ -10,11 +10,12 @@
 // that the board gets in the way of, and those that don't reach the last pose.
 //
 // On frames the timings can be counted, so it first tries to walk through them all, and only does
-// the rest if they're too many.
+// the rest if they're too many. If that still leaves a miss, it sifts through them.
 import ./explore { Goal }
 import ./film { FrameRate }
 import ./flight { Flight, Wait, keeps_time }
 import ./routine { Routine }
+import ./sieve { Sieve }
 import ./squeeze
 import ./sweep { Detail, Window }
 import ./verdict { Degrees, Request, Verdict }
@@ -83,6 +84,7 @@ pub fn best_attempt(routine: Routine, request: Request) -> Attempt {
 
   search.squeeze()
   search.explore()
+  if routine.frame_rate is some(rate) { search.sift(rate) }
   search.best
 }
 
@@ -254,6 +256,17 @@ fn Search.explore(edit self) {
 
     if goal.is_met_by(@best.verdict) { return }
   }
+}
+
+// Flies the timings on frames that get through the sieve. It's for three changes or more, since
+// with fewer the walk gets through all but the longest flights.
+fn Search.sift(edit self, rate: FrameRate) {
+  claim keeps_best(old self, self)
+
+  if @best.verdict.is_accepted() or @routine.changes.size < 3 { return }
+
+  var sieve = Sieve.new(@routine, rate, @request)
+  while sieve.next_timing(@best.verdict) is some(timing) { _ = @fly(timing) }
 }
 
 fn Attempt.beats(self, other: Attempt) -> Bool {

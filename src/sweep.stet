@@ -33,8 +33,7 @@ pub fn clear_timings(routine: Routine, windows: [Window], detail: Detail) -> Lis
 }
 
 fn Branch.new(routine: Routine, waits: [Wait], arrival: Arrival) -> Branch {
-  hold = arrival.hold_until(routine.falls_to(0.0))
-  Branch { waits, arrival, deadline: hold.first_touch(routine)?.time else hold.end }
+  Branch { waits, arrival, deadline: arrival.deadline(routine) }
 }
 
 // Returns the ways to go on from the branches, in the order that they reach the next hold.
@@ -58,7 +57,7 @@ fn forks(routine: Routine, branches: [Branch], window: Window, count: Int) -> Li
 // Two arrivals of one phase are on one path, and the earlier can become the later just by waiting,
 // unless something is in the way. So each band of phases needs only one for each clear stretch.
 fn survivors(routine: Routine, branches: [Branch], forks: [Fork], bands: Int) -> List<Branch> {
-  phases = forks.map(fork => phase(routine, fork.arrival))
+  phases = forks.map(fork => fork.arrival.phase(routine))
   least = phases.min() else return []
   range = (phases.max() else least) - least
   var kept = List<Branch>(), covered_until = List.filled(bands + 1, 0.0)
@@ -78,9 +77,4 @@ fn survivors(routine: Routine, branches: [Branch], forks: [Fork], bands: Int) ->
   }
 
   kept
-}
-
-// Returns the angle that a hold would have had at the takeoff, which is the same all through it.
-fn phase(routine: Routine, arrival: Arrival) -> F64 {
-  arrival.angle - routine.holds[arrival.hold].rate * arrival.time
 }

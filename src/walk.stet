@@ -51,8 +51,7 @@ fn may_land_closer(routine: Routine, arrival: Arrival, ready: F64, to_beat: Verd
   }
 
   // All the time from then until the landing goes to the holds.
-  reach = routine.holds[routine.changes.size].reach
-  earliest = if routine.center_at(ready).y > reach { routine.falls_to(reach) } else { ready }
+  earliest = routine.first_below(routine.holds[routine.changes.size].reach, ready)
   request = to_beat.request
   error =
     F64(request.direction.sign) * (angle - routine.takeoff.angle) - verdict.to_float(request.turn)
