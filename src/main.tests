@@ -1,5 +1,5 @@
 // These tests run the real main on a simulated machine.
-import server/scenarios { CommandResult, read_file, run_command }
+import server/scenarios { CommandResult, read_file, run_command, write_file }
 import ./samples { alternating_dive, at_rate, diver_file, knife_file, stick_file, with_takeoff }
 
 fn with_leap(source: Str, scene: fn()) {
@@ -574,4 +574,19 @@ test "a dive of four or six changes on frames is landed without its leeway" with
     else =>
       expect_landed(alternating_dive(24, 27, 315, [0.15, 0.2, 0.2, 0.2, 0.2, 0.15]), 10, 66, 1)
   }
+}
+
+const sheet_warning = "frames.csv was not saved by this run, and may show another leap.\n"
+
+test "a miss without frames warns of an accepted leap's sheet, and is otherwise the same"
+    with scenarios {
+  miss = stick_file.replace(`"half_turns": 1`, `"half_turns": 3`)
+  with_leap(at_rate(stick_file, 4), () => {
+    expect run_command("leap.json out").exit_code == 0
+    write_file("leap.json", miss)
+    stdout = run_command("leap.json fresh").stdout
+    expect run_command("leap.json out")
+      == CommandResult { exit_code: 1, stdout, stderr: sheet_warning }
+    expect saved_sheet().ends_with(",ACCEPTED\n")
+  })
 }
