@@ -127,6 +127,12 @@ fn main() -> u8 {
       any io.save(_, saved, _) returned _ { saved == rows.bytes }
     })
 
+  // Without frames, she's warned of an old sheet, unless it was seen that there's none.
+  claim result > 1
+    or not (any leeway.best_outcome returned found { found.leap.routine.frame_rate is none })
+    or (last io.exists returned false)
+    or (io.print_error called)
+
   options = cli.read<Options>("somersault") catch e { return cli.report(e) }
   is_accepted = run(options) catch failure {
     return match failure {

@@ -590,3 +590,29 @@ test "a miss without frames warns of an accepted leap's sheet, and is otherwise 
     expect saved_sheet().ends_with(",ACCEPTED\n")
   })
 }
+
+data StickRun { has_frames: Bool, is_miss: Bool, is_faster: Bool }
+
+test "after any runs into one folder, she's warned just when its sheet isn't the last leap's" (
+  runs: [StickRun; 3],
+) with scenarios {
+  set_time_limit(120s)
+  with_leap("", () => {
+    for i, stick in runs {
+      source = stick_file
+        .replace(
+          `"half_turns": 1`,
+          if stick.is_miss { `"half_turns": 3` } else { `"half_turns": 1` },
+        )
+        .replace(`"spin": 130`, if stick.is_faster { `"spin": 135` } else { `"spin": 130` })
+      write_file("leap.json", if stick.has_frames { at_rate(source, 4) } else { source })
+      alone = run_command("leap.json fresh{i}")
+      earlier = read_file("out/frames.csv")
+      result = run_command("leap.json out")
+      now = read_file("out/frames.csv")
+      stderr = if now == read_file("fresh{i}/frames.csv") { "" } else { sheet_warning }
+      expect result == CommandResult { ..alone, stderr } and alone.stderr == ""
+      expect stick.has_frames or now == earlier
+    }
+  })
+}
