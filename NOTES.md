@@ -22,6 +22,7 @@ None.
 13. The overshoot is part of the leap that's judged, and not only drawn.
 14. If a dive on frames that tucks and opens by turns is accepted with longer holds, it's accepted
     without them.
+15. A finished run never leaves another leap's sheet beside my pictures without telling me.
 
 ## Other rules
 - Gravity is 9.81 m/s², and there's no air resistance.
@@ -53,8 +54,8 @@ None.
   accepted wins, and the slower of two, even if another has less error. Equal misses go the same way.
 - A leeway is refused if it could bring the spin to 0, reverse it, or take the trunk past 100 turns a
   second in any pose or change, even if my own spin would have landed the leap.
-- With a frame rate, the sheet is saved for a miss too. Without one, no sheet is saved or removed, so
-  an earlier run's sheet can be left beside newer pictures.
+- With a frame rate, the sheet is saved for a miss too. Without one, no sheet is saved or removed. The
+  warning is then given for anything named frames.csv, whatever it holds, or if the folder can't be checked.
 - The sheet's lines end in LF. Its limbs' names are mine, even one such as `x` that's also a column's.
 - A tie goes to the longer holds: of the timings that it tried, the search prefers one that holds each
   pose for a while. A timing that only the sifting finds is the first that lands, and its holds may be 0.

@@ -29,7 +29,8 @@ requested angle as a green arrow.
   spread sideways so that each can be seen. A pose that hits the board stands apart at the end, with
   the end of the board drawn again beside it.
 
-With a frame rate it also saves `frames.csv`, which [Frames](#frames) describes.
+With a frame rate it also saves `frames.csv`, which [Frames](#frames) describes. Without one it leaves that
+file alone, and if one is in the folder, it warns on standard error that it may show another leap.
 
 The board is solid. It's a level line at the takeoff's height, which ends under the outline's lowest
 point, or the foremost if several are level. It runs back without limit: to the left, or to the right
@@ -176,6 +177,8 @@ a good file being refused.
 - Both pictures, the sheet and the report are made from the chosen attempt, its spin and its verdict.
 - A miss never exits with 0, and only a miss exits with 1. Apart from `--help`, either code means that
   both pictures were saved, with the sheet if there's a frame rate, and the report was printed.
+- Without a frame rate, such a run prints a warning unless it looked for a file and found none. That this
+  file is the folder's `frames.csv`, and the warning's words, are only tested.
 
 Checked on every run: the ranges of the file's numbers, and the limit of 100 turns a second.
 

@@ -21,6 +21,8 @@ data Options {
 
 Options is cli.Cli { leap as "LEAP", folder as "FOLDER", slow as "--slow N" }
 
+const sheet_name = "frames.csv"
+
 // The ways that a run can fail. Each one holds the message for the user.
 type Failure = bad_input(Text) | write_failed(Text)
 
@@ -69,7 +71,9 @@ fn run(options: Options) -> Bool {
   save(options, "animation.svg", animation.svg(flown, attempt, options.slow))
   save(options, "strip.svg", strip.svg(flown, attempt))
   if flown.routine.frame_rate is some(rate) {
-    save(options, "frames.csv", sheet.text(flown, attempt, rate))
+    save(options, sheet_name, sheet.text(flown, attempt, rate))
+  } else if may_have_sheet(options) {
+    io.print_error("{sheet_name} was not saved by this run, and may show another leap.")
   }
 
   io.write_stdout(report.text(flown, attempt)) catch e {
@@ -91,6 +95,11 @@ fn save(options: Options, name: Str, contents: Str) {
   } catch io.Error(e) {
     fail Failure.write_failed("{e.unquoted()}")
   }
+}
+
+// A failure to look is a reason to warn, and not to fail a run that has saved its pictures.
+fn may_have_sheet(options: Options) -> Bool {
+  io.exists("{options.folder.path()}/{sheet_name}") catch _ { true }
 }
 
 fn report_error(exit_code: u8, message: Str) -> u8 {
