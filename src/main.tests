@@ -616,3 +616,48 @@ test "after any runs into one folder, she's warned just when its sheet isn't the
     }
   })
 }
+
+const example_takeoff = `"height": 3, "forward": 1.1, "up": 4.8, "angle": 15, "spin": 185`
+
+// Expects this report after the title, and its explanation in both pictures too.
+fn expect_miss(source: Str, lines: [Str]) {
+  with_leap(source, () => {
+    result = run_command("leap.json out")
+    expect result.exit_code == 1 and result.stdout.lines()[1..] == lines
+    for svg in pictures() { expect svg.contains(">{lines[1]}</text>") }
+  })
+}
+
+test "a toe that presses into the ground at takeoff is explained as that" with scenarios {
+  source = at_rate(diver_file, 24)
+    .replace(example_takeoff, `"height": 0, "forward": 1.1, "up": 4.1, "angle": -29, "spin": 400`)
+    .replace(`"half_turns": 3, "angle": 172`, `"half_turns": 2, "angle": 339`)
+  expect_miss(source, [
+    "MISS: 0 of 2 half turns, landing error -368.00° (tolerance 3°)",
+    "This is the closest attempt, and it presses into the surface at takeoff. Try more upward speed.",
+    "",
+    "  0.000 s  frame 1: hold reach, spinning at 400°/s",
+    "  0.000 s  frame 1.00: land, having turned 0.00°",
+  ])
+}
+
+test "so is one that presses into the board" with scenarios {
+  source = at_rate(diver_file, 24)
+    .replace(example_takeoff, `"height": 10, "forward": 1.1, "up": 0.2, "angle": 15, "spin": 185`)
+  expect_miss(source, [
+    "MISS: 0 of 3 half turns, landing error -517.00° (tolerance 3°)",
+    "This is the closest attempt, and it presses into the board at takeoff. Try more upward speed.",
+    "",
+    "  0.000 s  frame 1: hold reach, spinning at 185°/s",
+    "  0.000 s  frame 1.00: hit the board, having turned 0.00°",
+  ])
+}
+
+test "a leap that's accepted at takeoff needs no more speed" with scenarios {
+  expect_stick(`"up": 0, "spin": 0`, 0, 0, [
+    "ACCEPTED: 0 of 0 half turns, landing error 0.00° (tolerance 30°)",
+    "The requested landing angle is 0°.\n",
+    "  0.000 s  hold straight, spinning at 0°/s",
+    "  0.000 s  land, having turned 0.00°",
+  ])
+}
