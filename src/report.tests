@@ -1,0 +1,58 @@
+import ./flight { Wait }
+import ./leap as leaps
+import ./routine { Takeoff }
+import ./samples { CreatureLeap, Small, knife_file }
+import ./verdict { Direction, Heading, Request }
+
+type Hundredths = Int where 0 <= it <= 12
+
+// Expects the report's explanation to be the one that fits the flight, and no other.
+fn expect_true_explanation(flown: Routine, request: Request, waits: [Wait]) {
+  attempt = Attempt.new(flown, request, waits)
+  if attempt.verdict.is_accepted() { return }
+
+  knife = leaps.parse(knife_file) catch e { panic("{e.message}") }
+  said = text(Leap { ..knife, routine: flown, request }, attempt).lines()[2]
+  (is_brief, is_hit) = (attempt.flight.seconds() <= 0.01, attempt.flight.hits_board)
+  is_in_last_pose =
+    attempt.flight.changes_begun() == waits.size and attempt.flight.last_stage().action is :hold(_)
+  expect said.contains("presses into the board at takeoff") == (is_brief and is_hit)
+  expect said.contains("presses into the surface at takeoff") == (is_brief and not is_hit)
+  expect said.ends_with(" Try more upward speed.") == is_brief
+  expect said.contains("hits the board") == (is_hit and not is_brief)
+  expect said.contains("before it has reached") == not (is_brief or is_hit or is_in_last_pose)
+  expect said.contains(" far") == (is_in_last_pose and not is_brief and not is_hit)
+}
+
+fn request_for(takeoff: Takeoff, turn: Int) -> Request {
+  direction: Direction = if takeoff.spin < 0.0 { :counterclockwise } else { :clockwise }
+  start = Degrees.from_float(takeoff.angle, :half_even) else panic("it's finite")
+  angle: Heading = Degrees.units((start.units + direction.sign * turn * 100).floor_mod(36_000))
+  Request.new(start, direction, verdict.count_half_turns(Degrees.units(turn * 100)), angle, 0)
+    else panic("the angle was worked out from the turn")
+}
+
+test "a miss's explanation is true of its flight" (
+  leap: CreatureLeap,
+  has_board: Bool,
+  slow_up: Hundredths?,
+  changes: Small,
+  wait: Small,
+  turn: Small,
+) {
+  plain = leap.routine()
+  up = slow_up.map(speed => F64(speed) / 100.0) else plain.takeoff.up
+  takeoff = Takeoff { ..plain.takeoff, up, has_board }
+  steps = samples.steps_of(plain)[..changes % 3]
+  flown = Routine.new(plain.body, takeoff, plain.holds[0].pose, steps)
+  waits = steps.map(_ => Wait(F64(wait) / 20.0))
+  expect_true_explanation(flown, request_for(takeoff, 60 * turn - 60), waits)
+}
+
+// With no spin, these come back down after 0.0098 s and 0.0102 s.
+test "it's true of flights that end on each side of a hundredth of a second" {
+  (up, height) = (each(0.048, 0.05), each(0.0, 1.0))
+  takeoff = Takeoff { height, forward: 0.0, up, angle: 0.0, spin: 0.0 }
+  flown = Routine.new(samples.jackknife(), takeoff, samples.folded(0.0), [])
+  expect_true_explanation(flown, request_for(takeoff, 180), [])
+}
