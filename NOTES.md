@@ -23,6 +23,7 @@ None.
 14. If a dive on frames that tucks and opens by turns is accepted with longer holds, it's accepted
     without them.
 15. A finished run never leaves another leap's sheet beside my pictures without telling me.
+16. A miss's explanation is true of the flight that I'm shown.
 
 ## Other rules
 - Gravity is 9.81 m/s², and there's no air resistance.
@@ -38,8 +39,11 @@ None.
 - The flight ends when any part of the outline first touches the surface or goes into the board, from
   any side, and even on the way up. The turn and the error are measured there, and the animation stops.
 - Standing on the board at takeoff is no hit, but a foot that then presses into it is.
-- A hit is explained as a hit, even if it comes before the last pose. Any other miss that ends before
-  its last pose says how many seconds all the changes need, and the holds too if any is above 0.
+- A miss that ends within 0.01 s, before any rounding, is explained as pressing into the surface or the
+  board at takeoff, whatever else is wrong with it. A later hit is explained as a hit, even if it comes
+  before the last pose.
+- Any other miss that ends before its last pose says how many seconds all the changes need, and the holds
+  too if any is above 0.
 - The landing is measured to a hundredth of a degree, and judged as it's printed. The takeoff angle,
   the landing angle and the tolerance may have two decimal places.
 - The error doesn't wrap: the right angle after one somersault too few is an error of -360°.

@@ -38,8 +38,11 @@ if `forward` is negative. A flight that hits it ends there, and is always a miss
 
 If no timing works, you get the closest attempt, labeled `MISS`. Reaching the last pose counts first,
 then not hitting the board, and then the smallest error, so a change may start late or never. A
-negative error means too little rotation. The exit code is 0 for an accepted leap, 1 for a miss, 2 for
-input that can't be used, and 3 if the output couldn't be written.
+negative error means too little rotation. A miss that ends within 0.01 s is said to press into the surface or
+the board at takeoff, and needs more `up`.
+
+The exit code is 0 for an accepted leap, 1 for a miss, 2 for input that can't be used, and 3 if the output
+couldn't be written.
 
 ## The leap's file
 
@@ -194,6 +197,7 @@ Only tested:
   Flights are measured against a plain model of the board, and a wire 1 mm thick is whipped past it.
 - What the report and the pictures say, including that the spin was changed. The files' names, which
   leeways are refused, and which failures exit with 2 or 3.
+- That a miss's explanation is true of its flight, on generated flights.
 - The saved SVGs. The motion is measured in them again, along with the joints, the printed timing, the
   caption and the exit code. The leaps have none to four changes, either spin or none, and
   three speeds of playing, and some overshoot, land before their last pose or hit the board. A limb is

@@ -96,7 +96,7 @@ pub fn page(leap: Leap, attempt: Attempt, size: Point, picture: Html) -> Text {
     {picture}
     {heading}
     <text x="{margin}" y="{y + 27.0}" font-size="16" fill="{color}"><tspan font-weight="bold">{label}:</tspan> {measures}</text>
-    <text x="{margin}" y="{y + 49.0}" font-size="14" fill="#66727d">{report.explanation(attempt.verdict, leap.routine)}</text>{spin_note}
+    <text x="{margin}" y="{y + 49.0}" font-size="14" fill="#66727d">{report.explanation(attempt, leap.routine)}</text>{spin_note}
     </svg>
 
     """

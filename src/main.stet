@@ -47,7 +47,10 @@ claim before report.text(flown, attempt) { is_outcome(flown, attempt) }
 // No other verdict is ever put into words.
 claim before report.label(judged) { is_final(judged) }
 claim before report.measures(judged) { is_final(judged) }
-claim before report.explanation(judged, _) { is_final(judged) }
+
+claim before report.explanation(attempt, _) {
+  last leeway.best_outcome returned found and identical(found.attempt, attempt)
+}
 
 spec fn is_outcome(flown: Leap, attempt: Attempt) -> Bool {
   (last leeway.best_outcome returned found

@@ -22,12 +22,19 @@ pub fn measures(judged: Verdict) -> Text {
   "{judged.half_turns()} of {wanted}, landing error {sign}{judged.error()}° (tolerance {tolerance})"
 }
 
-pub fn explanation(judged: Verdict, routine: Routine) -> Text {
+// A flight that's no longer than this never really left.
+const takeoff_seconds = 0.01
+
+pub fn explanation(attempt: Attempt, routine: Routine) -> Text {
+  judged = attempt.verdict
   if judged.is_accepted() {
     return "The requested landing angle is {degrees(judged.request.angle)}."
   }
 
-  fault: Text = if judged.hits_board {
+  fault: Text = if attempt.flight.seconds() <= takeoff_seconds {
+    obstacle = if judged.hits_board { "board" } else { "surface" }
+    "presses into the {obstacle} at takeoff. Try more upward speed"
+  } else if judged.hits_board {
     "hits the board"
   } else if not judged.is_complete {
     needed = routine.needs_from(0).to_fixed(3)
@@ -60,7 +67,7 @@ pub fn text(leap: Leap, attempt: Attempt) -> Text {
   var lines: List<Text> = [
     leap.title,
     "{label(attempt.verdict)}: {measures(attempt.verdict)}",
-    explanation(attempt.verdict, leap.routine),
+    explanation(attempt, leap.routine),
   ]
   if spin_note(leap.routine) is some(note) { lines.push(note) }
   lines.push("")
