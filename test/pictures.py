@@ -82,6 +82,11 @@ class Drawn:
     def lowest(self):
         return max(self.point(l, end).imag + l["widths"][end] / 2 for l in self.limbs for end in (0, 1))
 
+    def span(self):
+        """Returns the outline's longest dimension, in pixels."""
+        ends = [(self.point(l, end), l["widths"][end] / 2) for l in self.limbs for end in (0, 1)]
+        return self.scale * max(abs(p - q) + r + s for p, r in ends for q, s in ends)
+
     def foot(self, ahead):
         """Returns the x of the lowest point, or of the foremost if several are level."""
         ends = [self.point(l, end) + 0.5j * l["widths"][end] for l in self.limbs for end in (0, 1)]
@@ -399,3 +404,15 @@ check(springy(limber, 50, 50), "ACCEPTED")
 # She hits the board, or lands before she has settled.
 check(springy(varied(diver, forward=0), 25, 25), "hit the board")
 check(springy(varied(diver, [("tuck", 1.6)], {"half_turns": 7}), 40), "before it has reached its last pose")
+
+
+def mark_spans(picture):
+    return {2 * float(mark.get("r")) + float(mark.get("stroke-width")) for mark in picture.iter(SVG + "circle")}
+
+
+# From 27 m, the marks for the center of mass leave her tuck in sight.
+high = varied(diver, height=27, landing={"half_turns": 7})
+pathlib.Path("leap.json").write_text(json.dumps(high))
+subprocess.run([os.environ["PROGRAM"], "leap.json", "out"], stdout=subprocess.DEVNULL, check=True)
+strip = xml.parse("out/strip.svg").getroot()
+assert max(mark_spans(strip)) <= min(Drawn(high, group).span() for group in strip.findall(SVG + "g[@class='pose']")) / 4
