@@ -410,9 +410,49 @@ def mark_spans(picture):
     return {2 * float(mark.get("r")) + float(mark.get("stroke-width")) for mark in picture.iter(SVG + "circle")}
 
 
+def pose_span(leap, name):
+    """Returns the longest dimension of one of the file's poses, in meters."""
+    limbs, placed, ends = {limb["name"]: limb for limb in leap["limbs"]}, {}, []
+    for limb in leap["limbs"]:
+        base, turn = 0j, 0.0
+        if "parent" in limb:
+            base, turn = placed[limb["parent"]]
+            base += cmath.rect(limb.get("along", 1) * limbs[limb["parent"]]["length"], turn)
+            turn += math.radians(limb.get("rest", 0) + leap["poses"][name].get(limb["name"], 0))
+        placed[limb["name"]] = (base, turn)
+        ends += [(base + cmath.rect(end * limb["length"], turn), limb["widths"][end] / 2) for end in (0, 1)]
+    return max(abs(p - q) + r + s for p, r in ends for q, s in ends)
+
+
+def check_marks(leap):
+    """Expects each mark to be a quarter of the most compact pose, named or drawn, up to its usual 7.5 pixels."""
+    pathlib.Path("leap.json").write_text(json.dumps(leap))
+    subprocess.run([os.environ["PROGRAM"], "leap.json", "out"], stdout=subprocess.DEVNULL)
+    animation, strip = (xml.parse(f"out/{name}.svg").getroot() for name in ("animation", "strip"))
+    figure = next(g for g in animation.findall(SVG + "g") if g.find(f"{SVG}g//{SVG}path") is not None)
+    keys = numbers(figure.find(SVG + "animateTransform").get("keyTimes"))[:-1]
+    for picture, poses in [
+        (animation, [Drawn(leap, figure, key) for key in keys]),
+        (strip, [Drawn(leap, group) for group in strip.findall(SVG + "g[@class='pose']")]),
+    ]:
+        named = [pose_span(leap, entry["pose"]) * poses[0].scale for entry in [leap["takeoff"], *leap["changes"]]]
+        quarter = min(named + [pose.span() for pose in poses]) / 4
+        [span] = mark_spans(picture)
+
+        # What's measured here was written to a hundredth of a pixel.
+        assert span == 7.5 if quarter > 7.51 else quarter - 0.07 < span <= min(quarter + 0.01, 7.5), (span, quarter)
+
+
 # From 27 m, the marks for the center of mass leave her tuck in sight.
 high = varied(diver, height=27, landing={"half_turns": 7})
 pathlib.Path("leap.json").write_text(json.dumps(high))
 subprocess.run([os.environ["PROGRAM"], "leap.json", "out"], stdout=subprocess.DEVNULL, check=True)
 strip = xml.parse("out/strip.svg").getroot()
 assert max(mark_spans(strip)) <= min(Drawn(high, group).span() for group in strip.findall(SVG + "g[@class='pose']")) / 4
+
+# So they do at any scale, in an overshoot, with no changes, and if she never gets to her tuck.
+for height in (0, 3, 10, 12, 14, 16, 27, 100, 1000):
+    for leap in (diver, fox, springy(limber, 50, 50), varied(diver, changes=[])):
+        check_marks(varied(leap, height=height))
+check_marks(varied(diver, forward=60))
+check_marks(varied(diver, height=27, up=0))
