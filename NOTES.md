@@ -80,6 +80,9 @@ None.
   and up to 10,000 half turns.
 - Each picture fits the whole flight, so a figure that falls hundreds of times its own height is only a
   few pixels tall.
+- A mark for the center of mass is 7.5 pixels across with its outline, or a quarter of the most compact
+  pose's longest dimension if that's less. The poses that count are those of the takeoff and the changes,
+  even if the flight ends first, and any in between that the picture draws.
 - A title is broken into as many lines as a picture needs. After 120 characters it ends in "…" there,
   and the report prints it whole.
 - The strip's width stands for time, so it squeezes a leap that travels many times its own length. A

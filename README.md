@@ -202,6 +202,7 @@ Only tested:
   caption and the exit code. The leaps have none to four changes, either spin or none, and
   three speeds of playing, and some overshoot, land before their last pose or hit the board. A limb is
   drawn within a pixel of the outline that lands, and titles are measured with bold Arial's widths.
+- That a mark for the center of mass spans at most a quarter of the most compact pose, from heights of 0 to 1 km.
 - The sheet. A figure is posed from each row, and every limb is compared with the saved animation's.
 - That no timing on frames is overlooked, if there are few enough to go through (see [Limits](#limits)).
   The search is compared with flying every timing, for one or two changes with holds and without, for

@@ -4,7 +4,7 @@
 // keeps its length and a joint stays between two bends that it really has, however fast the spin.
 import markup
 import vectors { vec2 }
-import ./drawing { View, pair, px }
+import ./drawing { Mark, View, pair, px }
 import ./figure { Point }
 import ./flight { Frame }
 import ./leap { Leap }
@@ -93,7 +93,7 @@ fn moving_figure(leap: Leap, view: View, frames: [Frame], track: Track) -> Html 
     parts.push(track.slide(shapes.map(shape => view.offset(shape.bones[i].base)), turning))
   }
 
-  parts.push(drawing.center_mark(vec2(0.0, 0.0)))
+  parts.push(Mark.new(leap, view, frames).at(vec2(0.0, 0.0)))
   spinning = track.turn(frames.map(frame => frame.angle), Html.join(parts))
   track.slide(frames.map(frame => view.place(frame.center)), spinning)
 }

@@ -166,6 +166,11 @@ pub fn Figure.extent(self, shape: Shape, heading: F64) -> F64 {
 // Returns how far the outline extends from the center of mass in any direction.
 pub fn Figure.reach(self, shape: Shape) -> F64 { @farthest(shape, point => point.length()) }
 
+// Returns the outline's longest dimension.
+pub fn Figure.span(self, shape: Shape) -> F64 {
+  @farthest(shape, end => @farthest(shape, other => (other - end).length()))
+}
+
 // Returns a distance from the center of mass that the outline can't pass in any pose.
 pub fn Figure.max_reach(self) -> F64 {
   @limbs.sum(limb => limb.length + max(limb.base_width, limb.tip_width) / 2.0)

@@ -7,7 +7,7 @@
 // with the end of the board drawn again in its true place beside it.
 import markup
 import vectors { vec2 }
-import ./drawing { View, pair, px }
+import ./drawing { Mark, View, pair, px }
 import ./figure { Point }
 import ./flight { Frame }
 import ./leap { Leap }
@@ -49,6 +49,7 @@ pub fn svg(leap: Leap, attempt: Attempt) -> Text {
     boards = Html.join([boards, board_beside(leap, view, frames[steps], last_x, reach + 14.0)])
   }
 
+  mark = Mark.new(leap, view, frames)
   timeline_y = view.origin.y + drawing.surface_depth + 16.0
   picture = Html.join([
     drawing.surface(leap, view),
@@ -56,7 +57,7 @@ pub fn svg(leap: Leap, attempt: Attempt) -> Text {
     drawing.dashed_path(path),
     drawing.target(leap, centers[steps], reach + 14.0),
     Html.join(poses),
-    Html.join(centers.map(center => drawing.center_mark(center))),
+    Html.join(centers.map(center => mark.at(center))),
     drawing.timeline(leap, attempt, from, to, timeline_y),
   ])
   height = view.origin.y + drawing.surface_depth + drawing.timeline_height
