@@ -661,3 +661,36 @@ test "a leap that's accepted at takeoff needs no more speed" with scenarios {
     "  0.000 s  land, having turned 0.00°",
   ])
 }
+
+// The diver has no spin, so her changes alone turn her back by 8.08°.
+fn spinless_dive(angle: Int) -> Text {
+  held_dive(diver_file, 24, `"hold": 7`, 6)
+    .replace(`"spin": 185`, `"spin": 0`)
+    .replace(`"seconds": 0.25`, `"seconds": 0.25, "hold": 7`)
+    .replace(`"half_turns": 3, "angle": 172`, "\"half_turns\": 0, \"angle\": {angle}")
+}
+
+test "a turn backward is too far only if it's larger than the one requested" with scenarios {
+  (angle, error, fault) =
+    each((0, "+6.92", "doesn't turn far enough"), (12, "-5.08", "turns too far"))
+  expect_miss(spinless_dive(angle), [
+    "MISS: 0 of 0 half turns, landing error {error}° (tolerance 3°)",
+    "This is the closest attempt, and it {fault}.",
+    "",
+    "  0.000 s  frame 1: hold reach, spinning at 0°/s",
+    "  0.292 s  frame 8: change to tuck",
+    "  0.542 s  frame 14: hold tuck, spinning at 0°/s",
+    "  0.833 s  frame 21: change to entry",
+    "  1.125 s  frame 28: hold entry, spinning at 0°/s",
+    "  1.406 s  frame 34.74: land, having turned -8.08°",
+  ])
+}
+
+test "no turn at all isn't far enough, if she asked to turn back" with scenarios {
+  expect_stick(`"up": 4, "forward": 1, "angle": 45, "spin": 0`, 0, 1, [
+    "MISS: 0 of 0 half turns, landing error +45.00° (tolerance 30°)",
+    "This is the closest attempt, and it doesn't turn far enough.\n",
+    "  0.000 s  hold straight, spinning at 0°/s",
+    "  0.815 s  land, having turned 0.00°",
+  ])
+}
