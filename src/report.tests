@@ -1,6 +1,6 @@
 import ./flight { Wait }
 import ./leap as leaps
-import ./routine { Takeoff }
+import ./routine { Step, Takeoff }
 import ./samples { CreatureLeap, Small, knife_file }
 import ./verdict { Direction, Heading, Request }
 
@@ -22,6 +22,13 @@ fn expect_true_explanation(flown: Routine, request: Request, waits: [Wait]) {
   expect said.contains("hits the board") == (is_hit and not is_brief)
   expect said.contains("before it has reached") == not (is_brief or is_hit or is_in_last_pose)
   expect said.contains(" far") == (is_in_last_pose and not is_brief and not is_hit)
+  if not said.contains(" far") { return }
+
+  // Of two turns the same way, the larger went further. Otherwise it's the one with the spin.
+  (made, wanted) = (attempt.verdict.turn, request.turn)
+  went_further = if (made > 0) == (wanted > 0) { made.abs() > wanted.abs() } else { made > wanted }
+
+  expect said.ends_with(if went_further { "turns too far." } else { "doesn't turn far enough." })
 }
 
 fn request_for(takeoff: Takeoff, turn: Int) -> Request {
@@ -55,4 +62,13 @@ test "it's true of flights that end on each side of a hundredth of a second" {
   takeoff = Takeoff { height, forward: 0.0, up, angle: 0.0, spin: 0.0 }
   flown = Routine.new(samples.jackknife(), takeoff, samples.folded(0.0), [])
   expect_true_explanation(flown, request_for(takeoff, 180), [])
+}
+
+test "it's true of every pair of turns backward, forward or of none" {
+  takeoff = Takeoff { height: 5.0, forward: 0.0, up: 0.0, angle: 0.0, spin: 0.0, has_board: false }
+
+  // With no spin, the handle turns against the blade, by half as much.
+  bend = Step { pose: samples.folded(each(-60.0, 0.0, 60.0)), seconds: 0.2 }
+  flown = Routine.new(samples.jackknife(), takeoff, samples.folded(0.0), [bend])
+  expect_true_explanation(flown, request_for(takeoff, each(-50, -10, 0, 10, 50)), [0.0])
 }
