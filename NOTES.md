@@ -1,7 +1,9 @@
 # Notes
 
 ## Open questions about the spec
-None.
+- What should a miss say if it turns the opposite way from the one requested, as +5° of -15° does? The
+  ticket only rewords misses in which neither turn is positive. So the error's sign still decides: that one
+  "turns too far", and -5° of +15° "doesn't turn far enough". "Turns the wrong way" might be truer.
 
 ## Rules that must always hold
 1. The center of mass follows one parabola, whatever the limbs do.

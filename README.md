@@ -38,8 +38,9 @@ if `forward` is negative. A flight that hits it ends there, and is always a miss
 
 If no timing works, you get the closest attempt, labeled `MISS`. Reaching the last pose counts first,
 then not hitting the board, and then the smallest error, so a change may start late or never. A
-negative error means too little rotation. A miss that ends within 0.01 s is said to press into the surface or
-the board at takeoff, and needs more `up`.
+negative error means too little rotation in the direction of the spin, which is clockwise if there's none.
+If neither the requested turn nor the one made goes that way, the one made is "too far" if it's the larger.
+A miss that ends within 0.01 s is said to press into the surface or the board at takeoff, and needs more `up`.
 
 The exit code is 0 for an accepted leap, 1 for a miss, 2 for input that can't be used, and 3 if the output
 couldn't be written.

@@ -43,10 +43,10 @@ pub fn explanation(attempt: Attempt, routine: Routine) -> Text {
     } else {
       "lands before it has reached its last pose. The changes need {needed} s"
     }
-  } else if judged.error() < 0 {
-    "doesn't turn far enough"
-  } else {
+  } else if judged.turns_too_far() {
     "turns too far"
+  } else {
+    "doesn't turn far enough"
   }
 
   "This is the closest attempt, and it {fault}."

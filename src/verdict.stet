@@ -90,8 +90,13 @@ pub data Verdict {
 
 pub fn Verdict.half_turns(self) -> Int { count_half_turns(@turn) }
 
-// This is positive if the figure turned too far. It doesn't wrap, so a whole turn short is -360.
+// This is positive in the direction of the spin. It doesn't wrap, so a whole turn short is -360.
 pub fn Verdict.error(self) -> Degrees { @turn - @request.turn }
+
+// If neither turn goes with the spin, it's the larger that goes further.
+pub fn Verdict.turns_too_far(self) -> Bool {
+  if @turn <= 0 and @request.turn <= 0 { @error() < 0 } else { @error() > 0 }
+}
 
 pub fn Verdict.has_half_turns(self) -> Bool { @half_turns() == @request.half_turns }
 
