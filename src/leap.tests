@@ -56,6 +56,7 @@ test "numbers and colors are checked as they're read" {
 test "a request that contradicts itself is refused" {
   expect refusal(`"half_turns": 3`, `"half_turns": 2`)
     == "2 half turns from 5.00° can't end at 180.00°: ask for one more or one fewer"
+  expect refusal(`"half_turns": 3`, `"half_turns": 2000`).starts_with("2000 half turns from ")
 }
 
 test "a mistake in the JSON is given with its line" {

@@ -694,3 +694,12 @@ test "no turn at all isn't far enough, if she asked to turn back" with scenarios
     "  0.815 s  land, having turned 0.00°",
   ])
 }
+
+test "thousands of half turns are written as in the file" with scenarios {
+  expect_stick(`"height": 3, "forward": 0.8, "up": 4, "spin": 130`, 2001, 1, [
+    "MISS: 1 of 2001 half turns, landing error -360012.01° (tolerance 30°)",
+    "This is the closest attempt, and it doesn't turn far enough.\n",
+    "  0.000 s  hold straight, spinning at 130°/s",
+    "  1.292 s  land, having turned 167.99°",
+  ])
+}
