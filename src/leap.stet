@@ -379,7 +379,7 @@ fn LeapFile.request(self) -> Request {
   direction: Direction = if @takeoff.spin < 0.0 { :counterclockwise } else { :clockwise }
   LandingEntry { half_turns, angle, tolerance, .. } = @landing
   Request.new(@takeoff.angle, direction, half_turns, angle, tolerance) else {
-    turns = half_turns.with_noun("half turn", "half turns")
+    turns = verdict.half_turns_text(half_turns)
     fail InvalidLeap {
       message: "{turns} from {@takeoff.angle}° can't end at {angle}°: ask for one more or one fewer",
     }

@@ -16,7 +16,7 @@ pub fn label(judged: Verdict) -> Str {
 
 // States the half turns and the landing error, beside what was asked for.
 pub fn measures(judged: Verdict) -> Text {
-  wanted = judged.request.half_turns.with_noun("half turn", "half turns")
+  wanted = verdict.half_turns_text(judged.request.half_turns)
   sign = if judged.error() > 0 { "+" } else { "" }
   tolerance = degrees(judged.request.tolerance)
   "{judged.half_turns()} of {wanted}, landing error {sign}{judged.error()}° (tolerance {tolerance})"

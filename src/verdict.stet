@@ -38,6 +38,11 @@ pub fn count_half_turns(turn: Turn) -> Int {
   (turn.units + half_turn / 2).floor_div(half_turn)
 }
 
+// Int.with_noun would put commas in the count.
+pub fn half_turns_text(count: HalfTurns) -> Text {
+  if count == 1 { "1 half turn" } else { "{count} half turns" }
+}
+
 // `turn` is the one rotation that both makes the half turns and ends at the requested angle.
 pub type Request {
   pub readonly direction: Direction,
