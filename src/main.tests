@@ -624,7 +624,9 @@ fn expect_miss(source: Str, lines: [Str]) {
   with_leap(source, () => {
     result = run_command("leap.json out")
     expect result.exit_code == 1 and result.stdout.lines()[1..] == lines
-    for svg in pictures() { expect svg.contains(">{lines[1]}</text>") }
+    for svg in pictures() {
+      expect svg.replace("&#39;", "'").contains(">{lines[1]}</text>")
+    }
   })
 }
 
