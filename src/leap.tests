@@ -153,3 +153,12 @@ test "only a change may overshoot" {
   expect refusal(`"board": true`, `"overshoot": 10`)
     .ends_with("the name at column 93 isn't allowed here")
 }
+
+test "a refusal gives its line once" {
+  expect refusal(`"forward"`, `"forwad"`)
+    == `line 8: "takeoff": forwad isn't allowed here. Did you mean forward?`
+  expect refusal(`"title"`, `"titel"`) == "line 2: titel isn't allowed here. Did you mean title?"
+  expect refusal(`"up": 4,`, `"up": 4`)
+    == "line 8: must be JSON, but has a syntax error at column 67"
+  expect refusal(`"blade": 170`, `"blade": 400`) == `line 7: "poses.*.*": must be -360.0 to 360.0`
+}
