@@ -162,3 +162,17 @@ test "a refusal gives its line once" {
     == "line 8: must be JSON, but has a syntax error at column 67"
   expect refusal(`"blade": 170`, `"blade": 400`) == `line 7: "poses.*.*": must be -360.0 to 360.0`
 }
+
+test "whichever character is wrong, a refusal names no line but the one that it starts with" {
+  set_time_limit(120s)
+
+  // In the second layout, a name and its value are on different lines.
+  file = each("{knife_file}", knife_file.replace(": ", ":\n").replace("}", "\n}"))
+  typo = each("", "x", "999")
+  for i in 0..file.size {
+    _ = parse("{file[..i]}{typo}{file[i + 1..]}") catch e {
+      expect e.message.count("line ") == Int(e.message.starts_with("line "))
+      continue
+    }
+  }
+}
