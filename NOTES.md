@@ -80,6 +80,8 @@
 - Numbers have wide ranges, which a refusal states: lengths of 1 mm to 100 m, masses of 0.1 g to
   1,000 t, heights up to 1 km, speeds up to 100 m/s, changes of 1 ms to 60 s, angles within ±360°,
   and up to 10,000 half turns.
+- A refusal names at most one line, at its start. For a name that's on another line than its value, that's
+  the value's.
 - Each picture fits the whole flight, so a figure that falls hundreds of times its own height is only a
   few pixels tall.
 - A mark for the center of mass is 7.5 pixels across with its outline, or a quarter of the most compact

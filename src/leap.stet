@@ -189,8 +189,20 @@ pub proof fn keeps_within_the_leeway(source: [u8]) {
 fn decode(source: [u8]) -> LeapFile {
   json.decode_strict<LeapFile>(source, accepts_non_finite: false) catch e {
     offset = e.offset else fail InvalidLeap { message: "{e}" }
-    fail InvalidLeap { message: "line {scan.position(source.utf8_lossy(), offset).line}: {e}" }
+    line = scan.position(source.utf8_lossy(), offset).line
+    fail InvalidLeap { message: "line {line}: {without_line("{e}")}" }
   }
+}
+
+const decimal_digits = ascii_set("0123456789")
+
+// Some of the JSON library's messages name a line themselves, as in `line 8: forwad`,
+// `at line 8, column 3` and `"poses.*, line 8"`.
+fn without_line(message: Str) -> Text {
+  (before, some(numbered)) = message.cut_text("line ") else return message
+  after = numbered[numbered.skip(0, decimal_digits)..]
+  if after.starts_with(": ") or after.starts_with(", ") { return before + after[2..] }
+  before.trim_suffix(", ") + after
 }
 
 pub fn parse(source: [u8]) -> Leap {
