@@ -140,9 +140,9 @@ A leeway is refused if it could bring the spin to 0, reverse it, or pass 100 tur
 - If that leaves a miss, and there are three changes or more, every timing is sifted for one that's accepted,
   and then for a closer miss. These limits are left:
   - The sifting stops after a fixed amount of work, so a leap that can be landed could still be called a
-    miss. That's likeliest with many changes at a high frame rate, close to the board. It hasn't been seen
-    in 50,000 dives of 3 to 12 changes at 24 to 240 frames a second. Those of up to six changes at up to 60
-    needed under a tenth of the work that's allowed.
+    miss. That's likeliest with many changes at a high frame rate, close to the board. It didn't happen
+    in 50,000 dives that can be landed, with 3 to 12 changes at 24 to 240 frames a second. Those with up to
+    six changes, at up to 60 frames a second, needed under a tenth of the work that's allowed.
   - A closer miss gets a third of the work that's left, which a high frame rate often uses up. Only timings
     that clear the board and reach the last pose are sifted. So a miss may not be the very closest.
   - A timing that only gets through by an unnoticed graze (see below) may be passed over.
