@@ -1,8 +1,8 @@
 import ./flight { Wait }
 import ./leap as leaps
 import ./routine { Step, Takeoff }
-import ./samples { CreatureLeap, Small, knife_file }
-import ./verdict { Direction, Heading, Request }
+import ./samples { CreatureLeap, Small, knife_file, request_for }
+import ./verdict { Request }
 
 type Hundredths = Int where 0 <= it <= 12
 
@@ -31,14 +31,6 @@ fn expect_true_explanation(flown: Routine, request: Request, waits: [Wait]) {
   expect said.ends_with(if went_further { "turns too far." } else { "doesn't turn far enough." })
 }
 
-fn request_for(takeoff: Takeoff, turn: Int) -> Request {
-  direction: Direction = if takeoff.spin < 0.0 { :counterclockwise } else { :clockwise }
-  start = Degrees.from_float(takeoff.angle, :half_even) else panic("it's finite")
-  angle: Heading = Degrees.units((start.units + direction.sign * turn * 100).floor_mod(36_000))
-  Request.new(start, direction, verdict.count_half_turns(Degrees.units(turn * 100)), angle, 0)
-    else panic("the angle was worked out from the turn")
-}
-
 test "a miss's explanation is true of its flight" (
   leap: CreatureLeap,
   has_board: Bool,
@@ -53,7 +45,7 @@ test "a miss's explanation is true of its flight" (
   steps = samples.steps_of(plain)[..changes % 3]
   flown = Routine.new(plain.body, takeoff, plain.holds[0].pose, steps)
   waits = steps.map(_ => Wait(F64(wait) / 20.0))
-  expect_true_explanation(flown, request_for(takeoff, 60 * turn - 60), waits)
+  expect_true_explanation(flown, request_for(flown, Degrees.units(6000 * (turn - 1)), 0), waits)
 }
 
 // With no spin, these come back down after 0.0098 s and 0.0102 s.
@@ -61,7 +53,7 @@ test "it's true of flights that end on each side of a hundredth of a second" {
   (up, height) = (each(0.048, 0.05), each(0.0, 1.0))
   takeoff = Takeoff { height, forward: 0.0, up, angle: 0.0, spin: 0.0 }
   flown = Routine.new(samples.jackknife(), takeoff, samples.folded(0.0), [])
-  expect_true_explanation(flown, request_for(takeoff, 180), [])
+  expect_true_explanation(flown, request_for(flown, 180, 0), [])
 }
 
 test "it's true of every pair of turns backward, forward or of none" {
@@ -70,5 +62,5 @@ test "it's true of every pair of turns backward, forward or of none" {
   // With no spin, the handle turns against the blade, by half as much.
   bend = Step { pose: samples.folded(each(-60.0, 0.0, 60.0)), seconds: 0.2 }
   flown = Routine.new(samples.jackknife(), takeoff, samples.folded(0.0), [bend])
-  expect_true_explanation(flown, request_for(takeoff, each(-50, -10, 0, 10, 50)), [0.0])
+  expect_true_explanation(flown, request_for(flown, each(-50, -10, 0, 10, 50), 0), [0.0])
 }

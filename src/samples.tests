@@ -2,6 +2,7 @@
 import ./figure { Bend, Figure, Joint, Length, Limb, Mass, Overshoot, Pose }
 import ./film { FrameRate }
 import ./routine { Routine, Step, Takeoff }
+import ./verdict { Degrees, Direction, Heading, Request, Tolerance, Turn }
 
 pub fn rod(length: Length, mass: Mass, joint: Joint?) -> Limb {
   Limb { length, mass, base_width: 0.1, tip_width: 0.1, joint }
@@ -98,6 +99,15 @@ pub fn on_frames(plain: Routine, rate: FrameRate, holds: [Small] = []) -> Routin
   Routine.new(plain.body, takeoff, plain.holds[0].pose, steps, rate) catch _ {
     panic("it doesn't spin that fast")
   }
+}
+
+// Asks for this much rotation from a routine's takeoff.
+pub fn request_for(routine: Routine, turn: Turn, tolerance: Tolerance = 1) -> Request {
+  direction: Direction = if routine.takeoff.spin < 0.0 { :counterclockwise } else { :clockwise }
+  start = Degrees.from_float(routine.takeoff.angle, :half_even) else panic("it's finite")
+  angle: Heading = Degrees.units((start.units + direction.sign * turn.units).floor_mod(36_000))
+  Request.new(start, direction, verdict.count_half_turns(turn), angle, tolerance)
+    else panic("the angle was worked out from the turn")
 }
 
 // The jackknife springs from a board, closes and opens again.

@@ -6,19 +6,12 @@ import ./leap as leaps
 import ./routine { Step, Takeoff }
 import ./samples {
   CreatureLeap, CreaturePose, Drift, Small, creature, diver_file, folded, jackknife, jackknife_dive,
+  request_for,
 }
-import ./verdict { Direction, HalfTurns, Heading, Tolerance, Turn }
+import ./verdict { HalfTurns, Tolerance, Turn }
 
 fn headfirst(half_turns: HalfTurns) -> Request {
   Request.new(0, :clockwise, half_turns, 180, 2) else panic("the half turns are odd")
-}
-
-// Asks for this much rotation from a creature's takeoff.
-fn request_for(leap: CreatureLeap, turn: Turn) -> Request {
-  direction: Direction = if leap.spin < 0 { :counterclockwise } else { :clockwise }
-  angle: Heading = Degrees.units((leap.angle * 100 + direction.sign * turn.units).floor_mod(36_000))
-  Request.new(Degrees.units(leap.angle * 100), direction, verdict.count_half_turns(turn), angle, 1)
-    else panic("the angle was worked out from the turn")
 }
 
 test "one takeoff can make one and a half somersaults, or two and a half" {
@@ -58,14 +51,15 @@ test "if some timing lands a leap, the search lands it too" (
 ) {
   set_time_limit(120s)
   routine = leap.routine()
-  known = Attempt.new(routine, request_for(leap, 0), [F64(a) / 20.0, F64(b) / 10.0]).verdict
+  known = Attempt.new(routine, request_for(routine, 0), [F64(a) / 20.0, F64(b) / 10.0]).verdict
   if not known.is_complete or known.half_turns() < 0 { return }
-  expect best_attempt(routine, request_for(leap, known.turn)).verdict.is_accepted()
+  expect best_attempt(routine, request_for(routine, known.turn)).verdict.is_accepted()
 }
 
 test "no timing on a plain grid lands closer than the search's" (leap: CreatureLeap, turns: Small) {
   set_time_limit(120s)
-  (routine, request) = (leap.routine(), request_for(leap, Degrees.units(turns * 13_000)))
+  routine = leap.routine()
+  request = request_for(routine, Degrees.units(turns * 13_000))
   found = best_attempt(routine, request).verdict
   for first in 0..20 {
     for second in 0..20 - first {
@@ -85,9 +79,9 @@ test "the search also lands a dive with several more poses" (leap: CreatureLeap,
   steps = moves.map(move => Step { pose: move.pose.pose(), seconds: 0.15 })
   routine = Routine.new(creature(), takeoff, leap.first.pose(), steps)
   known =
-    Attempt.new(routine, request_for(leap, 0), moves.map(move => F64(move.wait) / 25.0)).verdict
+    Attempt.new(routine, request_for(routine, 0), moves.map(move => F64(move.wait) / 25.0)).verdict
   if not known.is_complete or known.half_turns() < 0 { return }
-  expect best_attempt(routine, request_for(leap, known.turn)).verdict.is_accepted()
+  expect best_attempt(routine, request_for(routine, known.turn)).verdict.is_accepted()
 }
 
 const fox_file: Str = embed "../examples/fox.json"
@@ -223,8 +217,8 @@ test "nor does one if the hop's changes overshoot" (seed: Seed) {
 
 fn expect_closest_hop(seed: Seed, changes: HopChanges, overshoot: Overshoot) {
   var rng = random.new(seed)
-  (leap, routine) = random_hop(edit rng, changes, overshoot)
-  turns = random_turns(edit rng, routine, request_for(leap, 0))
+  (_, routine) = random_hop(edit rng, changes, overshoot)
+  turns = random_turns(edit rng, routine, request_for(routine, 0))
   reachable = rng.choice(turns) else return
   target: Turn = match rng.below(3) {
     0 => reachable
@@ -233,7 +227,7 @@ fn expect_closest_hop(seed: Seed, changes: HopChanges, overshoot: Overshoot) {
   }
 
   if target < -90 { return }  // Nobody can ask for fewer than no half turns.
-  found = best_attempt(routine, request_for(leap, target)).verdict
+  found = best_attempt(routine, request_for(routine, target)).verdict
   expect found.is_complete
   if turns.has(target) {
     expect found.is_accepted()
@@ -278,10 +272,10 @@ test "a leap that only just clears the surface is landed" (seed: Seed, changes: 
     if gaps[i] <= max(gaps[i - 1], gaps[i + 1]) { continue }
     lowered = Takeoff { ..takeoff, height: takeoff.height - gaps[i] + 0.003 }
     low = Routine.new(creature(), lowered, leap.first.pose(), steps)
-    known = Attempt.new(low, request_for(leap, 0), timings[i]).verdict
+    known = Attempt.new(low, request_for(low, 0), timings[i]).verdict
     expect known.is_complete
     if known.half_turns() < 0 { return }
-    expect best_attempt(low, request_for(leap, known.turn)).verdict.is_accepted()
+    expect best_attempt(low, request_for(low, known.turn)).verdict.is_accepted()
     return
   }
 }
@@ -323,7 +317,8 @@ test "from a board, no timing on a plain grid ranks above the search's" (
   turns: Small,
 ) {
   set_time_limit(120s)
-  expect_closest(leap.from_board(drift), request_for(leap, Degrees.units(turns * 13_000)), grid())
+  routine = leap.from_board(drift)
+  expect_closest(routine, request_for(routine, Degrees.units(turns * 13_000)), grid())
 }
 
 fn remade(routine: Routine, takeoff: Takeoff, changes: Size) -> Routine {
@@ -379,10 +374,7 @@ test "a dive that clears the board in a window of a millisecond is landed" (
   }
 
   turn = Flight.new(routine, timing).turn(routine, :clockwise)
-  angle: Heading = Degrees.units(turn.units.floor_mod(36_000))
-  request = Request.new(0, :clockwise, verdict.count_half_turns(turn), angle, 1)
-    else panic("the angle was worked out from the turn")
-  found = best_attempt(routine, request)
+  found = best_attempt(routine, request_for(routine, turn))
   expect found.verdict.is_accepted() and board_model.least_gap(routine, found.flight) > -0.001
 }
 
@@ -422,7 +414,7 @@ test "when the changes outlast the flight, no random timing ranks above the sear
   }
 
   routine = Routine.new(creature(), takeoff, leap.first.pose(), steps)
-  expect_closest(routine, request_for(leap, Degrees.units(rng.below(50_000))), timings)
+  expect_closest(routine, request_for(routine, Degrees.units(rng.below(50_000))), timings)
 }
 
 test "of timings that are cut short equally, the one with the longer holds wins" {
@@ -469,13 +461,9 @@ test "on frames, no timing is overlooked" (
 ) {
   set_time_limit(120s)
   plain = if drift is some(speed) { leap.from_board(speed) } else { leap.routine() }
-  strict = request_for(leap, Degrees.units(turn * 4400))
-  tolerance: Tolerance = if is_tolerant { 40 } else { 1 }
-  start: Heading = Degrees.units(leap.angle * 100)
-  request = Request.new(start, strict.direction, strict.half_turns, strict.angle, tolerance)
-    else panic("only the tolerance differs")
   routine = samples.on_frames(remade(plain, plain.takeoff, changes), rate, holds else [0, 0, 0])
-  expect_none_overlooked(routine, request)
+  tolerance: Tolerance = if is_tolerant { 40 } else { 1 }
+  expect_none_overlooked(routine, request_for(routine, Degrees.units(turn * 4400), tolerance))
 }
 
 test "no timing of a dive of 120 frames is overlooked, near the board or clear of it" {
@@ -488,8 +476,8 @@ test "no timing of a dive of 120 frames is overlooked, near the board or clear o
 test "nor is any timing of a short hop with several changes" (seed: Seed, changes: HopChanges) {
   set_time_limit(120s)
   var rng = random.new(seed)
-  (leap, hop) = random_hop(edit rng, changes)
-  request = request_for(leap, Degrees.units(rng.below(30_000)))
+  (_, hop) = random_hop(edit rng, changes)
+  request = request_for(hop, Degrees.units(rng.below(30_000)))
   expect_none_overlooked(samples.on_frames(hop, 12), request)
 }
 
@@ -498,12 +486,12 @@ test "with too many timings on frames to try them all, a leap that can be landed
 ) {
   set_time_limit(120s)
   var rng = random.new(seed)
-  (leap, hop) = random_hop(edit rng, 5)
+  (_, hop) = random_hop(edit rng, 5)
   dive = remade(hop, Takeoff { ..hop.takeoff, height: 10.0 }, 5)
   routine = samples.on_frames(dive, 240, each([0, 0, 0, 0, 0, 0], [8, 3, 0, 8, 5, 8]))
-  turn = rng.choice(random_turns(edit rng, routine, request_for(leap, 0))) else return
+  turn = rng.choice(random_turns(edit rng, routine, request_for(routine, 0))) else return
   if turn < -90 { return }  // Nobody can ask for fewer than no half turns.
-  expect best_attempt(routine, request_for(leap, turn)).verdict.is_accepted()
+  expect best_attempt(routine, request_for(routine, turn)).verdict.is_accepted()
 }
 
 test "no accepted leap cuts a hold short" (
@@ -516,9 +504,9 @@ test "no accepted leap cuts a hold short" (
 
   // It asks for a turn that some timing makes if there are no holds.
   free = samples.on_frames(leap.routine(), 24)
-  turn = Attempt.new(free, request_for(leap, 0), [F64(a) / 24.0, F64(b) / 12.0]).verdict.turn
+  turn = Attempt.new(free, request_for(free, 0), [F64(a) / 24.0, F64(b) / 12.0]).verdict.turn
   if turn < -90 { return }  // Nobody can ask for fewer than no half turns.
-  found = best_attempt(samples.on_frames(free, 24, holds), request_for(leap, turn))
+  found = best_attempt(samples.on_frames(free, 24, holds), request_for(free, turn))
   for stage in found.flight.stages {
     :hold(i) = stage.action else continue
     if found.verdict.is_accepted() or stage.end < found.flight.seconds() {
@@ -543,10 +531,7 @@ fn landable_dive(seed: Int) -> (Routine, Request, List<Int>) {
     timing = frames.map(count => Wait(film.to_seconds(count, rate)))
     known = Attempt.new(diver.routine, diver.request, timing).verdict
     if not known.is_complete or known.hits_board { continue }
-    angle: Heading = Degrees.units((known.turn.units + 1500).floor_mod(36_000))
-    request = Request.new(15, :clockwise, known.half_turns(), angle, tolerance)
-      else panic("the angle was worked out from the turn")
-    return (diver.routine, request, frames)
+    return (diver.routine, request_for(diver.routine, known.turn, tolerance), frames)
   }
 }
 

@@ -1,9 +1,9 @@
 import random
 import ./leap as leaps
 import ./routine { Step, Takeoff }
-import ./samples { CreatureLeap, Drift, Small }
+import ./samples { CreatureLeap, Drift, Small, request_for }
 import ./search { Attempt }
-import ./verdict { Heading, Tolerance, Turn }
+import ./verdict { Turn }
 
 type Stride = Int where -9 <= it <= 9
 
@@ -38,14 +38,6 @@ fn all_timings(rate: FrameRate, changes: Size, frames: Int) -> List<List<Wait>> 
   }
 
   timings
-}
-
-fn request_for(routine: Routine, turn: Turn, tolerance: Tolerance) -> Request {
-  direction: Direction = if routine.takeoff.spin < 0.0 { :counterclockwise } else { :clockwise }
-  start = Degrees.from_float(routine.takeoff.angle, :half_even) else panic("it's finite")
-  angle: Heading = Degrees.units((start.units + direction.sign * turn.units).floor_mod(36_000))
-  Request.new(start, direction, verdict.count_half_turns(turn), angle, tolerance)
-    else panic("the angle was worked out from the turn")
 }
 
 // Returns the best that the sieve finds, with no help from the rest of the search.
