@@ -102,7 +102,7 @@ test "the momentum also stays through any number of quick changes" (
   wait: Small,
 ) {
   steps = poses.map(pose => Step { pose: pose.pose(), seconds: 0.05 })
-  routine = Routine.new(creature(), leap.routine().takeoff, leap.first.pose(), steps)
+  routine = samples.remade(leap.routine(), steps: steps)
   expect_constant_momentum(routine, Flight.new(routine, List.filled(steps.size, F64(wait) / 100.0)))
 }
 
@@ -288,7 +288,7 @@ test "no joint passes its limit, and each change ends in its pose, on time" (
 fn twig_flick(takeoff: Takeoff, flick: Step) -> Routine {
   hinge = Joint { parent: 0, along: 1.0, rest: 0.0, low: -360.0, high: 360.0 }
   body = Figure { limbs: [samples.rod(0.5, 1_000_000.0, none), samples.rod(1.0, 0.001, hinge)] }
-  Routine.new(body, takeoff, folded(-30.0), [flick]) catch _ { panic("the log hardly turns") }
+  samples.build(body, takeoff, folded(-30.0), [flick])
 }
 
 test "a limb that only reaches the surface or the board in its overshoot ends the flight there" {

@@ -43,7 +43,7 @@ test "a miss's explanation is true of its flight" (
   up = slow_up.map(speed => F64(speed) / 100.0) else plain.takeoff.up
   takeoff = Takeoff { ..plain.takeoff, up, has_board }
   steps = samples.steps_of(plain)[..changes % 3]
-  flown = Routine.new(plain.body, takeoff, plain.holds[0].pose, steps)
+  flown = samples.remade(plain, takeoff, steps)
   waits = steps.map(_ => Wait(F64(wait) / 20.0))
   expect_true_explanation(flown, request_for(flown, Degrees.units(6000 * (turn - 1)), 0), waits)
 }

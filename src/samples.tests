@@ -63,18 +63,45 @@ pub fn CreatureLeap.routine(self) -> Routine {
     Step { pose: @middle.pose(), seconds: 0.2, overshoot: overshoots[0] },
     Step { pose: @last.pose(), seconds: 0.3, overshoot: overshoots[1] },
   ]
-  Routine.new(creature(), takeoff, @first.pose(), steps) catch _ {
-    panic("it doesn't spin that fast")
-  }
+  build(creature(), takeoff, @first.pose(), steps)
 }
 
-// Returns the steps that would make a routine's changes again, with no holds.
+// Makes a routine that a test knows to be within the limit of 100 turns a second.
+pub fn build(
+  body: Figure,
+  takeoff: Takeoff,
+  first: Pose,
+  steps: [Step],
+  frame_rate: FrameRate? = none,
+) -> Routine {
+  Routine.new(body, takeoff, first, steps, frame_rate) catch _ { panic("it spins too fast") }
+}
+
+// Returns the steps that would make a routine's changes and holds again.
 pub fn steps_of(routine: Routine) -> List<Step> {
-  routine.changes.map(change => Step {
-    pose: change.to,
-    seconds: change.seconds,
-    overshoot: change.overshoot,
+  List.filled_by(routine.changes.size, i => Step {
+    pose: routine.changes[i].to,
+    seconds: routine.changes[i].seconds,
+    overshoot: routine.changes[i].overshoot,
+    hold: routine.least_frames[i + 1],
   })
+}
+
+// The same routine, apart from what's given.
+pub fn remade(
+  routine: Routine,
+  takeoff: Takeoff? = none,
+  steps: [Step]? = none,
+  frame_rate: FrameRate? = none,
+) -> Routine {
+  own_steps = steps_of(routine)
+  build(
+    routine.body,
+    takeoff else routine.takeoff,
+    routine.holds[0].pose,
+    steps else own_steps[..],
+    frame_rate else routine.frame_rate,
+  )
 }
 
 // Forward speeds that leave the figure near the board, in fifths of a meter a second.
@@ -84,21 +111,16 @@ pub type Drift = Int where -8 <= it <= 8
 pub fn CreatureLeap.from_board(self, drift: Drift) -> Routine {
   plain = @routine()
   (height, forward) = (F64(@height + 1), F64(drift) / 5.0)
-  takeoff = Takeoff { ..plain.takeoff, height, forward, has_board: true }
-  Routine.new(creature(), takeoff, @first.pose(), steps_of(plain)) catch _ {
-    panic("it doesn't spin that fast")
-  }
+  remade(plain, takeoff: Takeoff { ..plain.takeoff, height, forward, has_board: true })
 }
 
 // The same routine, timed in frames. The poses after those in `holds` have none.
-pub fn on_frames(plain: Routine, rate: FrameRate, holds: [Small] = []) -> Routine {
+pub fn on_frames(plain: Routine, rate: FrameRate, holds: [Int] = []) -> Routine {
   takeoff = Takeoff { ..plain.takeoff, hold: holds.get(0) else 0 }
   var steps = steps_of(plain)
   for i, edit step in steps { step.hold = holds.get(i + 1) else 0 }
 
-  Routine.new(plain.body, takeoff, plain.holds[0].pose, steps, rate) catch _ {
-    panic("it doesn't spin that fast")
-  }
+  remade(plain, takeoff, steps, rate)
 }
 
 // Asks for this much rotation from a routine's takeoff.
@@ -114,9 +136,7 @@ pub fn request_for(routine: Routine, turn: Turn, tolerance: Tolerance = 1) -> Re
 pub fn jackknife_dive(height: F64, spin: F64) -> Routine {
   takeoff = Takeoff { height, forward: 1.0, up: 4.0, angle: 0.0, spin }
   steps = [Step { pose: folded(180.0), seconds: 0.2 }, Step { pose: folded(0.0), seconds: 0.2 }]
-  Routine.new(jackknife(), takeoff, folded(0.0), steps) catch _ {
-    panic("it doesn't spin that fast")
-  }
+  build(jackknife(), takeoff, folded(0.0), steps)
 }
 
 // A leap's file that has every field.

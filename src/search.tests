@@ -6,7 +6,7 @@ import ./leap as leaps
 import ./routine { Step, Takeoff }
 import ./samples {
   CreatureLeap, CreaturePose, Drift, Small, creature, diver_file, folded, jackknife, jackknife_dive,
-  request_for,
+  remade, request_for, steps_of,
 }
 import ./verdict { HalfTurns, Tolerance, Turn }
 
@@ -75,9 +75,9 @@ data Move { pose: CreaturePose, wait: Small }
 
 test "the search also lands a dive with several more poses" (leap: CreatureLeap, moves: [Move; 4]) {
   set_time_limit(120s)
-  takeoff = Takeoff { ..leap.routine().takeoff, height: 10.0 }
+  plain = leap.routine()
   steps = moves.map(move => Step { pose: move.pose.pose(), seconds: 0.15 })
-  routine = Routine.new(creature(), takeoff, leap.first.pose(), steps)
+  routine = remade(plain, Takeoff { ..plain.takeoff, height: 10.0 }, steps)
   known =
     Attempt.new(routine, request_for(routine, 0), moves.map(move => F64(move.wait) / 25.0)).verdict
   if not known.is_complete or known.half_turns() < 0 { return }
@@ -151,11 +151,7 @@ type HopChanges = Int where 3 <= it <= 5
 type Seed = Int where 0 <= it < 16  // Each run takes half a second, so there are few.
 
 // The creature springs from the ground, and is never far above it.
-fn random_hop(
-  edit rng: random.Rng,
-  changes: HopChanges,
-  overshoot: Overshoot = 0,
-) -> (CreatureLeap, Routine) {
+fn random_hop(edit rng: random.Rng, changes: HopChanges, overshoot: Overshoot = 0) -> Routine {
   var poses = List<CreaturePose>()
   for _ in 0..=changes {
     poses.push(CreaturePose {
@@ -177,12 +173,7 @@ fn random_hop(
   }
 
   steps = poses[1..].map(pose => Step { pose: pose.pose(), seconds: 0.08, overshoot })
-  (
-    leap,
-    Routine.new(creature(), leap.routine().takeoff, leap.first.pose(), steps) catch _ {
-      panic("it doesn't spin that fast")
-    },
-  )
+  remade(leap.routine(), steps: steps)
 }
 
 // Returns the turns of those of 300 random timings that reach the last pose, from least to most.
@@ -217,7 +208,7 @@ test "nor does one if the hop's changes overshoot" (seed: Seed) {
 
 fn expect_closest_hop(seed: Seed, changes: HopChanges, overshoot: Overshoot) {
   var rng = random.new(seed)
-  (_, routine) = random_hop(edit rng, changes, overshoot)
+  routine = random_hop(edit rng, changes, overshoot)
   turns = random_turns(edit rng, routine, request_for(routine, 0))
   reachable = rng.choice(turns) else return
   target: Turn = match rng.below(3) {
@@ -255,10 +246,9 @@ fn clearance(routine: Routine, timing: [Wait]) -> F64 {
 test "a leap that only just clears the surface is landed" (seed: Seed, changes: HopChanges) {
   set_time_limit(120s)
   var rng = random.new(seed)
-  (leap, hop) = random_hop(edit rng, changes)
-  steps = hop.changes.map(change => Step { pose: change.to, seconds: change.seconds })
+  hop = random_hop(edit rng, changes)
   takeoff = Takeoff { ..hop.takeoff, height: 20.0, spin: 3.0 * hop.takeoff.spin }
-  high = Routine.new(creature(), takeoff, leap.first.pose(), steps)
+  high = remade(hop, takeoff)
 
   // Only the fastest or the slowest pose gives a turn that no other timing has.
   sign = if rng.chance(0.5) { 1.0 } else { -1.0 }
@@ -270,8 +260,7 @@ test "a leap that only just clears the surface is landed" (seed: Seed, changes: 
   gaps = timings.map(timing => clearance(high, timing))
   for i in reverse 1..gaps.size - 1 {
     if gaps[i] <= max(gaps[i - 1], gaps[i + 1]) { continue }
-    lowered = Takeoff { ..takeoff, height: takeoff.height - gaps[i] + 0.003 }
-    low = Routine.new(creature(), lowered, leap.first.pose(), steps)
+    low = remade(hop, Takeoff { ..takeoff, height: takeoff.height - gaps[i] + 0.003 })
     known = Attempt.new(low, request_for(low, 0), timings[i]).verdict
     expect known.is_complete
     if known.half_turns() < 0 { return }
@@ -321,13 +310,6 @@ test "from a board, no timing on a plain grid ranks above the search's" (
   expect_closest(routine, request_for(routine, Degrees.units(turns * 13_000)), grid())
 }
 
-fn remade(routine: Routine, takeoff: Takeoff, changes: Size) -> Routine {
-  steps = samples.steps_of(routine)
-  Routine.new(routine.body, takeoff, routine.holds[0].pose, steps[..changes]) catch _ {
-    panic("it doesn't spin that fast")
-  }
-}
-
 // Returns whether a timing lands clear and complete, with half a millisecond to spare in each wait.
 fn has_window(routine: Routine, timing: [Wait]) -> Bool {
   for corner in 0..(1 << timing.size) {
@@ -353,11 +335,11 @@ test "a dive that clears the board in a window of a millisecond is landed" (
   var rng = random.new(seed)
   diver = leaps.parse(diver_file).routine
   takeoff = Takeoff { ..diver.takeoff, forward: 1.6, angle: 0.0, spin: F64(rng.between(150, 400)) }
-  var routine = remade(diver, takeoff, changes), step = 0.2
+  var routine = remade(diver, takeoff, steps_of(diver)[..changes]), step = 0.2
   var timing = List.filled(changes, Wait(0.8 * rng.float() / F64(changes)))
   expect has_window(routine, timing)
   while step > 0.0005 {
-    slower = remade(diver, Takeoff { ..takeoff, forward: routine.takeoff.forward - step }, changes)
+    slower = remade(routine, Takeoff { ..takeoff, forward: routine.takeoff.forward - step })
     var nearby: List<List<Wait>> = [timing]
     for _ in 0..100 {
       var waits = List<Wait>()
@@ -396,7 +378,7 @@ test "when the changes outlast the flight, no random timing ranks above the sear
 ) {
   set_time_limit(120s)
   var rng = random.new(seed * 4 + changes)
-  (leap, hop) = random_hop(edit rng, 4)
+  hop = random_hop(edit rng, 4)
   var steps = hop.changes[..changes].map(change => Step { pose: change.to, seconds: 0.15 })
   steps[rng.below(changes)].seconds = 2.0
   takeoff = Takeoff {
@@ -413,7 +395,7 @@ test "when the changes outlast the flight, no random timing ranks above the sear
     timings.push(timing)
   }
 
-  routine = Routine.new(creature(), takeoff, leap.first.pose(), steps)
+  routine = remade(hop, takeoff, steps)
   expect_closest(routine, request_for(routine, Degrees.units(rng.below(50_000))), timings)
 }
 
@@ -461,7 +443,8 @@ test "on frames, no timing is overlooked" (
 ) {
   set_time_limit(120s)
   plain = if drift is some(speed) { leap.from_board(speed) } else { leap.routine() }
-  routine = samples.on_frames(remade(plain, plain.takeoff, changes), rate, holds else [0, 0, 0])
+  shortened = remade(plain, steps: steps_of(plain)[..changes])
+  routine = samples.on_frames(shortened, rate, holds else [0, 0, 0])
   tolerance: Tolerance = if is_tolerant { 40 } else { 1 }
   expect_none_overlooked(routine, request_for(routine, Degrees.units(turn * 4400), tolerance))
 }
@@ -476,7 +459,7 @@ test "no timing of a dive of 120 frames is overlooked, near the board or clear o
 test "nor is any timing of a short hop with several changes" (seed: Seed, changes: HopChanges) {
   set_time_limit(120s)
   var rng = random.new(seed)
-  (_, hop) = random_hop(edit rng, changes)
+  hop = random_hop(edit rng, changes)
   request = request_for(hop, Degrees.units(rng.below(30_000)))
   expect_none_overlooked(samples.on_frames(hop, 12), request)
 }
@@ -486,8 +469,8 @@ test "with too many timings on frames to try them all, a leap that can be landed
 ) {
   set_time_limit(120s)
   var rng = random.new(seed)
-  (_, hop) = random_hop(edit rng, 5)
-  dive = remade(hop, Takeoff { ..hop.takeoff, height: 10.0 }, 5)
+  hop = random_hop(edit rng, 5)
+  dive = remade(hop, Takeoff { ..hop.takeoff, height: 10.0 })
   routine = samples.on_frames(dive, 240, each([0, 0, 0, 0, 0, 0], [8, 3, 0, 8, 5, 8]))
   turn = rng.choice(random_turns(edit rng, routine, request_for(routine, 0))) else return
   if turn < -90 { return }  // Nobody can ask for fewer than no half turns.
@@ -538,10 +521,7 @@ fn landable_dive(seed: Int) -> (Routine, Request, List<Int>) {
 test "a dive on frames that's accepted with longer holds is accepted without them" {
   set_time_limit(120s)
   (free, request, frames) = landable_dive(each(0..48))
-  var steps = samples.steps_of(free)
-  for i in 1..frames.size { steps[i - 1].hold = frames[i] }
-  takeoff = Takeoff { ..free.takeoff, hold: frames[0] }
-  held = Routine.new(free.body, takeoff, free.holds[0].pose, steps, free.frame_rate)
+  held = samples.on_frames(free, free.frame_rate else panic("it's on frames"), frames)
   expect best_attempt(held, request).verdict.is_accepted()
   expect best_attempt(free, request).verdict.is_accepted()
 }

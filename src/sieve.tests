@@ -97,7 +97,7 @@ test "no timing that lands clear is overlooked, whichever poses come again" (
   plain = if drift is some(speed) { leap.from_board(speed) } else { leap.routine() }
   steps = poses[..changes].map(i => Step { pose: plain.holds[i].pose, seconds: 0.125 })
   takeoff = Takeoff { ..plain.takeoff, height: plain.takeoff.height / 2.0 }
-  routine = Routine.new(plain.body, takeoff, plain.holds[0].pose, steps)
+  routine = samples.remade(plain, takeoff, steps)
   expect_none_overlooked(
     samples.on_frames(routine, 8, if has_holds { [1, 0, 1, 1] } else { [] }),
     8,
