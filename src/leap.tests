@@ -1,4 +1,4 @@
-import ./samples { at_rate, knife_file, with_takeoff }
+import ./leap_files { at_rate, knife_file, with_takeoff }
 
 // Returns why the sample is refused after this edit.
 fn refusal(before: Str, after: Str) -> Text {

@@ -1,5 +1,5 @@
 import ./leap as leaps
-import ./samples { at_rate, diver_file, knife_file, stick_file, with_takeoff }
+import ./leap_files { at_rate, diver_file, knife_file, stick_file, with_takeoff }
 
 fn outcome(file: Str, leeway: Int) -> Outcome {
   best_outcome(leaps.parse(with_takeoff(file, "\"spin_leeway\": {leeway}")) catch e {
@@ -45,7 +45,7 @@ test "the spin is the one that trying each by hand would pick" (
 ) {
   set_time_limit(120s)
   (plain, written, sign) = if is_reverse {
-    (samples.reverse_dive_file(1.1), `"spin": -190`, "-")
+    (leap_files.reverse_dive_file(1.1), `"spin": -190`, "-")
   } else {
     ("{diver_file}", `"spin": 185`, "")
   }

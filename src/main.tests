@@ -1,6 +1,8 @@
 // These tests run the real main on a simulated machine.
 import server/scenarios { CommandResult, read_file, run_command, write_file }
-import ./samples { alternating_dive, at_rate, diver_file, knife_file, stick_file, with_takeoff }
+import ./leap_files {
+  Knife, alternating_dive, at_rate, diver_file, knife_file, stick_file, with_takeoff,
+}
 
 fn with_leap(source: Str, scene: fn()) {
   scenarios.run(main, autostart: false, files: [("leap.json", source)], scene)
@@ -165,19 +167,15 @@ test "a board that's neither true nor false is refused" with scenarios {
 }
 
 test "a leap that lands before its last pose says how long its changes need" with scenarios {
-  source = """
-    \{
-      "title": "A slow knife",
-      "limbs": [
-        \{"name": "handle", "length": 1, "mass": 6},
-        \{"name": "blade", "parent": "handle", "length": 1, "mass": 6, "limits": [-170, 0]}
-      ],
-      "poses": \{"open": \{}, "shut": \{"blade": -170}},
-      "takeoff": \{"pose": "open", "height": 10, "forward": 2, "up": 4, "spin": 180},
-      "changes": [\{"pose": "shut", "seconds": 2}, \{"pose": "open", "seconds": 0.5}],
-      "landing": \{"half_turns": 1, "angle": 180}
-    }
-    """
+  source = Knife {
+    title: "A slow knife",
+    limits: "-170, 0",
+    poses: `"open": {}, "shut": {"blade": -170}`,
+    takeoff: `"height": 10, "forward": 2, "up": 4, "spin": 180`,
+    changes: `{"pose": "shut", "seconds": 2}, {"pose": "open", "seconds": 0.5}`,
+    landing: `"half_turns": 1, "angle": 180`,
+  }.file()
+
   with_leap(source, () => {
     expected = """
       A slow knife
@@ -249,24 +247,13 @@ test "a hold with no frames to count it in is refused" with scenarios {
 
 test "a leap that can't be held for long enough says what its changes and holds need"
     with scenarios {
-  source = """
-    \{
-      "title": "A knife",
-      "frame_rate": 12,
-      "limbs": [
-        \{"name": "handle", "length": 1, "mass": 6},
-        \{"name": "blade", "parent": "handle", "length": 1, "mass": 6, "limits": [0, 170]}
-      ],
-      "poses": \{"open": \{}, "shut": \{"blade": 170}},
-      "takeoff": \{"pose": "open", "height": 9, "forward": 2, "up": 4, "spin": 180, "hold": 2},
-      "changes": [
-        \{"pose": "shut", "seconds": 0.125, "hold": 6},
-        \{"pose": "open", "seconds": 0.01, "hold": 18}
-      ],
-      "landing": \{"half_turns": 3, "angle": 180}
-    }
-    """
-  expect_report(source, 1, [
+  knife = Knife {
+    title: "A knife",
+    takeoff: `"height": 9, "forward": 2, "up": 4, "spin": 180, "hold": 2`,
+    changes: `{"pose": "shut", "seconds": 0.125, "hold": 6}, {"pose": "open", "seconds": 0.01, "hold": 18}`,
+  }
+
+  expect_report(at_rate(knife.file(), 12), 1, [
     "A knife",
     "MISS: 3 of 3 half turns, landing error +15.61° (tolerance 5°)",
     "This is the closest attempt, and it lands before it has reached and held its last pose. The changes and holds need 2.417 s.\n",
@@ -311,7 +298,7 @@ test "both pictures say that the spin was changed, and only if it was" with scen
 }
 
 test "a backward spin is made slower by bringing it nearer to 0" with scenarios {
-  file = samples.reverse_dive_file(1.21).replace("Forward", "Reverse")
+  file = leap_files.reverse_dive_file(1.21).replace("Forward", "Reverse")
   expect_report(held_dive(file, 24, `"spin_leeway": 10, "hold": 4`, 3), 0, [
     "Reverse 1½ somersaults, tucked",
     "ACCEPTED: 3 of 3 half turns, landing error +0.66° (tolerance 3°)",
@@ -408,35 +395,26 @@ test "the sheet never replaces the leap's file, and exits with 3 if it can't be 
   )
 }
 
-// A knife at 8 frames a second, whose blade has room to swing past both of its poses.
-const springy_knife = """
-  \{
-    "title": "A pocket knife",
-    "frame_rate": 8,
-    "limbs": [
-      \{"name": "handle", "length": 1, "mass": 6},
-      \{"name": "blade", "parent": "handle", "length": 1, "mass": 6, "limits": [-70, 175]}
-    ],
-    "poses": \{"open": \{}, "shut": \{"blade": 120}},
-    "takeoff": \{"pose": "open", "height": 5, "forward": 1, "up": 4, "spin": 180, "board": false},
-    "changes": [CHANGES],
-    "landing": \{"half_turns": 3, "angle": 145, "tolerance": 3}
-  }
-  """
+// A knife whose blade has room to swing past both of its poses.
+const springy_knife = Knife {
+  limits: "-70, 175",
+  poses: `"open": {}, "shut": {"blade": 120}`,
+  takeoff: `"height": 5, "forward": 1, "up": 4, "spin": 180, "board": false`,
+  landing: `"half_turns": 3, "angle": 145, "tolerance": 3`,
+}
 
-// The knife shuts and opens again, in half a second each.
+// The knife shuts and opens again, in half a second each, at 8 frames a second.
 fn snapping_knife(overshoot: Str) -> Text {
   changes = ["shut", "open"].map(
     pose => "\{\"pose\": \"{pose}\", \"seconds\": 0.5, \"overshoot\": {overshoot}}"
   )
-  springy_knife.replace("CHANGES", changes.join(", "))
+  at_rate(Knife { ..springy_knife, changes: changes.join(", ") }.file(), 8)
 }
 
 // The knife makes these changes, and is asked for more half turns than it can make.
-fn greedy_knife(changes: Str, half_turns: Int) -> Text {
-  springy_knife
-    .replace("CHANGES", changes)
-    .replace(`3, "angle": 145`, "{half_turns}, \"angle\": {half_turns % 2 * 180}")
+fn greedy_knife(changes: Str, half_turns: Int) -> Knife {
+  landing = "\"half_turns\": {half_turns}, \"angle\": {half_turns % 2 * 180}, \"tolerance\": 3"
+  Knife { ..springy_knife, changes, landing }
 }
 
 test "an overshoot is part of the leap that's judged, and is reported as one change"
@@ -487,7 +465,7 @@ test "the diver can snap past her tuck, with holds and a leeway" with scenarios 
 
 test "an overshoot works without frames, and with a backward spin" with scenarios {
   source = greedy_knife(`{"pose": "shut", "seconds": 0.5, "overshoot": 40}`, 8)
-    .replace(`"frame_rate": 8,`, "")
+    .file()
     .replace(`"spin": 180`, `"spin": -180`)
   expect_report(source, 1, [
     "A pocket knife",
@@ -501,8 +479,8 @@ test "an overshoot works without frames, and with a backward spin" with scenario
 }
 
 test "a figure that lands while it's settling hasn't reached its pose" with scenarios {
-  source = greedy_knife(`{"pose": "shut", "seconds": 1.75, "overshoot": 40}`, 6)
-  expect_report(source, 1, [
+  knife = greedy_knife(`{"pose": "shut", "seconds": 1.75, "overshoot": 40}`, 6)
+  expect_report(at_rate(knife.file(), 8), 1, [
     "A pocket knife",
     "MISS: 3 of 6 half turns, landing error -527.73° (tolerance 3°)",
     "This is the closest attempt, and it lands before it has reached its last pose. The changes need 1.750 s.\n",
@@ -516,7 +494,7 @@ test "an overshoot may turn back between frames, and the hold begins once it has
     with scenarios {
   changes = `{"pose": "shut", "seconds": 0.1, "overshoot": 10, "hold": 2},`
     + `{"pose": "open", "seconds": 0.25, "overshoot": 50, "hold": 2}`
-  expect_report(with_takeoff(greedy_knife(changes, 5), `"hold": 1`), 1, [
+  expect_report(with_takeoff(at_rate(greedy_knife(changes, 5).file(), 8), `"hold": 1`), 1, [
     "A pocket knife",
     "MISS: 3 of 5 half turns, landing error -418.09° (tolerance 3°)",
     "This is the closest attempt, and it doesn't turn far enough.\n",

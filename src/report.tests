@@ -1,7 +1,8 @@
 import ./flight { Wait }
 import ./leap as leaps
+import ./leap_files { knife_file }
 import ./routine { Step, Takeoff }
-import ./samples { CreatureLeap, Small, knife_file, request_for }
+import ./samples { CreatureLeap, Small, request_for }
 import ./verdict { Request }
 
 type Hundredths = Int where 0 <= it <= 12

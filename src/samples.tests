@@ -1,4 +1,4 @@
-// Small figures that several modules' tests share.
+// Small figures and routines that several modules' tests share.
 import ./figure { Bend, Figure, Joint, Length, Limb, Mass, Overshoot, Pose }
 import ./film { FrameRate }
 import ./routine { Routine, Step, Takeoff }
@@ -137,64 +137,4 @@ pub fn jackknife_dive(height: F64, spin: F64) -> Routine {
   takeoff = Takeoff { height, forward: 1.0, up: 4.0, angle: 0.0, spin }
   steps = [Step { pose: folded(180.0), seconds: 0.2 }, Step { pose: folded(0.0), seconds: 0.2 }]
   build(jackknife(), takeoff, folded(0.0), steps)
-}
-
-// A leap's file that has every field.
-pub const knife_file = """
-  \{
-    "title": "Knife",
-    "limbs": [
-      \{"name": "handle", "length": 1, "mass": 6, "widths": [0.1, 0.1], "color": "#123", "layer": 1},
-      \{"name": "blade", "parent": "handle", "along": 1, "rest": 0, "length": 1, "mass": 6, "limits": [0, 170]}
-    ],
-    "poses": \{"open": \{}, "shut": \{"blade": 170}},
-    "takeoff": \{"pose": "open", "height": 10, "forward": 1, "up": 4, "angle": 5, "spin": 180, "board": true},
-    "changes": [\{"pose": "shut", "seconds": 0.2}, \{"pose": "open"}],
-    "landing": \{"half_turns": 3, "angle": 180, "tolerance": 2, "surface": "water"}
-  }
-  """
-
-pub const diver_file: Str = embed "../examples/diver.json"
-
-// The example's diver, asked for a reverse 1½.
-pub fn reverse_dive_file(forward: F64) -> Text {
-  diver_file
-    .replace(`"forward": 1.1`, "\"forward\": {forward}")
-    .replace(`"angle": 15, "spin": 185`, `"angle": -5, "spin": -190`)
-    .replace(`"angle": 172`, `"angle": -172`)
-}
-
-// Adds a frame rate to a leap's file.
-pub fn at_rate(file: Str, rate: Int) -> Text {
-  file.replace(`"limbs"`, "\"frame_rate\": {rate}, \"limbs\"")
-}
-
-pub const stick_file = """
-  \{
-    "title": "A stick",
-    "limbs": [\{"name": "stick", "length": 2, "mass": 1}],
-    "poses": \{"straight": \{}},
-    "takeoff": \{"pose": "straight", "height": 3, "forward": 0.8, "up": 4, "spin": 130},
-    "landing": \{"half_turns": 1, "angle": 180, "tolerance": 30}
-  }
-  """
-
-// Adds fields to the takeoff in a leap's file.
-pub fn with_takeoff(file: Str, fields: Str) -> Text {
-  file.replace(`"takeoff": {`, "\"takeoff\": \{{fields}, ")
-}
-
-// The example's diver on frames, who tucks and opens by turns, in changes of these lengths.
-pub fn alternating_dive(rate: Int, height: Int, spin: Int, seconds: [F64]) -> Text {
-  changes = List.filled_by(
-    seconds.size,
-    i => "\{\"pose\": \"{["tuck", "entry"][i % 2]}\", \"seconds\": {seconds[i]}}",
-  )
-  at_rate(diver_file, rate)
-    .replace(`"height": 3`, "\"height\": {height}")
-    .replace(`"spin": 185`, "\"spin\": {spin}")
-    .replace(
-      `{"pose": "tuck", "seconds": 0.25}, {"pose": "entry", "seconds": 0.3}`,
-      changes.join(", "),
-    )
 }

@@ -3,10 +3,11 @@ import ./board_model
 import ./figure { Overshoot }
 import ./film
 import ./leap as leaps
+import ./leap_files { diver_file, fox_file }
 import ./routine { Step, Takeoff }
 import ./samples {
-  CreatureLeap, CreaturePose, Drift, Small, creature, diver_file, folded, jackknife, jackknife_dive,
-  remade, request_for, steps_of,
+  CreatureLeap, CreaturePose, Drift, Small, creature, folded, jackknife, jackknife_dive, remade,
+  request_for, steps_of,
 }
 import ./verdict { HalfTurns, Tolerance, Turn }
 
@@ -83,8 +84,6 @@ test "the search also lands a dive with several more poses" (leap: CreatureLeap,
   if not known.is_complete or known.half_turns() < 0 { return }
   expect best_attempt(routine, request_for(routine, known.turn)).verdict.is_accepted()
 }
-
-const fox_file: Str = embed "../examples/fox.json"
 
 // Expects the search to do as well as a timing that's known to reach the last pose.
 fn expect_as_close(routine: Routine, request: Request, known_waits: [Wait], known_turn: Turn) {
@@ -270,14 +269,14 @@ test "a leap that only just clears the surface is landed" (seed: Seed, changes: 
 }
 
 test "a reverse dive is timed so that it clears the board" {
-  diver = leaps.parse(samples.reverse_dive_file(1.1))
+  diver = leaps.parse(leap_files.reverse_dive_file(1.1))
   found = best_attempt(diver.routine, diver.request)
   expect found.verdict.is_accepted()
   expect board_model.least_gap(diver.routine, found.flight) > -0.001
 }
 
 test "a reverse dive that can't clear the board is a miss" {
-  diver = leaps.parse(samples.reverse_dive_file(0.5))
+  diver = leaps.parse(leap_files.reverse_dive_file(0.5))
   expect not best_attempt(diver.routine, diver.request).verdict.is_accepted()
 }
 
@@ -451,8 +450,8 @@ test "on frames, no timing is overlooked" (
 
 test "no timing of a dive of 120 frames is overlooked, near the board or clear of it" {
   set_time_limit(120s)
-  file = each(diver_file, samples.reverse_dive_file(1.1), samples.reverse_dive_file(0.5))
-  diver = leaps.parse(samples.at_rate(file, 85))
+  file = each(diver_file, leap_files.reverse_dive_file(1.1), leap_files.reverse_dive_file(0.5))
+  diver = leaps.parse(leap_files.at_rate(file, 85))
   expect_none_overlooked(diver.routine, diver.request)
 }
 
@@ -504,7 +503,7 @@ fn landable_dive(seed: Int) -> (Routine, Request, List<Int>) {
   var rng = random.new(seed), seconds = List<F64>()
   for _ in 0..3 + seed % 4 { seconds.push(F64(rng.between(3, 5)) / 20.0) }
   (rate, height) = ([24, 25, 30, 48, 50, 60][rng.below(6)], [10, 27][rng.below(2)])
-  file = samples.alternating_dive(rate, height, rng.between(180, 420), seconds)
+  file = leap_files.alternating_dive(rate, height, rng.between(180, 420), seconds)
   diver = leaps.parse(file) catch e { panic("{e.message}") }
   spare = film.to_frames(diver.routine.spare_seconds(), rate)
   tolerance: Tolerance = if rng.chance(0.5) { 0.1 } else { 1 }

@@ -1,5 +1,6 @@
 import random
 import ./leap as leaps
+import ./leap_files
 import ./routine { Step, Takeoff }
 import ./samples { CreatureLeap, Drift, Small, request_for }
 import ./search { Attempt }
@@ -106,7 +107,7 @@ test "no timing that lands clear is overlooked, whichever poses come again" (
 
 test "nor is one of a dive that passes close to the board" {
   set_time_limit(120s)
-  file = samples.alternating_dive(
+  file = leap_files.alternating_dive(
     20,
     5,
     each(345, -250),
@@ -117,6 +118,7 @@ test "nor is one of a dive that passes close to the board" {
 
 test "a landing within tolerance that has too few half turns doesn't use up the sieve's work" {
   set_time_limit(120s)
-  dive = leaps.parse(samples.alternating_dive(100, 27, 385, [0.15, 0.2, 0.25, 0.2, 0.25])).routine
+  dive =
+    leaps.parse(leap_files.alternating_dive(100, 27, 385, [0.15, 0.2, 0.25, 0.2, 0.25])).routine
   expect sifted(dive, 100, request_for(dive, 2790.79, 5)).is_accepted()
 }
