@@ -68,6 +68,19 @@ pub const stick_file = """
   }
   """
 
+// An untitled leap of the same stick, with these fields in its takeoff. It's to land upright or
+// headfirst.
+pub fn stick(takeoff: Str, half_turns: Int) -> Text {
+  """
+    \{
+      "limbs": [\{"name": "stick", "length": 2, "mass": 1}],
+      "poses": \{"straight": \{}},
+      "takeoff": \{"pose": "straight", {takeoff}},
+      "landing": \{"half_turns": {half_turns}, "angle": {half_turns % 2 * 180}, "tolerance": 30}
+    }
+    """
+}
+
 // Adds fields to the takeoff in a leap's file.
 pub fn with_takeoff(file: Str, fields: Str) -> Text {
   file.replace(`"takeoff": {`, "\"takeoff\": \{{fields}, ")

@@ -1,7 +1,7 @@
 // These tests run the real main on a simulated machine.
 import server/scenarios { CommandResult, read_file, run_command, write_file }
 import ./leap_files {
-  Knife, alternating_dive, at_rate, diver_file, knife_file, stick_file, with_takeoff,
+  Knife, alternating_dive, at_rate, diver_file, knife_file, stick, stick_file, with_takeoff,
 }
 
 fn with_leap(source: Str, scene: fn()) {
@@ -12,6 +12,24 @@ fn pictures() -> List<Text> {
   ["animation.svg", "strip.svg"].map(
     name => read_file("out/{name}") else panic("{name} wasn't saved")
   )
+}
+
+// Expects exactly this report, and its explanation in both pictures too.
+fn expect_report(source: Str, exit_code: u8, report: Str) {
+  with_leap(source, () => {
+    expect run_command("leap.json out") == CommandResult { exit_code, stdout: "{report}\n" }
+    for svg in pictures() {
+      expect svg.replace("&#39;", "'").contains(">{report.lines()[2]}</text>")
+    }
+  })
+}
+
+// Expects the file to be refused, in a message that has this word.
+fn expect_refusal(source: Str, word: Str) {
+  with_leap(source, () => {
+    result = run_command("leap.json out")
+    expect result.exit_code == 2 and result.stdout == "" and result.stderr.contains(word)
+  })
 }
 
 test "a leap that can be landed is accepted, with its timing" with scenarios {
@@ -92,78 +110,80 @@ test "--slow stretches the flight, and not the pauses around it" with scenarios 
   })
 }
 
-// Expects this report after the title, for a 2 m stick that can't change its pose.
-fn expect_stick(takeoff: Str, half_turns: Int, exit_code: u8, lines: [Str]) {
-  source = `{"limbs": [{"name": "stick", "length": 2, "mass": 1}], "poses": {"straight": {}},`
-    + "\"takeoff\": \{\"pose\": \"straight\", {takeoff}},"
-    + "\"landing\": \{\"half_turns\": {half_turns}, \"angle\": {half_turns % 2 * 180}, \"tolerance\": 30}}"
-  with_leap(source, () => {
-    stdout = "Leap\n{lines.join("\n")}\n"
-    expect run_command("leap.json out") == CommandResult { exit_code, stdout }
-  })
-}
-
-const hit_explanation = "This is the closest attempt, and it hits the board.\n"
-
 test "a stick that comes straight back down hits the board" with scenarios {
-  expect_stick(`"height": 3, "up": 2, "spin": 0`, 0, 1, [
-    "MISS: 0 of 0 half turns, landing error 0.00° (tolerance 30°)",
-    hit_explanation,
-    "  0.000 s  hold straight, spinning at 0°/s",
-    "  0.408 s  hit the board, having turned 0.00°",
-  ])
+  source = stick(`"height": 3, "up": 2, "spin": 0`, 0)
+  expect_report(source, 1, """
+    Leap
+    MISS: 0 of 0 half turns, landing error 0.00° (tolerance 30°)
+    This is the closest attempt, and it hits the board.
+
+      0.000 s  hold straight, spinning at 0°/s
+      0.408 s  hit the board, having turned 0.00°
+    """)
 }
 
 test "a stick's side can strike the end of the board" with scenarios {
-  expect_stick(`"height": 3, "forward": 0.5, "up": 4, "spin": 120`, 1, 1, [
-    "MISS: 1 of 1 half turn, landing error -50.76° (tolerance 30°)",
-    hit_explanation,
-    "  0.000 s  hold straight, spinning at 120°/s",
-    "  1.077 s  hit the board, having turned 129.24°",
-  ])
+  source = stick(`"height": 3, "forward": 0.5, "up": 4, "spin": 120`, 1)
+  expect_report(source, 1, """
+    Leap
+    MISS: 1 of 1 half turn, landing error -50.76° (tolerance 30°)
+    This is the closest attempt, and it hits the board.
+
+      0.000 s  hold straight, spinning at 120°/s
+      1.077 s  hit the board, having turned 129.24°
+    """)
 }
 
 test "a leap to the left has its board on the right" with scenarios {
-  expect_stick(`"height": 3, "forward": -0.8, "up": 4, "angle": 5, "spin": 132`, 1, 1, [
-    "MISS: 1 of 1 half turn, landing error -54.90° (tolerance 30°)",
-    hit_explanation,
-    "  0.000 s  hold straight, spinning at 132°/s",
-    "  0.910 s  hit the board, having turned 120.10°",
-  ])
+  source = stick(`"height": 3, "forward": -0.8, "up": 4, "angle": 5, "spin": 132`, 1)
+  expect_report(source, 1, """
+    Leap
+    MISS: 1 of 1 half turn, landing error -54.90° (tolerance 30°)
+    This is the closest attempt, and it hits the board.
+
+      0.000 s  hold straight, spinning at 132°/s
+      0.910 s  hit the board, having turned 120.10°
+    """)
 }
 
 test "a stick's tip can come up under the board" with scenarios {
-  expect_stick(`"height": 5, "forward": 0.8, "up": 2, "spin": 560`, 3, 1, [
-    "MISS: 3 of 3 half turns, landing error -62.71° (tolerance 30°)",
-    hit_explanation,
-    "  0.000 s  hold straight, spinning at 560°/s",
-    "  0.852 s  hit the board, having turned 477.29°",
-  ])
+  source = stick(`"height": 5, "forward": 0.8, "up": 2, "spin": 560`, 3)
+  expect_report(source, 1, """
+    Leap
+    MISS: 3 of 3 half turns, landing error -62.71° (tolerance 30°)
+    This is the closest attempt, and it hits the board.
+
+      0.000 s  hold straight, spinning at 560°/s
+      0.852 s  hit the board, having turned 477.29°
+    """)
 }
 
 test "a stick that clears the board by 5 cm is accepted" with scenarios {
-  expect_stick(`"height": 3, "forward": 0.8, "up": 4, "spin": 130`, 1, 0, [
-    "ACCEPTED: 1 of 1 half turn, landing error -12.01° (tolerance 30°)",
-    "The requested landing angle is 180°.\n",
-    "  0.000 s  hold straight, spinning at 130°/s",
-    "  1.292 s  land, having turned 167.99°",
-  ])
+  source = stick(`"height": 3, "forward": 0.8, "up": 4, "spin": 130`, 1)
+  expect_report(source, 0, """
+    Leap
+    ACCEPTED: 1 of 1 half turn, landing error -12.01° (tolerance 30°)
+    The requested landing angle is 180°.
+
+      0.000 s  hold straight, spinning at 130°/s
+      1.292 s  land, having turned 167.99°
+    """)
 }
 
 test "with no board, there's nothing to hit" with scenarios {
-  expect_stick(`"height": 3, "forward": 0.5, "up": 4, "spin": 120, "board": false`, 1, 0, [
-    "ACCEPTED: 1 of 1 half turn, landing error -24.04° (tolerance 30°)",
-    "The requested landing angle is 180°.\n",
-    "  0.000 s  hold straight, spinning at 120°/s",
-    "  1.300 s  land, having turned 155.96°",
-  ])
+  source = stick(`"height": 3, "forward": 0.5, "up": 4, "spin": 120, "board": false`, 1)
+  expect_report(source, 0, """
+    Leap
+    ACCEPTED: 1 of 1 half turn, landing error -24.04° (tolerance 30°)
+    The requested landing angle is 180°.
+
+      0.000 s  hold straight, spinning at 120°/s
+      1.300 s  land, having turned 155.96°
+    """)
 }
 
 test "a board that's neither true nor false is refused" with scenarios {
-  with_leap(knife_file.replace(`"board": true`, `"board": "no"`), () => {
-    result = run_command("leap.json out")
-    expect result.exit_code == 2 and result.stdout == "" and result.stderr.contains("board")
-  })
+  expect_refusal(knife_file.replace(`"board": true`, `"board": "no"`), "board")
 }
 
 test "a leap that lands before its last pose says how long its changes need" with scenarios {
@@ -176,50 +196,40 @@ test "a leap that lands before its last pose says how long its changes need" wit
     landing: `"half_turns": 1, "angle": 180`,
   }.file()
 
-  with_leap(source, () => {
-    expected = """
-      A slow knife
-      MISS: 2 of 1 half turn, landing error +161.33° (tolerance 5°)
-      This is the closest attempt, and it lands before it has reached its last pose. The changes need 2.500 s.
+  expect_report(source, 1, """
+    A slow knife
+    MISS: 2 of 1 half turn, landing error +161.33° (tolerance 5°)
+    This is the closest attempt, and it lands before it has reached its last pose. The changes need 2.500 s.
 
-        0.000 s  hold open, spinning at 180°/s
-        1.896 s  land, having turned 341.33°
-
-      """
-    expect run_command("leap.json out") == CommandResult { exit_code: 1, stdout: expected }
-    for svg in pictures() { expect svg.contains("last pose. The changes need 2.500 s.") }
-  })
-}
-
-fn expect_report(source: Str, exit_code: u8, lines: [Str]) {
-  with_leap(source, () => {
-    stdout = "{lines.join("\n")}\n"
-    expect run_command("leap.json out") == CommandResult { exit_code, stdout }
-  })
+      0.000 s  hold open, spinning at 180°/s
+      1.896 s  land, having turned 341.33°
+    """)
 }
 
 test "on frames, the report gives them, and the flight can end between two" with scenarios {
-  expect_report(at_rate(stick_file, 4), 0, [
-    "A stick",
-    "ACCEPTED: 1 of 1 half turn, landing error -12.01° (tolerance 30°)",
-    "The requested landing angle is 180°.\n",
-    "  0.000 s  frame 1: hold straight, spinning at 130°/s",
-    "  1.292 s  frame 6.17: land, having turned 167.99°",
-  ])
+  expect_report(at_rate(stick_file, 4), 0, """
+    A stick
+    ACCEPTED: 1 of 1 half turn, landing error -12.01° (tolerance 30°)
+    The requested landing angle is 180°.
+
+      0.000 s  frame 1: hold straight, spinning at 130°/s
+      1.292 s  frame 6.17: land, having turned 167.99°
+    """)
 }
 
 test "at 24 frames a second, no timing lands the example diver" with scenarios {
-  expect_report(at_rate(diver_file, 24), 1, [
-    "Forward 1½ somersaults, tucked",
-    "MISS: 3 of 3 half turns, landing error +7.17° (tolerance 3°)",
-    "This is the closest attempt, and it turns too far.\n",
-    "  0.000 s  frame 1: hold reach, spinning at 185°/s",
-    "  0.000 s  frame 1: change to tuck",
-    "  0.250 s  frame 7: hold tuck, spinning at 773°/s",
-    "  0.542 s  frame 14: change to entry",
-    "  0.833 s  frame 21: hold entry, spinning at 178°/s",
-    "  1.415 s  frame 34.95: land, having turned 524.17°",
-  ])
+  expect_report(at_rate(diver_file, 24), 1, """
+    Forward 1½ somersaults, tucked
+    MISS: 3 of 3 half turns, landing error +7.17° (tolerance 3°)
+    This is the closest attempt, and it turns too far.
+
+      0.000 s  frame 1: hold reach, spinning at 185°/s
+      0.000 s  frame 1: change to tuck
+      0.250 s  frame 7: hold tuck, spinning at 773°/s
+      0.542 s  frame 14: change to entry
+      0.833 s  frame 21: hold entry, spinning at 178°/s
+      1.415 s  frame 34.95: land, having turned 524.17°
+    """)
 }
 
 test "the time that the changes need is that of their whole frames" with scenarios {
@@ -239,10 +249,7 @@ test "on frames, both timelines give them in place of seconds" with scenarios {
 }
 
 test "a hold with no frames to count it in is refused" with scenarios {
-  with_leap(with_takeoff(stick_file, `"hold": 2`), () => {
-    result = run_command("leap.json out")
-    expect result.exit_code == 2 and result.stdout == "" and result.stderr.contains("frame_rate")
-  })
+  expect_refusal(with_takeoff(stick_file, `"hold": 2`), "frame_rate")
 }
 
 test "a leap that can't be held for long enough says what its changes and holds need"
@@ -253,15 +260,16 @@ test "a leap that can't be held for long enough says what its changes and holds 
     changes: `{"pose": "shut", "seconds": 0.125, "hold": 6}, {"pose": "open", "seconds": 0.01, "hold": 18}`,
   }
 
-  expect_report(at_rate(knife.file(), 12), 1, [
-    "A knife",
-    "MISS: 3 of 3 half turns, landing error +15.61° (tolerance 5°)",
-    "This is the closest attempt, and it lands before it has reached and held its last pose. The changes and holds need 2.417 s.\n",
-    "  0.000 s  frame 1: hold open, spinning at 180°/s",
-    "  1.167 s  frame 15: change to shut",
-    "  1.333 s  frame 17: hold shut, spinning at 704°/s",
-    "  1.859 s  frame 23.30: land, having turned 555.61°",
-  ])
+  expect_report(at_rate(knife.file(), 12), 1, """
+    A knife
+    MISS: 3 of 3 half turns, landing error +15.61° (tolerance 5°)
+    This is the closest attempt, and it lands before it has reached and held its last pose. The changes and holds need 2.417 s.
+
+      0.000 s  frame 1: hold open, spinning at 180°/s
+      1.167 s  frame 15: change to shut
+      1.333 s  frame 17: hold shut, spinning at 704°/s
+      1.859 s  frame 23.30: land, having turned 555.61°
+    """)
 }
 
 // The diver at a frame rate, with more fields in her takeoff, and a hold for her entry.
@@ -272,18 +280,19 @@ fn held_dive(file: Str, rate: Int, takeoff: Str, entry_hold: Int) -> Text {
 
 test "a little leeway lands the diver on frames, and she's told everywhere" with scenarios {
   source = held_dive(diver_file, 24, `"spin_leeway": 10, "hold": 5`, 3)
-  expect_report(source, 0, [
-    "Forward 1½ somersaults, tucked",
-    "ACCEPTED: 3 of 3 half turns, landing error +2.86° (tolerance 3°)",
-    "The requested landing angle is 172°.",
-    "The spin was made 2°/s slower.\n",
-    "  0.000 s  frame 1: hold reach, spinning at 183°/s",
-    "  0.208 s  frame 6: change to tuck",
-    "  0.458 s  frame 12: hold tuck, spinning at 765°/s",
-    "  0.750 s  frame 19: change to entry",
-    "  1.042 s  frame 26: hold entry, spinning at 176°/s",
-    "  1.415 s  frame 34.96: land, having turned 519.86°",
-  ])
+  expect_report(source, 0, """
+    Forward 1½ somersaults, tucked
+    ACCEPTED: 3 of 3 half turns, landing error +2.86° (tolerance 3°)
+    The requested landing angle is 172°.
+    The spin was made 2°/s slower.
+
+      0.000 s  frame 1: hold reach, spinning at 183°/s
+      0.208 s  frame 6: change to tuck
+      0.458 s  frame 12: hold tuck, spinning at 765°/s
+      0.750 s  frame 19: change to entry
+      1.042 s  frame 26: hold entry, spinning at 176°/s
+      1.415 s  frame 34.96: land, having turned 519.86°
+    """)
 }
 
 test "both pictures say that the spin was changed, and only if it was" with scenarios {
@@ -299,44 +308,49 @@ test "both pictures say that the spin was changed, and only if it was" with scen
 
 test "a backward spin is made slower by bringing it nearer to 0" with scenarios {
   file = leap_files.reverse_dive_file(1.21).replace("Forward", "Reverse")
-  expect_report(held_dive(file, 24, `"spin_leeway": 10, "hold": 4`, 3), 0, [
-    "Reverse 1½ somersaults, tucked",
-    "ACCEPTED: 3 of 3 half turns, landing error +0.66° (tolerance 3°)",
-    "The requested landing angle is -172°.",
-    "The spin was made 1°/s slower.\n",
-    "  0.000 s  frame 1: hold reach, spinning at 189°/s",
-    "  0.458 s  frame 12: change to tuck",
-    "  0.708 s  frame 18: hold tuck, spinning at 790°/s",
-    "  0.958 s  frame 24: change to entry",
-    "  1.250 s  frame 31: hold entry, spinning at 182°/s",
-    "  1.404 s  frame 34.69: land, having turned 527.66°",
-  ])
+  expect_report(held_dive(file, 24, `"spin_leeway": 10, "hold": 4`, 3), 0, """
+    Reverse 1½ somersaults, tucked
+    ACCEPTED: 3 of 3 half turns, landing error +0.66° (tolerance 3°)
+    The requested landing angle is -172°.
+    The spin was made 1°/s slower.
+
+      0.000 s  frame 1: hold reach, spinning at 189°/s
+      0.458 s  frame 12: change to tuck
+      0.708 s  frame 18: hold tuck, spinning at 790°/s
+      0.958 s  frame 24: change to entry
+      1.250 s  frame 31: hold entry, spinning at 182°/s
+      1.404 s  frame 34.69: land, having turned 527.66°
+    """)
 }
 
 test "a miss is the closest at any spin in the leeway" with scenarios {
   file = diver_file.replace("1½", "2½").replace(`"half_turns": 3`, `"half_turns": 5`)
-  expect_report(held_dive(file, 25, `"spin_leeway": 5, "hold": 3`, 2), 1, [
-    "Forward 2½ somersaults, tucked",
-    "MISS: 5 of 5 half turns, landing error -60.30° (tolerance 3°)",
-    "This is the closest attempt, and it doesn't turn far enough.",
-    "The spin was made 5°/s faster.\n",
-    "  0.000 s  frame 1: hold reach, spinning at 190°/s",
-    "  0.120 s  frame 4: change to tuck",
-    "  0.360 s  frame 10: hold tuck, spinning at 794°/s",
-    "  1.080 s  frame 28: change to entry",
-    "  1.400 s  frame 36: hold entry, spinning at 183°/s",
-    "  1.482 s  frame 38.05: land, having turned 816.70°",
-  ])
+  expect_report(held_dive(file, 25, `"spin_leeway": 5, "hold": 3`, 2), 1, """
+    Forward 2½ somersaults, tucked
+    MISS: 5 of 5 half turns, landing error -60.30° (tolerance 3°)
+    This is the closest attempt, and it doesn't turn far enough.
+    The spin was made 5°/s faster.
+
+      0.000 s  frame 1: hold reach, spinning at 190°/s
+      0.120 s  frame 4: change to tuck
+      0.360 s  frame 10: hold tuck, spinning at 794°/s
+      1.080 s  frame 28: change to entry
+      1.400 s  frame 36: hold entry, spinning at 183°/s
+      1.482 s  frame 38.05: land, having turned 816.70°
+    """)
 }
 
 test "without frames, a leeway can give a stick the spin to clear the board" with scenarios {
-  expect_stick(`"height": 3, "forward": -0.7, "up": 4, "spin": -110, "spin_leeway": 20`, 1, 0, [
-    "ACCEPTED: 1 of 1 half turn, landing error -20.47° (tolerance 30°)",
-    "The requested landing angle is 180°.",
-    "The spin was made 13°/s faster.\n",
-    "  0.000 s  hold straight, spinning at 123°/s",
-    "  1.297 s  land, having turned 159.53°",
-  ])
+  source = stick(`"height": 3, "forward": -0.7, "up": 4, "spin": -110, "spin_leeway": 20`, 1)
+  expect_report(source, 0, """
+    Leap
+    ACCEPTED: 1 of 1 half turn, landing error -20.47° (tolerance 30°)
+    The requested landing angle is 180°.
+    The spin was made 13°/s faster.
+
+      0.000 s  hold straight, spinning at 123°/s
+      1.297 s  land, having turned 159.53°
+    """)
 }
 
 fn saved_sheet() -> Text {
@@ -419,99 +433,102 @@ fn greedy_knife(changes: Str, half_turns: Int) -> Knife {
 
 test "an overshoot is part of the leap that's judged, and is reported as one change"
     with scenarios {
-  expect_report(snapping_knife("25"), 0, [
-    "A pocket knife",
-    "ACCEPTED: 3 of 3 half turns, landing error +1.10° (tolerance 3°)",
-    "The requested landing angle is 145°.\n",
-    "  0.000 s  frame 1: hold open, spinning at 180°/s",
-    "  0.000 s  frame 1: change to shut",
-    "  0.500 s  frame 5: hold shut, spinning at 411°/s",
-    "  1.000 s  frame 9: change to open",
-    "  1.500 s  frame 13: hold open, spinning at 180°/s",
-    "  1.512 s  frame 13.10: land, having turned 506.10°",
-  ])
+  expect_report(snapping_knife("25"), 0, """
+    A pocket knife
+    ACCEPTED: 3 of 3 half turns, landing error +1.10° (tolerance 3°)
+    The requested landing angle is 145°.
+
+      0.000 s  frame 1: hold open, spinning at 180°/s
+      0.000 s  frame 1: change to shut
+      0.500 s  frame 5: hold shut, spinning at 411°/s
+      1.000 s  frame 9: change to open
+      1.500 s  frame 13: hold open, spinning at 180°/s
+      1.512 s  frame 13.10: land, having turned 506.10°
+    """)
 }
 
 test "with an overshoot of 0, the same leap misses, and its changes take as long" with scenarios {
-  expect_report(snapping_knife("0"), 1, [
-    "A pocket knife",
-    "MISS: 3 of 3 half turns, landing error -32.92° (tolerance 3°)",
-    "This is the closest attempt, and it doesn't turn far enough.\n",
-    "  0.000 s  frame 1: hold open, spinning at 180°/s",
-    "  0.000 s  frame 1: change to shut",
-    "  0.500 s  frame 5: hold shut, spinning at 411°/s",
-    "  1.000 s  frame 9: change to open",
-    "  1.500 s  frame 13: hold open, spinning at 180°/s",
-    "  1.554 s  frame 13.43: land, having turned 472.08°",
-  ])
+  expect_report(snapping_knife("0"), 1, """
+    A pocket knife
+    MISS: 3 of 3 half turns, landing error -32.92° (tolerance 3°)
+    This is the closest attempt, and it doesn't turn far enough.
+
+      0.000 s  frame 1: hold open, spinning at 180°/s
+      0.000 s  frame 1: change to shut
+      0.500 s  frame 5: hold shut, spinning at 411°/s
+      1.000 s  frame 9: change to open
+      1.500 s  frame 13: hold open, spinning at 180°/s
+      1.554 s  frame 13.43: land, having turned 472.08°
+    """)
 }
 
 test "the diver can snap past her tuck, with holds and a leeway" with scenarios {
   source = held_dive(diver_file, 24, `"spin_leeway": 20, "hold": 2`, 4)
     .replace(`"seconds": 0.25`, `"seconds": 0.25, "overshoot": 6`)
-  expect_report(source, 0, [
-    "Forward 1½ somersaults, tucked",
-    "ACCEPTED: 3 of 3 half turns, landing error -2.76° (tolerance 3°)",
-    "The requested landing angle is 172°.",
-    "The spin was made 1°/s faster.\n",
-    "  0.000 s  frame 1: hold reach, spinning at 186°/s",
-    "  0.458 s  frame 12: change to tuck",
-    "  0.708 s  frame 18: hold tuck, spinning at 777°/s",
-    "  0.917 s  frame 23: change to entry",
-    "  1.208 s  frame 30: hold entry, spinning at 179°/s",
-    "  1.417 s  frame 35.00: land, having turned 514.24°",
-  ])
+  expect_report(source, 0, """
+    Forward 1½ somersaults, tucked
+    ACCEPTED: 3 of 3 half turns, landing error -2.76° (tolerance 3°)
+    The requested landing angle is 172°.
+    The spin was made 1°/s faster.
+
+      0.000 s  frame 1: hold reach, spinning at 186°/s
+      0.458 s  frame 12: change to tuck
+      0.708 s  frame 18: hold tuck, spinning at 777°/s
+      0.917 s  frame 23: change to entry
+      1.208 s  frame 30: hold entry, spinning at 179°/s
+      1.417 s  frame 35.00: land, having turned 514.24°
+    """)
 }
 
 test "an overshoot works without frames, and with a backward spin" with scenarios {
   source = greedy_knife(`{"pose": "shut", "seconds": 0.5, "overshoot": 40}`, 8)
     .file()
     .replace(`"spin": 180`, `"spin": -180`)
-  expect_report(source, 1, [
-    "A pocket knife",
-    "MISS: 4 of 8 half turns, landing error -745.24° (tolerance 3°)",
-    "This is the closest attempt, and it doesn't turn far enough.\n",
-    "  0.000 s  hold open, spinning at 180°/s",
-    "  0.000 s  change to shut",
-    "  0.500 s  hold shut, spinning at 411°/s",
-    "  1.545 s  land, having turned 694.76°",
-  ])
+  expect_report(source, 1, """
+    A pocket knife
+    MISS: 4 of 8 half turns, landing error -745.24° (tolerance 3°)
+    This is the closest attempt, and it doesn't turn far enough.
+
+      0.000 s  hold open, spinning at 180°/s
+      0.000 s  change to shut
+      0.500 s  hold shut, spinning at 411°/s
+      1.545 s  land, having turned 694.76°
+    """)
 }
 
 test "a figure that lands while it's settling hasn't reached its pose" with scenarios {
   knife = greedy_knife(`{"pose": "shut", "seconds": 1.75, "overshoot": 40}`, 6)
-  expect_report(at_rate(knife.file(), 8), 1, [
-    "A pocket knife",
-    "MISS: 3 of 6 half turns, landing error -527.73° (tolerance 3°)",
-    "This is the closest attempt, and it lands before it has reached its last pose. The changes need 1.750 s.\n",
-    "  0.000 s  frame 1: hold open, spinning at 180°/s",
-    "  0.000 s  frame 1: change to shut",
-    "  1.545 s  frame 13.36: land, having turned 552.27°",
-  ])
+  expect_report(at_rate(knife.file(), 8), 1, """
+    A pocket knife
+    MISS: 3 of 6 half turns, landing error -527.73° (tolerance 3°)
+    This is the closest attempt, and it lands before it has reached its last pose. The changes need 1.750 s.
+
+      0.000 s  frame 1: hold open, spinning at 180°/s
+      0.000 s  frame 1: change to shut
+      1.545 s  frame 13.36: land, having turned 552.27°
+    """)
 }
 
 test "an overshoot may turn back between frames, and the hold begins once it has settled"
     with scenarios {
   changes = `{"pose": "shut", "seconds": 0.1, "overshoot": 10, "hold": 2},`
     + `{"pose": "open", "seconds": 0.25, "overshoot": 50, "hold": 2}`
-  expect_report(with_takeoff(at_rate(greedy_knife(changes, 5).file(), 8), `"hold": 1`), 1, [
-    "A pocket knife",
-    "MISS: 3 of 5 half turns, landing error -418.09° (tolerance 3°)",
-    "This is the closest attempt, and it doesn't turn far enough.\n",
-    "  0.000 s  frame 1: hold open, spinning at 180°/s",
-    "  0.125 s  frame 2: change to shut",
-    "  0.250 s  frame 3: hold shut, spinning at 411°/s",
-    "  1.000 s  frame 9: change to open",
-    "  1.250 s  frame 11: hold open, spinning at 180°/s",
-    "  1.540 s  frame 13.32: land, having turned 481.91°",
-  ])
+  expect_report(with_takeoff(at_rate(greedy_knife(changes, 5).file(), 8), `"hold": 1`), 1, """
+    A pocket knife
+    MISS: 3 of 5 half turns, landing error -418.09° (tolerance 3°)
+    This is the closest attempt, and it doesn't turn far enough.
+
+      0.000 s  frame 1: hold open, spinning at 180°/s
+      0.125 s  frame 2: change to shut
+      0.250 s  frame 3: hold shut, spinning at 411°/s
+      1.000 s  frame 9: change to open
+      1.250 s  frame 11: hold open, spinning at 180°/s
+      1.540 s  frame 13.32: land, having turned 481.91°
+    """)
 }
 
 test "an overshoot that's too large, or isn't whole, is refused" with scenarios {
-  with_leap(snapping_knife(each("51", "12.5")), () => {
-    result = run_command("leap.json out")
-    expect result.exit_code == 2 and result.stdout == "" and result.stderr.contains("overshoot")
-  })
+  expect_refusal(snapping_knife(each("51", "12.5")), "overshoot")
 }
 
 test "the sheet shows an overshoot" with scenarios {
@@ -576,70 +593,64 @@ test "after any runs into one folder, she's warned just when its sheet isn't the
 ) with scenarios {
   set_time_limit(120s)
   with_leap("", () => {
-    for i, stick in runs {
+    for i, kind in runs {
       source = stick_file
         .replace(
           `"half_turns": 1`,
-          if stick.is_miss { `"half_turns": 3` } else { `"half_turns": 1` },
+          if kind.is_miss { `"half_turns": 3` } else { `"half_turns": 1` },
         )
-        .replace(`"spin": 130`, if stick.is_faster { `"spin": 135` } else { `"spin": 130` })
-      write_file("leap.json", if stick.has_frames { at_rate(source, 4) } else { source })
+        .replace(`"spin": 130`, if kind.is_faster { `"spin": 135` } else { `"spin": 130` })
+      write_file("leap.json", if kind.has_frames { at_rate(source, 4) } else { source })
       alone = run_command("leap.json fresh{i}")
       earlier = read_file("out/frames.csv")
       result = run_command("leap.json out")
       now = read_file("out/frames.csv")
       stderr = if now == read_file("fresh{i}/frames.csv") { "" } else { sheet_warning }
       expect result == CommandResult { ..alone, stderr } and alone.stderr == ""
-      expect stick.has_frames or now == earlier
+      expect kind.has_frames or now == earlier
     }
   })
 }
 
 const example_takeoff = `"height": 3, "forward": 1.1, "up": 4.8, "angle": 15, "spin": 185`
 
-// Expects this report after the title, and its explanation in both pictures too.
-fn expect_miss(source: Str, lines: [Str]) {
-  with_leap(source, () => {
-    result = run_command("leap.json out")
-    expect result.exit_code == 1 and result.stdout.lines()[1..] == lines
-    for svg in pictures() {
-      expect svg.replace("&#39;", "'").contains(">{lines[1]}</text>")
-    }
-  })
-}
-
 test "a toe that presses into the ground at takeoff is explained as that" with scenarios {
   source = at_rate(diver_file, 24)
     .replace(example_takeoff, `"height": 0, "forward": 1.1, "up": 4.1, "angle": -29, "spin": 400`)
     .replace(`"half_turns": 3, "angle": 172`, `"half_turns": 2, "angle": 339`)
-  expect_miss(source, [
-    "MISS: 0 of 2 half turns, landing error -368.00° (tolerance 3°)",
-    "This is the closest attempt, and it presses into the surface at takeoff. Try more upward speed.",
-    "",
-    "  0.000 s  frame 1: hold reach, spinning at 400°/s",
-    "  0.000 s  frame 1.00: land, having turned 0.00°",
-  ])
+  expect_report(source, 1, """
+    Forward 1½ somersaults, tucked
+    MISS: 0 of 2 half turns, landing error -368.00° (tolerance 3°)
+    This is the closest attempt, and it presses into the surface at takeoff. Try more upward speed.
+
+      0.000 s  frame 1: hold reach, spinning at 400°/s
+      0.000 s  frame 1.00: land, having turned 0.00°
+    """)
 }
 
 test "so is one that presses into the board" with scenarios {
   source = at_rate(diver_file, 24)
     .replace(example_takeoff, `"height": 10, "forward": 1.1, "up": 0.2, "angle": 15, "spin": 185`)
-  expect_miss(source, [
-    "MISS: 0 of 3 half turns, landing error -517.00° (tolerance 3°)",
-    "This is the closest attempt, and it presses into the board at takeoff. Try more upward speed.",
-    "",
-    "  0.000 s  frame 1: hold reach, spinning at 185°/s",
-    "  0.000 s  frame 1.00: hit the board, having turned 0.00°",
-  ])
+  expect_report(source, 1, """
+    Forward 1½ somersaults, tucked
+    MISS: 0 of 3 half turns, landing error -517.00° (tolerance 3°)
+    This is the closest attempt, and it presses into the board at takeoff. Try more upward speed.
+
+      0.000 s  frame 1: hold reach, spinning at 185°/s
+      0.000 s  frame 1.00: hit the board, having turned 0.00°
+    """)
 }
 
 test "a leap that's accepted at takeoff needs no more speed" with scenarios {
-  expect_stick(`"up": 0, "spin": 0`, 0, 0, [
-    "ACCEPTED: 0 of 0 half turns, landing error 0.00° (tolerance 30°)",
-    "The requested landing angle is 0°.\n",
-    "  0.000 s  hold straight, spinning at 0°/s",
-    "  0.000 s  land, having turned 0.00°",
-  ])
+  source = stick(`"up": 0, "spin": 0`, 0)
+  expect_report(source, 0, """
+    Leap
+    ACCEPTED: 0 of 0 half turns, landing error 0.00° (tolerance 30°)
+    The requested landing angle is 0°.
+
+      0.000 s  hold straight, spinning at 0°/s
+      0.000 s  land, having turned 0.00°
+    """)
 }
 
 // The diver has no spin, so her changes alone turn her back by 8.08°.
@@ -653,33 +664,40 @@ fn spinless_dive(angle: Int) -> Text {
 test "a turn backward is too far only if it's larger than the one requested" with scenarios {
   (angle, error, fault) =
     each((0, "+6.92", "doesn't turn far enough"), (12, "-5.08", "turns too far"))
-  expect_miss(spinless_dive(angle), [
-    "MISS: 0 of 0 half turns, landing error {error}° (tolerance 3°)",
-    "This is the closest attempt, and it {fault}.",
-    "",
-    "  0.000 s  frame 1: hold reach, spinning at 0°/s",
-    "  0.292 s  frame 8: change to tuck",
-    "  0.542 s  frame 14: hold tuck, spinning at 0°/s",
-    "  0.833 s  frame 21: change to entry",
-    "  1.125 s  frame 28: hold entry, spinning at 0°/s",
-    "  1.406 s  frame 34.74: land, having turned -8.08°",
-  ])
+  expect_report(spinless_dive(angle), 1, """
+    Forward 1½ somersaults, tucked
+    MISS: 0 of 0 half turns, landing error {error}° (tolerance 3°)
+    This is the closest attempt, and it {fault}.
+
+      0.000 s  frame 1: hold reach, spinning at 0°/s
+      0.292 s  frame 8: change to tuck
+      0.542 s  frame 14: hold tuck, spinning at 0°/s
+      0.833 s  frame 21: change to entry
+      1.125 s  frame 28: hold entry, spinning at 0°/s
+      1.406 s  frame 34.74: land, having turned -8.08°
+    """)
 }
 
 test "no turn at all isn't far enough, if she asked to turn back" with scenarios {
-  expect_stick(`"up": 4, "forward": 1, "angle": 45, "spin": 0`, 0, 1, [
-    "MISS: 0 of 0 half turns, landing error +45.00° (tolerance 30°)",
-    "This is the closest attempt, and it doesn't turn far enough.\n",
-    "  0.000 s  hold straight, spinning at 0°/s",
-    "  0.815 s  land, having turned 0.00°",
-  ])
+  source = stick(`"up": 4, "forward": 1, "angle": 45, "spin": 0`, 0)
+  expect_report(source, 1, """
+    Leap
+    MISS: 0 of 0 half turns, landing error +45.00° (tolerance 30°)
+    This is the closest attempt, and it doesn't turn far enough.
+
+      0.000 s  hold straight, spinning at 0°/s
+      0.815 s  land, having turned 0.00°
+    """)
 }
 
 test "thousands of half turns are written as in the file" with scenarios {
-  expect_stick(`"height": 3, "forward": 0.8, "up": 4, "spin": 130`, 2001, 1, [
-    "MISS: 1 of 2001 half turns, landing error -360012.01° (tolerance 30°)",
-    "This is the closest attempt, and it doesn't turn far enough.\n",
-    "  0.000 s  hold straight, spinning at 130°/s",
-    "  1.292 s  land, having turned 167.99°",
-  ])
+  source = stick(`"height": 3, "forward": 0.8, "up": 4, "spin": 130`, 2001)
+  expect_report(source, 1, """
+    Leap
+    MISS: 1 of 2001 half turns, landing error -360012.01° (tolerance 30°)
+    This is the closest attempt, and it doesn't turn far enough.
+
+      0.000 s  hold straight, spinning at 130°/s
+      1.292 s  land, having turned 167.99°
+    """)
 }
