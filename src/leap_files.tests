@@ -100,3 +100,9 @@ pub fn alternating_dive(rate: Int, height: Int, spin: Int, seconds: [F64]) -> Te
       changes.join(", "),
     )
 }
+
+// The diver at a frame rate, with more fields in her takeoff, and a hold for her entry.
+pub fn held_dive(file: Str, rate: Int, takeoff: Str, entry_hold: Int) -> Text {
+  with_takeoff(at_rate(file, rate), takeoff)
+    .replace(`"seconds": 0.3`, "\"seconds\": 0.3, \"hold\": {entry_hold}")
+}
