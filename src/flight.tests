@@ -96,7 +96,7 @@ test "the momentum stays what it was at takeoff" (leap: CreatureLeap, a: Small, 
 
 type QuickPoses = List<CreaturePose> where it.size <= 5
 
-test "the momentum also stays through any number of quick changes" (
+test "the momentum stays the same through any number of quick changes" (
   leap: CreatureLeap,
   poses: QuickPoses,
   wait: Small,

@@ -29,7 +29,7 @@ test "a pose may not pass a joint's limit" {
     == `pose "shut" bends "handle" by 1, but the trunk has no joint`
 }
 
-test "names have to match" {
+test "a name that's unknown or repeated is refused" {
   expect refusal(`"blade": 170`, `"blad": 170`) == `pose "shut" bends "blad", which isn't a limb`
   expect refusal(`"pose": "shut"`, `"pose": "tuck"`) == `there's no pose named "tuck"`
   expect refusal(`"name": "blade"`, `"name": "handle"`) == `there are two limbs named "handle"`
@@ -83,7 +83,7 @@ test "on frames, a change takes the nearest whole number of them, and at least o
   expect parse(at_rate(knife_file, 1)).routine.changes.map(change => change.seconds) == [1.0, 1.0]
 }
 
-test "it's the rounded change that mustn't spin the figure too fast" {
+test "on frames, a change is rounded before it's checked for spinning the figure too fast" {
   snap = knife_file.replace(`"seconds": 0.2`, `"seconds": 0.001`)
   expect parse(snap) fails InvalidLeap { .. }
   expect parse(at_rate(snap, 20)).routine.changes[0].seconds == 0.05

@@ -50,14 +50,14 @@ test "a miss's explanation is true of its flight" (
 }
 
 // With no spin, these come back down after 0.0098 s and 0.0102 s.
-test "it's true of flights that end on each side of a hundredth of a second" {
+test "a miss's explanation is true on each side of a hundredth of a second" {
   (up, height) = (each(0.048, 0.05), each(0.0, 1.0))
   takeoff = Takeoff { height, forward: 0.0, up, angle: 0.0, spin: 0.0 }
   flown = Routine.new(samples.jackknife(), takeoff, samples.folded(0.0), [])
   expect_true_explanation(flown, request_for(flown, 180, 0), [])
 }
 
-test "it's true of every pair of turns backward, forward or of none" {
+test "a miss's explanation is true of every pair of turns backward, forward or of none" {
   takeoff = Takeoff { height: 5.0, forward: 0.0, up: 0.0, angle: 0.0, spin: 0.0, has_board: false }
 
   // With no spin, the handle turns against the blade, by half as much.

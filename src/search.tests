@@ -74,7 +74,10 @@ test "no timing on a plain grid lands closer than the search's" (leap: CreatureL
 
 data Move { pose: CreaturePose, wait: Small }
 
-test "the search also lands a dive with several more poses" (leap: CreatureLeap, moves: [Move; 4]) {
+test "if some timing lands a dive of four changes, the search lands it too" (
+  leap: CreatureLeap,
+  moves: [Move; 4],
+) {
   set_time_limit(120s)
   plain = leap.routine()
   steps = moves.map(move => Step { pose: move.pose.pose(), seconds: 0.15 })
@@ -200,7 +203,7 @@ test "on a hop from the ground, no random timing lands closer than the search's"
   expect_closest_hop(seed, changes, 0)
 }
 
-test "nor does one if the hop's changes overshoot" (seed: Seed) {
+test "on a hop with overshoots, no random timing lands closer than the search's" (seed: Seed) {
   set_time_limit(120s)
   expect_closest_hop(seed, 3 + seed % 3, 5 + 3 * seed)
 }
@@ -431,7 +434,7 @@ fn expect_none_overlooked(routine: Routine, request: Request) {
 
 type LowRate = Int where 1 <= it <= 16
 
-test "on frames, no timing is overlooked" (
+test "on frames, no timing of one or two changes is overlooked" (
   leap: CreatureLeap,
   drift: Drift?,
   rate: LowRate,
@@ -455,7 +458,10 @@ test "no timing of a dive of 120 frames is overlooked, near the board or clear o
   expect_none_overlooked(diver.routine, diver.request)
 }
 
-test "nor is any timing of a short hop with several changes" (seed: Seed, changes: HopChanges) {
+test "on frames, no timing of a short hop with several changes is overlooked" (
+  seed: Seed,
+  changes: HopChanges,
+) {
   set_time_limit(120s)
   var rng = random.new(seed)
   hop = random_hop(edit rng, changes)

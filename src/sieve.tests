@@ -105,7 +105,7 @@ test "no timing that lands clear is overlooked, whichever poses come again" (
   )
 }
 
-test "nor is one of a dive that passes close to the board" {
+test "no timing that lands clear is overlooked in a dive that passes close to the board" {
   set_time_limit(120s)
   file = leap_files.alternating_dive(
     20,

@@ -57,7 +57,7 @@ test "an overshoot turns the trunk as two changes would, by way of its peak" (
   expect whole.max_speed.is_near(max(out.max_speed, back.max_speed), 0.01 * whole.max_speed)
 }
 
-test "an overshoot mustn't spin the figure too fast either" {
+test "an overshoot that spins the figure at over a hundred turns a second is refused" {
   expect Change.new(jackknife(), 0.0, folded(0.0), folded(120.0), 0.004).turn().is_near(-60.0, 1e-6)
   expect Change.new(jackknife(), 0.0, folded(0.0), folded(120.0), 0.004, 50) fails TooFast {}
 }

@@ -19,7 +19,7 @@ test "a toe that presses into the ground at takeoff is explained as that" with s
     """)
 }
 
-test "so is one that presses into the board" with scenarios {
+test "a toe that presses into the board at takeoff is explained as that" with scenarios {
   source = at_rate(diver_file, 24)
     .replace(example_takeoff, `"height": 10, "forward": 1.1, "up": 0.2, "angle": 15, "spin": 185`)
   expect_report(source, 1, """

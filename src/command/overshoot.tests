@@ -41,7 +41,8 @@ test "an overshoot is part of the leap that's judged, and is reported as one cha
     """)
 }
 
-test "with an overshoot of 0, the same leap misses, and its changes take as long" with scenarios {
+test "the snapping knife misses with an overshoot of 0, and its changes take as long"
+    with scenarios {
   expect_report(snapping_knife("0"), 1, """
     A pocket knife
     MISS: 3 of 3 half turns, landing error -32.92° (tolerance 3°)

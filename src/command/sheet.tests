@@ -20,7 +20,7 @@ test "the sheet has a row for each frame, and one for the end, at any speed of p
   })
 }
 
-test "a miss has its sheet too, and the limbs' names are quoted" with scenarios {
+test "a miss has a sheet, in which the limbs' names are quoted" with scenarios {
   greedy = knife_file.replace(`"half_turns": 3`, `"half_turns": 9`)
   with_leap(at_rate(greedy, 24).replace(`"blade"`, `"6\" blade,\nleft"`), () => {
     expect run_command("leap.json out").exit_code == 1
