@@ -1,7 +1,7 @@
 // These tests run the real main on a simulated machine. Those here are of a run as a whole, and
 // those in command/ each take one subject, with the helpers below.
-import server/scenarios { CommandResult, read_file, run_command }
-import ./leap_files { Knife, knife_file, stick }
+import server/scenarios { CommandResult, read_file, run_command, write_file }
+import ./leap_files { Knife, fox_file, knife_file, stick }
 
 pub fn with_files(files: [(Str, [u8])], scene: fn()) {
   scenarios.run(main, autostart: false, files: files, scene)
@@ -84,6 +84,24 @@ test "--slow stretches the flight, and not the pauses around it" with scenarios 
   })
 }
 
+test "--slow doesn't change the example fox's report" with scenarios {
+  expected = """
+    A fox pounces on a mouse
+    ACCEPTED: 1 of 1 half turn, landing error 0.00° (tolerance 4°)
+    The requested landing angle is 160°.
+
+      0.000 s  hold spring, spinning at 105°/s
+      0.185 s  change to gather
+      0.385 s  hold gather, spinning at 172°/s
+      0.503 s  change to strike
+      0.703 s  hold strike, spinning at 93°/s
+      0.906 s  land, having turned 125.00°
+    """
+  with_leap(fox_file, () => {
+    expect run_command("leap.json out --slow 4") == CommandResult { stdout: "{expected}\n" }
+  })
+}
+
 test "a title can't add markup to a picture" with scenarios {
   with_leap(knife_file.replace("Knife", "<script>&"), () => {
     expect run_command("leap.json out").exit_code == 0
@@ -115,6 +133,23 @@ test "input that can't be used exits with 2" with scenarios {
     expect run_command("x out")
       == CommandResult { exit_code: 2, stderr: "somersault: x: no such file or folder\n" }
     expect run_command("--help").stdout.contains("usage")
+  })
+}
+
+test "a pose that's past a limit is refused, even if it isn't used" with scenarios {
+  poses = `"open": {}, "shut": {"blade": 170}, "spare": {"blade": 171}`
+  expect_refusal(Knife { poses }.file(), "limits")
+}
+
+test "half turns that can't end at the requested angle are refused" with scenarios {
+  expect_refusal(Knife { landing: `"half_turns": 2, "angle": 180` }.file(), "fewer")
+}
+
+test "a file that has the folder's name is reported, and nothing is printed" with scenarios {
+  with_leap(Knife {}.file(), () => {
+    write_file("out", "This is a file, and not a folder.\n")
+    result = run_command("leap.json out")
+    expect result.exit_code == 3 and result.stdout == "" and result.stderr.contains("out")
   })
 }
 

@@ -126,3 +126,17 @@ test "no turn at all isn't far enough, if she asked to turn back" with scenarios
       0.815 s  land, having turned 0.00°
     """)
 }
+
+test "a turn the opposite way from the one requested is worded by its error's sign" with scenarios {
+  source = stick(`"forward": 1, "up": 4, "angle": 15, "spin": 6`, 0)
+    .replace(`"limbs"`, `"title": "It leans on, when it should stand up", "limbs"`)
+    .replace(`, "tolerance": 30`, "")
+  expect_report(source, 1, """
+    It leans on, when it should stand up
+    MISS: 0 of 0 half turns, landing error +19.93° (tolerance 5°)
+    This is the closest attempt, and it turns too far.
+
+      0.000 s  hold straight, spinning at 6°/s
+      0.822 s  land, having turned 4.93°
+    """)
+}

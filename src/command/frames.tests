@@ -66,3 +66,25 @@ test "a dive of four or six changes on frames is landed without its leeway" with
       expect_landed(alternating_dive(24, 27, 315, [0.15, 0.2, 0.2, 0.2, 0.2, 0.15]), 10, 66, 1)
   }
 }
+
+test "a dive of four changes on frames may be landed with holds of no frames" with scenarios {
+  source = alternating_dive(48, 10, 345, [0.2, 0.25, 0.15, 0.15])
+    .replace("Forward 1½ somersaults, tucked", "Two tucks from 10 m")
+    .replace(`3, "angle": 172, "tolerance": 3`, `7, "angle": 174, "tolerance": 1`)
+  expect_report(source, 0, """
+    Two tucks from 10 m
+    ACCEPTED: 7 of 7 half turns, landing error -0.95° (tolerance 1°)
+    The requested landing angle is 174°.
+
+      0.000 s  frame 1: hold reach, spinning at 345°/s
+      0.729 s  frame 36: change to tuck
+      0.938 s  frame 46: hold tuck, spinning at 1442°/s
+      0.938 s  frame 46: change to entry
+      1.188 s  frame 58: hold entry, spinning at 333°/s
+      1.188 s  frame 58: change to tuck
+      1.333 s  frame 65: hold tuck, spinning at 1442°/s
+      1.604 s  frame 78: change to entry
+      1.750 s  frame 85: hold entry, spinning at 333°/s
+      2.001 s  frame 97.04: land, having turned 1238.05°
+    """)
+}

@@ -1,7 +1,7 @@
 // Leaps whose spin may be changed.
 import server/scenarios { run_command }
-import ../leap_files { diver_file, held_dive, reverse_dive_file, stick }
-import ../main { expect_report, pictures, with_leap }
+import ../leap_files { Knife, diver_file, held_dive, reverse_dive_file, stick }
+import ../main { expect_refusal, expect_report, pictures, with_leap }
 
 test "a little leeway lands the diver on frames, and she's told everywhere" with scenarios {
   source = held_dive(diver_file, 24, `"spin_leeway": 10, "hold": 5`, 3)
@@ -76,4 +76,9 @@ test "without frames, a leeway can give a stick the spin to clear the board" wit
       0.000 s  hold straight, spinning at 123°/s
       1.297 s  land, having turned 159.53°
     """)
+}
+
+test "a leeway that could stop a backward spin is refused" with scenarios {
+  takeoff = `"height": 10, "forward": 1, "up": 4, "spin": -10, "spin_leeway": 10`
+  expect_refusal(Knife { takeoff }.file(), "spin_leeway")
 }

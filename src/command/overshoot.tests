@@ -122,6 +122,29 @@ test "an overshoot may turn back between frames, and the hold begins once it has
     """)
 }
 
+test "an overshoot that a limit cuts short is judged as it's cut" with scenarios {
+  changes = `{"pose": "shut", "seconds": 0.5, "overshoot": 25},`
+    + `{"pose": "open", "seconds": 0.25, "overshoot": 25}`
+  knife = Knife {
+    ..greedy_knife(changes, 5),
+    title: "A blade that stops at its limits",
+    limits: "0, 135",
+  }
+
+  expect_report(at_rate(knife.file(), 8), 1, """
+    A blade that stops at its limits
+    MISS: 3 of 5 half turns, landing error -394.91° (tolerance 3°)
+    This is the closest attempt, and it doesn't turn far enough.
+
+      0.000 s  frame 1: hold open, spinning at 180°/s
+      0.125 s  frame 2: change to shut
+      0.625 s  frame 6: hold shut, spinning at 411°/s
+      1.250 s  frame 11: change to open
+      1.500 s  frame 13: hold open, spinning at 180°/s
+      1.513 s  frame 13.11: land, having turned 505.09°
+    """)
+}
+
 test "an overshoot that's too large, or isn't whole, is refused" with scenarios {
   expect_refusal(snapping_knife(each("51", "12.5")), "overshoot")
 }
