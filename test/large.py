@@ -1,6 +1,6 @@
 #!/usr/bin/env python3
 """Runs the built program on a very large figure, and on numbers at the ends of their ranges."""
-from snakes import check, leap, snake
+from helpers.snakes import check, leap, snake
 
 check(leap(snake(200, 0.01, 0.1, 0.2, 20), 21, height=100, up=10, forward=2, spin=400), 0)
 check(leap(snake(200, 0.01, 0.1, 0.05, 20), 101, height=0, up=8, spin=400), 1)

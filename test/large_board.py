@@ -1,6 +1,6 @@
 #!/usr/bin/env python3
 """Runs the built program on very large figures that come straight back down to the board."""
-from snakes import check, leap, snake
+from helpers.snakes import check, leap, snake
 
 # This one can curl around the board's end as it falls past.
 check(leap(snake(200, 0.01, 0.1, 0.2, 20), 21, height=100, up=10, spin=400), 0)

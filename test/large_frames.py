@@ -1,24 +1,21 @@
 #!/usr/bin/env python3
-"""Runs the built program on frames, with the new numbers at the ends of their ranges."""
-import json
-import pathlib
+"""Runs the built program on frames, with the frame rate, the holds and the leeway at the ends of their ranges."""
 import resource
 
-from snakes import check, leap, snake
-
-DIVER = json.loads((pathlib.Path(__file__).resolve().parent.parent / "examples/diver.json").read_text())
+from helpers.leaps import DIVER, on_frames, varied
+from helpers.program import saved_text
+from helpers.snakes import check, leap, snake
 
 
 def check_frames(request, rate, exit_code):
-    check(request | {"frame_rate": rate}, exit_code)
-    *_, last_whole, end = rows = pathlib.Path("out/frames.csv").read_text().splitlines()
+    check(on_frames(request, rate), exit_code)
+    *_, last_whole, end = rows = saved_text("frames.csv").splitlines()
     assert int(last_whole.split(",")[0]) == len(rows) - 2 and 0 <= float(end.split(",")[0]) - (len(rows) - 2) <= 1
     assert not any("NaN" in row or "Infinity" in row for row in rows)
 
 
 # A miss has to try all 201 spins. This counts the time on all cores, which a busy machine doesn't add to.
-takeoff, landing = DIVER["takeoff"] | {"spin_leeway": 100}, DIVER["landing"] | {"half_turns": 11}
-check_frames(DIVER | {"takeoff": takeoff, "landing": landing}, 24, 1)
+check_frames(varied(DIVER, spin_leeway=100, landing={"half_turns": 11}), 24, 1)
 assert resource.getrusage(resource.RUSAGE_CHILDREN).ru_utime < 4
 
 check_frames(leap(snake(200, 0.01, 0.1, 0.2, 20), 21, height=100, up=10, forward=2, spin=400, spin_leeway=100), 240, 0)
@@ -28,5 +25,4 @@ check_frames(leap(snake(2, 1, 1, 0.2, 2), 1, height=0, up=-100, spin=101, spin_l
 
 # These misses have far more timings than the sieve can get through: in the open, and at the board.
 check_frames(leap(snake(200, 0.01, 0.1, 0.2, 20), 201, height=100, up=10, forward=2, spin=400), 240, 1)
-changes = [{"pose": pose, "seconds": 0.15} for pose in ["tuck", "entry"] * 3]
-check_frames(DIVER | {"takeoff": DIVER["takeoff"] | {"height": 27, "forward": 0}, "changes": changes}, 240, 1)
+check_frames(varied(DIVER, [("tuck", 0.15), ("entry", 0.15)] * 3, height=27, forward=0), 240, 1)

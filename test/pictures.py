@@ -1,27 +1,16 @@
 #!/usr/bin/env python3
 """Measures the physics in the pictures and the sheet that the built program saves, knowing only the leap's file."""
 import cmath
-import copy
 import csv
 import fractions
-import functools
-import json
 import math
-import os
-import pathlib
 import re
-import subprocess
-import xml.etree.ElementTree as xml
 
-EXAMPLES = pathlib.Path(__file__).resolve().parent.parent / "examples"
-SVG = "{http://www.w3.org/2000/svg}"
+from helpers.leaps import DIVER, FOX, limber, on_frames, springy, varied
+from helpers.program import PICTURES, SVG, numbers, run, saved_picture, saved_text
+
 PAUSE_BEFORE, PAUSE_AFTER = 0.5, 1.0
 BOARD = "#7d8b96"
-
-
-@functools.lru_cache(maxsize=4096)
-def numbers(text):
-    return [float(number) for number in re.findall(r"-?\d+\.?\d*", text)]
 
 
 def transform_at(element, fraction):
@@ -251,8 +240,7 @@ def check_flight(leap, picture, poses, seconds, report):
 
 def check_sheet(leap, report, seconds, surface, drawn_at):
     """Poses the figure from each row, and expects every limb to be where the animation has it."""
-    with open("out/frames.csv", newline="") as file:
-        header, *rows = csv.reader(file)
+    header, *rows = csv.reader(saved_text("frames.csv").splitlines())
     rate, limbs = leap["frame_rate"], {limb["name"]: limb for limb in leap["limbs"]}
     assert header == ["frame", "seconds", "x", "y", "angle", *list(limbs)[1:], "verdict"]
     times = [frame / rate for frame in range(math.ceil(seconds * rate))]
@@ -276,20 +264,18 @@ def check_sheet(leap, report, seconds, surface, drawn_at):
 
 def check(leap, outcome, slow=1):
     """`outcome` is some words that the report has to have."""
-    pathlib.Path("leap.json").write_text(json.dumps(leap))
-    options = [] if slow == 1 else ["--slow", str(slow)]
-    run = subprocess.run([os.environ["PROGRAM"], "leap.json", "out", *options], stdout=subprocess.PIPE)
-    report = run.stdout.decode()
+    result = run(leap, slow)
+    report = result.report
     assert outcome in report, report
 
-    animation = xml.parse("out/animation.svg").getroot()
+    animation = saved_picture("animation")
     figure = next(g for g in animation.findall(SVG + "g") if g.find(f"{SVG}g//{SVG}path") is not None)
     loop = numbers(figure.find(SVG + "animateTransform").get("dur"))[0]
     playing, steps = loop - PAUSE_BEFORE - PAUSE_AFTER, 149
     seconds = playing / slow
     poses = [Drawn(leap, figure, (PAUSE_BEFORE + playing * i / steps) / loop) for i in range(steps + 1)]
     is_good = check_flight(leap, animation, poses, seconds, report)
-    assert run.returncode == (0 if is_good else 1)
+    assert result.exit_code == (0 if is_good else 1)
 
     if "frame_rate" in leap:
         surface = next(float(r.get("y")) for r in animation.iter(SVG + "rect") if r.get("y"))
@@ -305,105 +291,76 @@ def check(leap, outcome, slow=1):
         measured = momentum(poses[i], middle, poses[i + 1], seconds / steps) / inertia
         assert abs(measured - spin) < (0.02 * abs(spin) or 2), (i, measured)
 
-    strip = xml.parse("out/strip.svg").getroot()
+    strip = saved_picture("strip")
     groups = strip.findall(SVG + "g[@class='pose']")
     assert check_flight(leap, strip, [Drawn(leap, group) for group in groups], seconds, report) == is_good
 
 
-def varied(leap, changes=None, landing=(), **takeoff):
-    leap = copy.deepcopy(leap)
-    leap["takeoff"].update(takeoff)
-    leap["landing"].update(landing)
-    if changes is not None:
-        leap["changes"] = [{"pose": pose, "seconds": seconds} for pose, seconds in changes]
-    return leap
+check(DIVER, "ACCEPTED")
+check(FOX, "ACCEPTED")
+check(varied(DIVER, forward=0, board=False), "ACCEPTED")
 
-
-diver, fox = (json.loads((EXAMPLES / name).read_text()) for name in ("diver.json", "fox.json"))
-check(diver, "ACCEPTED")
-check(fox, "ACCEPTED")
-check(varied(diver, forward=0, board=False), "ACCEPTED")
-
-backward = varied(diver, forward=-1.0, angle=-12, spin=-185)
+backward = varied(DIVER, forward=-1.0, angle=-12, spin=-185)
 check(backward, "ACCEPTED")
 check(varied(backward, landing={"half_turns": 7}), "doesn't turn far enough")
-check(varied(diver, landing={"half_turns": 1}), "turns too far")
+check(varied(DIVER, landing={"half_turns": 1}), "turns too far")
 
 # A reverse dive clears the board if it can. Others hit it, even before their last pose.
-reverse = varied(diver, angle=-5, spin=-190, landing={"angle": -172})
+reverse = varied(DIVER, angle=-5, spin=-190, landing={"angle": -172})
 check(reverse, "ACCEPTED")
 check(varied(reverse, forward=0.5), "hit the board")
-check(varied(diver, forward=-0.1), "hit the board")
-check(varied(diver, forward=0), "hit the board")
-check(varied(diver, [("tuck", 2)], forward=0, up=2), "hit the board")
+check(varied(DIVER, forward=-0.1), "hit the board")
+check(varied(DIVER, forward=0), "hit the board")
+check(varied(DIVER, [("tuck", 2)], forward=0, up=2), "hit the board")
 
 # Slower and faster than life.
-check(fox, "ACCEPTED", slow=4)
-check(diver, "ACCEPTED", slow=0.25)
+check(FOX, "ACCEPTED", slow=4)
+check(DIVER, "ACCEPTED", slow=0.25)
 
 # No changes, one change, and four that keep the fox's limbs just off the ground.
-check(varied(diver, changes=[], spin=110, landing={"half_turns": 1}), "ACCEPTED")
-check(varied(diver, changes=[]), "doesn't turn far enough")
-check(varied(diver, changes=[("tuck", 0.3)]), "ACCEPTED")
+check(varied(DIVER, changes=[], spin=110, landing={"half_turns": 1}), "ACCEPTED")
+check(varied(DIVER, changes=[]), "doesn't turn far enough")
+check(varied(DIVER, changes=[("tuck", 0.3)]), "ACCEPTED")
 scramble = [("gather", 0.05), ("strike", 0.15), ("gather", 0.05), ("gather", 0.15)]
-check(varied(fox, scramble, {"half_turns": 7, "angle": 115}, up=2.6, angle=-20, spin=260), "turned 251.")
+check(varied(FOX, scramble, {"half_turns": 7, "angle": 115}, up=2.6, angle=-20, spin=260), "turned 251.")
 
 # No spin, with changes and without.
-check(varied(diver, spin=0, landing={"half_turns": 0, "angle": 15, "tolerance": 30}), "ACCEPTED")
-check(varied(diver, spin=0), "doesn't turn far enough")
-check(varied(diver, changes=[], spin=0, landing={"half_turns": 0, "angle": 15}), "error 0.00°")
+check(varied(DIVER, spin=0, landing={"half_turns": 0, "angle": 15, "tolerance": 30}), "ACCEPTED")
+check(varied(DIVER, spin=0), "doesn't turn far enough")
+check(varied(DIVER, changes=[], spin=0, landing={"half_turns": 0, "angle": 15}), "error 0.00°")
 
 # The half turns and the angle are right, but she's still opening when she lands.
-sluggish = varied(diver, [("tuck", 0.25), ("entry", 2)], {"half_turns": 4, "angle": -17.49})
+sluggish = varied(DIVER, [("tuck", 0.25), ("entry", 2)], {"half_turns": 4, "angle": -17.49})
 check(sluggish, "MISS: 4 of 4 half turns, landing error 0.00°")
 
 # The fox lands before even its first change is over.
-check(varied(fox, [("gather", 0.5), ("strike", 0.5)], up=1, spin=400), "before it has reached its last pose")
-
-
-def on_frames(leap, rate, *holds):
-    leap = copy.deepcopy(leap) | {"frame_rate": rate}
-    for entry, hold in zip([leap["takeoff"], *leap["changes"]], holds):
-        entry["hold"] = hold
-    return leap
-
+check(varied(FOX, [("gather", 0.5), ("strike", 0.5)], up=1, spin=400), "before it has reached its last pose")
 
 # On frames, with a sheet: slow rates and fast, either spin, a hit, and a hold that's cut short.
-check(on_frames(diver, 24), "turns too far")
-check(on_frames(varied(diver, spin_leeway=10), 24, 5, 0, 3), "2°/s slower", slow=4)
+check(on_frames(DIVER, 24), "turns too far")
+check(on_frames(varied(DIVER, spin_leeway=10), 24, 5, 0, 3), "2°/s slower", slow=4)
 check(on_frames(varied(backward, landing={"half_turns": 7}, spin_leeway=30), 25, 3, 0, 2), "°/s faster")
-check(on_frames(fox, 240, 10, 10, 10), "ACCEPTED")
-check(on_frames(varied(fox, scramble), 30, 1, 1, 1, 1, 1), "frame 1: hold")
-check(on_frames(varied(diver, forward=0), 12), "hit the board")
-check(on_frames(diver, 24, 2, 2, 30), "reached and held")
+check(on_frames(FOX, 240, 10, 10, 10), "ACCEPTED")
+check(on_frames(varied(FOX, scramble), 30, 1, 1, 1, 1, 1), "frame 1: hold")
+check(on_frames(varied(DIVER, forward=0), 12), "hit the board")
+check(on_frames(DIVER, 24, 2, 2, 30), "reached and held")
 
 # With a leeway and no frames.
-check(varied(diver, changes=[], spin=80, spin_leeway=40, landing={"half_turns": 1}), "°/s faster")
-
-
-def springy(leap, *overshoots):
-    leap = copy.deepcopy(leap)
-    for change, overshoot in zip(leap["changes"], overshoots, strict=True):
-        change["overshoot"] = overshoot
-    return leap
-
+check(varied(DIVER, changes=[], spin=80, spin_leeway=40, landing={"half_turns": 1}), "°/s faster")
 
 # Overshoots within the joints' limits, and ones that they cut short, with frames and without.
-check(springy(diver, 6, 0), "ACCEPTED")
-check(springy(diver, 50, 50), "ACCEPTED")
-check(springy(fox, 20, 30), "ACCEPTED", slow=4)
-check(springy(on_frames(varied(diver, spin_leeway=20), 24, 2, 0, 4), 6, 0), "1°/s faster")
+check(springy(DIVER, 6, 0), "ACCEPTED")
+check(springy(DIVER, 50, 50), "ACCEPTED")
+check(springy(FOX, 20, 30), "ACCEPTED", slow=4)
+check(springy(on_frames(varied(DIVER, spin_leeway=20), 24, 2, 0, 4), 6, 0), "1°/s faster")
 check(springy(on_frames(varied(backward, spin_leeway=20), 25, 3, 2, 2), 30, 15), "ACCEPTED")
 
 # Her limits are out of the way, so every joint swings in full.
-limber = copy.deepcopy(diver)
-for joint in limber["limbs"][1:]:
-    joint["limits"] = [-360, 360]
-check(springy(limber, 50, 50), "ACCEPTED")
+check(springy(limber(DIVER), 50, 50), "ACCEPTED")
 
 # She hits the board, or lands before she has settled.
-check(springy(varied(diver, forward=0), 25, 25), "hit the board")
-check(springy(varied(diver, [("tuck", 1.6)], {"half_turns": 7}), 40), "before it has reached its last pose")
+check(springy(varied(DIVER, forward=0), 25, 25), "hit the board")
+check(springy(varied(DIVER, [("tuck", 1.6)], {"half_turns": 7}), 40), "before it has reached its last pose")
 
 
 def mark_spans(picture):
@@ -426,9 +383,8 @@ def pose_span(leap, name):
 
 def check_marks(leap):
     """Expects each mark to be a quarter of the most compact pose, named or drawn, up to its usual 7.5 pixels."""
-    pathlib.Path("leap.json").write_text(json.dumps(leap))
-    subprocess.run([os.environ["PROGRAM"], "leap.json", "out"], stdout=subprocess.DEVNULL)
-    animation, strip = (xml.parse(f"out/{name}.svg").getroot() for name in ("animation", "strip"))
+    run(leap)
+    animation, strip = map(saved_picture, PICTURES)
     figure = next(g for g in animation.findall(SVG + "g") if g.find(f"{SVG}g//{SVG}path") is not None)
     keys = numbers(figure.find(SVG + "animateTransform").get("keyTimes"))[:-1]
     for picture, poses in [
@@ -444,15 +400,14 @@ def check_marks(leap):
 
 
 # From 27 m, the marks for the center of mass leave her tuck in sight.
-high = varied(diver, height=27, landing={"half_turns": 7})
-pathlib.Path("leap.json").write_text(json.dumps(high))
-subprocess.run([os.environ["PROGRAM"], "leap.json", "out"], stdout=subprocess.DEVNULL, check=True)
-strip = xml.parse("out/strip.svg").getroot()
+high = varied(DIVER, height=27, landing={"half_turns": 7})
+assert run(high).exit_code == 0
+strip = saved_picture("strip")
 assert max(mark_spans(strip)) <= min(Drawn(high, group).span() for group in strip.findall(SVG + "g[@class='pose']")) / 4
 
 # So they do at any scale, in an overshoot, with no changes, and if she never gets to her tuck.
 for height in (0, 3, 10, 12, 14, 16, 27, 100, 1000):
-    for leap in (diver, fox, springy(limber, 50, 50), varied(diver, changes=[])):
+    for leap in (DIVER, FOX, springy(limber(DIVER), 50, 50), varied(DIVER, changes=[])):
         check_marks(varied(leap, height=height))
-check_marks(varied(diver, forward=60))
-check_marks(varied(diver, height=27, up=0))
+check_marks(varied(DIVER, forward=60))
+check_marks(varied(DIVER, height=27, up=0))

@@ -1,16 +1,10 @@
 #!/usr/bin/env python3
 """Measures the titles in the pictures that the built program saves."""
-import json
-import os
-import pathlib
 import random
-import re
-import subprocess
 import unicodedata
-import xml.etree.ElementTree as xml
 
-SVG = "{http://www.w3.org/2000/svg}"
-DIVER = json.loads((pathlib.Path(__file__).resolve().parent.parent / "examples/diver.json").read_text())
+from helpers.leaps import DIVER, varied
+from helpers.program import PICTURES, SVG, numbers, run, saved_picture
 
 # Of Helvetica Bold and Arial Bold, in thousandths of the font's size. The last is for other fonts.
 WIDTHS = {
@@ -21,10 +15,6 @@ WIDTHS = {
 WIDTH_OF = {char: width / 1000 for width, chars in WIDTHS.items() for char in chars}
 
 
-def numbers(text):
-    return [float(number) for number in re.findall(r"-?\d+\.?\d*", text)]
-
-
 def width_of(line):
     letters = (char for char in unicodedata.normalize("NFD", line.strip()) if not unicodedata.combining(char))
     return sum(WIDTH_OF[letter] for letter in letters)
@@ -32,13 +22,11 @@ def width_of(line):
 
 def shown(title, **takeoff):
     """Returns the title's lines in each picture, having checked that they fit and cover nothing."""
-    pathlib.Path("leap.json").write_text(json.dumps({**DIVER, "title": title, "takeoff": DIVER["takeoff"] | takeoff}))
-    report = subprocess.run([os.environ["PROGRAM"], "leap.json", "out"], stdout=subprocess.PIPE)
-    assert report.stdout.decode().splitlines()[0] == title
+    assert run(varied(DIVER, **takeoff) | {"title": title}).report.splitlines()[0] == title
 
     pictures = []
-    for name in ("animation", "strip"):
-        picture = xml.parse(f"out/{name}.svg").getroot()
+    for name in PICTURES:
+        picture = saved_picture(name)
         caption = [text for text in picture.iter(SVG + "text") if not text.get("text-anchor")]
         *lines, _, _ = caption
         for line in lines:

@@ -1,17 +1,13 @@
-"""Builds very large figures, and runs the built program on them."""
-import json
-import os
-import pathlib
-import subprocess
-import xml.etree.ElementTree as xml
+"""Builds very large figures, and checks that the built program copes with them."""
+from .program import PICTURES, run, saved_picture, saved_text
 
 
 def check(leap, exit_code):
-    pathlib.Path("leap.json").write_text(json.dumps(leap))
-    assert subprocess.run([os.environ["PROGRAM"], "leap.json", "out"]).returncode == exit_code
-    for name in ("animation", "strip"):
-        source = pathlib.Path(f"out/{name}.svg").read_text()
-        xml.fromstring(source)
+    result = run(leap)
+    assert result.exit_code == exit_code, result.report
+    for name in PICTURES:
+        saved_picture(name)  # This fails unless it's well-formed.
+        source = saved_text(f"{name}.svg")
         assert "NaN" not in source and "inf" not in source.lower()
 
 
