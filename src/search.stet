@@ -1,25 +1,28 @@
 // Searches for when to change pose, so that the figure lands as requested.
 //
-// In clear air, the landing depends on the waits through just two numbers: when the last change
-// ends, and how far the figure has turned by then. So the search starts with two dials, the total
-// of the waits and their bias toward the fast poses, and it flies each setting that it tries.
+// It has six stages, each of which finds timings that those before it can't. They only propose
+// timings, and `Search.fly` judges each one and keeps the best. In order, they try:
+// 1. Every timing, if the leap is on frames. Unless they're too many, that ends the search.
+// 2. Two dials, which set all the waits at once. That's enough in clear air, so if it lands the
+//    leap, the search ends here.
+// 3. Clear paths, which set the waits one by one. Near the surface or the board each wait matters,
+//    since a limb may brush either in mid-flight.
+// 4. Narrow gaps, where a timing only just gets past the surface between two that were tried.
+// 5. Random starts, for timings that the board gets in the way of or that don't reach the last
+//    pose.
+// 6. Frame sums, which work out by arithmetic which whole frames can add up to the turn.
 //
-// Near the surface, every wait matters, since a limb may brush it in mid-flight. So before the
-// search settles for a miss, it sweeps through the waits one by one, and then looks for a timing
-// that squeezes past the surface between those that it has tried. Last, it explores the timings
-// that the board gets in the way of, and those that don't reach the last pose.
-//
-// On frames the timings can be counted, so it first tries to walk through them all, and only does
-// the rest if they're too many. If that still leaves a miss, it sifts through them.
-import ./explore { Goal }
+// The last three only run while the best is still a miss. The dials are in this file, and each
+// other stage has a module of its name in search/.
 import ./film { FrameRate }
 import ./flight { Flight, Wait, keeps_time }
 import ./routine { Routine }
-import ./sieve { Sieve }
-import ./squeeze
-import ./sweep { Detail, Window }
+import ./search/clear_paths { Detail, Window }
+import ./search/every_timing
+import ./search/frame_sums
+import ./search/narrow_gaps
+import ./search/random_starts { Goal }
 import ./verdict { Degrees, Request, Verdict }
-import ./walk
 
 // A flight, with the verdict on its landing.
 pub type Attempt { pub readonly flight: Flight, pub readonly verdict: Verdict }
@@ -49,6 +52,11 @@ pub fn Attempt.new(routine: Routine, request: Request, waits: [Wait]) -> Attempt
   Attempt { flight, verdict: Verdict { request, turn, is_complete, hits_board: flight.hits_board } }
 }
 
+fn Attempt.beats(self, other: Attempt) -> Bool {
+  if @verdict.is_closer_than(other.verdict) { return true }
+  not other.verdict.is_closer_than(@verdict) and @flight.poise() > other.flight.poise()
+}
+
 // Returns the best attempt that it can find, which is a miss if none is accepted.
 pub fn best_attempt(routine: Routine, request: Request) -> Attempt {
   // A leap is never called a miss if any timing that was flown is accepted.
@@ -71,20 +79,15 @@ pub fn best_attempt(routine: Routine, request: Request) -> Attempt {
 
   at_once = Attempt.new(routine, request, waits(routine, 0.0, 0.0))
   var search = Search { routine, request, best: at_once }
-  if routine.frame_rate is some(rate) and search.walk(rate) { return search.best }
+  if routine.frame_rate is some(rate) and search.try_every_timing(rate) { return search.best }
 
-  dialed = search.turn_dial(:total)
+  dialed = search.try_dial(:total)
   if search.best.verdict.is_accepted() { return search.best }
 
-  swept = search.sweep(whole_flight(routine), overview, dialed)
-
-  // Even if the dials' best is behind now, it may have more to gain.
-  search.close_in(dialed)
-  if swept.beats(dialed) { search.close_in(swept) }
-
-  search.squeeze()
-  search.explore()
-  if routine.frame_rate is some(rate) { search.sift(rate) }
+  search.try_clear_paths(dialed)
+  search.try_narrow_gaps()
+  search.try_random_starts()
+  if routine.frame_rate is some(rate) { search.try_frame_sums(rate) }
   search.best
 }
 
@@ -112,33 +115,35 @@ fn Search.fly(edit self, timing: [Wait]) -> Attempt {
   attempt
 }
 
-// The walk gives up once it has flown this many changes. Two changes in 120 frames have under 7,500
-// timings, and this is enough for 30,000.
+// The first stage gives up once it has flown this many changes. Two changes in 120 frames have
+// under 7,500 timings, and this is enough for 30,000.
 const max_changes_flown = 60_000
 const rulings_per_flight = 100  // Ruling a timing out is about this much quicker than flying it.
 
-// Flies every timing on frames that could win, and returns false if there were too many.
-fn Search.walk(edit self, rate: FrameRate) -> Bool {
+// Stage 1 flies every timing on frames that could win, and returns false if there were too many.
+fn Search.try_every_timing(edit self, rate: FrameRate) -> Bool {
   claim keeps_best(old self, self)
 
   var timing = List.filled(@routine.changes.size, Wait(0.0)), work = 0
   while work * timing.size < max_changes_flown * rulings_per_flight {
-    ruling = walk.ruled_out(@routine, timing, @best.verdict)
+    ruling = every_timing.ruled_out(@routine, timing, @best.verdict)
     work += if ruling is none { rulings_per_flight } else { 1 }
     settled = ruling else @fly(timing).flight.changes_begun()
-    if not walk.advance(edit timing, settled, rate) { return true }
+    if not every_timing.advance(edit timing, settled, rate) { return true }
   }
 
   false
 }
 
-// Each setting of the total is tried with every bias.
+// In clear air, the landing depends on the waits through just two numbers: when the last change
+// ends, and how far the figure has turned by then. So two dials are enough: the total of the waits,
+// and their bias toward the fast poses. Each setting of the total is tried with every bias.
 type Dial = total | bias(total: F64)
 
 const refinements = 20
 
-// Tries evenly spaced settings of a dial, and then closes in on the best of them.
-fn Search.turn_dial(edit self, dial: Dial) -> Attempt {
+// Stage 2 tries evenly spaced settings of a dial, and then finer ones around the best of them.
+fn Search.try_dial(edit self, dial: Dial) -> Attempt {
   claim keeps_best(old self, self)
 
   (low, high, intervals) = match dial {
@@ -172,7 +177,7 @@ fn Search.try_setting(edit self, dial: Dial, setting: F64) -> Attempt {
   claim keeps_best(old self, self)
 
   match dial {
-    :total => @turn_dial(:bias(setting))
+    :total => @try_dial(:bias(setting))
     :bias(total) => @fly(waits(@routine, total, setting))
   }
 }
@@ -189,14 +194,24 @@ const overview = Detail { waits: 64, bands: 256 }
 const close_up = Detail { waits: 12, bands: 16 }
 const close_ups = 24
 
-fn whole_flight(routine: Routine) -> List<Window> {
-  List.filled_by(routine.changes.size, i => Window {
+// Stage 3 looks over the whole flight, and then closes in on the best of that and of the dials.
+fn Search.try_clear_paths(edit self, dialed: Attempt) {
+  claim keeps_best(old self, self)
+
+  whole_flight = List.filled_by(@routine.changes.size, i => Window {
     earliest: 0.0,
-    latest: routine.latest_start(i),
+    latest: @routine.latest_start(i),
   })
+
+  leader = @best_in_windows(whole_flight, overview, dialed)
+
+  // Even if the dials' best is behind now, it may have more to gain.
+  @close_in(dialed)
+  if leader.beats(dialed) { @close_in(leader) }
 }
 
-// Sweeps ever narrower windows around a timing, and moves them whenever it finds a better one.
+// Tries the clear paths in ever narrower windows around a timing, and moves the windows whenever it
+// finds a better one.
 fn Search.close_in(edit self, take start: Attempt) {
   claim keeps_best(old self, self)
 
@@ -207,17 +222,22 @@ fn Search.close_in(edit self, take start: Attempt) {
     windows = center.flight.stages
       .filter(stage => stage.action is :change(_))
       .map(stage => Window { earliest: stage.start - radius, latest: stage.start + radius })
-    center = @sweep(windows, close_up, center)
+    center = @best_in_windows(windows, close_up, center)
     radius *= 0.7
   }
 }
 
-// Returns the best attempt in the windows, or `to_beat` if that's no worse.
-fn Search.sweep(edit self, windows: [Window], detail: Detail, take to_beat: Attempt) -> Attempt {
+// Returns the best clear path in the windows, or `to_beat` if that's no worse.
+fn Search.best_in_windows(
+  edit self,
+  windows: [Window],
+  detail: Detail,
+  take to_beat: Attempt,
+) -> Attempt {
   claim keeps_best(old self, self)
 
   var leader = to_beat
-  for timing in sweep.clear_timings(@routine, windows, detail) {
+  for timing in clear_paths.timings(@routine, windows, detail) {
     attempt = @fly(timing)
     if attempt.beats(leader) { leader = attempt }
   }
@@ -225,8 +245,8 @@ fn Search.sweep(edit self, windows: [Window], detail: Detail, take to_beat: Atte
   leader
 }
 
-// Flies the timings that only just get past the surface, and closes in on any that takes the lead.
-fn Search.squeeze(edit self) {
+// Stage 4 flies the timings that only just get past, and closes in on any that takes the lead.
+fn Search.try_narrow_gaps(edit self) {
   claim keeps_best(old self, self)
 
   spare = @routine.spare_seconds()
@@ -234,23 +254,24 @@ fn Search.squeeze(edit self) {
 
   earlier = @best.verdict
   for hold in 0..@routine.changes.size {
-    for timing in squeeze.clear_timings(@routine, hold, spare) { _ = @fly(timing) }
+    for timing in narrow_gaps.timings(@routine, hold, spare) { _ = @fly(timing) }
   }
 
   if @best.verdict.is_closer_than(earlier) { @close_in(@best) }
 }
 
-// Looks for each kind of attempt in turn, from the best down, until it has the closest of one kind.
-fn Search.explore(edit self) {
+// Stage 5 looks for each kind of attempt in turn, from the best down, until it has the closest of
+// one kind.
+fn Search.try_random_starts(edit self) {
   claim keeps_best(old self, self)
 
   for goal in Goal.all {
     if @best.verdict.is_accepted() { return }
 
-    // With no board, the sweep and the squeeze have covered the flights that reach the last pose.
+    // With no board, stages 3 and 4 have covered the flights that reach the last pose.
     if @routine.board is not none or not goal.needs_last_pose {
       earlier = @best.verdict
-      for timing in explore.timings(@routine, goal, earlier) { _ = @fly(timing) }
+      for timing in random_starts.timings(@routine, goal, earlier) { _ = @fly(timing) }
       if @best.verdict.is_closer_than(earlier) { @close_in(@best) }
     }
 
@@ -258,18 +279,13 @@ fn Search.explore(edit self) {
   }
 }
 
-// Flies the timings on frames that get through the sieve. It's for three changes or more, since
-// with fewer the walk gets through all but the longest flights.
-fn Search.sift(edit self, rate: FrameRate) {
+// Stage 6 flies the timings whose frames add up. It's for three changes or more, since with fewer
+// the first stage gets through all but the longest flights.
+fn Search.try_frame_sums(edit self, rate: FrameRate) {
   claim keeps_best(old self, self)
 
   if @best.verdict.is_accepted() or @routine.changes.size < 3 { return }
 
-  var sieve = Sieve.new(@routine, rate, @request)
-  while sieve.next_timing(@best.verdict) is some(timing) { _ = @fly(timing) }
-}
-
-fn Attempt.beats(self, other: Attempt) -> Bool {
-  if @verdict.is_closer_than(other.verdict) { return true }
-  not other.verdict.is_closer_than(@verdict) and @flight.poise() > other.flight.poise()
+  var solver = frame_sums.Solver.new(@routine, rate, @request)
+  while solver.next_timing(@best.verdict) is some(timing) { _ = @fly(timing) }
 }

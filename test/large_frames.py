@@ -23,6 +23,6 @@ check_frames(leap(snake(2, 0.001, 0.0001, 0.1, 2), 4001, height=1000, up=100, fo
 check_frames(leap(snake(3, 100, 1_000_000, 60, 2), 10_000, height=1000, up=100, spin=-9000, hold=10_000), 1, 1)
 check_frames(leap(snake(2, 1, 1, 0.2, 2), 1, height=0, up=-100, spin=101, spin_leeway=100), 240, 1)
 
-# These misses have far more timings than the sieve can get through: in the open, and at the board.
+# These misses have far more timings than the search can get through: in the open, and at the board.
 check_frames(leap(snake(200, 0.01, 0.1, 0.2, 20), 201, height=100, up=10, forward=2, spin=400), 240, 1)
 check_frames(varied(DIVER, [("tuck", 0.15), ("entry", 0.15)] * 3, height=27, forward=0), 240, 1)

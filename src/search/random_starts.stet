@@ -1,15 +1,15 @@
-// Finds timings that the sweep can't see: those that only just get past the board, and those that
-// hit it or land before their last pose.
+// Finds timings that no clear path leads to: those that only just get past the board, and those
+// that hit it or land before their last pose.
 //
 // The error jumps wherever a limb just misses something, so there are many valleys. This scatters
 // trials over all the timings, and follows the most promising valleys down. A trial that falls
 // short of the goal is ranked by how far, which leads to windows that are too narrow for any trial
 // to hit.
 import random
-import ./film
-import ./flight { Flight, Wait }
-import ./routine { Routine }
-import ./verdict { Degrees, Request, Verdict }
+import ../film
+import ../flight { Flight, Wait }
+import ../routine { Routine }
+import ../verdict { Degrees, Request, Verdict }
 
 // What a flight has to do before its error counts, from the best kind of attempt to the worst.
 pub table Goal | needs_last_pose: Bool | avoids_board: Bool {
@@ -61,7 +61,7 @@ pub fn timings(routine: Routine, goal: Goal, to_beat: Verdict) -> List<List<Wait
       trial => verdict.to_float(trial.error - to_beat.error().abs()) <= course.valley_turn()
     )
 
-    // The sweep has seen all that there is, unless the board was in its way.
+    // The clear paths are all that there is, unless the board was in their way.
     if goal == :finish_clear and trials.all(trial => trial.depth == 0.0) { return [] }
   }
 

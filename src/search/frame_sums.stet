@@ -7,12 +7,12 @@
 //   one phase. Arithmetic shows whether the frames that are left can add up to that.
 // - Timings that reach a hold with one phase go on alike, so only the earliest is followed. That
 //   saves most of them, if a pose is held more than once.
-import ./film { FrameRate }
-import ./flight { Arrival, Stage, Wait }
-import ./routine { Routine }
-import ./verdict { Degrees, Direction, Request, Verdict }
+import ../film { FrameRate }
+import ../flight { Arrival, Stage, Wait }
+import ../routine { Routine }
+import ../verdict { Degrees, Direction, Request, Verdict }
 
-// The sieve gives up after this much work, so that it takes less time than the rest of the search.
+// The solver gives up after this much work, so that it takes less time than the rest of the search.
 // The unit is one call of `can_add_up`.
 const max_work = 6_000_000
 const work_per_wait = 4
@@ -23,7 +23,7 @@ const work_per_stage = 200
 data Branch { arrival: Arrival, deadline: F64, tried: Size = 0 }
 
 // It looks for an accepted timing first. Then it starts again, and looks for one that beats `miss`.
-pub type Sieve {
+pub type Solver {
   routine: read Routine,
   rate: FrameRate,
   steps: List<List<F64>>,  // The `phase_steps` from each hold on.
@@ -34,17 +34,17 @@ pub type Sieve {
   work_left: Int = max_work,
 }
 
-pub fn Sieve.new(routine: Routine, rate: FrameRate, request: Request) -> Sieve {
+pub fn Solver.new(routine: Routine, rate: FrameRate, request: Request) -> Solver {
   require routine.changes.size > 0
 
   steps = List.filled_by(routine.holds.size, hold => phase_steps(routine, rate, hold))
-  var sieve = Sieve { routine, rate, steps, aim: Aim.to_be_accepted(routine, request) }
-  sieve.start()
-  sieve
+  var solver = Solver { routine, rate, steps, aim: Aim.to_be_accepted(routine, request) }
+  solver.start()
+  solver
 }
 
 // Returns another timing that may do better than the best so far, until that's accepted.
-pub fn Sieve.next_timing(edit self, best: Verdict) -> List<Wait>? {
+pub fn Solver.next_timing(edit self, best: Verdict) -> List<Wait>? {
   if best.is_accepted() { return none }
   if @miss is none {
     if @advance() is some(timing) { return timing }
@@ -56,13 +56,13 @@ pub fn Sieve.next_timing(edit self, best: Verdict) -> List<Wait>? {
   @advance()
 }
 
-fn Sieve.start(edit self) {
+fn Solver.start(edit self) {
   @followed.clear()
   @path = [@follow(Arrival.at_takeoff(@routine))]
 }
 
 // Goes on to the next timing that reaches the last hold within the aim, with nothing in its way.
-fn Sieve.advance(edit self) -> List<Wait>? {
+fn Solver.advance(edit self) -> List<Wait>? {
   while not @path.is_empty() and @work_left > 0 {
     edit branch = @path[@path.size - 1]
     wait = film.to_seconds(branch.tried, @rate)
@@ -88,11 +88,11 @@ fn Sieve.advance(edit self) -> List<Wait>? {
 }
 
 // Returns the most that the waits can add up to, from this hold on.
-fn Sieve.spare_seconds(self, arrival: Arrival) -> F64 {
+fn Solver.spare_seconds(self, arrival: Arrival) -> F64 {
   @aim.latest - arrival.time - @routine.needs_from(arrival.hold)
 }
 
-fn Sieve.may_meet_aim(edit self, arrival: Arrival) -> Bool {
+fn Solver.may_meet_aim(edit self, arrival: Arrival) -> Bool {
   var last = arrival
   while last.hold < @routine.changes.size { last = last.next(@routine, 0.0) }
   @work_left -= last.hold - arrival.hold
@@ -136,7 +136,7 @@ fn can_add_up(steps: [F64], count: Int, low: F64, high: F64, edit work_left: Int
   false
 }
 
-fn Sieve.is_clear(edit self, change: Stage, next: Arrival) -> Bool {
+fn Solver.is_clear(edit self, change: Stage, next: Arrival) -> Bool {
   // Most changes that touch are still touching at their end, which is much quicker to see.
   @work_left -= work_per_look
   if next.is_touching(@routine) or next.is_in_board(@routine) { return false }
@@ -145,7 +145,7 @@ fn Sieve.is_clear(edit self, change: Stage, next: Arrival) -> Bool {
   change.first_touch(@routine) is none
 }
 
-fn Sieve.follow(edit self, arrival: Arrival) -> Branch {
+fn Solver.follow(edit self, arrival: Arrival) -> Branch {
   @work_left -= work_per_stage
   branch = Branch { arrival, deadline: arrival.deadline(@routine) }
   @followed.get_or_insert(@key(arrival), []).push(branch)
@@ -153,13 +153,13 @@ fn Sieve.follow(edit self, arrival: Arrival) -> Branch {
 }
 
 // Returns whether an earlier arrival becomes this one just by waiting.
-fn Sieve.has_followed(self, arrival: Arrival) -> Bool {
+fn Solver.has_followed(self, arrival: Arrival) -> Bool {
   @followed.get(@key(arrival)) is some(branches)
     and branches.any(branch => branch.arrival.time <= arrival.time < branch.deadline)
 }
 
 // Phases within a millionth of a degree differ only by rounding.
-fn Sieve.key(self, arrival: Arrival) -> (Size, Int) {
+fn Solver.key(self, arrival: Arrival) -> (Size, Int) {
   (arrival.hold, (arrival.phase(@routine) * 1e6).round().to_int() else panic("a phase is finite"))
 }
 

@@ -1,10 +1,10 @@
 import random
-import ./leap as leaps
-import ./leap_files
-import ./routine { Step, Takeoff }
-import ./samples { CreatureLeap, Drift, Small, request_for }
-import ./search { Attempt }
-import ./verdict { Turn }
+import ../leap as leaps
+import ../leap_files
+import ../routine { Step, Takeoff }
+import ../samples { CreatureLeap, Drift, Small, request_for }
+import ../search { Attempt }
+import ../verdict { Turn }
 
 type Stride = Int where -9 <= it <= 9
 
@@ -41,11 +41,11 @@ fn all_timings(rate: FrameRate, changes: Size, frames: Int) -> List<List<Wait>> 
   timings
 }
 
-// Returns the best that the sieve finds, with no help from the rest of the search.
-fn sifted(routine: Routine, rate: FrameRate, request: Request) -> Verdict {
-  var sieve = Sieve.new(routine, rate, request)
+// Returns the best that the solver finds, with no help from the rest of the search.
+fn solved(routine: Routine, rate: FrameRate, request: Request) -> Verdict {
+  var solver = Solver.new(routine, rate, request)
   var best = Verdict { request, turn: 0, is_complete: false }
-  while sieve.next_timing(best) is some(timing) {
+  while solver.next_timing(best) is some(timing) {
     tried = Attempt.new(routine, request, timing).verdict
     if tried.is_closer_than(best) { best = tried }
   }
@@ -78,7 +78,7 @@ fn expect_none_overlooked(routine: Routine, rate: FrameRate) {
 
   for target in targets.filter(turn => turn >= -90) {
     request = request_for(routine, target, if rng.chance(0.5) { 0 } else { 4 })
-    found = sifted(routine, rate, request)
+    found = solved(routine, rate, request)
     expect found.is_accepted()
       or turns.all(turn => not Verdict { request, turn, is_complete: true }.is_closer_than(found))
   }
@@ -116,9 +116,9 @@ test "no timing that lands clear is overlooked in a dive that passes close to th
   expect_none_overlooked(leaps.parse(file).routine, 20)
 }
 
-test "a landing within tolerance that has too few half turns doesn't use up the sieve's work" {
+test "a landing within tolerance that has too few half turns doesn't use up the solver's work" {
   set_time_limit(120s)
   dive =
     leaps.parse(leap_files.alternating_dive(100, 27, 385, [0.15, 0.2, 0.25, 0.2, 0.25])).routine
-  expect sifted(dive, 100, request_for(dive, 2790.79, 5)).is_accepted()
+  expect solved(dive, 100, request_for(dive, 2790.79, 5)).is_accepted()
 }

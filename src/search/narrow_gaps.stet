@@ -6,8 +6,8 @@
 //
 // The most and the least rotation come from spending all the spare time in one pose, so those are
 // the timings that it looks through.
-import ./flight { Wait }
-import ./routine { Routine }
+import ../flight { Wait }
+import ../routine { Routine }
 
 // The dip rises and falls with each half turn, so samples this many degrees apart show its valleys.
 const sample_turn = 10.0
@@ -16,7 +16,7 @@ const max_samples = 2048
 const refinements = 16
 
 // Returns timings that reach the last pose, and wait for up to `spare` seconds in just one hold.
-pub fn clear_timings(routine: Routine, hold: Size, spare: F64) -> List<List<Wait>> {
+pub fn timings(routine: Routine, hold: Size, spare: F64) -> List<List<Wait>> {
   require spare >= 0.0
 
   turn = routine.holds[hold].rate.abs() * spare

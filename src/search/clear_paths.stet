@@ -4,8 +4,8 @@
 // It follows many timings at once, a change at a time. It drops those that touch either, and
 // those that only join another's path, so its work grows with the number of changes, and not with
 // the number of ways to combine them.
-import ./flight { Arrival, Wait }
-import ./routine { Routine }
+import ../flight { Arrival, Wait }
+import ../routine { Routine }
 
 // The times at which a change may start. If the one before ends too late, it starts at once.
 pub data Window { earliest: F64, latest: F64 }
@@ -20,7 +20,7 @@ data Branch { waits: List<Wait>, arrival: Arrival, deadline: F64 }
 // A branch's next wait, before it's known whether the change after it touches anything.
 data Fork { branch: Size, wait: Wait, arrival: Arrival }
 
-pub fn clear_timings(routine: Routine, windows: [Window], detail: Detail) -> List<List<Wait>> {
+pub fn timings(routine: Routine, windows: [Window], detail: Detail) -> List<List<Wait>> {
   require windows.size == routine.changes.size
 
   var branches: List<Branch> = [Branch.new(routine, [], Arrival.at_takeoff(routine))]

@@ -2,10 +2,10 @@
 //
 // Often the first few waits settle the matter: the flight ends before the others come up, or no
 // flight that begins that way could win. Then all the timings that share them are passed at once.
-import ./film { FrameRate }
-import ./flight { Arrival, Wait }
-import ./routine { Routine }
-import ./verdict { Verdict }
+import ../film { FrameRate }
+import ../flight { Arrival, Wait }
+import ../routine { Routine }
+import ../verdict { Verdict }
 
 // Moves on to the next timing that differs in its first `settled` waits, and returns false if
 // there's none.
