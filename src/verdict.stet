@@ -13,6 +13,9 @@ pub type Turn = Degrees where -1_000_000_000 <= it <= 1_000_000_000
 
 pub fn to_float(angle: Degrees) -> F64 { F64(angle.units) / 100.0 }
 
+// The most that a turn changes by when it's rounded to be judged, in degrees.
+pub const max_rounding = 0.005
+
 pub table Direction | sign: Int {
   clockwise         | 1
   counterclockwise  | -1
@@ -37,6 +40,9 @@ pub fn count_half_turns(turn: Turn) -> Int {
 
   (turn.units + half_turn / 2).floor_div(half_turn)
 }
+
+// Returns the smallest turn that makes these half turns, in hundredths of a degree.
+fn least_turn(count: HalfTurns) -> Int { count * half_turn - half_turn / 2 }
 
 // Int.with_noun would put commas in the count.
 pub fn half_turns_text(count: HalfTurns) -> Text {
@@ -78,11 +84,23 @@ pub fn Request.new(
     }
   }
 
-  least = half_turns * half_turn - half_turn / 2
+  least = least_turn(half_turns)
   beyond_least =
     (direction.sign * (angle.units - takeoff_angle.units) - least).floor_mod(whole_turn)
   if beyond_least >= half_turn { return none }
   Request { direction, half_turns, angle, turn: Degrees.units(least + beyond_least), tolerance }
+}
+
+// Returns the least and the most turn that can be accepted.
+pub fn Request.accepted_turns(self) -> (Degrees, Degrees) {
+  claim every turn: Turn {
+    (result.0 <= turn <= result.1)
+      == Verdict { request: self, turn, is_complete: true }.is_accepted()
+  }
+
+  least = least_turn(@half_turns)
+  most = least + half_turn - 1
+  (max(@turn - @tolerance, Degrees.units(least)), min(@turn + @tolerance, Degrees.units(most)))
 }
 
 // What a flight did, beside what was asked of it.

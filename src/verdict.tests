@@ -36,6 +36,12 @@ test "a landing within tolerance is a miss if it's short of the last half turn" 
   expect is_accepted(request, 90) and not is_accepted(request, 89.99)
 }
 
+test "the turns that can be accepted end at the tolerance, or where the half turns do" {
+  expect forward(0, 3, 180).accepted_turns() == (535, 545)
+  expect forward(0, 1, 92).accepted_turns() == (90, 97)
+  expect forward(0, 1, 268).accepted_turns() == (263, 269.99)
+}
+
 test "a perfect angle is a miss if the figure hasn't reached its last pose" {
   expect not Verdict { request: forward(0, 3, 180), turn: 540, is_complete: false }.is_accepted()
 }

@@ -36,8 +36,9 @@ pub fn ruled_out(routine: Routine, waits: [Wait], to_beat: Verdict) -> Size? {
   none
 }
 
-// A turn is rounded before it's judged, and a tie still has to be flown.
-const rounding = 0.01
+// A tie still has to be flown, so this leaves room for the turn's rounding, and as much again for
+// the sums below being slightly off.
+const tie_margin = 2.0 * verdict.max_rounding
 
 // Returns whether a flight that goes on from here, and lands in its last pose, may do as well as
 // `to_beat`. The soonest that it can have held that pose is `ready`.
@@ -61,5 +62,5 @@ fn may_land_closer(routine: Routine, arrival: Arrival, ready: F64, to_beat: Verd
   // An accepted leap beats a miss even with more error.
   var allowed = to_beat.error().abs()
   if not to_beat.is_accepted() { allowed = max(allowed, request.tolerance) }
-  max(least, -most) <= verdict.to_float(allowed) + rounding
+  max(least, -most) <= verdict.to_float(allowed) + tie_margin
 }

@@ -166,14 +166,11 @@ fn Solver.key(self, arrival: Arrival) -> (Size, Int) {
 // Bounds on the last hold's phase, and on the time of the landing, that every good landing meets.
 data Aim { low: F64, high: F64, latest: F64 }
 
-const rounding = 0.005  // A turn is rounded to a hundredth of a degree before it's judged.
 const sample_turn = 0.1
 const min_samples = 16
 
 fn Aim.to_be_accepted(routine: Routine, request: Request) -> Aim {
-  middle = Degrees.units(request.half_turns * 18_000)
-  least = max(request.turn - request.tolerance, middle - 90)
-  most = min(request.turn + request.tolerance, middle + 89.99)
+  (least, most) = request.accepted_turns()
   Aim.between(routine, request.direction, least, most)
 }
 
@@ -189,7 +186,8 @@ fn Aim.closer_than(routine: Routine, miss: Verdict) -> Aim {
 // Aims for the landings whose turn is from `least` to `most`.
 fn Aim.between(routine: Routine, direction: Direction, least: Degrees, most: Degrees) -> Aim {
   (last, ready) = (routine.holds[routine.changes.size], routine.needs_from(0))
-  (from, to) = (verdict.to_float(least) - rounding, verdict.to_float(most) + rounding)
+  from = verdict.to_float(least) - verdict.max_rounding
+  to = verdict.to_float(most) + verdict.max_rounding
 
   // The outline's depth repeats with each whole turn, so the extremes are within one of each end.
   span = min(to - from, 360.0)
