@@ -22,13 +22,16 @@ const work_per_stage = 200
 // A hold that's being followed. It touches nothing until `deadline`, and `tried` counts its waits.
 data Branch { arrival: Arrival, deadline: F64, tried: Size = 0 }
 
-// It looks for an accepted timing first. Then it starts again, and looks for one that beats `miss`.
+// The solver goes through the timings twice: for one that's accepted, and then for one that beats
+// the closest miss so far.
+type Pass = for_landing | to_beat(Verdict)
+
 pub type Solver {
   routine: read Routine,
   rate: FrameRate,
   steps: List<List<F64>>,  // The `phase_steps` from each hold on.
-  aim: Aim,
-  miss: Verdict? = none,
+  pass: Pass = :for_landing,
+  aim: Aim,  // What that pass is looking for.
   path: List<Branch> = [],
   followed: Map<(Size, Int), List<Branch>> = Map(),  // By hold and phase.
   work_left: Int = max_work,
@@ -46,14 +49,25 @@ pub fn Solver.new(routine: Routine, rate: FrameRate, request: Request) -> Solver
 // Returns another timing that may do better than the best so far, until that's accepted.
 pub fn Solver.next_timing(edit self, best: Verdict) -> List<Wait>? {
   if best.is_accepted() { return none }
-  if @miss is none {
-    if @advance() is some(timing) { return timing }
-    @work_left /= 3  // A closer miss is worth less than a landing.
-    @start()
+  match @pass {
+    :for_landing => {
+      if @advance() is some(timing) { return timing }
+      @start_second_pass(best)
+    }
+    :to_beat(miss) => if miss != best { @aim_to_beat(best) }
   }
 
-  if @miss != best { (@miss, @aim) = (best, Aim.closer_than(@routine, best)) }
   @advance()
+}
+
+fn Solver.start_second_pass(edit self, miss: Verdict) {
+  @work_left /= 3  // A closer miss is worth less than a landing.
+  @aim_to_beat(miss)
+  @start()
+}
+
+fn Solver.aim_to_beat(edit self, miss: Verdict) {
+  (@pass, @aim) = (:to_beat(miss), Aim.closer_than(@routine, miss))
 }
 
 fn Solver.start(edit self) {
