@@ -1,7 +1,8 @@
 // A slow, plain model of the board, which treats each limb as a row of disks.
 import vectors { vec2 }
 import ./figure { Point }
-import ./flight { Flight, Frame }
+import ./flight { Flight }
+import ./motion { Frame }
 import ./routine { Routine }
 
 data Disk { center: Point, radius: F64 }

@@ -2,8 +2,8 @@
 import markup
 import vectors { vec2 }
 import ./figure { Bone, Limb, Point }
-import ./flight { Frame }
 import ./leap { Leap }
+import ./motion { Frame }
 import ./report
 import ./search { Attempt }
 import ./title

@@ -1,6 +1,6 @@
 import vectors { vec2 }
 import ./board_model
-import ./figure { Figure, Joint, Limb, Overshoot }
+import ./figure { Figure, Joint, Limb, Overshoot, Point }
 import ./film { FrameRate }
 import ./routine { Step, Takeoff }
 import ./samples {
@@ -122,8 +122,8 @@ test "the trunk doesn't jump between one stage and the next" (
   routine = leap.routine()
   stages = fly(routine, a, b).stages
   for i in 1..stages.size {
-    before = stages[i - 1].frame_at(routine, stages[i - 1].end)
-    after = stages[i].frame_at(routine, stages[i].start)
+    before = motion.frame_at(routine, stages[i - 1], stages[i - 1].end)
+    after = motion.frame_at(routine, stages[i], stages[i].start)
     expect before.time == after.time and before.angle.is_near(after.angle, 1e-9)
     expect before.pose == after.pose
   }
@@ -245,7 +245,7 @@ test "on frames, every change starts and ends on a whole one, and the flight at 
     if i == 0 { continue }
     before = flight.stages[i - 1]
     expect before.end == stage.start
-    expect before.frame_at(routine, before.end).angle.is_near(stage.angle, 1e-9)
+    expect motion.frame_at(routine, before, before.end).angle.is_near(stage.angle, 1e-9)
     if before.action is :change(n) {
       expect stage.frame - before.frame == max(((2 + n) * rate + 5) / 10, 1)
     }
@@ -261,7 +261,7 @@ test "the last pose only counts once its hold is over, and dips until then count
   hold = each(0, 7, 8)
   routine = samples.on_frames(Routine.new(jackknife(), takeoff, folded(0.0), []), 10, [hold])
   expect Flight.new(routine, []).is_complete(routine) == (hold < 8)
-  expect (deepest_dip(routine, []) > 0.0) == (hold == 8)
+  expect (touch.deepest_dip(routine, []) > 0.0) == (hold == 8)
 }
 
 test "no joint passes its limit, and each change ends in its pose, on time" (

@@ -1,8 +1,9 @@
 // Puts an attempt into words, for the terminal and for the pictures' captions.
 import printf
 import ./film
-import ./flight { Flight, Stage }
+import ./flight { Flight }
 import ./leap { Leap }
+import ./plan { Stage }
 import ./routine { Routine }
 import ./search { Attempt }
 import ./verdict { Degrees, Verdict }

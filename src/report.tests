@@ -1,6 +1,6 @@
-import ./flight { Wait }
 import ./leap as leaps
 import ./leap_files { knife_file }
+import ./plan { Wait }
 import ./routine { Step, Takeoff }
 import ./samples { CreatureLeap, Small, request_for }
 import ./verdict { Request }

@@ -15,7 +15,8 @@
 // The last three only run while the best is still a miss. The dials are in this file, and each
 // other stage has a module of its name in search/.
 import ./film { FrameRate }
-import ./flight { Flight, Wait, keeps_time }
+import ./flight { Flight }
+import ./plan { Wait, keeps_time }
 import ./routine { Routine }
 import ./search/clear_paths { Detail, Window }
 import ./search/every_timing

@@ -2,8 +2,8 @@
 import csv
 import ./figure
 import ./film { FrameRate }
-import ./flight { Frame }
 import ./leap { Leap }
+import ./motion { Frame }
 import ./report
 import ./search { Attempt }
 

@@ -9,8 +9,8 @@ import markup
 import vectors { vec2 }
 import ./drawing { Mark, View, pair, px }
 import ./figure { Point }
-import ./flight { Frame }
 import ./leap { Leap }
+import ./motion { Frame }
 import ./search { Attempt }
 import ./verdict
 

@@ -4,8 +4,9 @@
 // It follows many timings at once, a change at a time. It drops those that touch either, and
 // those that only join another's path, so its work grows with the number of changes, and not with
 // the number of ways to combine them.
-import ../flight { Arrival, Wait }
+import ../plan { Arrival, Wait }
 import ../routine { Routine }
+import ../touch
 
 // The times at which a change may start. If the one before ends too late, it starts at once.
 pub data Window { earliest: F64, latest: F64 }
@@ -33,7 +34,7 @@ pub fn timings(routine: Routine, windows: [Window], detail: Detail) -> List<List
 }
 
 fn Branch.new(routine: Routine, waits: [Wait], arrival: Arrival) -> Branch {
-  Branch { waits, arrival, deadline: arrival.deadline(routine) }
+  Branch { waits, arrival, deadline: touch.deadline(routine, arrival) }
 }
 
 // Returns the ways to go on from the branches, in the order that they reach the next hold.
@@ -66,11 +67,11 @@ fn survivors(routine: Routine, branches: [Branch], forks: [Fork], bands: Int) ->
     if fork.arrival.time < covered_until[band] { continue }
 
     // Most changes that touch are still touching at their end, which is much quicker to see.
-    if fork.arrival.is_touching(routine) { continue }
+    if touch.arrives_touching(routine, fork.arrival) { continue }
 
     from = branches[fork.branch]
     change = from.arrival.change_after(routine, fork.wait)
-    if change.start > from.deadline or change.first_touch(routine) is not none { continue }
+    if change.start > from.deadline or touch.first(routine, change) is not none { continue }
     branch = Branch.new(routine, from.waits + [fork.wait], fork.arrival)
     covered_until[band] = branch.deadline
     kept.push(branch)

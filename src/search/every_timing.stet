@@ -3,7 +3,7 @@
 // Often the first few waits settle the matter: the flight ends before the others come up, or no
 // flight that begins that way could win. Then all the timings that share them are passed at once.
 import ../film { FrameRate }
-import ../flight { Arrival, Wait }
+import ../plan { Arrival, Wait }
 import ../routine { Routine }
 import ../verdict { Verdict }
 

@@ -8,8 +8,9 @@
 // - Timings that reach a hold with one phase go on alike, so only the earliest is followed. That
 //   saves most of them, if a pose is held more than once.
 import ../film { FrameRate }
-import ../flight { Arrival, Stage, Wait }
+import ../plan { Arrival, Stage, Wait }
 import ../routine { Routine }
+import ../touch
 import ../verdict { Degrees, Direction, Request, Verdict }
 
 // The solver gives up after this much work, so that it takes less time than the rest of the search.
@@ -153,15 +154,17 @@ fn can_add_up(steps: [F64], count: Int, low: F64, high: F64, edit work_left: Int
 fn Solver.is_clear(edit self, change: Stage, next: Arrival) -> Bool {
   // Most changes that touch are still touching at their end, which is much quicker to see.
   @work_left -= work_per_look
-  if next.is_touching(@routine) or next.is_in_board(@routine) { return false }
+  if touch.arrives_touching(@routine, next) or touch.arrives_in_board(@routine, next) {
+    return false
+  }
 
   @work_left -= work_per_stage
-  change.first_touch(@routine) is none
+  touch.first(@routine, change) is none
 }
 
 fn Solver.follow(edit self, arrival: Arrival) -> Branch {
   @work_left -= work_per_stage
-  branch = Branch { arrival, deadline: arrival.deadline(@routine) }
+  branch = Branch { arrival, deadline: touch.deadline(@routine, arrival) }
   @followed.get_or_insert(@key(arrival), []).push(branch)
   branch
 }

@@ -6,8 +6,9 @@
 //
 // The most and the least rotation come from spending all the spare time in one pose, so those are
 // the timings that it looks through.
-import ../flight { Wait }
+import ../plan { Wait }
 import ../routine { Routine }
+import ../touch
 
 // The dip rises and falls with each half turn, so samples this many degrees apart show its valleys.
 const sample_turn = 10.0
@@ -38,7 +39,7 @@ pub fn timings(routine: Routine, hold: Size, spare: F64) -> List<List<Wait>> {
 data Trial { wait: Wait, dip: F64 }
 
 fn Trial.new(routine: Routine, hold: Size, wait: Wait) -> Trial {
-  Trial { wait, dip: flight.deepest_dip(routine, timing(routine, hold, wait)) }
+  Trial { wait, dip: touch.deepest_dip(routine, timing(routine, hold, wait)) }
 }
 
 // Looks within `radius` of this wait for the least dip, and stops if it finds none at all.

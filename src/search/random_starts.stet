@@ -7,8 +7,10 @@
 // to hit.
 import random
 import ../film
-import ../flight { Flight, Wait }
+import ../flight { Flight }
+import ../plan { Wait }
 import ../routine { Routine }
+import ../touch
 import ../verdict { Degrees, Request, Verdict }
 
 // What a flight has to do before its error counts, from the best kind of attempt to the worst.
@@ -106,8 +108,8 @@ fn Course.trial(self, waits: [Wait]) -> Trial {
   is_cut_short = @goal.needs_last_pose and not path.is_complete(@flown)
   Trial {
     waits: trimmed(@routine, waits, path),
-    depth: if @goal.avoids_board { flight.depth_in_board(@routine, path.stages) } else { 0.0 },
-    dip: if is_cut_short { flight.deepest_dip(@flown, waits) } else { 0.0 },
+    depth: if @goal.avoids_board { touch.depth_in_board(@routine, path.stages) } else { 0.0 },
+    dip: if is_cut_short { touch.deepest_dip(@flown, waits) } else { 0.0 },
     error: (path.turn(@flown, @request.direction) - @request.turn).abs(),
     poise: path.poise(),
   }
