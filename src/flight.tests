@@ -261,7 +261,7 @@ test "the last pose only counts once its hold is over, and dips until then count
   hold = each(0, 7, 8)
   routine = samples.on_frames(Routine.new(jackknife(), takeoff, folded(0.0), []), 10, [hold])
   expect Flight.new(routine, []).is_complete(routine) == (hold < 8)
-  expect (touch.deepest_dip(routine, []) > 0.0) == (hold == 8)
+  expect (touch.depth_before_last_pose(routine, []) > 0.0) == (hold == 8)
 }
 
 test "no joint passes its limit, and each change ends in its pose, on time" (

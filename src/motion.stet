@@ -1,5 +1,5 @@
 // Gives the figure at any instant of a stage.
-import ./figure { Point, Pose }
+import ./figure { Point, Pose, Shape }
 import ./plan { Stage }
 import ./routine { Routine }
 
@@ -23,5 +23,13 @@ pub fn angle_and_rate(routine: Routine, stage: Stage, time: F64) -> (F64, F64) {
       sample = routine.changes[i].sample_at(time - stage.start)
       (stage.angle + sample.turn, sample.rate)
     }
+  }
+}
+
+// Measures the figure's shape at an instant. A hold's was worked out once, and isn't copied.
+pub fn measure_shape(routine: Routine, stage: Stage, time: F64, measure: fn(Shape) -> F64) -> F64 {
+  match stage.action {
+    :hold(i) => measure(routine.holds[i].shape)
+    :change(i) => measure(routine.body.shape(routine.changes[i].pose_at(time - stage.start)))
   }
 }

@@ -1,31 +1,28 @@
 // Finds where a figure touches the surface or the board.
+//
+// Each word here has one meaning. The outline *dips* below the surface, it *hits* the board, and a
+// *touch* is either of those.
 import ./board { Board }
 import ./motion
 import ./plan { Arrival, Stage, Wait }
 import ./routine { Routine }
 
-// Between two looks for a touch, the figure turns by about this many degrees at most. A graze that
-// falls between them is a few ten-thousandths of the figure's size deep.
-const max_unseen_turn = 2.0
-const min_looks_per_change = 64.0
-const bisections = 32
-
 pub data Touch { time: F64, is_board: Bool }
 
 pub fn first(routine: Routine, stage: Stage) -> Touch? {
   hit = first_hit(routine, stage)
-  landing = first_landing(routine, Stage { ..stage, end: hit else stage.end })
-  if landing is some(time) { return Touch { time, is_board: false } }
+  until_hit = Stage { ..stage, end: hit else stage.end }
+  if first_dip(routine, until_hit) is some(time) { return Touch { time, is_board: false } }
   Touch { time: try hit, is_board: true }
 }
 
-pub fn arrives_touching(routine: Routine, arrival: Arrival) -> Bool {
-  is_touching(routine, arrival.hold_until(arrival.time), arrival.time)
+pub fn arrives_dipping(routine: Routine, arrival: Arrival) -> Bool {
+  is_dipping(routine, arrival.hold_until(arrival.time), arrival.time)
 }
 
 pub fn arrives_in_board(routine: Routine, arrival: Arrival) -> Bool {
   solid = routine.board else return false
-  look_at(routine, arrival.hold_until(arrival.time), solid, arrival.time).is_hit()
+  look_at_board(routine, arrival.hold_until(arrival.time), solid, arrival.time).is_hit()
 }
 
 // Returns when a hold would first touch something, if it went on.
@@ -34,37 +31,16 @@ pub fn deadline(routine: Routine, arrival: Arrival) -> F64 {
   first(routine, hold)?.time else hold.end
 }
 
-// Returns how far the outline would dip into the surface or the board before the last pose, if
+// Returns how far the outline would go into the surface or the board before the last pose, if
 // nothing stopped it. That's 0 for a timing whose flight reaches the last pose.
-pub fn deepest_dip(routine: Routine, waits: [Wait]) -> F64 {
+pub fn depth_before_last_pose(routine: Routine, waits: [Wait]) -> F64 {
   var stages = plan.lay_out(routine, waits)
   last = stages.pop() else panic("a flight has a stage")
   if last.last_hold_ends(routine) is some(end) { stages.push(Stage { ..last, end }) }
-  var deepest = depth_in_board(routine, stages)
-  for stage in stages {
-    var time = stage.start
-    while time < stage.end {
-      time = min(next_look(routine, stage, time), stage.end)
-      deepest = max(deepest, dip(routine, stage, time))
-    }
-  }
-
-  deepest
+  max(deepest_hit(routine, stages), deepest_dip(routine, stages))
 }
 
-fn first_landing(routine: Routine, stage: Stage) -> F64? {
-  var clear = stage.start
-  while clear < stage.end {
-    next = min(next_look(routine, stage, clear), stage.end)
-    if is_touching(routine, stage, next) {
-      return bisect(clear, next, time => is_touching(routine, stage, time))
-    }
-
-    clear = next
-  }
-
-  none
-}
+const bisections = 32
 
 // Returns the moment between these two at which a touch begins.
 fn bisect(clear: F64, touching: F64, is_touching: fn(F64) -> Bool) -> F64 {
@@ -77,8 +53,42 @@ fn bisect(clear: F64, touching: F64, is_touching: fn(F64) -> Bool) -> F64 {
   after
 }
 
+// Between two looks for a dip, the figure turns by about this many degrees at most. A graze that
+// falls between them is a few ten-thousandths of the figure's size deep.
+const max_unseen_turn = 2.0
+const min_looks_per_change = 64.0
+
+fn first_dip(routine: Routine, stage: Stage) -> F64? {
+  var clear = stage.start
+  while clear < stage.end {
+    next = min(next_look_for_dip(routine, stage, clear), stage.end)
+    if is_dipping(routine, stage, next) {
+      return bisect(clear, next, time => is_dipping(routine, stage, time))
+    }
+
+    clear = next
+  }
+
+  none
+}
+
+// Returns about how far these stages would take a limb below the surface, which is 0 if they stay
+// above it.
+fn deepest_dip(routine: Routine, stages: [Stage]) -> F64 {
+  var deepest = 0.0
+  for stage in stages {
+    var time = stage.start
+    while time < stage.end {
+      time = min(next_look_for_dip(routine, stage, time), stage.end)
+      deepest = max(deepest, dip(routine, stage, time))
+    }
+  }
+
+  deepest
+}
+
 // Falling needs no small steps, since a parabola is lowest at one end of any span of time.
-fn next_look(routine: Routine, stage: Stage, time: F64) -> F64 {
+fn next_look_for_dip(routine: Routine, stage: Stage, time: F64) -> F64 {
   var step = max_unseen_turn / motion.angle_and_rate(routine, stage, time).1.abs()
   var reach = 0.0
   match stage.action {
@@ -94,21 +104,12 @@ fn next_look(routine: Routine, stage: Stage, time: F64) -> F64 {
   if is_out_of_reach { max(time + step, routine.falls_to(reach)) } else { time + step }
 }
 
-fn is_touching(routine: Routine, stage: Stage, time: F64) -> Bool {
-  dip(routine, stage, time) > 0.0
-}
+fn is_dipping(routine: Routine, stage: Stage, time: F64) -> Bool { dip(routine, stage, time) > 0.0 }
 
 // Returns how far the outline's lowest point is below the surface.
 fn dip(routine: Routine, stage: Stage, time: F64) -> F64 {
   down = 180.0 - motion.angle_and_rate(routine, stage, time).0
-  depth = match stage.action {
-    :hold(i) => routine.body.extent(routine.holds[i].shape, down)
-    :change(i) => {
-      pose = routine.changes[i].pose_at(time - stage.start)
-      routine.body.extent(routine.body.shape(pose), down)
-    }
-  }
-
+  depth = motion.measure_shape(routine, stage, time, shape => routine.body.extent(shape, down))
   depth - routine.center_at(time).y
 }
 
@@ -121,9 +122,9 @@ fn first_hit(routine: Routine, stage: Stage) -> F64? {
   solid = try routine.board
   var clear = stage.start, next = stage.start
   while clear < stage.end {
-    look = look_at(routine, stage, solid, next)
+    look = look_at_board(routine, stage, solid, next)
     if look.is_hit() {
-      return bisect(clear, next, time => look_at(routine, stage, solid, time).is_hit())
+      return bisect(clear, next, time => look_at_board(routine, stage, solid, time).is_hit())
     }
 
     clear = next
@@ -134,13 +135,13 @@ fn first_hit(routine: Routine, stage: Stage) -> F64? {
 }
 
 // Returns about how far these stages would take a limb into the board, which is 0 if they clear it.
-pub fn depth_in_board(routine: Routine, stages: [Stage]) -> F64 {
+pub fn deepest_hit(routine: Routine, stages: [Stage]) -> F64 {
   solid = routine.board else return 0.0
   var deepest = 0.0
   for stage in stages {
     var time = stage.start
     loop {
-      look = look_at(routine, stage, solid, time)
+      look = look_at_board(routine, stage, solid, time)
       if look.is_hit() { deepest = max(deepest, -look.gap) }
       if time == stage.end { break }
 
@@ -163,7 +164,7 @@ fn Look.next(self, routine: Routine, time: F64, depth: F64) -> F64 {
   time + routine.time_to_cover(@gap + depth + max_unseen_depth, time, @swing)
 }
 
-fn look_at(routine: Routine, stage: Stage, solid: Board, time: F64) -> Look {
+fn look_at_board(routine: Routine, stage: Stage, solid: Board, time: F64) -> Look {
   (reach, swing) = match stage.action {
     :hold(i) =>
       (routine.holds[i].reach, routine.holds[i].rate.abs().to_radians() * routine.holds[i].reach)
@@ -176,13 +177,11 @@ fn look_at(routine: Routine, stage: Stage, solid: Board, time: F64) -> Look {
   }
 
   angle = motion.angle_and_rate(routine, stage, time).0
-  gap = match stage.action {
-    :hold(i) => solid.gap(routine.body, routine.holds[i].shape, center, angle)
-    :change(i) => {
-      pose = routine.changes[i].pose_at(time - stage.start)
-      solid.gap(routine.body, routine.body.shape(pose), center, angle)
-    }
-  }
-
+  gap = motion.measure_shape(
+    routine,
+    stage,
+    time,
+    shape => solid.gap(routine.body, shape, center, angle),
+  )
   Look { gap, swing }
 }

@@ -67,7 +67,7 @@ fn survivors(routine: Routine, branches: [Branch], forks: [Fork], bands: Int) ->
     if fork.arrival.time < covered_until[band] { continue }
 
     // Most changes that touch are still touching at their end, which is much quicker to see.
-    if touch.arrives_touching(routine, fork.arrival) { continue }
+    if touch.arrives_dipping(routine, fork.arrival) { continue }
 
     from = branches[fork.branch]
     change = from.arrival.change_after(routine, fork.wait)

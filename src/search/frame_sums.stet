@@ -154,7 +154,7 @@ fn can_add_up(steps: [F64], count: Int, low: F64, high: F64, edit work_left: Int
 fn Solver.is_clear(edit self, change: Stage, next: Arrival) -> Bool {
   // Most changes that touch are still touching at their end, which is much quicker to see.
   @work_left -= work_per_look
-  if touch.arrives_touching(@routine, next) or touch.arrives_in_board(@routine, next) {
+  if touch.arrives_dipping(@routine, next) or touch.arrives_in_board(@routine, next) {
     return false
   }
 

@@ -64,7 +64,7 @@ pub fn timings(routine: Routine, goal: Goal, to_beat: Verdict) -> List<List<Wait
     )
 
     // The clear paths are all that there is, unless the board was in their way.
-    if goal == :finish_clear and trials.all(trial => trial.depth == 0.0) { return [] }
+    if goal == :finish_clear and trials.all(trial => trial.hit_depth == 0.0) { return [] }
   }
 
   starts = course.valley_floors(trials)
@@ -72,11 +72,11 @@ pub fn timings(routine: Routine, goal: Goal, to_beat: Verdict) -> List<List<Wait
     + course.descend(starts.filter(trial => trial.shortfall() > 0.0))
 }
 
-// `depth` is how far it goes into a board that it has to avoid, and `dip` how far into whatever
-// keeps it from a last pose that it needs.
-data Trial { waits: List<Wait>, depth: F64, dip: F64, error: Degrees, poise: F64 }
+// `hit_depth` is how far it goes into a board that it has to avoid, and `touch_depth` how far into
+// whatever keeps it from a last pose that it needs.
+data Trial { waits: List<Wait>, hit_depth: F64, touch_depth: F64, error: Degrees, poise: F64 }
 
-fn Trial.shortfall(self) -> F64 { @depth + @dip }
+fn Trial.shortfall(self) -> F64 { @hit_depth + @touch_depth }
 
 fn Trial.rank(self) -> (F64, Int, F64) { (@shortfall(), @error.units, -@poise) }
 
@@ -108,8 +108,8 @@ fn Course.trial(self, waits: [Wait]) -> Trial {
   is_cut_short = @goal.needs_last_pose and not path.is_complete(@flown)
   Trial {
     waits: trimmed(@routine, waits, path),
-    depth: if @goal.avoids_board { touch.depth_in_board(@routine, path.stages) } else { 0.0 },
-    dip: if is_cut_short { touch.deepest_dip(@flown, waits) } else { 0.0 },
+    hit_depth: if @goal.avoids_board { touch.deepest_hit(@routine, path.stages) } else { 0.0 },
+    touch_depth: if is_cut_short { touch.depth_before_last_pose(@flown, waits) } else { 0.0 },
     error: (path.turn(@flown, @request.direction) - @request.turn).abs(),
     poise: path.poise(),
   }
