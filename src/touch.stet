@@ -16,13 +16,18 @@ pub fn first(routine: Routine, stage: Stage) -> Touch? {
   Touch { time: try hit, is_board: true }
 }
 
-pub fn arrives_dipping(routine: Routine, arrival: Arrival) -> Bool {
-  is_dipping(routine, arrival.hold_until(arrival.time), arrival.time)
+// Whether a change gets through to the hold after it, and if not, how that was seen.
+pub type Passage = clear | ends_touching | touches_on_the_way
+
+pub fn passage(routine: Routine, change: Stage, next: Arrival) -> Passage {
+  // Most changes that touch are still touching at their end, which is much quicker to see.
+  if is_touching(routine, next.hold_until(next.time), next.time) { return :ends_touching }
+  if first(routine, change) is none { :clear } else { :touches_on_the_way }
 }
 
-pub fn arrives_in_board(routine: Routine, arrival: Arrival) -> Bool {
-  solid = routine.board else return false
-  look_at_board(routine, arrival.hold_until(arrival.time), solid, arrival.time).is_hit()
+fn is_touching(routine: Routine, stage: Stage, time: F64) -> Bool {
+  is_dipping(routine, stage, time)
+    or (routine.board is some(solid) and look_at_board(routine, stage, solid, time).is_hit())
 }
 
 // Returns when a hold would first touch something, if it went on.
@@ -43,11 +48,11 @@ pub fn depth_before_last_pose(routine: Routine, waits: [Wait]) -> F64 {
 const bisections = 32
 
 // Returns the moment between these two at which a touch begins.
-fn bisect(clear: F64, touching: F64, is_touching: fn(F64) -> Bool) -> F64 {
+fn bisect(clear: F64, touching: F64, touches_at: fn(F64) -> Bool) -> F64 {
   var before = clear, after = touching
   for _ in 0..bisections {
     middle = (before + after) / 2.0
-    if is_touching(middle) { after = middle } else { before = middle }
+    if touches_at(middle) { after = middle } else { before = middle }
   }
 
   after

@@ -66,12 +66,11 @@ fn survivors(routine: Routine, branches: [Branch], forks: [Fork], bands: Int) ->
     band = ((phases[i] - least) / range * F64(bands)).to_int_clamped(0, bands)
     if fork.arrival.time < covered_until[band] { continue }
 
-    // Most changes that touch are still touching at their end, which is much quicker to see.
-    if touch.arrives_dipping(routine, fork.arrival) { continue }
-
     from = branches[fork.branch]
     change = from.arrival.change_after(routine, fork.wait)
-    if change.start > from.deadline or touch.first(routine, change) is not none { continue }
+    if change.start > from.deadline { continue }
+    if touch.passage(routine, change, fork.arrival) != :clear { continue }
+
     branch = Branch.new(routine, from.waits + [fork.wait], fork.arrival)
     covered_until[band] = branch.deadline
     kept.push(branch)

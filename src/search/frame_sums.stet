@@ -152,14 +152,10 @@ fn can_add_up(steps: [F64], count: Int, low: F64, high: F64, edit work_left: Int
 }
 
 fn Solver.is_clear(edit self, change: Stage, next: Arrival) -> Bool {
-  // Most changes that touch are still touching at their end, which is much quicker to see.
+  passage = touch.passage(@routine, change, next)
   @work_left -= work_per_look
-  if touch.arrives_dipping(@routine, next) or touch.arrives_in_board(@routine, next) {
-    return false
-  }
-
-  @work_left -= work_per_stage
-  touch.first(@routine, change) is none
+  if passage != :ends_touching { @work_left -= work_per_stage }
+  passage == :clear
 }
 
 fn Solver.follow(edit self, arrival: Arrival) -> Branch {
