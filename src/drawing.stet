@@ -238,7 +238,7 @@ pub fn timeline(leap: Leap, attempt: Attempt, from: F64, to: F64, y: F64) -> Htm
     }
 
     if (start - labeled_x).abs() > label_width and (start - last_x).abs() > label_width {
-      time = report.first_frame(leap.routine, stage) else "{stage.start.to_fixed(2)} s"
+      time = report.first_frame(stage) else "{stage.start.to_fixed(2)} s"
       parts.push(note(start, y + 41.0, time))
       labeled_x = start
     }

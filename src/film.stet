@@ -15,3 +15,23 @@ pub fn to_frames(seconds: F64, rate: FrameRate) -> Size {
 
 // Returns the animator's number for a time that may fall between frames.
 pub fn number_at(time: F64, rate: FrameRate) -> Text { (1.0 + time * F64(rate)).to_fixed(2) }
+
+// A moment at which a stage can start. With a frame rate that's a whole frame, and without one it
+// has no frame.
+pub data Cue { time: F64, frame: Int? }
+
+pub fn Cue.at_takeoff(frame_rate: FrameRate?) -> Cue {
+  Cue { time: 0.0, frame: if frame_rate is none { none } else { 0 } }
+}
+
+// Returns the cue that's `seconds` later, and the time that it really takes to get there. With a
+// frame rate, the seconds are rounded to whole frames, and `more_frames` are added.
+pub fn Cue.after(self, frame_rate: FrameRate?, seconds: F64, more_frames: Int = 0) -> (Cue, F64) {
+  rate = frame_rate else return (Cue { time: @time + seconds, frame: none }, seconds)
+
+  // The time comes from the count, so that no rounding adds up.
+  frame =
+    (@frame else panic("on frames, every cue has one")) + more_frames + to_frames(seconds, rate)
+  time = to_seconds(frame, rate)
+  (Cue { time, frame }, time - @time)
+}

@@ -12,3 +12,8 @@ test "a half rounds up, even if the product of the floats is just under it" {
 test "whole frames survive being turned into seconds" (rate: FrameRate) {
   for count in 0..=20_000 { expect to_frames(to_seconds(count, rate), rate) == count }
 }
+
+test "a later cue is on a whole frame if there's a frame rate, and otherwise has none" {
+  expect Cue.at_takeoff(4).after(4, 0.3, 2) == (Cue { time: 0.75, frame: 3 }, 0.75)
+  expect Cue.at_takeoff(none).after(none, 0.3) == (Cue { time: 0.3, frame: none }, 0.3)
+}

@@ -19,7 +19,7 @@ pub spec fn Flight.has_held_last(self, routine: Routine) -> Bool {
   last = routine.changes.size
   (stage, least) = (@stages[2 * last], routine.least_frames[last])
   if routine.frame_rate is some(rate) and least > 0 {
-    stage.end >= F64(stage.frame + least) / F64(rate)
+    stage.frame is some(frame) and stage.end >= F64(frame + least) / F64(rate)
   }
 }
 

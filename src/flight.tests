@@ -241,13 +241,14 @@ test "on frames, every change starts and ends on a whole one, and the flight at 
   routine = samples.on_frames(leap.routine(), rate)
   flight = fly(routine, a, b)
   for i, stage in flight.stages {
-    expect stage.start == F64(stage.frame) / F64(rate)
+    frame = stage.frame else panic("it's on frames")
+    expect stage.start == F64(frame) / F64(rate)
     if i == 0 { continue }
     before = flight.stages[i - 1]
     expect before.end == stage.start
     expect motion.frame_at(routine, before, before.end).angle.is_near(stage.angle, 1e-9)
     if before.action is :change(n) {
-      expect stage.frame - before.frame == max(((2 + n) * rate + 5) / 10, 1)
+      expect before.frame == frame - max(((2 + n) * rate + 5) / 10, 1)
     }
   }
 

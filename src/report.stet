@@ -73,7 +73,7 @@ pub fn text(leap: Leap, attempt: Attempt) -> Text {
   if spin_note(leap.routine) is some(note) { lines.push(note) }
   lines.push("")
   for stage in attempt.flight.stages {
-    lines.push(timed(stage.start, first_frame(leap.routine, stage), describe(leap, stage)))
+    lines.push(timed(stage.start, first_frame(stage), describe(leap, stage)))
   }
 
   ending = if attempt.verdict.hits_board { "hit the board" } else { "land" }
@@ -88,9 +88,7 @@ pub fn text(leap: Leap, attempt: Attempt) -> Text {
 }
 
 // Names the frame on which a stage starts, if the leap is timed in frames.
-pub fn first_frame(routine: Routine, stage: Stage) -> Text? {
-  if routine.frame_rate is none { none } else { "frame {stage.frame + 1}" }
-}
+pub fn first_frame(stage: Stage) -> Text? { "frame {(try stage.frame) + 1}" }
 
 // Names the frame at which a flight ends, which needn't be a whole one.
 pub fn last_frame(routine: Routine, flight: Flight) -> Text? {

@@ -158,11 +158,6 @@ fn Routine.frames_as_seconds(self, count: Int) -> F64 {
 
 pub fn Routine.has_holds(self) -> Bool { @least_frames.any(frames => frames > 0) }
 
-// Returns how many frames a change takes, which is 0 if there are no frames.
-pub fn Routine.frames_in_change(self, change: Size) -> Size {
-  film.to_frames(@changes[change].seconds, @frame_rate else return 0)
-}
-
 // Returns how long it takes a point to move `distance` at the quickest, from `time` on, if it goes
 // around the center of mass at up to `swing` meters a second.
 pub fn Routine.time_to_cover(self, distance: F64, time: F64, swing: F64) -> F64 {

@@ -21,7 +21,7 @@ pub type Passage = clear | ends_touching | touches_on_the_way
 
 pub fn passage(routine: Routine, change: Stage, next: Arrival) -> Passage {
   // Most changes that touch are still touching at their end, which is much quicker to see.
-  if is_touching(routine, next.hold_until(next.time), next.time) { return :ends_touching }
+  if is_touching(routine, next.hold_until(next.time()), next.time()) { return :ends_touching }
   if first(routine, change) is none { :clear } else { :touches_on_the_way }
 }
 

@@ -41,7 +41,7 @@ fn Branch.new(routine: Routine, waits: [Wait], arrival: Arrival) -> Branch {
 fn forks(routine: Routine, branches: [Branch], window: Window, count: Int) -> List<Fork> {
   var found = List<Fork>()
   for i, branch in branches {
-    ready = branch.arrival.time + routine.least_seconds(branch.arrival.hold)
+    ready = branch.arrival.time() + routine.least_seconds(branch.arrival.hold)
     shortest = max(window.earliest - ready, 0.0)
     longest = max(min(window.latest, branch.deadline) - ready, 0.0)
     if longest < shortest { continue }
@@ -52,7 +52,7 @@ fn forks(routine: Routine, branches: [Branch], window: Window, count: Int) -> Li
     }
   }
 
-  found.sorted_by(fork => fork.arrival.time)
+  found.sorted_by(fork => fork.arrival.time())
 }
 
 // Two arrivals of one phase are on one path, and the earlier can become the later just by waiting,
@@ -64,10 +64,10 @@ fn survivors(routine: Routine, branches: [Branch], forks: [Fork], bands: Int) ->
   var kept = List<Branch>(), covered_until = List.filled(bands + 1, 0.0)
   for i, fork in forks {
     band = ((phases[i] - least) / range * F64(bands)).to_int_clamped(0, bands)
-    if fork.arrival.time < covered_until[band] { continue }
+    if fork.arrival.time() < covered_until[band] { continue }
 
     from = branches[fork.branch]
-    change = from.arrival.change_after(routine, fork.wait)
+    (change, _) = from.arrival.change_after(routine, fork.wait)
     if change.start > from.deadline { continue }
     if touch.passage(routine, change, fork.arrival) != :clear { continue }
 

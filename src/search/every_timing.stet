@@ -24,7 +24,7 @@ pub fn ruled_out(routine: Routine, waits: [Wait], to_beat: Verdict) -> Size? {
   var arrival = Arrival.at_takeoff(routine)
   for i, wait in waits {
     arrival = arrival.next(routine, wait)
-    ready = arrival.time + routine.needs_from(arrival.hold)
+    ready = arrival.time() + routine.needs_from(arrival.hold)
 
     // It's too late for the last pose, and a longer wait here would only be later.
     if ready > routine.falls_to(0.0) { return i }

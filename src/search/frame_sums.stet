@@ -82,8 +82,7 @@ fn Solver.advance(edit self) -> List<Wait>? {
     edit branch = @path[@path.size - 1]
     wait = film.to_seconds(branch.tried, @rate)
     branch.tried += 1
-    change = branch.arrival.change_after(@routine, wait)
-    next = branch.arrival.next(@routine, wait)
+    (change, next) = branch.arrival.change_after(@routine, wait)
     is_late = change.start > branch.deadline or @spare_seconds(next) < 0.0
     @work_left -= work_per_wait
     if is_late {
@@ -104,7 +103,7 @@ fn Solver.advance(edit self) -> List<Wait>? {
 
 // Returns the most that the waits can add up to, from this hold on.
 fn Solver.spare_seconds(self, arrival: Arrival) -> F64 {
-  @aim.latest - arrival.time - @routine.needs_from(arrival.hold)
+  @aim.latest - arrival.time() - @routine.needs_from(arrival.hold)
 }
 
 fn Solver.may_meet_aim(edit self, arrival: Arrival) -> Bool {
@@ -168,7 +167,7 @@ fn Solver.follow(edit self, arrival: Arrival) -> Branch {
 // Returns whether an earlier arrival becomes this one just by waiting.
 fn Solver.has_followed(self, arrival: Arrival) -> Bool {
   @followed.get(@key(arrival)) is some(branches)
-    and branches.any(branch => branch.arrival.time <= arrival.time < branch.deadline)
+    and branches.any(branch => branch.arrival.time() <= arrival.time() < branch.deadline)
 }
 
 // Phases within a millionth of a degree differ only by rounding.
