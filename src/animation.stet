@@ -6,16 +6,15 @@ import markup
 import vectors { vec2 }
 import ./drawing { Mark, View, pair, px }
 import ./figure { Point }
-import ./leap { Leap }
 import ./motion { Frame }
-import ./search { Attempt }
+import ./outcome { Outcome }
 
 // How many times slower than life to play.
 pub type Slowdown = F64 where 0.01 <= it <= 1000.0
 
 // The explanation has to fit on one line, and it can be longer if there are holds.
-fn min_width(leap: Leap) -> F64 {
-  if leap.routine.has_holds() { 880.0 } else { 720.0 }
+fn min_width(outcome: Outcome) -> F64 {
+  if outcome.routine.has_holds() { 880.0 } else { 720.0 }
 }
 
 const max_flight_width = 1216.0
@@ -28,17 +27,17 @@ const pause_after = 1.0
 const keys_per_flight = 120
 const keys_per_change = 48
 
-pub fn svg(leap: Leap, attempt: Attempt, slowdown: Slowdown) -> Text {
-  room = drawing.room_for(leap, attempt)
-  landing = attempt.flight.landing(leap.routine)
+pub fn svg(outcome: Outcome, slowdown: Slowdown) -> Text {
+  room = drawing.room_for(outcome)
+  landing = outcome.landing()
   span = landing.center.x.abs() + 2.0 * room.reach
   scale = min(min(max_flight_height / room.top, max_flight_width / span), max_reach / room.reach)
-  width = max(span * scale + 2.0 * drawing.margin, min_width(leap))
-  top = drawing.caption_height(leap, width)
+  width = max(span * scale + 2.0 * drawing.margin, min_width(outcome))
+  top = drawing.caption_height(outcome, width)
   origin = vec2((width - landing.center.x * scale) / 2.0, top + room.top * scale)
   view = View { origin, scale }
 
-  frames = key_frames(leap, attempt)
+  frames = key_frames(outcome)
   track = Track.new(frames, slowdown)
   timeline_y = origin.y + drawing.surface_depth + 16.0
   (from, to) = (drawing.margin, width - drawing.margin)
@@ -47,53 +46,52 @@ pub fn svg(leap: Leap, attempt: Attempt, slowdown: Slowdown) -> Text {
     "<rect x='-1' y='-4' width='2' height='32'/>",
   )
   picture = Html.join([
-    drawing.surface(leap, view),
-    drawing.board(leap, view, width),
+    drawing.surface(outcome, view),
+    drawing.board(outcome, view, width),
     drawing.dashed_path(frames.map(frame => view.place(frame.center))),
-    drawing.target(leap, view.place(landing.center), room.reach * scale + 14.0),
-    moving_figure(leap, view, frames, track),
-    drawing.timeline(leap, attempt, from, to, timeline_y),
+    drawing.target(outcome, view.place(landing.center), room.reach * scale + 14.0),
+    moving_figure(outcome, view, frames, track),
+    drawing.timeline(outcome, from, to, timeline_y),
     playhead,
   ])
   height = origin.y + drawing.surface_depth + drawing.timeline_height
-  drawing.page(leap, attempt, vec2(width, height), picture)
+  drawing.page(outcome, vec2(width, height), picture)
 }
 
 // The parabola needs frames all along it, and each change needs more of its own. Each of the
 // sheet's rows has one too, so that the viewer doesn't have to guess at those.
-fn key_frames(leap: Leap, attempt: Attempt) -> List<Frame> {
-  var frames = drawing.even_frames(leap, attempt, keys_per_flight)
-  if leap.routine.frame_rate is some(rate) {
-    frames.append(attempt.flight.whole_frames(leap.routine, rate))
+fn key_frames(outcome: Outcome) -> List<Frame> {
+  var frames = drawing.even_frames(outcome, keys_per_flight)
+  if outcome.routine.frame_rate is some(rate) {
+    frames.append(outcome.attempt.flight.whole_frames(outcome.routine, rate))
   }
 
-  for stage in attempt.flight.stages {
+  for stage in outcome.attempt.flight.stages {
     :change(change) = stage.action else continue
-    keys = keys_per_change * leap.routine.changes[change].sharpness()
+    keys = keys_per_change * outcome.routine.changes[change].sharpness()
     for i in 0..keys {
       time = stage.start + (stage.end - stage.start) * F64(i) / F64(keys)
-      frames.push(attempt.flight.frame_at(leap.routine, time))
+      frames.push(outcome.frame_at(time))
     }
 
-    frames.push(attempt.flight.frame_at(leap.routine, stage.end))
+    frames.push(outcome.frame_at(stage.end))
   }
 
   frames.sort_by(frame => frame.time)
   frames
 }
 
-fn moving_figure(leap: Leap, view: View, frames: [Frame], track: Track) -> Html {
-  body = leap.routine.body
+fn moving_figure(outcome: Outcome, view: View, frames: [Frame], track: Track) -> Html {
+  body = outcome.routine.body
   shapes = frames.map(frame => body.shape(frame.pose))
   var parts = List<Html>()
-  for i in drawing.back_to_front(leap) {
-    limb: Html =
-      "<path d='{drawing.outline(body.limbs[i], view.scale)}' fill='{leap.paints[i].color}'/>"
+  for i in drawing.back_to_front(outcome) {
+    limb: Html = "<path d='{drawing.outline(body.limbs[i], view.scale)}' fill='{outcome.leap.paints[i].color}'/>"
     turning = track.turn(shapes.map(shape => shape.bones[i].angle), limb)
     parts.push(track.slide(shapes.map(shape => view.offset(shape.bones[i].base)), turning))
   }
 
-  parts.push(Mark.new(leap, view, frames).at(vec2(0.0, 0.0)))
+  parts.push(Mark.new(outcome, view, frames).at(vec2(0.0, 0.0)))
   spinning = track.turn(frames.map(frame => frame.angle), Html.join(parts))
   track.slide(frames.map(frame => view.place(frame.center)), spinning)
 }

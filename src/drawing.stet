@@ -2,10 +2,9 @@
 import markup
 import vectors { vec2 }
 import ./figure { Bone, Limb, Point }
-import ./leap { Leap }
 import ./motion { Frame }
+import ./outcome { Outcome }
 import ./report
-import ./search { Attempt }
 import ./title
 import ./verdict
 
@@ -27,34 +26,35 @@ pub fn px(value: F64) -> Text { value.to_fixed(2).without_trailing_zeros() }
 pub fn pair(point: Point) -> Text { "{px(point.x)} {px(point.y)}" }
 
 // Returns frames at equal steps of time, from the takeoff to the landing.
-pub fn even_frames(leap: Leap, attempt: Attempt, steps: Int) -> List<Frame> {
+pub fn even_frames(outcome: Outcome, steps: Int) -> List<Frame> {
   require steps > 0
-  claim result.size == steps + 1 and identical(result[steps], attempt.flight.landing(leap.routine))
+  claim result.size == steps + 1
+    and identical(result[steps], outcome.attempt.flight.landing(outcome.routine))
 
-  seconds = attempt.flight.seconds()
+  seconds = outcome.seconds()
   var frames = List<Frame>()
   for i in 0..steps {
-    frames.push(attempt.flight.frame_at(leap.routine, seconds * (F64(i) / F64(steps))))
+    frames.push(outcome.frame_at(seconds * (F64(i) / F64(steps))))
   }
 
-  frames.push(attempt.flight.frame_at(leap.routine, seconds))
+  frames.push(outcome.frame_at(seconds))
   frames
 }
 
 // The room that a flight needs, in meters. `reach` is the figure's, from its center of mass.
 pub data Room { top: F64, reach: F64 }
 
-pub fn room_for(leap: Leap, attempt: Attempt) -> Room {
-  body = leap.routine.body
+pub fn room_for(outcome: Outcome) -> Room {
+  body = outcome.routine.body
   var room = Room { top: 0.0, reach: 0.0 }
-  for frame in even_frames(leap, attempt, 200) {
+  for frame in even_frames(outcome, 200) {
     shape = body.shape(frame.pose)
     room.top = max(room.top, frame.center.y + body.extent(shape, -frame.angle))
     room.reach = max(room.reach, body.reach(shape))
   }
 
   // A flight can end near its top, where the target would reach into the caption.
-  room.top = max(room.top, attempt.flight.landing(leap.routine).center.y + room.reach)
+  room.top = max(room.top, outcome.landing().center.y + room.reach)
   room
 }
 
@@ -62,41 +62,42 @@ const title_size = 22.0
 const title_spacing = 27.0
 const spin_note_spacing = 20.0
 
-fn title_lines(leap: Leap, page_width: F64) -> List<Text> {
-  title.lines(leap.title, (page_width - 2.0 * margin) / title_size)
+fn title_lines(outcome: Outcome, page_width: F64) -> List<Text> {
+  title.lines(outcome.leap.title, (page_width - 2.0 * margin) / title_size)
 }
 
 // Returns the room above the flight, which grows with the title and with a note on the spin.
-pub fn caption_height(leap: Leap, page_width: F64) -> F64 {
-  note_height = if report.spin_note(leap.routine) is none { 0.0 } else { spin_note_spacing }
-  89.0 + title_spacing * F64(title_lines(leap, page_width).size) + note_height
+pub fn caption_height(outcome: Outcome, page_width: F64) -> F64 {
+  note_height = if report.spin_note(outcome.routine) is none { 0.0 } else { spin_note_spacing }
+  89.0 + title_spacing * F64(title_lines(outcome, page_width).size) + note_height
 }
 
 // Wraps a picture in its caption, so that none is ever shown without its verdict.
-pub fn page(leap: Leap, attempt: Attempt, size: Point, picture: Html) -> Text {
-  (label, measures) = (report.label(attempt.verdict), report.measures(attempt.verdict))
-  color = if attempt.verdict.is_accepted() { "#1b7a4b" } else { "#c62828" }
+pub fn page(outcome: Outcome, size: Point, picture: Html) -> Text {
+  (label, measures) =
+    (report.label(outcome.attempt.verdict), report.measures(outcome.attempt.verdict))
+  color = if outcome.attempt.verdict.is_accepted() { "#1b7a4b" } else { "#c62828" }
   var heading = List<Html>(), y = 15.0
-  for line in title_lines(leap, size.x) {
+  for line in title_lines(outcome, size.x) {
     y += title_spacing
     heading.push(
       "<text x=\"{margin}\" y=\"{y}\" font-size=\"{title_size}\" font-weight=\"bold\">{line}</text>"
     )
   }
 
-  spin_note: Html = match report.spin_note(leap.routine) {
+  spin_note: Html = match report.spin_note(outcome.routine) {
     some(text) => "\n<text x=\"{margin}\" y=\"{y + 49.0 + spin_note_spacing}\" font-size=\"14\" fill=\"#66727d\">{text}</text>"
     none => ""
   }
 
   svg: Html = """
     <svg xmlns="http://www.w3.org/2000/svg" width="{px(size.x)}" height="{px(size.y)}" viewBox="0 0 {pair(size)}" font-family="Helvetica, Arial, sans-serif" fill="#26323d">
-    <title>{leap.title}</title>
+    <title>{outcome.leap.title}</title>
     <rect width="100%" height="100%" fill="#fbf8f1"/>
     {picture}
     {heading}
     <text x="{margin}" y="{y + 27.0}" font-size="16" fill="{color}"><tspan font-weight="bold">{label}:</tspan> {measures}</text>
-    <text x="{margin}" y="{y + 49.0}" font-size="14" fill="#66727d">{report.explanation(attempt, leap.routine)}</text>{spin_note}
+    <text x="{margin}" y="{y + 49.0}" font-size="14" fill="#66727d">{report.explanation(outcome.attempt, outcome.routine)}</text>{spin_note}
     </svg>
 
     """
@@ -104,8 +105,8 @@ pub fn page(leap: Leap, attempt: Attempt, size: Point, picture: Html) -> Text {
 }
 
 // Returns the limbs' positions in the figure, from the back layer to the front.
-pub fn back_to_front(leap: Leap) -> List<Int> {
-  List.filled_by(leap.paints.size, i => i).sorted_by(i => leap.paints[i].layer)
+pub fn back_to_front(outcome: Outcome) -> List<Int> {
+  List.filled_by(outcome.leap.paints.size, i => i).sorted_by(i => outcome.leap.paints[i].layer)
 }
 
 // Returns the path around a limb whose base is at the origin, and that points up.
@@ -149,9 +150,9 @@ pub type Mark { stroke: F64 }
 const max_mark_stroke = 1.5
 
 // A mark spans at most a quarter of the most compact pose, of the leap's own and these frames'.
-pub fn Mark.new(leap: Leap, view: View, frames: [Frame]) -> Mark {
-  body = leap.routine.body
-  var poses = leap.routine.holds.map(hold => hold.pose) + frames.map(frame => frame.pose)
+pub fn Mark.new(outcome: Outcome, view: View, frames: [Frame]) -> Mark {
+  body = outcome.routine.body
+  var poses = outcome.routine.holds.map(hold => hold.pose) + frames.map(frame => frame.pose)
   poses.dedup()
   stroke_per_meter = view.scale / 4.0 / 5.0
   var stroke = max_mark_stroke
@@ -176,8 +177,8 @@ pub fn dashed_path(points: [Point]) -> Html {
   "<polyline points='{line}' fill='none' stroke='#8794a1' stroke-width='1.5' stroke-dasharray='2 5' stroke-linecap='round'/>"
 }
 
-pub fn surface(leap: Leap, view: View) -> Html {
-  (fill, edge) = match leap.surface {
+pub fn surface(outcome: Outcome, view: View) -> Html {
+  (fill, edge) = match outcome.leap.surface {
     :water => ("#bfe1f0", "#4a9cc4")
     :ground => ("#e2d9c3", "#94835c")
   }
@@ -188,21 +189,21 @@ pub fn surface(leap: Leap, view: View) -> Html {
 
 // Draws the board from its end, back for `length` pixels. It's thin, since a limb may pass just
 // below it.
-pub fn board(leap: Leap, view: View, length: F64) -> Html {
-  solid = leap.routine.board else return ""
+pub fn board(outcome: Outcome, view: View, length: F64) -> Html {
+  solid = outcome.routine.board else return ""
   end = view.place(solid.end)
   left = if solid.ahead > 0.0 { end.x - length } else { end.x }
   "<rect x='{px(left)}' y='{px(end.y)}' width='{px(length)}' height='2' fill='#7d8b96'/>"
 }
 
 // Draws the requested angle through the center of mass at the landing, with its tolerance.
-pub fn target(leap: Leap, center: Point, length: F64) -> Html {
+pub fn target(outcome: Outcome, center: Point, length: F64) -> Html {
   // A wedge of a quarter turn or more to each side is a whole disk.
-  spread = figure.direction(min(verdict.to_float(leap.request.tolerance), 90.0)) * length
+  spread = figure.direction(min(verdict.to_float(outcome.leap.request.tolerance), 90.0)) * length
   wedge = "M0 0L{pair(vec2(-spread.x, -spread.y))}{arc(length, false, vec2(spread.x, -spread.y))}"
     + "L{pair(vec2(-spread.x, spread.y))}A{px(length)} {px(length)} 0 0 0 {pair(spread)}Z"
   """
-    <g transform="translate({pair(center)}) rotate({leap.request.angle.text()})">
+    <g transform="translate({pair(center)}) rotate({outcome.leap.request.angle.text()})">
     <path d="{wedge}" fill="#1b7a4b" opacity="0.18"/>
     <path d="M0 {px(length)}V{px(-length)}m-4 8l4 -8l4 8" fill="none" stroke="#1b7a4b" stroke-width="1.2"/>
     </g>
@@ -210,9 +211,9 @@ pub fn target(leap: Leap, center: Point, length: F64) -> Html {
 }
 
 // Draws a bar of the flight's stages, with the takeoff at `from` and the landing at `to`.
-pub fn timeline(leap: Leap, attempt: Attempt, from: F64, to: F64, y: F64) -> Html {
-  last_frame = report.last_frame(leap.routine, attempt.flight)
-  last_time = last_frame else "{attempt.flight.seconds().to_fixed(2)} s"
+pub fn timeline(outcome: Outcome, from: F64, to: F64, y: F64) -> Html {
+  last_frame = report.last_frame(outcome.routine, outcome.attempt.flight)
+  last_time = last_frame else "{outcome.seconds().to_fixed(2)} s"
 
   // A frame's label is wider than a time's, and the last may be too wide for the margin.
   label_width = if last_frame is some(name) { 7.0 * F64(name.size) } else { 48.0 }
@@ -220,13 +221,15 @@ pub fn timeline(leap: Leap, attempt: Attempt, from: F64, to: F64, y: F64) -> Htm
   last_x = if to > from { to - inward } else { to + inward }
 
   var parts = List<Html>(), labeled_x = F64.infinity()
-  for stage in attempt.flight.stages {
-    start = from + (to - from) * stage.start / attempt.flight.seconds()
-    end = from + (to - from) * stage.end / attempt.flight.seconds()
+  for stage in outcome.attempt.flight.stages {
+    start = from + (to - from) * stage.start / outcome.seconds()
+    end = from + (to - from) * stage.end / outcome.seconds()
     (fill, name) = match stage.action {
-      :hold(i) =>
-        ("#cfd8df", "{leap.pose_names[i]} {leap.routine.holds[i].rate.abs().to_fixed(0)}°/s")
-      :change(i) => ("#f6dfae", "to {leap.pose_names[i + 1]}")
+      :hold(i) => (
+        "#cfd8df",
+        "{outcome.leap.pose_names[i]} {outcome.routine.holds[i].rate.abs().to_fixed(0)}°/s",
+      )
+      :change(i) => ("#f6dfae", "to {outcome.leap.pose_names[i + 1]}")
     }
 
     width = (end - start).abs()

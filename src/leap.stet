@@ -22,12 +22,13 @@ fn is_color(text: Str) -> Bool {
 // How a limb is drawn. Higher layers are in front.
 pub data Paint { color: Color, layer: Int }
 
+// All that the file asks for.
 pub data Leap {
   title: Text,
-  routine: Routine,  // At the spin that's flown. That's the file's own, until another is chosen.
-  spins: List<Routine>,  // At each spin that the leeway allows, from the first choice to the last.
+  // At each spin that the leeway allows, from the file's own to the last choice.
+  spins: List<Routine>,
   request: Request,
-  pose_names: List<Text>,  // One for each of the routine's holds.
+  pose_names: List<Text>,  // One for each of a routine's holds.
   limb_names: List<Text>,
   paints: List<Paint>,  // One for each limb.
   surface: Surface,
@@ -212,18 +213,14 @@ pub fn parse(source: [u8]) -> Leap {
     decode(source) returns file and file.asks_for(result.request)
   }
 
-  claim if succeeds { identical(result.routine, result.spins[0]) }
-
   file = decode(source)
   body = file.figure()
   var poses = Map<Text, Pose>()
   for name, bends in file.poses { poses[name] = file.pose(body, name, bends) }
 
-  spins = file.spins(body, poses)
   Leap {
     title: file.title,
-    routine: spins[0],
-    spins,
+    spins: file.spins(body, poses),
     request: file.request(),
     pose_names: [file.takeoff.pose] + file.changes.map(change => change.pose),
     limb_names: file.limbs.map(limb => limb.name),

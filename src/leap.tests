@@ -9,9 +9,9 @@ fn refusal(before: Str, after: Str) -> Text {
 test "a file gives the figure, its poses and the request" {
   leap = parse(knife_file)
   expect leap.pose_names == ["open", "shut", "open"] and leap.surface == :water
-  expect leap.routine.holds.map(hold => hold.pose.bends[1]) == [0.0, 170.0, 0.0]
-  expect leap.routine.changes.map(change => change.seconds) == [0.2, 0.25]
-  expect leap.routine.takeoff
+  expect leap.spins[0].holds.map(hold => hold.pose.bends[1]) == [0.0, 170.0, 0.0]
+  expect leap.spins[0].changes.map(change => change.seconds) == [0.2, 0.25]
+  expect leap.spins[0].takeoff
     == Takeoff { height: 10.0, forward: 1.0, up: 4.0, angle: 5.0, spin: 180.0 }
   expect leap.request.turn == 535 and leap.request.tolerance == 2
 }
@@ -65,33 +65,33 @@ test "a mistake in the JSON is given with its line" {
 }
 
 test "there's a board unless the file says false, or the height is 0" {
-  expect parse(knife_file).routine.board is not none
-  expect parse(knife_file.replace(`, "board": true`, "")).routine.board is not none
-  expect parse(knife_file.replace(`"board": true`, `"board": false`)).routine.board is none
-  expect parse(knife_file.replace(`"height": 10`, `"height": 0`)).routine.board is none
+  expect parse(knife_file).spins[0].board is not none
+  expect parse(knife_file.replace(`, "board": true`, "")).spins[0].board is not none
+  expect parse(knife_file.replace(`"board": true`, `"board": false`)).spins[0].board is none
+  expect parse(knife_file.replace(`"height": 10`, `"height": 0`)).spins[0].board is none
   expect refusal("true", each(`"no"`, `"true"`, "0", "1", "null", "[]")).contains("takeoff.board")
 }
 
 test "a frame rate is a whole number from 1 to 240" {
-  expect parse(at_rate(knife_file, each(1, 240))).routine.frame_rate is not none
+  expect parse(at_rate(knife_file, each(1, 240))).spins[0].frame_rate is not none
   rate = each("0", "241", "-24", "23.976", `"24"`)
   expect refusal(`"limbs"`, "\"frame_rate\": {rate}, \"limbs\"").contains("frame_rate")
 }
 
 test "on frames, a change takes the nearest whole number of them, and at least one" {
-  expect parse(at_rate(knife_file, 10)).routine.changes.map(change => change.seconds) == [0.2, 0.3]
-  expect parse(at_rate(knife_file, 1)).routine.changes.map(change => change.seconds) == [1.0, 1.0]
+  expect parse(at_rate(knife_file, 10)).spins[0].changes.map(change => change.seconds) == [0.2, 0.3]
+  expect parse(at_rate(knife_file, 1)).spins[0].changes.map(change => change.seconds) == [1.0, 1.0]
 }
 
 test "on frames, a change is rounded before it's checked for spinning the figure too fast" {
   snap = knife_file.replace(`"seconds": 0.2`, `"seconds": 0.001`)
   expect parse(snap) fails InvalidLeap { .. }
-  expect parse(at_rate(snap, 20)).routine.changes[0].seconds == 0.05
+  expect parse(at_rate(snap, 20)).spins[0].changes[0].seconds == 0.05
 }
 
 test "a hold is a whole number of frames, up to 10,000" {
   held = at_rate(knife_file, 24).replace(`"seconds": 0.2`, `"hold": 10000`)
-  expect parse(with_takeoff(held, `"hold": 3`)).routine.least_frames == [3, 10_000, 0]
+  expect parse(with_takeoff(held, `"hold": 3`)).spins[0].least_frames == [3, 10_000, 0]
   message = {
     _ = parse(with_takeoff(held, "\"hold\": {each("-1", "10001", "1.5")}"))
     ""
@@ -144,7 +144,7 @@ test "a leeway may not take any pose or change past 100 turns a second" {
 test "an overshoot is a whole percentage from 0 to 50, and 0 by default" {
   overshoot = each(0, 1, 50)
   file = knife_file.replace(`"seconds": 0.2`, "\"overshoot\": {overshoot}")
-  expect parse(file).routine.changes.map(change => change.overshoot) == [overshoot, 0]
+  expect parse(file).spins[0].changes.map(change => change.overshoot) == [overshoot, 0]
   expect refusal(`"seconds": 0.2`, "\"overshoot\": {each("-1", "51", "12.5", `"10"`, "null")}")
     .contains("changes[0].overshoot")
 }

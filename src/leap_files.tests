@@ -1,4 +1,13 @@
 // Leaps' files that several modules' tests share, and ways to vary them.
+import ./leap
+import ./routine { Routine }
+import ./verdict { Request }
+
+// Returns a good file's routine, at its own spin, and its request.
+pub fn read_leap(file: Str) -> (Routine, Request) {
+  wanted = leap.parse(file) catch e { panic("{e.message}") }
+  (wanted.spins[0], wanted.request)
+}
 
 // A file to edit and to damage. It writes out the optional fields, apart from those of frames, the
 // leeway and overshoots. Tests of refusals name its lines and columns.

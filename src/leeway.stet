@@ -1,23 +1,22 @@
 // Chooses among the spins that the takeoff's leeway allows, by searching each for its best timing.
 import parallel
 import ./leap { Leap }
+import ./outcome { Outcome }
 import ./routine { Routine }
 import ./search { Attempt }
 import ./verdict { Request }
 
-// An attempt, and the leap with the spin that it was flown at.
-pub data Outcome { leap: Leap, attempt: Attempt }
-
 pub fn best_outcome(wanted: Leap) -> Outcome {
   require wanted.spins.size > 0
 
-  claim result.attempt.is_judged_by(result.leap.routine, wanted.request)
+  claim identical(result.leap, wanted)
+  claim result.attempt.is_judged_by(result.routine, wanted.request)
 
-  // Only the spin changes, and only to one that's allowed. Each spin before it gave a worse miss,
+  // The spin is one that's allowed. Each spin before it gave a worse miss,
   // and unless it's accepted, none after it did better.
   claim any chosen, routine in wanted.spins {
     ours = result.attempt.verdict
-    identical(result.leap, Leap { ..wanted, routine }) and every i, other in wanted.spins {
+    identical(result.routine, routine) and every i, other in wanted.spins {
       theirs = search.best_attempt(other, wanted.request).verdict
       if i < chosen {
         not theirs.is_accepted() and not verdict.is_as_good(theirs, ours)
@@ -29,7 +28,7 @@ pub fn best_outcome(wanted: Leap) -> Outcome {
 
   attempts = search_in_order(wanted.spins, wanted.request)
   best = first_best(attempts)
-  Outcome { leap: Leap { ..wanted, routine: wanted.spins[best] }, attempt: attempts[best] }
+  Outcome { leap: wanted, routine: wanted.spins[best], attempt: attempts[best] }
 }
 
 const spins_at_once = 8

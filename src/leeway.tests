@@ -1,19 +1,19 @@
 import ./leap as leaps
 import ./leap_files { at_rate, diver_file, knife_file, stick_file, with_takeoff }
 
-fn outcome(file: Str, leeway: Int) -> Outcome {
+fn outcome_of(file: Str, leeway: Int) -> Outcome {
   best_outcome(leaps.parse(with_takeoff(file, "\"spin_leeway\": {leeway}")) catch e {
     panic("{e.message}")
   })
 }
 
 fn spin_change(file: Str, leeway: Int) -> Int {
-  outcome(file, leeway).leap.routine.takeoff.spin_change
+  outcome_of(file, leeway).routine.takeoff.spin_change
 }
 
 test "a spin that lands the leap is kept, though another would land it better" {
   expect spin_change(stick_file, 20) == 0
-    and outcome(stick_file, 20).attempt.verdict.error() == -12.01
+    and outcome_of(stick_file, 20).attempt.verdict.error() == -12.01
 }
 
 test "of equal misses, the one at her own spin wins" {
@@ -26,10 +26,10 @@ test "without frames, the timing is searched for at each spin" {
   set_time_limit(120s)
   greedy =
     knife_file.replace(`"half_turns": 3`, `"half_turns": 7`).replace(`"spin": 180`, `"spin": 185`)
-  found = outcome(greedy, 10)
-  change = found.leap.routine.takeoff.spin_change
+  found = outcome_of(greedy, 10)
+  change = found.routine.takeoff.spin_change
   expect found.attempt.verdict.is_accepted() and change > 0
-  expect not outcome(greedy, change - 1).attempt.verdict.is_accepted()
+  expect not outcome_of(greedy, change - 1).attempt.verdict.is_accepted()
 }
 
 type Leeway = Int where 0 <= it <= 10
@@ -54,7 +54,7 @@ test "the spin is the one that trying each by hand would pick" (
     2 * leeway + 1,
     i => at_rate(plain, rate).replace(written, "\"spin\": {sign}{spin - leeway + i}.5"),
   )
-  verdicts = files.map(file => outcome(file, 0).attempt.verdict)
+  verdicts = files.map(file => outcome_of(file, 0).attempt.verdict)
   best = List.filled_by(files.size, i => i).min_by(i => {
     judged = verdicts[i]
     fault = if judged.is_accepted() {
@@ -70,7 +70,7 @@ test "the spin is the one that trying each by hand would pick" (
     (fault, (i - leeway).abs(), i)
   }) else panic("there's her own spin")
 
-  found = outcome(files[leeway], leeway)
-  expect found.leap.routine.takeoff.spin_change == best - leeway
+  found = outcome_of(files[leeway], leeway)
+  expect found.routine.takeoff.spin_change == best - leeway
   expect found.attempt.verdict == verdicts[best]
 }

@@ -4,10 +4,10 @@ import cli
 import io
 import system
 import ./animation
-import ./leap { Leap }
-import ./leeway { Outcome }
+import ./leap
+import ./leeway
+import ./outcome { Outcome }
 import ./report
-import ./search { Attempt }
 import ./sheet
 import ./strip
 import ./verdict { Verdict }
@@ -35,14 +35,12 @@ claim before leeway.best_outcome(wanted) {
     and (last leap.parse returned read_leap and identical(read_leap, wanted))
 }
 
-claim before animation.svg(flown, attempt, _) { is_outcome(flown, attempt) }
-claim before strip.svg(flown, attempt) { is_outcome(flown, attempt) }
+claim before animation.svg(shown, _) { is_outcome(shown) }
+claim before strip.svg(shown) { is_outcome(shown) }
 
-claim before sheet.text(flown, attempt, rate) {
-  is_outcome(flown, attempt) and flown.routine.frame_rate == rate
-}
+claim before sheet.text(shown, rate) { is_outcome(shown) and shown.routine.frame_rate == rate }
 
-claim before report.text(flown, attempt) { is_outcome(flown, attempt) }
+claim before report.text(shown) { is_outcome(shown) }
 
 // No other verdict is ever put into words.
 claim before report.label(judged) { is_final(judged) }
@@ -52,11 +50,9 @@ claim before report.explanation(attempt, _) {
   last leeway.best_outcome returned found and identical(found.attempt, attempt)
 }
 
-spec fn is_outcome(flown: Leap, attempt: Attempt) -> Bool {
-  (last leeway.best_outcome returned found
-      and identical(found.leap, flown)
-      and identical(found.attempt, attempt))
-    and attempt.is_judged_by(flown.routine, flown.request)
+spec fn is_outcome(shown: Outcome) -> Bool {
+  (last leeway.best_outcome returned found and identical(found, shown))
+    and shown.attempt.is_judged_by(shown.routine, shown.leap.request)
 }
 
 spec fn is_final(judged: Verdict) -> Bool {
@@ -70,20 +66,20 @@ fn run(options: Options) -> Bool {
     fail Failure.bad_input("{options.leap.text()}: {e.message}")
   }
 
-  Outcome { leap: flown, attempt } = leeway.best_outcome(wanted)
-  save(options, "animation.svg", animation.svg(flown, attempt, options.slow))
-  save(options, "strip.svg", strip.svg(flown, attempt))
-  if flown.routine.frame_rate is some(rate) {
-    save(options, sheet_name, sheet.text(flown, attempt, rate))
+  found = leeway.best_outcome(wanted)
+  save(options, "animation.svg", animation.svg(found, options.slow))
+  save(options, "strip.svg", strip.svg(found))
+  if found.routine.frame_rate is some(rate) {
+    save(options, sheet_name, sheet.text(found, rate))
   } else if may_have_sheet(options) {
     io.print_error("{sheet_name} was not saved by this run, and may show another leap.")
   }
 
-  io.write_stdout(report.text(flown, attempt)) catch e {
+  io.write_stdout(report.text(found)) catch e {
     fail Failure.write_failed("the report is incomplete: {e.unquoted()}")
   }
 
-  attempt.verdict.is_accepted()
+  found.attempt.verdict.is_accepted()
 }
 
 fn save(options: Options, name: Str, contents: Str) {
@@ -134,14 +130,14 @@ fn main() -> u8 {
 
   // On frames, that includes the sheet.
   claim result > 1
-    or not (any leeway.best_outcome returned found { found.leap.routine.frame_rate is not none })
+    or not (any leeway.best_outcome returned found { found.routine.frame_rate is not none })
     or (any sheet.text returned rows {
       any io.save(_, saved, _) returned _ { saved == rows.bytes }
     })
 
   // Without frames, she's warned of an old sheet, unless it was seen that there's none.
   claim result > 1
-    or not (any leeway.best_outcome returned found { found.leap.routine.frame_rate is none })
+    or not (any leeway.best_outcome returned found { found.routine.frame_rate is none })
     or (last io.exists returned false)
     or (io.print_error called)
 

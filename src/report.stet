@@ -2,7 +2,7 @@
 import printf
 import ./film
 import ./flight { Flight }
-import ./leap { Leap }
+import ./outcome { Outcome }
 import ./plan { Stage }
 import ./routine { Routine }
 import ./search { Attempt }
@@ -64,23 +64,24 @@ pub fn spin_note(routine: Routine) -> Text? {
 
 fn degrees(angle: Degrees) -> Text { "{angle.text().without_trailing_zeros()}°" }
 
-pub fn text(leap: Leap, attempt: Attempt) -> Text {
+pub fn text(outcome: Outcome) -> Text {
+  Outcome { leap, routine, attempt } = outcome
   var lines: List<Text> = [
     leap.title,
     "{label(attempt.verdict)}: {measures(attempt.verdict)}",
-    explanation(attempt, leap.routine),
+    explanation(attempt, routine),
   ]
-  if spin_note(leap.routine) is some(note) { lines.push(note) }
+  if spin_note(routine) is some(note) { lines.push(note) }
   lines.push("")
   for stage in attempt.flight.stages {
-    lines.push(timed(stage.start, first_frame(stage), describe(leap, stage)))
+    lines.push(timed(stage.start, first_frame(stage), describe(outcome, stage)))
   }
 
   ending = if attempt.verdict.hits_board { "hit the board" } else { "land" }
   lines.push(
     timed(
-      attempt.flight.seconds(),
-      last_frame(leap.routine, attempt.flight),
+      outcome.seconds(),
+      last_frame(routine, attempt.flight),
       "{ending}, having turned {attempt.verdict.turn}°",
     )
   )
@@ -100,10 +101,9 @@ fn timed(time: F64, frame: Text?, event: Str) -> Text {
   "{time.to_fixed(3).pad_start(7)} s  {prefix}{event}"
 }
 
-fn describe(leap: Leap, stage: Stage) -> Text {
+fn describe(outcome: Outcome, stage: Stage) -> Text {
   match stage.action {
-    :hold(i) =>
-      "hold {leap.pose_names[i]}, spinning at {leap.routine.holds[i].rate.abs().to_fixed(0)}°/s"
-    :change(i) => "change to {leap.pose_names[i + 1]}"
+    :hold(i) => "hold {outcome.leap.pose_names[i]}, spinning at {outcome.routine.holds[i].rate.abs().to_fixed(0)}°/s"
+    :change(i) => "change to {outcome.leap.pose_names[i + 1]}"
   }
 }

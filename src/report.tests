@@ -13,7 +13,7 @@ fn expect_true_explanation(flown: Routine, request: Request, waits: [Wait]) {
   if attempt.verdict.is_accepted() { return }
 
   knife = leaps.parse(knife_file) catch e { panic("{e.message}") }
-  said = text(Leap { ..knife, routine: flown, request }, attempt).lines()[2]
+  said = text(Outcome { leap: knife, routine: flown, attempt }).lines()[2]
   (is_brief, is_hit) = (attempt.flight.seconds() <= 0.01, attempt.flight.hits_board)
   is_in_last_pose =
     attempt.flight.changes_begun() == waits.size and attempt.flight.last_stage().action is :hold(_)

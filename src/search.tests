@@ -2,8 +2,7 @@ import random
 import ./board_model
 import ./figure { Overshoot }
 import ./film
-import ./leap as leaps
-import ./leap_files { diver_file, fox_file }
+import ./leap_files { diver_file, fox_file, read_leap }
 import ./routine { Step, Takeoff }
 import ./samples {
   CreatureLeap, CreaturePose, Drift, Small, creature, folded, jackknife, jackknife_dive, remade,
@@ -100,25 +99,25 @@ test "a fox that brushes the ground in mid-flight still gets its closest miss" {
   set_time_limit(120s)
   changes = `{"pose": "gather", "seconds": 0.05}, {"pose": "strike", "seconds": 0.15},`
     + `{"pose": "gather", "seconds": 0.05}, {"pose": "gather", "seconds": 0.15}`
-  fox = leaps.parse(
+  (fox, request) = read_leap(
     fox_file
       .replace(`"up": 4.4, "angle": 35, "spin": 105`, `"up": 2.6, "angle": -20, "spin": 260`)
       .replace(`{"pose": "gather", "seconds": 0.2}, {"pose": "strike", "seconds": 0.2}`, changes)
       .replace(`"half_turns": 1, "angle": 160`, `"half_turns": 7, "angle": 115`)
   )
-  expect_as_close(fox.routine, fox.request, [0.0298, 0.0052, 0.0, 0.0086], 250.8)
+  expect_as_close(fox, request, [0.0298, 0.0052, 0.0, 0.0086], 250.8)
 }
 
 test "a fast diver gets the extra turn that only a very late opening allows" {
   set_time_limit(120s)
-  diver = leaps.parse(
+  (diver, request) = read_leap(
     diver_file
       .replace(`"up": 4.8, "angle": 15, "spin": 185`, `"up": 4.7, "angle": 7, "spin": 782`)
       .replace(`"seconds": 0.25`, `"seconds": 0.1`)
       .replace(`"seconds": 0.3`, `"seconds": 0.05`)
       .replace(`"half_turns": 3`, `"half_turns": 27`)
   )
-  expect_as_close(diver.routine, diver.request, [0.0, 1.334], 4591.75)
+  expect_as_close(diver, request, [0.0, 1.334], 4591.75)
 }
 
 test "a leap is landed even if nearly every timing hits the ground on the way up" {
@@ -137,7 +136,7 @@ test "a leap is landed even if nearly every timing hits the ground on the way up
 
 test "a leap is landed even if it has to open within a few milliseconds of one moment" {
   set_time_limit(120s)
-  diver = leaps.parse(
+  (diver, request) = read_leap(
     diver_file
       .replace(`"height": 3`, `"height": 0`)
       .replace(`"up": 4.8, "angle": 15, "spin": 185`, `"up": 1.5, "angle": 29, "spin": -559`)
@@ -145,8 +144,8 @@ test "a leap is landed even if it has to open within a few milliseconds of one m
       .replace(`"pose": "entry"`, `"pose": "reach"`)
       .replace(`"half_turns": 3, "angle": 172`, `"half_turns": 5, "angle": 255`)
   )
-  expect Attempt.new(diver.routine, diver.request, [0.0, 0.166]).verdict.is_accepted()
-  expect best_attempt(diver.routine, diver.request).verdict.is_accepted()
+  expect Attempt.new(diver, request, [0.0, 0.166]).verdict.is_accepted()
+  expect best_attempt(diver, request).verdict.is_accepted()
 }
 
 type HopChanges = Int where 3 <= it <= 5
@@ -272,15 +271,15 @@ test "a leap that only just clears the surface is landed" (seed: Seed, changes: 
 }
 
 test "a reverse dive is timed so that it clears the board" {
-  diver = leaps.parse(leap_files.reverse_dive_file(1.1))
-  found = best_attempt(diver.routine, diver.request)
+  (diver, request) = read_leap(leap_files.reverse_dive_file(1.1))
+  found = best_attempt(diver, request)
   expect found.verdict.is_accepted()
-  expect board_model.least_gap(diver.routine, found.flight) > -0.001
+  expect board_model.least_gap(diver, found.flight) > -0.001
 }
 
 test "a reverse dive that can't clear the board is a miss" {
-  diver = leaps.parse(leap_files.reverse_dive_file(0.5))
-  expect not best_attempt(diver.routine, diver.request).verdict.is_accepted()
+  (diver, request) = read_leap(leap_files.reverse_dive_file(0.5))
+  expect not best_attempt(diver, request).verdict.is_accepted()
 }
 
 // Expects the search's attempt to rank with the best of these timings, give or take 0.05°.
@@ -335,7 +334,7 @@ test "a dive that clears the board in a window of a millisecond is landed" (
 ) {
   set_time_limit(120s)
   var rng = random.new(seed)
-  diver = leaps.parse(diver_file).routine
+  (diver, _) = read_leap(diver_file)
   takeoff = Takeoff { ..diver.takeoff, forward: 1.6, angle: 0.0, spin: F64(rng.between(150, 400)) }
   var routine = remade(diver, takeoff, steps_of(diver)[..changes]), step = 0.2
   var timing = List.filled(changes, Wait(0.8 * rng.float() / F64(changes)))
@@ -363,12 +362,12 @@ test "a dive that clears the board in a window of a millisecond is landed" (
 }
 
 test "a diver whose opening outlasts her flight does best never to change" {
-  diver = leaps.parse(
+  (diver, request) = read_leap(
     diver_file
       .replace(`"seconds": 0.3`, `"seconds": 2`)
       .replace(`"half_turns": 3`, `"half_turns": 1`)
   )
-  found = best_attempt(diver.routine, diver.request)
+  found = best_attempt(diver, request)
   expect found.verdict.error() == 121.09 and found.flight.stages.size == 1
 }
 
@@ -454,8 +453,8 @@ test "on frames, no timing of one or two changes is overlooked" (
 test "no timing of a dive of 120 frames is overlooked, near the board or clear of it" {
   set_time_limit(120s)
   file = each(diver_file, leap_files.reverse_dive_file(1.1), leap_files.reverse_dive_file(0.5))
-  diver = leaps.parse(leap_files.at_rate(file, 85))
-  expect_none_overlooked(diver.routine, diver.request)
+  (diver, request) = read_leap(leap_files.at_rate(file, 85))
+  expect_none_overlooked(diver, request)
 }
 
 test "on frames, no timing of a short hop with several changes is overlooked" (
@@ -510,16 +509,16 @@ fn landable_dive(seed: Int) -> (Routine, Request, List<Int>) {
   for _ in 0..3 + seed % 4 { seconds.push(F64(rng.between(3, 5)) / 20.0) }
   (rate, height) = ([24, 25, 30, 48, 50, 60][rng.below(6)], [10, 27][rng.below(2)])
   file = leap_files.alternating_dive(rate, height, rng.between(180, 420), seconds)
-  diver = leaps.parse(file) catch e { panic("{e.message}") }
-  spare = film.to_frames(diver.routine.spare_seconds(), rate)
+  (diver, request) = read_leap(file)
+  spare = film.to_frames(diver.spare_seconds(), rate)
   tolerance: Tolerance = if rng.chance(0.5) { 0.1 } else { 1 }
   loop {
     var frames = List<Int>()
     for _ in seconds { frames.push(rng.below(spare)) }
     timing = frames.map(count => Wait(film.to_seconds(count, rate)))
-    known = Attempt.new(diver.routine, diver.request, timing).verdict
+    known = Attempt.new(diver, request, timing).verdict
     if not known.is_complete or known.hits_board { continue }
-    return (diver.routine, request_for(diver.routine, known.turn, tolerance), frames)
+    return (diver, request_for(diver, known.turn, tolerance), frames)
   }
 }
 

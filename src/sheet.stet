@@ -2,26 +2,27 @@
 import csv
 import ./figure
 import ./film { FrameRate }
-import ./leap { Leap }
 import ./motion { Frame }
+import ./outcome { Outcome }
 import ./report
-import ./search { Attempt }
 
-pub fn text(leap: Leap, attempt: Attempt, rate: FrameRate) -> Text {
+pub fn text(outcome: Outcome, rate: FrameRate) -> Text {
   var sheet = csv.Writer.for_programs(',', line_ending: :lf)
-  sheet.write_row(["frame", "seconds", "x", "y", "angle"] + leap.limb_names[1..] + ["verdict"])
-  label = report.label(attempt.verdict)
-  for i, frame in attempt.flight.whole_frames(leap.routine, rate) {
-    sheet.write_row(["{i + 1}"] + measures(leap, frame) + [label])
+  sheet.write_row(
+    ["frame", "seconds", "x", "y", "angle"] + outcome.leap.limb_names[1..] + ["verdict"]
+  )
+  label = report.label(outcome.attempt.verdict)
+  for i, frame in outcome.attempt.flight.whole_frames(outcome.routine, rate) {
+    sheet.write_row(["{i + 1}"] + measures(outcome, frame) + [label])
   }
 
-  end = attempt.flight.landing(leap.routine)
-  sheet.write_row([film.number_at(end.time, rate)] + measures(leap, end) + [label])
+  end = outcome.landing()
+  sheet.write_row([film.number_at(end.time, rate)] + measures(outcome, end) + [label])
   sheet.take_text()
 }
 
-fn measures(leap: Leap, frame: Frame) -> List<Text> {
-  base = leap.routine.body.shape(frame.pose).bones[0].base
+fn measures(outcome: Outcome, frame: Frame) -> List<Text> {
+  base = outcome.routine.body.shape(frame.pose).bones[0].base
   place = frame.center
     + figure.direction(frame.angle + 90.0) * base.x
     + figure.direction(frame.angle) * base.y

@@ -9,59 +9,58 @@ import markup
 import vectors { vec2 }
 import ./drawing { Mark, View, pair, px }
 import ./figure { Point }
-import ./leap { Leap }
 import ./motion { Frame }
-import ./search { Attempt }
+import ./outcome { Outcome }
 import ./verdict
 
 const width = 1280.0
 const max_flight_height = 560.0
 const max_reach = 100.0
 
-pub fn svg(leap: Leap, attempt: Attempt) -> Text {
-  room = drawing.room_for(leap, attempt)
+pub fn svg(outcome: Outcome) -> Text {
+  room = drawing.room_for(outcome)
   scale = min(max_flight_height / room.top, max_reach / room.reach)
   reach = room.reach * scale
   inset = drawing.margin + reach
-  ahead = if leap.routine.takeoff.forward < 0.0 { -1.0 } else { 1.0 }
+  ahead = if outcome.routine.takeoff.forward < 0.0 { -1.0 } else { 1.0 }
   (from, last_x) = if ahead < 0.0 { (width - inset, inset) } else { (inset, width - inset) }
-  to = if attempt.verdict.hits_board { last_x - ahead * (inset + reach) } else { last_x }
+  to = if outcome.attempt.verdict.hits_board { last_x - ahead * (inset + reach) } else { last_x }
 
-  top = drawing.caption_height(leap, width)
+  top = drawing.caption_height(outcome, width)
   view = View { origin: vec2(from, top + room.top * scale), scale }
-  pace = (to - from) / attempt.flight.seconds()
+  pace = (to - from) / outcome.seconds()
 
   // There are enough poses that each overlaps the next, and that the eye can follow the rotation.
-  turn = verdict.to_float(attempt.verdict.turn).abs()
+  turn = verdict.to_float(outcome.attempt.verdict.turn).abs()
   steps = max((to - from).abs() / (1.2 * reach), turn / 36.0).to_int_clamped(8, 32)
-  frames = drawing.even_frames(leap, attempt, steps)
+  frames = drawing.even_frames(outcome, steps)
   var centers = frames.map(frame => place(view, pace, frame)), poses = List<Html>()
   centers[steps].x = last_x
   for i, frame in frames {
     opacity = if i == 0 or i == steps { 1.0 } else { 0.5 + 0.3 * F64(i) / F64(steps) }
-    poses.push(pose(leap, view, frame, centers[i], opacity))
+    poses.push(pose(outcome, view, frame, centers[i], opacity))
   }
 
-  var path = drawing.even_frames(leap, attempt, 96).map(frame => place(view, pace, frame))
-  var boards = drawing.board(leap, view, width)
-  if attempt.verdict.hits_board {
+  var path = drawing.even_frames(outcome, 96).map(frame => place(view, pace, frame))
+  var boards = drawing.board(outcome, view, width)
+  if outcome.attempt.verdict.hits_board {
     path.push(centers[steps])
-    boards = Html.join([boards, board_beside(leap, view, frames[steps], last_x, reach + 14.0)])
+    boards = Html.join([boards, board_beside(outcome, view, frames[steps], last_x, reach + 14.0)])
   }
 
-  mark = Mark.new(leap, view, frames)
+  mark = Mark.new(outcome, view, frames)
   timeline_y = view.origin.y + drawing.surface_depth + 16.0
   picture = Html.join([
-    drawing.surface(leap, view),
+    drawing.surface(outcome, view),
     boards,
     drawing.dashed_path(path),
-    drawing.target(leap, centers[steps], reach + 14.0),
+    drawing.target(outcome, centers[steps], reach + 14.0),
     Html.join(poses),
     Html.join(centers.map(center => mark.at(center))),
-    drawing.timeline(leap, attempt, from, to, timeline_y),
+    drawing.timeline(outcome, from, to, timeline_y),
   ])
   height = view.origin.y + drawing.surface_depth + drawing.timeline_height
-  drawing.page(leap, attempt, vec2(width, height), picture)
+  drawing.page(outcome, vec2(width, height), picture)
 }
 
 // Returns where a frame's center of mass goes, at `pace` pixels a second.
@@ -70,20 +69,22 @@ fn place(view: View, pace: F64, frame: Frame) -> Point {
 }
 
 // Draws the board as it lies to a frame whose center of mass is at `x`, from `behind` that.
-fn board_beside(leap: Leap, view: View, frame: Frame, x: F64, behind: F64) -> Html {
-  solid = leap.routine.board else panic("only a board can be hit")
+fn board_beside(outcome: Outcome, view: View, frame: Frame, x: F64, behind: F64) -> Html {
+  solid = outcome.routine.board else panic("only a board can be hit")
   moved = View { ..view, origin: vec2(x - frame.center.x * view.scale, view.origin.y) }
-  drawing.board(leap, moved, behind + (moved.place(solid.end).x - x) * solid.ahead)
+  drawing.board(outcome, moved, behind + (moved.place(solid.end).x - x) * solid.ahead)
 }
 
-fn pose(leap: Leap, view: View, frame: Frame, center: Point, opacity: F64) -> Html {
-  body = leap.routine.body
+fn pose(outcome: Outcome, view: View, frame: Frame, center: Point, opacity: F64) -> Html {
+  body = outcome.routine.body
   shape = body.shape(frame.pose)
   var limbs = List<Html>()
-  for i in drawing.back_to_front(leap) {
+  for i in drawing.back_to_front(outcome) {
     outline = drawing.outline(body.limbs[i], view.scale)
     transform = drawing.bone_transform(view, shape.bones[i])
-    limbs.push("<path transform='{transform}' d='{outline}' fill='{leap.paints[i].color}'/>\n")
+    limbs.push(
+      "<path transform='{transform}' d='{outline}' fill='{outcome.leap.paints[i].color}'/>\n"
+    )
   }
 
   "<g class='pose' opacity='{px(opacity)}' transform='translate({pair(center)}) rotate({px(frame.angle)})'>\n{limbs}</g>\n"

@@ -1,6 +1,5 @@
 import random
-import ../leap as leaps
-import ../leap_files
+import ../leap_files { alternating_dive, read_leap }
 import ../routine { Step, Takeoff }
 import ../samples { CreatureLeap, Drift, Small, request_for }
 import ../search { Attempt }
@@ -107,18 +106,17 @@ test "no timing that lands clear is overlooked, whichever poses come again" (
 
 test "no timing that lands clear is overlooked in a dive that passes close to the board" {
   set_time_limit(120s)
-  file = leap_files.alternating_dive(
+  file = alternating_dive(
     20,
     5,
     each(345, -250),
     each([0.2, 0.25, 0.15, 0.15], [0.15, 0.1, 0.1, 0.3]),
   ).replace(`"forward": 1.1`, "\"forward\": {each(0.3, 0.4, 0.5, 0.7, 1.1)}")
-  expect_none_overlooked(leaps.parse(file).routine, 20)
+  expect_none_overlooked(read_leap(file).0, 20)
 }
 
 test "a landing within tolerance that has too few half turns doesn't use up the solver's work" {
   set_time_limit(120s)
-  dive =
-    leaps.parse(leap_files.alternating_dive(100, 27, 385, [0.15, 0.2, 0.25, 0.2, 0.25])).routine
+  (dive, _) = read_leap(alternating_dive(100, 27, 385, [0.15, 0.2, 0.25, 0.2, 0.25]))
   expect solved(dive, 100, request_for(dive, 2790.79, 5)).is_accepted()
 }
