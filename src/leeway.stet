@@ -12,8 +12,8 @@ pub fn best_outcome(wanted: Leap) -> Outcome {
   claim identical(result.leap, wanted)
   claim result.attempt.is_judged_by(result.routine, wanted.request)
 
-  // The spin is one that's allowed. Each spin before it gave a worse miss,
-  // and unless it's accepted, none after it did better.
+  // The spin is one that's allowed. Each spin before it gave a worse miss, and unless it's
+  // accepted, none after it did better.
   claim any chosen, routine in wanted.spins {
     ours = result.attempt.verdict
     identical(result.routine, routine) and every i, other in wanted.spins {

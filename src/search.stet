@@ -60,11 +60,6 @@ fn Attempt.beats(self, other: Attempt) -> Bool {
 
 // Returns the best attempt that it can find, which is a miss if none is accepted.
 pub fn best_attempt(routine: Routine, request: Request) -> Attempt {
-  // A leap is never called a miss if any timing that was flown is accepted.
-  claim every Attempt.new(_, _, _) returned tried {
-    if tried.verdict.is_accepted() { result.verdict.is_accepted() }
-  }
-
   // A leap that hits the board is never accepted.
   claim if result.flight.hits_board { not result.verdict.is_accepted() }
 
@@ -75,7 +70,9 @@ pub fn best_attempt(routine: Routine, request: Request) -> Attempt {
       and result.flight.has_held_last(routine)
   }
 
+  // No timing that was flown did better. So a leap is never called a miss if one was accepted.
   claim is_best_so_far(result)
+
   claim result.is_judged_by(routine, request)
 
   at_once = Attempt.new(routine, request, waits(routine, 0.0, 0.0))

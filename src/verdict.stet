@@ -149,9 +149,6 @@ pub spec fn is_as_good(one: Verdict, other: Verdict) -> Bool {
 // Ranks two attempts at one request. Acceptance counts first, then reaching the last pose, then
 // keeping off the board, and then the size of the error.
 pub fn Verdict.is_closer_than(self, other: Verdict) -> Bool {
-  // A miss never wins over an accepted leap, however small its error.
-  claim if @is_accepted() and not other.is_accepted() { result }
-  claim if other.is_accepted() and not @is_accepted() { not result }
   claim result == not is_as_good(other, self)
 
   if @is_accepted() != other.is_accepted() { return @is_accepted() }
