@@ -4,10 +4,15 @@
 // keeps its length and a joint stays between two bends that it really has, however fast the spin.
 import markup
 import vectors { vec2 }
-import ./drawing { Mark, View, pair, px }
 import ./figure { Point }
 import ./motion { Frame }
 import ./outcome { Outcome }
+import ./picture/limbs
+import ./picture/mark { Mark }
+import ./picture/page
+import ./picture/pixels { View, margin, pair, px }
+import ./picture/scenery
+import ./picture/timeline
 
 // How many times slower than life to play.
 pub type Slowdown = F64 where 0.01 <= it <= 1000.0
@@ -28,40 +33,40 @@ const keys_per_flight = 120
 const keys_per_change = 48
 
 pub fn svg(outcome: Outcome, slowdown: Slowdown) -> Text {
-  room = drawing.room_for(outcome)
+  room = page.room_for(outcome)
   landing = outcome.landing()
   span = landing.center.x.abs() + 2.0 * room.reach
   scale = min(min(max_flight_height / room.top, max_flight_width / span), max_reach / room.reach)
-  width = max(span * scale + 2.0 * drawing.margin, min_width(outcome))
-  top = drawing.caption_height(outcome, width)
+  width = max(span * scale + 2.0 * margin, min_width(outcome))
+  top = page.caption_height(outcome, width)
   origin = vec2((width - landing.center.x * scale) / 2.0, top + room.top * scale)
   view = View { origin, scale }
 
   frames = key_frames(outcome)
   track = Track.new(frames, slowdown)
-  timeline_y = origin.y + drawing.surface_depth + 16.0
-  (from, to) = (drawing.margin, width - drawing.margin)
+  timeline_y = origin.y + scenery.surface_depth + 16.0
+  (from, to) = (margin, width - margin)
   playhead = track.slide(
     frames.map(frame => vec2(from + (to - from) * frame.time / landing.time, timeline_y)),
     "<rect x='-1' y='-4' width='2' height='32'/>",
   )
   picture = Html.join([
-    drawing.surface(outcome, view),
-    drawing.board(outcome, view, width),
-    drawing.dashed_path(frames.map(frame => view.place(frame.center))),
-    drawing.target(outcome, view.place(landing.center), room.reach * scale + 14.0),
+    scenery.surface(outcome, view),
+    scenery.board(outcome, view, width),
+    scenery.dashed_path(frames.map(frame => view.place(frame.center))),
+    scenery.target(outcome, view.place(landing.center), room.reach * scale + 14.0),
     moving_figure(outcome, view, frames, track),
-    drawing.timeline(outcome, from, to, timeline_y),
+    timeline.bar(outcome, from, to, timeline_y),
     playhead,
   ])
-  height = origin.y + drawing.surface_depth + drawing.timeline_height
-  drawing.page(outcome, vec2(width, height), picture)
+  height = origin.y + scenery.surface_depth + timeline.height
+  page.svg(outcome, vec2(width, height), picture)
 }
 
 // The parabola needs frames all along it, and each change needs more of its own. Each of the
 // sheet's rows has one too, so that the viewer doesn't have to guess at those.
 fn key_frames(outcome: Outcome) -> List<Frame> {
-  var frames = drawing.even_frames(outcome, keys_per_flight)
+  var frames = outcome.even_frames(keys_per_flight)
   if outcome.routine.frame_rate is some(rate) {
     frames.append(outcome.attempt.flight.whole_frames(outcome.routine, rate))
   }
@@ -85,8 +90,9 @@ fn moving_figure(outcome: Outcome, view: View, frames: [Frame], track: Track) ->
   body = outcome.routine.body
   shapes = frames.map(frame => body.shape(frame.pose))
   var parts = List<Html>()
-  for i in drawing.back_to_front(outcome) {
-    limb: Html = "<path d='{drawing.outline(body.limbs[i], view.scale)}' fill='{outcome.leap.paints[i].color}'/>"
+  for i in limbs.back_to_front(outcome.leap) {
+    limb: Html =
+      "<path d='{limbs.outline(body.limbs[i], view.scale)}' fill='{outcome.leap.paints[i].color}'/>"
     turning = track.turn(shapes.map(shape => shape.bones[i].angle), limb)
     parts.push(track.slide(shapes.map(shape => view.offset(shape.bones[i].base)), turning))
   }

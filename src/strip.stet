@@ -7,10 +7,15 @@
 // with the end of the board drawn again in its true place beside it.
 import markup
 import vectors { vec2 }
-import ./drawing { Mark, View, pair, px }
 import ./figure { Point }
 import ./motion { Frame }
 import ./outcome { Outcome }
+import ./picture/limbs
+import ./picture/mark { Mark }
+import ./picture/page
+import ./picture/pixels { View, margin, pair, px }
+import ./picture/scenery
+import ./picture/timeline
 import ./verdict
 
 const width = 1280.0
@@ -18,22 +23,22 @@ const max_flight_height = 560.0
 const max_reach = 100.0
 
 pub fn svg(outcome: Outcome) -> Text {
-  room = drawing.room_for(outcome)
+  room = page.room_for(outcome)
   scale = min(max_flight_height / room.top, max_reach / room.reach)
   reach = room.reach * scale
-  inset = drawing.margin + reach
+  inset = margin + reach
   ahead = if outcome.routine.takeoff.forward < 0.0 { -1.0 } else { 1.0 }
   (from, last_x) = if ahead < 0.0 { (width - inset, inset) } else { (inset, width - inset) }
   to = if outcome.attempt.verdict.hits_board { last_x - ahead * (inset + reach) } else { last_x }
 
-  top = drawing.caption_height(outcome, width)
+  top = page.caption_height(outcome, width)
   view = View { origin: vec2(from, top + room.top * scale), scale }
   pace = (to - from) / outcome.seconds()
 
   // There are enough poses that each overlaps the next, and that the eye can follow the rotation.
   turn = verdict.to_float(outcome.attempt.verdict.turn).abs()
   steps = max((to - from).abs() / (1.2 * reach), turn / 36.0).to_int_clamped(8, 32)
-  frames = drawing.even_frames(outcome, steps)
+  frames = outcome.even_frames(steps)
   var centers = frames.map(frame => place(view, pace, frame)), poses = List<Html>()
   centers[steps].x = last_x
   for i, frame in frames {
@@ -41,26 +46,26 @@ pub fn svg(outcome: Outcome) -> Text {
     poses.push(pose(outcome, view, frame, centers[i], opacity))
   }
 
-  var path = drawing.even_frames(outcome, 96).map(frame => place(view, pace, frame))
-  var boards = drawing.board(outcome, view, width)
+  var path = outcome.even_frames(96).map(frame => place(view, pace, frame))
+  var boards = scenery.board(outcome, view, width)
   if outcome.attempt.verdict.hits_board {
     path.push(centers[steps])
     boards = Html.join([boards, board_beside(outcome, view, frames[steps], last_x, reach + 14.0)])
   }
 
   mark = Mark.new(outcome, view, frames)
-  timeline_y = view.origin.y + drawing.surface_depth + 16.0
+  timeline_y = view.origin.y + scenery.surface_depth + 16.0
   picture = Html.join([
-    drawing.surface(outcome, view),
+    scenery.surface(outcome, view),
     boards,
-    drawing.dashed_path(path),
-    drawing.target(outcome, centers[steps], reach + 14.0),
+    scenery.dashed_path(path),
+    scenery.target(outcome, centers[steps], reach + 14.0),
     Html.join(poses),
     Html.join(centers.map(center => mark.at(center))),
-    drawing.timeline(outcome, from, to, timeline_y),
+    timeline.bar(outcome, from, to, timeline_y),
   ])
-  height = view.origin.y + drawing.surface_depth + drawing.timeline_height
-  drawing.page(outcome, vec2(width, height), picture)
+  height = view.origin.y + scenery.surface_depth + timeline.height
+  page.svg(outcome, vec2(width, height), picture)
 }
 
 // Returns where a frame's center of mass goes, at `pace` pixels a second.
@@ -72,20 +77,20 @@ fn place(view: View, pace: F64, frame: Frame) -> Point {
 fn board_beside(outcome: Outcome, view: View, frame: Frame, x: F64, behind: F64) -> Html {
   solid = outcome.routine.board else panic("only a board can be hit")
   moved = View { ..view, origin: vec2(x - frame.center.x * view.scale, view.origin.y) }
-  drawing.board(outcome, moved, behind + (moved.place(solid.end).x - x) * solid.ahead)
+  scenery.board(outcome, moved, behind + (moved.place(solid.end).x - x) * solid.ahead)
 }
 
 fn pose(outcome: Outcome, view: View, frame: Frame, center: Point, opacity: F64) -> Html {
   body = outcome.routine.body
   shape = body.shape(frame.pose)
-  var limbs = List<Html>()
-  for i in drawing.back_to_front(outcome) {
-    outline = drawing.outline(body.limbs[i], view.scale)
-    transform = drawing.bone_transform(view, shape.bones[i])
-    limbs.push(
+  var parts = List<Html>()
+  for i in limbs.back_to_front(outcome.leap) {
+    outline = limbs.outline(body.limbs[i], view.scale)
+    transform = limbs.bone_transform(view, shape.bones[i])
+    parts.push(
       "<path transform='{transform}' d='{outline}' fill='{outcome.leap.paints[i].color}'/>\n"
     )
   }
 
-  "<g class='pose' opacity='{px(opacity)}' transform='translate({pair(center)}) rotate({px(frame.angle)})'>\n{limbs}</g>\n"
+  "<g class='pose' opacity='{px(opacity)}' transform='translate({pair(center)}) rotate({px(frame.angle)})'>\n{parts}</g>\n"
 }

@@ -1,3 +1,5 @@
+import ../figure { Point }
+
 fn limb(base_width: F64, tip_width: F64) -> Limb {
   Limb { length: 1.0, mass: 1.0, base_width, tip_width, joint: none }
 }
