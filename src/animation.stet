@@ -9,7 +9,7 @@ import ./motion { Frame }
 import ./outcome { Outcome }
 import ./picture/limbs
 import ./picture/mark { Mark }
-import ./picture/page
+import ./picture/page { Page, Room }
 import ./picture/pixels { View, margin, pair, px }
 import ./picture/scenery
 import ./picture/timeline
@@ -23,7 +23,6 @@ fn min_width(outcome: Outcome) -> F64 {
 }
 
 const max_flight_width = 1216.0
-const max_flight_height = 560.0
 const max_reach = 130.0
 
 const pause_before = 0.5
@@ -33,34 +32,27 @@ const keys_per_flight = 120
 const keys_per_change = 48
 
 pub fn svg(outcome: Outcome, slowdown: Slowdown) -> Text {
-  room = page.room_for(outcome)
-  landing = outcome.landing()
+  (room, landing) = (Room.new(outcome), outcome.landing())
   span = landing.center.x.abs() + 2.0 * room.reach
-  scale = min(min(max_flight_height / room.top, max_flight_width / span), max_reach / room.reach)
+  scale = min(room.max_scale(max_reach), max_flight_width / span)
   width = max(span * scale + 2.0 * margin, min_width(outcome))
-  top = page.caption_height(outcome, width)
-  origin = vec2((width - landing.center.x * scale) / 2.0, top + room.top * scale)
-  view = View { origin, scale }
+  layout =
+    Page.new(outcome, room, scale, width, takeoff_x: (width - landing.center.x * scale) / 2.0)
+  view = layout.view
 
   frames = key_frames(outcome)
   track = Track.new(frames, slowdown)
-  timeline_y = origin.y + scenery.surface_depth + 16.0
-  (from, to) = (margin, width - margin)
-  playhead = track.slide(
-    frames.map(frame => vec2(from + (to - from) * frame.time / landing.time, timeline_y)),
-    "<rect x='-1' y='-4' width='2' height='32'/>",
-  )
+  stages = layout.timeline(outcome, margin, width - margin)
   picture = Html.join([
     scenery.surface(outcome, view),
     scenery.board(outcome, view, width),
     scenery.dashed_path(frames.map(frame => view.place(frame.center))),
-    scenery.target(outcome, view.place(landing.center), room.reach * scale + 14.0),
+    scenery.target(outcome, view.place(landing.center), layout.target_length),
     moving_figure(outcome, view, frames, track),
-    timeline.bar(outcome, from, to, timeline_y),
-    playhead,
+    stages.bar(),
+    track.slide(frames.map(frame => stages.place(frame.time)), timeline.playhead()),
   ])
-  height = origin.y + scenery.surface_depth + timeline.height
-  page.svg(outcome, vec2(width, height), picture)
+  layout.svg(picture)
 }
 
 // The parabola needs frames all along it, and each change needs more of its own. Each of the

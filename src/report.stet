@@ -102,8 +102,9 @@ fn timed(time: F64, frame: Text?, event: Str) -> Text {
 }
 
 fn describe(outcome: Outcome, stage: Stage) -> Text {
+  (names, holds) = (outcome.leap.pose_names, outcome.routine.holds)
   match stage.action {
-    :hold(i) => "hold {outcome.leap.pose_names[i]}, spinning at {outcome.routine.holds[i].rate.abs().to_fixed(0)}°/s"
-    :change(i) => "change to {outcome.leap.pose_names[i + 1]}"
+    :hold(i) => "hold {names[i]}, spinning at {holds[i].rate.abs().to_fixed(0)}°/s"
+    :change(i) => "change to {names[i + 1]}"
   }
 }

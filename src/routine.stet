@@ -27,6 +27,11 @@ fn Takeoff.rate(self) -> F64 {
   if @spin < 0.0 { @spin - F64(@spin_change) } else { @spin + F64(@spin_change) }
 }
 
+// Returns -1 for a leap to the left, and otherwise 1.
+pub fn Takeoff.ahead(self) -> F64 {
+  if @forward < 0.0 { -1.0 } else { 1.0 }
+}
+
 // A pose to move into, how the move goes, and the fewest frames to keep the pose for.
 pub data Step { pose: Pose, seconds: Seconds, overshoot: Overshoot = 0, hold: HoldFrames = 0 }
 
@@ -123,7 +128,7 @@ pub fn Routine.new(
 
 fn Takeoff.board(self, body: Figure, shape: Shape) -> Board? {
   if not (@has_board and @height > 0.0) { return none }
-  Board.under(body, shape, @angle, @height, if @forward < 0.0 { -1.0 } else { 1.0 })
+  Board.under(body, shape, @angle, @height, @ahead())
 }
 
 pub fn Routine.without_board(self) -> Routine {

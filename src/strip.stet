@@ -12,27 +12,25 @@ import ./motion { Frame }
 import ./outcome { Outcome }
 import ./picture/limbs
 import ./picture/mark { Mark }
-import ./picture/page
+import ./picture/page { Page, Room }
 import ./picture/pixels { View, margin, pair, px }
 import ./picture/scenery
-import ./picture/timeline
 import ./verdict
 
 const width = 1280.0
-const max_flight_height = 560.0
 const max_reach = 100.0
 
 pub fn svg(outcome: Outcome) -> Text {
-  room = page.room_for(outcome)
-  scale = min(max_flight_height / room.top, max_reach / room.reach)
+  room = Room.new(outcome)
+  scale = room.max_scale(max_reach)
   reach = room.reach * scale
   inset = margin + reach
-  ahead = if outcome.routine.takeoff.forward < 0.0 { -1.0 } else { 1.0 }
+  ahead = outcome.routine.takeoff.ahead()
   (from, last_x) = if ahead < 0.0 { (width - inset, inset) } else { (inset, width - inset) }
   to = if outcome.attempt.verdict.hits_board { last_x - ahead * (inset + reach) } else { last_x }
 
-  top = page.caption_height(outcome, width)
-  view = View { origin: vec2(from, top + room.top * scale), scale }
+  layout = Page.new(outcome, room, scale, width, takeoff_x: from)
+  view = layout.view
   pace = (to - from) / outcome.seconds()
 
   // There are enough poses that each overlaps the next, and that the eye can follow the rotation.
@@ -50,22 +48,21 @@ pub fn svg(outcome: Outcome) -> Text {
   var boards = scenery.board(outcome, view, width)
   if outcome.attempt.verdict.hits_board {
     path.push(centers[steps])
-    boards = Html.join([boards, board_beside(outcome, view, frames[steps], last_x, reach + 14.0)])
+    beside = board_beside(outcome, view, frames[steps], last_x, layout.target_length)
+    boards = Html.join([boards, beside])
   }
 
   mark = Mark.new(outcome, view, frames)
-  timeline_y = view.origin.y + scenery.surface_depth + 16.0
   picture = Html.join([
     scenery.surface(outcome, view),
     boards,
     scenery.dashed_path(path),
-    scenery.target(outcome, centers[steps], reach + 14.0),
+    scenery.target(outcome, centers[steps], layout.target_length),
     Html.join(poses),
     Html.join(centers.map(center => mark.at(center))),
-    timeline.bar(outcome, from, to, timeline_y),
+    layout.timeline(outcome, from, to).bar(),
   ])
-  height = view.origin.y + scenery.surface_depth + timeline.height
-  page.svg(outcome, vec2(width, height), picture)
+  layout.svg(picture)
 }
 
 // Returns where a frame's center of mass goes, at `pace` pixels a second.

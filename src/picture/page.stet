@@ -1,15 +1,20 @@
-// The page that both pictures are drawn on, with its caption.
+// The layout that both pictures share. From the top, a page has its caption, the flight, the
+// surface and the timeline.
 import markup
-import ../figure { Point }
+import vectors { vec2 }
 import ../outcome { Outcome }
-import ../report
-import ./pixels { margin, pair, px }
-import ./title
+import ./caption { Caption }
+import ./pixels { View, pair, px }
+import ./scenery
+import ./timeline { Timeline }
+
+const max_flight_height = 560.0
+const target_overhang = 14.0  // How far the target's arrow sticks out beyond the figure.
 
 // The room that a flight needs, in meters. `reach` is the figure's, from its center of mass.
 pub data Room { top: F64, reach: F64 }
 
-pub fn room_for(outcome: Outcome) -> Room {
+pub fn Room.new(outcome: Outcome) -> Room {
   body = outcome.routine.body
   var room = Room { top: 0.0, reach: 0.0 }
   for frame in outcome.even_frames(200) {
@@ -23,46 +28,47 @@ pub fn room_for(outcome: Outcome) -> Room {
   room
 }
 
-const title_size = 22.0
-const title_spacing = 27.0
-const spin_note_spacing = 20.0
-
-fn title_lines(outcome: Outcome, page_width: F64) -> List<Text> {
-  title.lines(outcome.leap.title, (page_width - 2.0 * margin) / title_size)
+// Returns the most pixels a meter at which the flight fits on a page, and the figure reaches no
+// further than `max_reach` pixels.
+pub fn Room.max_scale(self, max_reach: F64) -> F64 {
+  min(max_flight_height / @top, max_reach / @reach)
 }
 
-// Returns the room above the flight, which grows with the title and with a note on the spin.
-pub fn caption_height(outcome: Outcome, page_width: F64) -> F64 {
-  note_height = if report.spin_note(outcome.routine) is none { 0.0 } else { spin_note_spacing }
-  89.0 + title_spacing * F64(title_lines(outcome, page_width).size) + note_height
+pub type Page {
+  pub readonly view: View,
+  pub readonly target_length: F64,  // From the center of mass to each end of the arrow.
+  width: F64,
+  title: Text,
+  caption: Caption,
+}
+
+pub fn Page.new(outcome: Outcome, room: Room, scale: F64, width: F64, takeoff_x: F64) -> Page {
+  heading = Caption.new(outcome, width)
+  Page {
+    view: View { origin: vec2(takeoff_x, heading.height + room.top * scale), scale },
+    target_length: room.reach * scale + target_overhang,
+    width,
+    title: outcome.leap.title,
+    caption: heading,
+  }
+}
+
+fn Page.surface_bottom(self) -> F64 { @view.origin.y + scenery.surface_depth }
+
+// Places a timeline with the takeoff at `from` and the landing at `to`.
+pub fn Page.timeline(self, outcome: Outcome, from: F64, to: F64) -> Timeline {
+  Timeline.new(outcome, from, to, @surface_bottom())
 }
 
 // Wraps a picture in its caption, so that none is ever shown without its verdict.
-pub fn svg(outcome: Outcome, size: Point, picture: Html) -> Text {
-  (label, measures) =
-    (report.label(outcome.attempt.verdict), report.measures(outcome.attempt.verdict))
-  color = if outcome.attempt.verdict.is_accepted() { "#1b7a4b" } else { "#c62828" }
-  var heading = List<Html>(), y = 15.0
-  for line in title_lines(outcome, size.x) {
-    y += title_spacing
-    heading.push(
-      "<text x=\"{margin}\" y=\"{y}\" font-size=\"{title_size}\" font-weight=\"bold\">{line}</text>"
-    )
-  }
-
-  spin_note: Html = match report.spin_note(outcome.routine) {
-    some(text) => "\n<text x=\"{margin}\" y=\"{y + 49.0 + spin_note_spacing}\" font-size=\"14\" fill=\"#66727d\">{text}</text>"
-    none => ""
-  }
-
+pub fn Page.svg(self, picture: Html) -> Text {
+  size = vec2(@width, @surface_bottom() + timeline.height)
   svg: Html = """
     <svg xmlns="http://www.w3.org/2000/svg" width="{px(size.x)}" height="{px(size.y)}" viewBox="0 0 {pair(size)}" font-family="Helvetica, Arial, sans-serif" fill="#26323d">
-    <title>{outcome.leap.title}</title>
+    <title>{@title}</title>
     <rect width="100%" height="100%" fill="#fbf8f1"/>
     {picture}
-    {heading}
-    <text x="{margin}" y="{y + 27.0}" font-size="16" fill="{color}"><tspan font-weight="bold">{label}:</tspan> {measures}</text>
-    <text x="{margin}" y="{y + 49.0}" font-size="14" fill="#66727d">{report.explanation(outcome.attempt, outcome.routine)}</text>{spin_note}
+    {@caption.html}
     </svg>
 
     """
