@@ -30,6 +30,8 @@ pub type Attempt { pub readonly flight: Flight, pub readonly verdict: Verdict }
 
 // The verdict answers this request, and it's about the last frame of the flight that's beside it.
 pub spec fn Attempt.is_judged_by(self, routine: Routine, request: Request) -> Bool {
+  opaque  // Most proofs only pass this along, and leeway.stet's gets lost if it looks inside.
+
   landing = @flight.landing(routine)
   sign = if request.direction == :clockwise { 1.0 } else { -1.0 }
   @verdict.request == request
