@@ -132,25 +132,37 @@ A leeway is refused if it could bring the spin to 0, reverse it, or pass 100 tur
 
 ## Limits
 
-- Without frames, the search is numerical, and may overlook a window of timings that's narrower than a
-  millisecond. With three or more changes, it has been seen to overlook a wider one, though rarely.
-- On frames, it overlooks no timing of one or two changes in a flight of up to 120 frames. It goes through
-  every timing of other leaps too, unless that takes more than about 60,000 flights divided by the number
-  of changes. Then the numerical search takes over, still on whole frames, and that may overlook some.
-- If that leaves a miss, and there are three changes or more, every timing is sifted for one that's accepted,
-  and then for a closer miss. These limits are left:
-  - The sifting stops after a fixed amount of work, so a leap that can be landed could still be called a
-    miss. That's likeliest with many changes at a high frame rate, close to the board. It didn't happen
-    in 50,000 dives that can be landed, with 3 to 12 changes at 24 to 240 frames a second. Those with up to
-    six changes, at up to 60 frames a second, needed under a tenth of the work that's allowed.
-  - A closer miss gets a third of the work that's left, which a high frame rate often uses up. Only timings
-    that clear the board and reach the last pose are sifted. So a miss may not be the very closest.
-  - A timing that only gets through by an unnoticed graze (see below) may be passed over.
-- With a leeway, each spin gets that same search, so a spin whose only good timing is overlooked can lose
-  to one that's further from yours. A miss has to try every spin, on all cores. With a leeway of 100, the
-  example diver's takes under a second at 24 frames a second, and about a minute of one core without frames.
-- A touch is looked for at small steps, so a fast limb may graze the surface or the board by a few
-  millimeters unnoticed.
+**A leap that can be landed may be called a miss, and a miss may not be the very closest.** If a miss is
+near, try a wider `tolerance` or a `spin_leeway`. How likely this is depends on the leap:
+
+- Without frames, the search may overlook a timing that has to be right to less than a millisecond. With
+  three or more changes, it has been seen to overlook an easier one, though rarely.
+- On frames, it overlooks no timing of one or two changes in a flight of up to 120 frames. In a longer
+  flight it may.
+- On frames, with three or more changes, it gives up after a fixed amount of work. That's likeliest with
+  many changes at a high frame rate, close to the board. It lost none of 50,000 dives that can be landed,
+  with 3 to 12 changes at 24 to 240 frames a second. It spends less on finding the closest miss, and at a
+  high frame rate it often stops early. A lower frame rate, fewer changes or longer holds leave it fewer
+  timings to try.
+- With a leeway, each spin is searched in the same way. So a spin whose only good timing is overlooked can
+  lose to one that's further from yours.
+
+**A miss with a wide leeway can take minutes, with frames or without, and prints nothing meanwhile.** It has
+to try every spin, and uses all your cores. With a leeway of 100, a miss by the example diver takes under
+a second at 24 frames a second, and about a minute of one core without frames. A dive of four changes from
+10 m, at 60 frames a second, took about two minutes on four cores. Start with no leeway, and add one when
+the miss is near.
+
+**A fast limb can graze the surface or the board unnoticed, even in an accepted leap.** The program looks for
+a touch at small steps of time, and can miss one that falls between two. It may also pass over a timing that
+only gets through in that way. For a figure of a person's size, the graze is usually a few millimeters at
+most, but it grows with the limb and with how far that swings in one change. A 5 m limb can go about 1 cm into
+the ground if it circles once in a change, and about 4 cm if it circles twice. If that would show, split the
+swing into several changes, or leave more room with `height` or `up`.
+
+**A limb's name can repeat a column of the sheet.** A limb that's named `frame`, `seconds`, `x`, `y`, `angle`
+or `verdict` gives the header that name twice, so a script that finds columns by name may read the wrong
+one. Rename the limb, or read the columns by their positions.
 
 ## What's proved, and what's tested
 

@@ -58,8 +58,9 @@ fn bisect(clear: F64, touching: F64, touches_at: fn(F64) -> Bool) -> F64 {
   after
 }
 
-// Between two looks for a dip, the figure turns by about this many degrees at most. A graze that
-// falls between them is a few ten-thousandths of the figure's size deep.
+// Between two looks for a dip, the trunk turns by about this many degrees at most. A graze that
+// falls between them is a few ten-thousandths of the figure's size deep, or more if a limb swings
+// far in one change.
 const max_unseen_turn = 2.0
 const min_looks_per_change = 64.0
 
