@@ -1,14 +1,19 @@
 # somersault
 
-Animates a jointed figure's leap with true spinning physics. You give it a figure, some poses, a
-takeoff and the half turns that you want, and it finds when to tuck and open so that the figure lands
-at your angle.
+Somersault is a command for animators who need a diver, or a pouncing fox, to turn convincingly in midair.
+You describe a jointed figure, a few poses, the takeoff and the landing that you want. It works out when
+the figure has to tuck and open to land that way, and draws the leap. The spin follows true physics, so
+curling up makes the figure turn faster.
+
+## Running it
+
+From the top of this project, build the program and run it on the example diver. Its two arguments are
+the leap's file and a folder for the pictures.
 
     stet build -o tmp/somersault
     tmp/somersault examples/diver.json tmp/diver
-    tmp/somersault examples/fox.json tmp/fox --slow 4
 
-The first of those leaps prints:
+It prints its verdict, and then the timing that it found:
 
     Forward 1½ somersaults, tucked
     ACCEPTED: 3 of 3 half turns, landing error 0.00° (tolerance 3°)
@@ -24,30 +29,38 @@ The first of those leaps prints:
 It saves two pictures in the folder that you name. Both state the landing error, and show the
 requested angle as a green arrow.
 
-- `animation.svg` plays in a browser, at life speed or `--slow N` times slower.
+- `animation.svg` plays the leap in a browser.
 - `strip.svg` overlays poses at equal steps of time. Heights and angles are true, and the poses are
   spread sideways so that each can be seen. A pose that hits the board stands apart at the end, with
   the end of the board drawn again beside it.
 
-With a frame rate it also saves `frames.csv`, which [Frames](#frames) describes. Without one it leaves that
-file alone, and if one is in the folder, it warns on standard error that it may show another leap.
+The animation plays at life speed, unless you add `--slow N` to play it N times slower:
 
-The board is solid. It's a level line at the takeoff's height, which ends under the outline's lowest
-point, or the foremost if several are level. It runs back without limit: to the left, or to the right
-if `forward` is negative. A flight that hits it ends there, and is always a miss.
+    tmp/somersault examples/fox.json tmp/fox --slow 4
 
-If no timing works, you get the closest attempt, labeled `MISS`. Reaching the last pose counts first,
-then not hitting the board, and then the smallest error, so a change may start late or never. A
-negative error means too little rotation in the direction of the spin, which is clockwise if there's none.
-If neither the requested turn nor the one made goes that way, the one made is "too far" if it's the larger.
-A miss that ends within 0.01 s is said to press into the surface or the board at takeoff, and needs more `up`.
+To make a leap of your own, copy one of the examples and edit it, as [The leap's file](#the-leaps-file) describes.
+
+## Accepted leaps and misses
+
+A leap is `ACCEPTED` if the figure makes exactly the half turns that you asked for, reaches its last pose
+and lands within your tolerance, without hitting the board. The landing error is how far its turn was
+from yours. A negative error means too little rotation in the direction of the spin, which is clockwise
+if there's no spin.
+
+If no timing works, you get the closest attempt, which is labeled `MISS` and says what went wrong. In
+choosing it, reaching the last pose counts first, then not hitting the board, and then the smallest error.
+So in a miss, a change may start late or never.
+
+A figure that takes off above the surface stands on a solid board. The board is a level line at the
+takeoff's height, which ends under the figure's lowest point, or the foremost if several are level. It runs
+back without limit: to the left, or to the right if `forward` is negative. A flight that hits it ends there.
 
 The exit code is 0 for an accepted leap, 1 for a miss, 2 for input that can't be used, and 3 if the output
 couldn't be written.
 
 ## The leap's file
 
-It's JSON, in meters, kilograms, seconds and degrees. Angles go clockwise from straight up, so a
+The file is JSON, in meters, kilograms, seconds and degrees. Angles go clockwise from straight up, so a
 figure that faces right is upright at 0 and headfirst at 180, and a positive spin is forward. The
 figure's angle is that of its first limb, the trunk.
 
@@ -90,6 +103,9 @@ figure's angle is that of its first limb, the trunk.
 | | `angle`, `tolerance` | The trunk's angle at the first touch, and how far off it may be | `tolerance` is 5 |
 | | `surface` | `ground` or `water`, which only changes the picture | `ground` |
 
+A file is refused if its half turns can't end at its landing angle, as one half turn from upright to upright
+can't. It's refused too if the figure would spin at over 100 turns a second.
+
 ## Overshoot
 
 With `overshoot`, the joints swing past the new pose in the first three quarters of the change's time,
@@ -98,7 +114,8 @@ and settle back into it in the last quarter. Each part eases in and out. A joint
 hold begins, when the whole of it is over. On frames, the turning point may fall between two.
 
 A joint never passes its `limits`. If its overshoot would, it swings only as far as the limit, and the
-other joints still swing in full. So a knee that straightens to its limit doesn't overshoot at all.
+other joints still swing in full. So a knee that straightens to its limit doesn't overshoot at all, and
+the report doesn't say so.
 
 The swing changes how the figure turns and what it may touch, and the search times the leap with it. Both
 pictures and the sheet show it, though a quick one can fall between two of the strip's poses, or two of
@@ -111,14 +128,18 @@ round to the nearest whole frames, a half up, and at least one. The flight still
 even between frames. The report and both timelines give frames. The last pose only counts as reached
 once its `hold` is over.
 
-`frames.csv` has a row for each whole frame before the flight ends, and one for the end itself, whose
-frame has two decimals. It's saved for a miss too, and `--slow` doesn't affect it. The knife's header is:
+With a frame rate, the program also saves a sheet, `frames.csv`, from which you can pose your own figure. It
+has a row for each whole frame before the flight ends, and one for the end itself, whose frame has two
+decimals. It's saved for a miss too, and `--slow` doesn't affect it. The knife's header is:
 
     frame,seconds,x,y,angle,blade,verdict
 
 `x` and `y` place the trunk's base in meters, right of the center of mass at takeoff and above the
 landing surface. `angle` is the trunk's, and never wraps. Then each other limb has a column for its
 bend, in the file's order, and `verdict` is `ACCEPTED` or `MISS`.
+
+A run without a frame rate leaves `frames.csv` alone. If there's one in the folder, it warns on standard error
+that the sheet may show another leap.
 
 ## Leeway
 
@@ -166,8 +187,9 @@ one. Rename the limb, or read the columns by their positions.
 
 ## What's proved, and what's tested
 
-Proved, for every input. The proofs start from the file's decoded JSON. They don't rule out a crash, or
-a good file being refused.
+Stet's compiler proves the statements in this first list for every input. The proofs start from the file's
+decoded JSON. They don't rule out a crash, or a good file being refused.
+
 - No joint is past the limit that your file gives it, at any instant of a flight, even in an overshoot.
 - A flight is planned with your poses, in your order, and none is skipped before the landing.
 - A change is given the same time with an overshoot as without, and ends exactly in your pose.
@@ -193,37 +215,37 @@ a good file being refused.
 - Both pictures, the sheet and the report are made from the chosen attempt, its spin and its verdict.
 - A miss never exits with 0, and only a miss exits with 1. Apart from `--help`, either code means that
   both pictures were saved, with the sheet if there's a frame rate, and the report was printed.
-- Without a frame rate, such a run prints a warning unless it looked for a file and found none. That this
-  file is the folder's `frames.csv`, and the warning's words, are only tested.
+- Without a frame rate, a run that exits with 0 or 1 prints a warning unless it looked for a file and found
+  none. That this file is the folder's `frames.csv`, and the warning's words, are only tested.
 
-Checked on every run: the ranges of the file's numbers, and the limit of 100 turns a second.
+The ranges of the file's numbers, and the limit of 100 turns a second, are checked on every run.
 
-Only tested:
-- That the limbs' sizes, weights and places, the takeoff's height and speed, and the time that each change
-  takes are your file's, and the rounding of that time to frames.
-- The motion: that the figure turns at the chosen spin, and has the right pose and angle at each instant.
-  That includes an overshoot's easing, when it turns back, and its effect on the turn and on what's touched.
-- That the figure is placed around its center of mass, that this follows a parabola, that the momentum is
-  constant, and that a flight ends at its first touch. These are measured from the limbs' positions on
-  generated leaps, with overshoots and without.
-- Where the board ends, that no part of the figure passes through it, and that a hit ends against it.
+Everything else is only tested, on examples and on generated leaps. That includes these statements:
+
+- The limbs' sizes, weights and places, the takeoff's height and speed, and the time that each change takes
+  are your file's, and that time is rounded to frames correctly.
+- The figure turns at the chosen spin, and has the right pose and angle at each instant. That includes an
+  overshoot's easing, when it turns back, and its effect on the turn and on what's touched.
+- The figure is placed around its center of mass, which follows a parabola. The momentum is constant, and a
+  flight ends at its first touch. These are measured from the limbs' positions, with overshoots and without.
+- The board ends where it should, no part of the figure passes through it, and a hit ends against it.
   Flights are measured against a plain model of the board, and a wire 1 mm thick is whipped past it.
-- What the report and the pictures say, including that the spin was changed. The files' names, which
-  leeways are refused, and which failures exit with 2 or 3.
-- That a miss's explanation is true of its flight, on generated flights.
-- The saved SVGs. The motion is measured in them again, along with the joints, the printed timing, the
-  caption and the exit code. The leaps have none to four changes, either spin or none, and
-  three speeds of playing, and some overshoot, land before their last pose or hit the board. A limb is
-  drawn within a pixel of the outline that lands, and titles are measured with bold Arial's widths.
-- That a mark for the center of mass spans at most a quarter of the most compact pose, from heights of 0 to 1 km.
-- The sheet. A figure is posed from each row, and every limb is compared with the saved animation's.
-- That no timing on frames is overlooked, if there are few enough to go through (see [Limits](#limits)).
-  The search is compared with flying every timing, for one or two changes with holds and without, for
-  dives of 120 frames, and for short hops with up to five changes. So is the sifting, for three to five.
-- That a dive on frames which is accepted with longer holds is accepted without them. It's tried on dives
-  that tuck and open by turns, with three to six changes.
-- That the search lands a leap that can be landed, that a miss is the closest of all timings, and that a
-  tie goes to the longer holds. It can fail to, as [Limits](#limits) says. It's
-  compared with known timings, a plain grid, random timings of hops in which a limb can brush the
-  ground, random timings whose changes outlast the flight, timings that clear the surface by 3 mm, and
-  timings that clear the board in a window of a millisecond.
+- The report and the pictures have the right words. They say if the spin was changed, and a miss's
+  explanation is true of its flight.
+- The saved files have the right names, the right leeways are refused, and each failure exits with 2 or 3
+  as it should.
+- The saved pictures show the flight that was judged. The motion and the joints are measured in them again,
+  and compared with the printed timing, the caption and the exit code.
+- A limb is drawn within a pixel of the outline that lands, a title fits its page in bold Arial, and a mark
+  for the center of mass spans at most a quarter of the most compact pose.
+- A figure that's posed from a row of the sheet has every limb where the saved animation has it.
+- On frames, no timing is overlooked if there are few enough to go through. The search is compared with
+  flying every timing, for up to five changes and for dives of 120 frames.
+- A dive on frames that's accepted with longer holds is accepted without them. This is tried on dives that
+  tuck and open by turns, with three to six changes.
+- The search lands a leap that can be landed, a miss is the closest of all timings, and a tie goes to the
+  longer holds. These can fail, as [Limits](#limits) says. The search is compared with known timings, a grid and
+  random timings, including some that clear the surface by 3 mm or the board in a window of a millisecond.
+
+To run the proofs and the tests, use `stet prove --thorough` and `stet test --thorough --scripts`.
+[NOTES.md](NOTES.md) has the finer rules.
