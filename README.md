@@ -215,8 +215,8 @@ decoded JSON. They don't rule out a crash, or a good file being refused.
 - Both pictures, the sheet and the report are made from the chosen attempt, its spin and its verdict.
 - A miss never exits with 0, and only a miss exits with 1. Apart from `--help`, either code means that
   both pictures were saved, with the sheet if there's a frame rate, and the report was printed.
-- Without a frame rate, a run that exits with 0 or 1 prints a warning unless it looked for a file and found
-  none. That this file is the folder's `frames.csv`, and the warning's words, are only tested.
+- Without a frame rate, such a run prints a warning unless it looked for a file and found none. That this
+  file is the folder's `frames.csv`, and the warning's words, are only tested.
 
 The ranges of the file's numbers, and the limit of 100 turns a second, are checked on every run.
 
